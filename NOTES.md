@@ -1,0 +1,40 @@
+# Notes
+
+## Open questions about the spec
+1. **A count can give a ranking away.** Someone who disagrees with you on no pairs has your ranking,
+   and someone who disagrees on all of them has its reverse. Yet rankings are only for agreed
+   partners. So the two lowest counts are treated as one ("0–1"), and so are the two highest
+   ("9–10", of 10). A range takes in both of them or neither, and only partners get the exact count.
+   Colleagues who pool their counts could still narrow a ranking down.
+2. **May a creative director see who has paired up without ranking?** The spec says that nobody sees
+   a match before submitting, so no. A director ranks too, as someone who isn't looking for a partner.
+3. **Is the range locked with the ranking?** The spec locks only the ranking. A range can be widened
+   later, for someone who has no suggestions. It can't be narrowed, since an offer may rest on it.
+4. **Who may join?** Campaign ideas are confidential, and a second account would be a way to see
+   matches early. So everyone is invited.
+
+## Rules that must always hold
+Who may see and do what:
+- A **visitor** can sign in, and sees nothing else.
+- A **member** sees every round and its ideas, and how many people have ranked them. They rank as a
+  writer, as an art director, or as someone who isn't looking for a partner.
+- A **creative director** also posts, edits, closes and deletes rounds, invites members, and sees who
+  has ranked. Once they've ranked a round themselves, they see its agreed trials.
+- An **admin** also gives out roles. No role lets anyone see another person's ranking or range.
+
+Ranking:
+- A ranking has each of the round's ideas exactly once.
+- Only I can submit my ranking, once, and only while the round is open.
+- Once I've submitted, my ranking and my craft are locked. My range can only get wider.
+- Once anyone has ranked a round's ideas, the round can't be reworded or deleted.
+
+Matching:
+- Our disagreement is the number of pairs of ideas that we put in opposite order.
+- A suggestion always joins one writer with one art director, and satisfies both people's ranges.
+  So does every offer and every trial.
+- Nobody sees a match before submitting their own ranking.
+- Nobody is put in a trial without agreeing: one of us offers, and only the other can accept.
+- Nobody has two partners at once in a round.
+- Full rankings are shared only between agreed partners, and only while their trial lasts.
+
+## Other rules that a user would notice
