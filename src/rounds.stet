@@ -1,0 +1,41 @@
+// Rounds of ideas, which creative directors post and everyone reads.
+import calls
+import unicode
+import server/backend { Staff, Tx, User }
+import ../share/brief { Brief }
+import ./access
+import ./account
+import ./state { Round, State }
+
+pub data PostedRound { key id: Text, brief: Brief, author: Text, posted_at: Moment, is_open: Bool }
+
+fn shown(db: State, id: Str, round: Round) -> PostedRound {
+  PostedRound {
+    id,
+    brief: round.brief,
+    author: account.name_of(db, round.author_id),
+    posted_at: round.posted_at,
+    is_open: round.is_open,
+  }
+}
+
+export query list(user: User, db: State) -> List<PostedRound> {
+  access.rounds(db, user).map(((id, round)) => shown(db, id, round))
+}
+
+// Returns the new round's id.
+export mutation post(director: Staff, edit db: State, edit tx: Tx, brief: Brief) -> Text {
+  check_ideas_differ(brief)
+  id = tx.new_id()
+  db.rounds.insert(id, Round { brief, author_id: director.id, posted_at: tx.now })
+  id
+}
+
+// People tell the ideas apart by their headlines, and a form by their ids.
+fn check_ideas_differ(brief: Brief) {
+  headlines = Set.of(brief.ideas.map(idea => unicode.name_key(idea.headline)))
+  ids = Set.of(brief.ideas.map(idea => idea.id))
+  if min(headlines.size, ids.size) < brief.ideas.size {
+    fail calls.invalid("Two of the ideas are the same. Give each its own headline.")
+  }
+}
