@@ -23,6 +23,37 @@ h2 { font-size: 1.35rem }
 }
 .cards > li { margin: 0 }
 
+.lede { max-width: 46rem; font-size: 1.1rem; white-space: pre-line }
+
+/* The whole of a round's card is its link. */
+.round-card { position: relative }
+.round-card:hover { border-color: var(--foreground) }
+.round-card h2 a { color: inherit; text-decoration: none }
+.round-card h2 a::after { content: ""; position: absolute; inset: 0 }
+
+/* Ideas */
+.letter {
+  display: inline-grid;
+  flex: none;
+  place-items: center;
+  width: 1.8rem;
+  height: 1.8rem;
+  border: 1.5px solid currentColor;
+  border-radius: 50%;
+  font-size: 0.85rem;
+  font-weight: 700;
+}
+.idea { display: flex; flex: 1; gap: 0.75rem; min-width: 0; overflow-wrap: anywhere }
+.idea strong { font-family: var(--font-heading); font-size: 1.2rem; line-height: 1.8rem }
+.idea small { display: block; color: var(--muted-foreground); font-size: 0.9rem }
+.idea-list { display: grid; gap: 1rem; padding: 0; list-style: none }
+
+.brief-form { max-width: 44rem }
+.idea-fields { display: flex; align-items: start; gap: 0.75rem; padding: 1rem }
+.idea-fields > .stack { --gap: 0.5rem; flex: 1; min-width: 0 }
+.idea-fields :is(input, textarea) { width: 100% }
+.idea-fields textarea { min-height: 2.5rem }
+
 /* Signing in */
 .sign-in { width: 100%; max-width: 24rem; margin-inline: auto }
 .signed-out { visibility: hidden }

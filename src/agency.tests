@@ -3,12 +3,18 @@ import server/scenarios { TestClient }
 import ../share/brief { Brief, Idea }
 import ./people { invited }
 import ./roles { Role }
+import ./rounds
 
 pub data Colleague { client: TestClient, id: Text }
 
 pub fn hire(name: Str, role: Role = :member) -> Colleague {
   (client, id) = invited(name, role)
   Colleague { client, id }
+}
+
+// Returns the id of a new round of `oat_milk`.
+pub fn post_round(director: Colleague) -> Text {
+  director.client.send(Server.rounds.post(oat_milk()))
 }
 
 // Scenes call these ideas A to E, as the page does.

@@ -1,5 +1,5 @@
 // Rounds of ideas, which creative directors post and everyone reads.
-import calls
+import calls { Edit, Seen }
 import unicode
 import server/backend { Staff, Tx, User }
 import ../share/brief { Brief }
@@ -23,12 +23,30 @@ export query list(user: User, db: State) -> List<PostedRound> {
   access.rounds(db, user).map(((id, round)) => shown(db, id, round))
 }
 
+export query one(user: User, db: State, id: Text) -> PostedRound {
+  shown(db, id, access.round(db, user, id))
+}
+
 // Returns the new round's id.
 export mutation post(director: Staff, edit db: State, edit tx: Tx, brief: Brief) -> Text {
   check_ideas_differ(brief)
   id = tx.new_id()
   db.rounds.insert(id, Round { brief, author_id: director.id, posted_at: tx.now })
   id
+}
+
+export mutation reword(director: Staff, edit db: State, id: Text, change: Edit<Brief>) -> Brief {
+  round = access.round_to_manage(db, director, id)
+  brief = change.over(round.brief)
+  check_ideas_differ(brief)
+  db.rounds.put(id, Round { ..round, brief })
+  brief
+}
+
+export mutation delete(director: Staff, edit db: State, id: Text, seen: Seen<Brief>) {
+  round = access.round_to_manage(db, director, id)
+  seen.check_unchanged(round.brief)
+  db.rounds.remove(id)
 }
 
 // People tell the ideas apart by their headlines, and a form by their ids.

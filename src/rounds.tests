@@ -1,6 +1,6 @@
 import test_tabs { css }
 import server/scenarios { anonymous, kill, start }
-import ./agency { brief_of, hire, oat_milk }
+import ./agency { brief_of, hire, oat_milk, post_round }
 import ./main { play }
 
 with scenarios
@@ -35,6 +35,29 @@ test "two ideas can't have the same headline" {
   })
 }
 
+test "a member can't reword or delete a round" {
+  play(() => {
+    (id, wes) = (post_round(hire("Dee", :director)), hire("Wes").client)
+    change = Edit.of(oat_milk(), Brief { ..oat_milk(), title: "Mine" })
+    expect wes.send(Server.rounds.reword(id, change)) fails e and e.kind is :forbidden
+    expect wes.send(Server.rounds.delete(id, Seen.of(oat_milk()))) fails e and e.kind is :forbidden
+  })
+}
+
+test "a round that another director has reworded isn't deleted from a screen that's behind" {
+  play(() => {
+    (dee, dan) = (hire("Dee", :director), hire("Dan", :director))
+    id = post_round(dee)
+    _ = dan.client.send(Server.rounds.reword(id, Edit.of(oat_milk(), Brief {
+      ..oat_milk(),
+      title: "Soy",
+    })))
+
+    expect dee.client.send(Server.rounds.delete(id, Seen.of(oat_milk()))) fails e
+      and e.code == "changed_elsewhere"
+  })
+}
+
 // ## Through the page
 
 test "the newest round is listed first" with test_tabs {
@@ -46,5 +69,50 @@ test "the newest round is listed first" with test_tabs {
     _ = dee.send(Server.rounds.post(brief_of("Tea", ["Steep", "Stir", "Sip", "Spill"])))
     tab.reload()
     expect tab.texts(css(".round-card h2")) == ["Tea", "Oat milk"]
+  })
+}
+
+test "a director posts a round, rewords it and deletes it" with test_tabs {
+  play(() => {
+    tab = hire("Dee", :director).client.open_tab("/")
+    tab.click("Post a round")
+    tab.type("Title", "Tea")
+    expect not tab.is_visible("Remove idea A")
+    tab.click("Add an idea")
+    for (name, headline) in [
+      ("A", "Steep"), ("B", "Stir"), ("C", "Sip"), ("D", "Spill"), ("E", "Sip"),
+    ] {
+      tab.type("Headline {name}", headline)
+    }
+
+    tab.click("Post these ideas")
+    expect tab.is_visible("Two of the ideas are the same. Give each its own headline.")
+    tab.type("Headline E", "Sigh")
+    tab.click("Post these ideas")
+    expect tab.texts(css(".idea strong")).sorted() == ["Sigh", "Sip", "Spill", "Steep", "Stir"]
+
+    tab.click("Edit")
+    tab.click("Remove idea B")
+    tab.type("Headline A", "Stew")
+    tab.click("Save")
+    expect tab.texts(css(".idea strong")).sorted() == ["Sigh", "Sip", "Spill", "Stew"]
+
+    tab.click("Delete")
+    tab.click("Delete it")
+    expect tab.is_visible("Nothing to argue about yet")
+  })
+}
+
+test "a member isn't offered a director's buttons or forms" with test_tabs {
+  play(() => {
+    id = post_round(hire("Dee", :director))
+    tab = hire("Wes").client.open_tab("/")
+    expect not tab.is_visible("Post a round") and not tab.is_visible("People")
+    tab.click("Oat milk")
+    expect not tab.is_visible("Edit") and not tab.is_visible("Delete")
+    tab.visit("/new-round")
+    expect tab.is_visible("Only a creative director can post a round.")
+    tab.visit("/rounds/{id}/edit")
+    expect tab.is_visible("Only a creative director can edit a round.")
   })
 }
