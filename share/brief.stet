@@ -1,4 +1,5 @@
 // What a creative director posts for a round. A form shows the message that follows each `where`.
+import ./disagreement
 
 pub const fewest_ideas = 4
 pub const most_ideas = 8
@@ -18,3 +19,5 @@ pub type Ideas = List<Idea>
   where fewest_ideas <= it.size <= most_ideas, "A round needs from 4 to 8 ideas."
 
 pub data Brief { title: Title, background: Paragraph = "", ideas: Ideas }
+
+pub fn Brief.pair_count(self) -> Int { disagreement.pair_count(@ideas.size) }

@@ -2,7 +2,10 @@
 // user themselves. What's only for directors takes `Staff`.
 import calls
 import server/backend { Staff, User }
-import ./state { Round, State }
+import server/private_rows
+import ./state { Entry, Ranking, Round, State }
+
+// ## Rounds
 
 // Every member may read every round. The newest comes first.
 pub fn rounds(db: State, _user: User) -> List<(Text, Round)> {
@@ -16,4 +19,29 @@ pub fn round_to_manage(db: State, _director: Staff, id: Str) -> Round { find_rou
 
 fn find_round(db: State, id: Str) -> Round {
   db.rounds.get(id) else fail calls.not_found("There's no such round. It may have been deleted.")
+}
+
+// ## Rankings
+
+// How many people have ranked a round, which every member may know.
+pub data Turnout { writers: Int, art_directors: Int, total: Int }
+
+pub fn turnout(db: State, round_id: Str) -> Turnout {
+  entries = db.entries.all().under(round_id).values()
+  Turnout {
+    writers: entries.count(entry => entry.craft is :writer),
+    art_directors: entries.count(entry => entry.craft is :art_director),
+    total: entries.size,
+  }
+}
+
+pub fn own_entry(db: State, user: User, round_id: Str) -> Entry? {
+  db.entries.get((round_id, user.id))
+}
+
+pub fn own_ranking(db: State, user: User, round_id: Str) -> Ranking? {
+  claim if result is not none { db.rankings.row((round_id, user.id))?.owner == user.id }
+
+  stored = try db.rankings.get((round_id, user.id))
+  stored.read(private_rows.read_as(user.id))
 }

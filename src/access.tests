@@ -1,9 +1,14 @@
+import calls { Seen }
 import server/access_test { Customer }
 import server/scenarios { anonymous }
 import server/two_worlds
+import ../share/ranges { Range }
 import ./account { joined, signed_in }
+import ./agency { oat_milk }
+import ./entries { Submission }
 import ./main { play }
 import ./people { invited }
+import ./rounds
 
 // This fails if a user can see or change what's another's, or use what's only for staff. It finds
 // each export by itself, so list here whatever is meant to be shared.
@@ -14,6 +19,7 @@ test "each route keeps users apart" with scenarios {
     :shared("/_calls/reset/*"),
     :shared("/_calls/rounds/list"),
     :shared("/_calls/rounds/one"),
+    :shared_input("/_calls/entries/*", "round_id"),  // Every member may rank every round.
   ])
 }
 
@@ -45,11 +51,20 @@ fn set_up_users(name: Str) -> Customer {
   expect signed_out.post("/_calls/sign_out", "").status() == 204
   ((clerk, _), (leaver, leaver_id)) =
     (invited("clerk-{name}", :director), invited("left-{name}", :director))
+  round = admin.send(Server.rounds.post(oat_milk()))
+  range = Range { low: 2, high: 5 }
+  submission = Submission { craft: :writer, order: [0, 1, 2, 3, 4], range, defense: "Ask {name}" }
+  for member in [copy user, copy leaver] {
+    member.send(Server.entries.submit(round, Seen.of(oat_milk()), submission))
+  }
+
+  user.send(Server.entries.widen(round, Range { low: 2, high: 6 }))
   Customer {
     people: [user],
     staff: [copy admin, copy clerk],  // They may see every user's data.
     staff_only: [
       "/_calls/people/*", "/_calls/rounds/post", "/_calls/rounds/reword", "/_calls/rounds/delete",
+      "/_calls/rounds/set_open",
     ],
     refused: [(signed_out, "/_calls/account/my_name"), (clerk, only_for_admins)],
     leavers: [(leaver, admin.new_call(Server.people.set_disabled(leaver_id, true)))],

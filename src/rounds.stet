@@ -3,11 +3,18 @@ import calls { Edit, Seen }
 import unicode
 import server/backend { Staff, Tx, User }
 import ../share/brief { Brief }
-import ./access
+import ./access { Turnout }
 import ./account
 import ./state { Round, State }
 
-pub data PostedRound { key id: Text, brief: Brief, author: Text, posted_at: Moment, is_open: Bool }
+pub data PostedRound {
+  key id: Text,
+  brief: Brief,
+  author: Text,
+  posted_at: Moment,
+  is_open: Bool,
+  turnout: Turnout,
+}
 
 fn shown(db: State, id: Str, round: Round) -> PostedRound {
   PostedRound {
@@ -16,6 +23,7 @@ fn shown(db: State, id: Str, round: Round) -> PostedRound {
     author: account.name_of(db, round.author_id),
     posted_at: round.posted_at,
     is_open: round.is_open,
+    turnout: access.turnout(db, id),
   }
 }
 
@@ -37,6 +45,7 @@ export mutation post(director: Staff, edit db: State, edit tx: Tx, brief: Brief)
 
 export mutation reword(director: Staff, edit db: State, id: Text, change: Edit<Brief>) -> Brief {
   round = access.round_to_manage(db, director, id)
+  check_unranked(db, id)
   brief = change.over(round.brief)
   check_ideas_differ(brief)
   db.rounds.put(id, Round { ..round, brief })
@@ -45,8 +54,21 @@ export mutation reword(director: Staff, edit db: State, id: Text, change: Edit<B
 
 export mutation delete(director: Staff, edit db: State, id: Text, seen: Seen<Brief>) {
   round = access.round_to_manage(db, director, id)
+  check_unranked(db, id)
   seen.check_unchanged(round.brief)
   db.rounds.remove(id)
+}
+
+// A closed round takes no more rankings. Those who have ranked can still pair up.
+export mutation set_open(director: Staff, edit db: State, id: Text, is_open: Bool) {
+  round = access.round_to_manage(db, director, id)
+  db.rounds.put(id, Round { ..round, is_open })
+}
+
+fn check_unranked(db: State, id: Str) {
+  if db.entries.count_under(id) > 0 {
+    fail calls.forbidden("Someone has ranked these ideas, so the round has to stay as it is.")
+  }
 }
 
 // People tell the ideas apart by their headlines, and a form by their ids.

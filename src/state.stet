@@ -1,9 +1,15 @@
 // What the server saves. Rows are held in memory, and each change is synced to a log on disk before
-// the reply is sent.
+// the reply is sent. rules.stet says how they may change, and access.stet who may see them.
+part rules
+
 import server/members
+import server/private_rows { Private }
 import server/saved_state
 import server/store
-import ../share/brief { Brief }
+import ../share/brief { Brief, Paragraph }
+import ../share/crafts { Craft }
+import ../share/disagreement { Order }
+import ../share/ranges { Range }
 import ./roles { Role }
 
 pub type UserName = Text
@@ -11,10 +17,20 @@ pub type UserName = Text
 
 pub data Round { brief: Brief, author_id: Text, posted_at: Moment, is_open: Bool = true }
 
+// Someone's part in a round. It's saved along with their Ranking.
+pub data Entry { craft: Craft, range: Range }
+
+// `defense` is what they have to say for their favorite.
+pub data Ranking { order: Order, defense: Paragraph = "" }
+
 pub type State {
   // By user id. Show these to others, and not email addresses.
   pub names: store.Table<Text, UserName> = store.Table(),
   pub rounds: store.Table<Text, Round> = store.Table(),  // by id, oldest first
+
+  // These two are by round and person.
+  pub entries: store.Table<(Text, Text), Entry> = store.Table(),
+  pub rankings: store.Table<(Text, Text), Private<Ranking>> = store.Table(),
 }
 
 pub State is store.Tables
@@ -28,24 +44,4 @@ pub const store_options: saved_state.Options = saved_state.Options {
     names: :confirmed_emails,
     top_role: Role.admin.rank(),  // So that an admin who leaves can be removed by another.
   },
-}
-
-pub State is saved_state.Stored {
-  keeps_members = true
-  keeps_jobs = true
-  staff_role = Role.director.rank()  // The lowest rank for an export that takes `Staff`.
-
-  // This runs after every change, whichever mutation made it. If a rule is broken, nothing is
-  // saved.
-  fn rules(before: State, after: State, edit tx: saved_state.Tx) {
-    State { names, rounds } = after
-    is_director = tx.role >= Role.director.rank()
-
-    only_own_name = names.all_changes(before.names, (member_id, _, _) => member_id == tx.user_id)
-    tx.guard_rule("only a director can set someone else's name", only_own_name or is_director)
-
-    by_director = rounds.all_changes(before.rounds, (_, _, _) => is_director)
-    kept_by_director = tx.keeps_rule("only a director can post or change a round", by_director)
-    proved require kept_by_director
-  }
 }

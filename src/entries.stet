@@ -1,0 +1,69 @@
+// Submitting a ranking, along with the range of disagreement that one would like.
+import calls { Seen }
+import server/backend { User }
+import server/private_rows { Private }
+import ../share/brief { Brief, Paragraph }
+import ../share/crafts { Craft }
+import ../share/disagreement { Order }
+import ../share/ranges { Range }
+import ./access
+import ./state { Entry, Ranking, State }
+
+pub data Submission { craft: Craft, order: Order, range: Range, defense: Paragraph = "" }
+
+export query mine(user: User, db: State, round_id: Text) -> Submission? {
+  Entry { craft, range } = try access.own_entry(db, user, round_id)
+  Ranking { order, defense } = try access.own_ranking(db, user, round_id)
+  Submission { craft, order, range, defense }
+}
+
+// `seen` keeps someone from being locked into a ranking of ideas that have been reworded meanwhile.
+export mutation submit(
+  user: User,
+  edit db: State,
+  round_id: Text,
+  seen: Seen<Brief>,
+  submission: Submission,
+) {
+  Submission { craft, order, range, defense } = submission
+  round = access.round(db, user, round_id)
+  key = (round_id, user.id)
+  if db.rankings.has(key) or db.entries.has(key) {
+    fail calls.forbidden("You've already ranked these ideas, and that ranking is locked.")
+  }
+
+  if not round.is_open {
+    fail calls.forbidden("This round has closed, so it takes no more rankings.")
+  }
+
+  seen.check_unchanged(
+    round.brief,
+    message: "The ideas have changed. Check your ranking, and lock it in again.",
+  )
+  if order.size != round.brief.ideas.size { fail calls.invalid("Rank every idea exactly once.") }
+  check_range(range, round.brief)
+
+  db.entries.insert(key, Entry { craft, range })
+  db.rankings.insert(key, Private(user.id, Ranking { order, defense }))
+}
+
+export mutation widen(user: User, edit db: State, round_id: Text, range: Range) {
+  round = access.round(db, user, round_id)
+  entry =
+    access.own_entry(db, user, round_id) else fail calls.forbidden("Lock in your ranking first.")
+  if not range.covers(entry.range) {
+    fail calls.invalid("Your range is {entry.range.label()}. It can get wider, but not narrower.")
+  }
+
+  check_range(range, round.brief)
+  db.entries.put((round_id, user.id), Entry { ..entry, range })
+}
+
+fn check_range(range: Range, brief: Brief) {
+  pairs = brief.pair_count()
+  if not range.is_allowed(pairs) {
+    fail calls.invalid(
+      "Choose a range from 0 to {pairs} that doesn't split 0 from 1, or {pairs - 1} from {pairs}."
+    )
+  }
+}
