@@ -23,6 +23,12 @@ h2 { font-size: 1.35rem }
 }
 .cards > li { margin: 0 }
 
+.two-columns { display: grid; gap: 2rem; align-items: start; max-width: none }
+.two-columns > * { min-width: 0 }
+@media (min-width: 56rem) {
+  .two-columns { grid-template-columns: 1fr 25rem }
+}
+
 .lede { max-width: 46rem; font-size: 1.1rem; white-space: pre-line }
 
 /* The whole of a round's card is its link. */
@@ -31,21 +37,31 @@ h2 { font-size: 1.35rem }
 .round-card h2 a { color: inherit; text-decoration: none }
 .round-card h2 a::after { content: ""; position: absolute; inset: 0 }
 
-/* Ideas */
+/* Ideas. Each keeps its color wherever it's shown. */
+.idea-0 { --idea: #f4846a }
+.idea-1 { --idea: #f2bd3d }
+.idea-2 { --idea: #5cc5a7 }
+.idea-3 { --idea: #77aef2 }
+.idea-4 { --idea: #c79bea }
+.idea-5 { --idea: #a9c957 }
+.idea-6 { --idea: #f39ac0 }
+.idea-7 { --idea: #bfa78c }
 .letter {
   display: inline-grid;
   flex: none;
   place-items: center;
   width: 1.8rem;
   height: 1.8rem;
-  border: 1.5px solid currentColor;
   border-radius: 50%;
+  background: var(--idea);
+  color: #1c1917;
   font-size: 0.85rem;
   font-weight: 700;
 }
 .idea { display: flex; flex: 1; gap: 0.75rem; min-width: 0; overflow-wrap: anywhere }
 .idea strong { font-family: var(--font-heading); font-size: 1.2rem; line-height: 1.8rem }
 .idea small { display: block; color: var(--muted-foreground); font-size: 0.9rem }
+.idea-list > li { margin: 0 }
 .idea-list { display: grid; gap: 1rem; padding: 0; list-style: none }
 
 .brief-form { max-width: 44rem }
@@ -53,6 +69,26 @@ h2 { font-size: 1.35rem }
 .idea-fields > .stack { --gap: 0.5rem; flex: 1; min-width: 0 }
 .idea-fields :is(input, textarea) { width: 100% }
 .idea-fields textarea { min-height: 2.5rem }
+
+/* Ranking */
+.ranking { counter-reset: place }
+.ranking .idea::after {
+  counter-increment: place;
+  content: counter(place) / "";
+  margin-inline-start: auto;
+  padding-inline: 0.5rem;
+  color: var(--muted-foreground);
+  font: 1.5rem/1.8rem var(--font-heading);
+}
+.range-picker { display: grid; gap: 0.4rem }
+.range-picker output { font: 700 1.5rem var(--font-heading); color: var(--primary-text) }
+.scale { display: flex; justify-content: space-between; color: var(--muted-foreground) }
+.crafts { display: flex; flex-flow: row wrap; gap: 0.5rem 1rem }
+
+.own-entry .idea strong { font-size: 1.05rem }
+.own-range { padding-top: 1rem; border-top: 1px solid var(--border) }
+.own-range p > small { display: block; color: var(--muted-foreground) }
+blockquote { white-space: pre-line; overflow-wrap: anywhere }
 
 /* Signing in */
 .sign-in { width: 100%; max-width: 24rem; margin-inline: auto }

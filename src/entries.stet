@@ -17,6 +17,12 @@ export query mine(user: User, db: State, round_id: Text) -> Submission? {
   Submission { craft, order, range, defense }
 }
 
+// What the user last ranked as, so that the form can start from that.
+export query usual_craft(user: User, db: State) -> Craft? {
+  entries = access.rounds(db, user).filter_map(((id, _)) => access.own_entry(db, user, id))
+  entries.first()?.craft
+}
+
 // `seen` keeps someone from being locked into a ranking of ideas that have been reworded meanwhile.
 export mutation submit(
   user: User,

@@ -1,6 +1,7 @@
 import calls { Edit }
 import tasks
-import server/scenarios { kill, start }
+import test_tabs { BrowserTab, css }
+import server/scenarios { becomes_true, kill, start, wait }
 import ./agency { entrant, hire, oat_milk, order_of, post_round, submitting }
 import ./main { play }
 import ./rounds
@@ -90,5 +91,106 @@ test "ideas can't be reworded under someone who is ranking them, or who has" {
       and e.message.contains("has to stay as it is")
     expect dee.client.send(Server.rounds.delete(round, Seen.of(oat_milk()))) fails e
       and e.message.contains("has to stay as it is")
+  })
+}
+
+// ## Through the page
+
+fn letters_in(tab: BrowserTab, list: Str) -> Text { tab.texts(css("{list} .letter")).join("") }
+
+// Puts the ideas in this order, by dragging each in turn onto the one that's in its place.
+fn arrange(tab: BrowserTab, letters: Str) {
+  for place in 0..letters.size {
+    (wanted, there) = (letters[place..=place], letters_in(tab, ".ranking")[place..=place])
+    if wanted != there {
+      tab.drag(css(".ranking .letter", text: wanted), css(".ranking .letter", text: there))
+    }
+  }
+
+  expect letters_in(tab, ".ranking") == letters
+}
+
+test "a writer ranks the ideas, locks them in, and later widens their range" with test_tabs {
+  play(() => {
+    (round, wes) = (post_round(hire("Dee", :director)), hire("Wes").client)
+    tab = wes.open_tab("/rounds/{round}")
+    arrange(tab, "CAEBD")
+    tab.type("Least disagreement", "3")
+    tab.type("Most disagreement", "9")
+    expect tab.is_visible("3–10 of 10 pairs")
+    tab.type("Why is your favorite the best? (optional)", "It has a body count.")
+    tab.click("Writer")
+    tab.click("Lock in my ranking")
+    expect tab.is_visible("Your order is C, A, E, B, D, best first. You can't change it afterward.")
+    tab.click("Not yet")
+    expect wes.send(Server.entries.mine(round)) is none
+
+    tab.click("Lock in my ranking")
+    tab.click("Lock it in")
+    expect letters_in(tab, ".own-entry") == "CAEBD" and tab.is_visible("It has a body count.")
+    expect wes.send(Server.entries.mine(round))?.order == order_of("CAEBD")
+    expect not tab.is_visible("Lock in my ranking")
+
+    tab.click("Widen")
+    tab.type("Least disagreement", "5")
+    tab.click("Widen my range")
+    expect tab.is_visible("Your range is 3–10. It can get wider, but not narrower.")
+    tab.type("Least disagreement", "1")
+    tab.click("Widen my range")
+    expect tab.is_visible("0–10 of 10 pairs") and not tab.is_visible("Widen")
+  })
+}
+
+test "the form starts from the last craft, and a bad network doesn't upset it" with test_tabs {
+  play(() => {
+    dee = hire("Dee", :director)
+    ada = entrant(post_round(dee), "Ada", :art_director, "ABCDE").client
+    round = post_round(dee)
+    tab = ada.open_tab("/rounds/{round}")
+    expect tab.is_checked("Art director")
+    tab.click("Lock in my ranking")
+    tab.set_network(each(:lost_request(1), :lost_reply(1), :repeat(5s)))
+    tab.click("Lock it in")
+    wait(45s)
+    expect tab.is_visible("Locked") and not tab.has_text(css("body"), "already ranked")
+    expect ada.send(Server.entries.mine(round))?.craft == :art_director
+  })
+}
+
+test "someone who is ranking keeps their order if an idea is removed, and is warned"
+    with test_tabs {
+  play(() => {
+    (dee, wes) = (hire("Dee", :director), hire("Wes").client)
+    round = post_round(dee)
+    tab = wes.open_tab("/rounds/{round}")
+    arrange(tab, "EDCBA")
+    tab.click("Writer")
+    fewer = Brief { ..oat_milk(), ideas: oat_milk().ideas.filter(idea => idea.id != 1) }
+    _ = dee.client.send(Server.rounds.reword(round, Edit.of(oat_milk(), fewer)))
+    expect becomes_true(15s, () => letters_in(tab, ".ranking") == "DCBA")
+    expect tab.texts(css(".ranking strong"))
+      == ["Eat a field", "Dairy diary", "Cereal killer", "Ask a cow"]
+
+    tab.click("Lock in my ranking")
+    tab.click("Lock it in")
+    expect tab.has_text(css("body"), "changed") and wes.send(Server.entries.mine(round)) is none
+    tab.click("Lock in my ranking")
+    tab.click("Lock it in")
+    expect wes.send(Server.entries.mine(round))?.range == Range { low: 2, high: 6 }
+  })
+}
+
+test "a director closes a round, and can't edit one that has been ranked" with test_tabs {
+  play(() => {
+    dee = hire("Dee", :director)
+    round = post_round(dee)
+    _ = entrant(round, "Ada", :art_director, "ABCDE")
+    (desk, late) =
+      (dee.client.open_tab("/rounds/{round}"), hire("Wes").client.open_tab("/rounds/{round}"))
+    expect not desk.is_visible("Edit") and not desk.is_visible("Delete")
+    desk.click("Close the round")
+    expect becomes_true(15s, () => late.has_text(css("main"), "closed before you ranked it"))
+    desk.click("Reopen the round")
+    expect becomes_true(15s, () => late.is_visible("Lock in my ranking"))
   })
 }

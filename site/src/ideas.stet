@@ -3,7 +3,9 @@ import ../../share/brief { Idea }
 
 pub fn letter(position: Int) -> Text { "{Char(u8(65 + position))}" }
 
-pub view Letter(position: Int) { <span class="letter">{letter(position)}</span> }
+pub view Letter(position: Int) {
+  <span class="letter idea-{position}">{letter(position)}</span>
+}
 
 pub view IdeaText(ideas: [Idea], position: Int) {
   idea = ideas.get(position) else return
