@@ -10,9 +10,9 @@
 
 h1 { font-size: clamp(1.75rem, 4vw, 2.5rem); line-height: 1.1; letter-spacing: -0.02em }
 h1, h2, h3, p, small { overflow-wrap: anywhere }
-h2 { font-size: 1.35rem }
+h2, h3 { font-family: var(--font-heading); letter-spacing: -0.01em }
+h2 { font-size: 1.45rem; line-height: 1.2 }
 .brand { font-family: var(--font-heading) }
-.brand svg { color: var(--primary-text) }
 
 .cards {
   display: grid;
@@ -72,6 +72,7 @@ h2 { font-size: 1.35rem }
 
 /* Ranking */
 .ranking { counter-reset: place }
+.ranking .idea { padding-block: 0.5rem }
 .ranking .idea::after {
   counter-increment: place;
   content: counter(place) / "";
@@ -89,6 +90,20 @@ h2 { font-size: 1.35rem }
 .own-range { padding-top: 1rem; border-top: 1px solid var(--border) }
 .own-range p > small { display: block; color: var(--muted-foreground) }
 blockquote { white-space: pre-line; overflow-wrap: anywhere }
+
+/* Braids. The rows are equally tall, so that each strand meets its idea. */
+.braid { display: grid; grid-template-columns: auto 1fr auto }
+.braid > div { position: relative }
+.ends { display: grid; grid-auto-rows: 1fr; align-items: center }
+.strands { position: absolute; inset: 0; width: 100%; height: 100%; overflow: visible }
+.strands path { fill: none; vector-effect: non-scaling-stroke; transition: opacity 0.15s }
+.strand { stroke: var(--idea); stroke-width: var(--strand, 3px) }
+.crossing { stroke: var(--foreground); stroke-width: calc(var(--strand, 3px) * 2.4); stroke-linecap: round }
+.strands .faded { opacity: 0.15 }
+.examples { display: grid; grid-template-columns: 1fr 1fr; gap: 1.5rem; margin-top: 0.5rem }
+.example { margin: 0 }
+.example .letter { width: 1.25rem; height: 1.25rem; margin-block: 0.15rem; font-size: 0.7rem }
+.example figcaption { margin-top: 0.3rem; font-size: 0.85rem; text-align: center }
 
 /* Signing in */
 .sign-in { width: 100%; max-width: 24rem; margin-inline: auto }

@@ -118,6 +118,9 @@ test "a writer ranks the ideas, locks them in, and later widens their range" wit
     tab.type("Least disagreement", "3")
     tab.type("Most disagreement", "9")
     expect tab.is_visible("3–10 of 10 pairs")
+    expect tab.texts(css("figcaption")) == ["At least: 3 crossings", "At most: 10 crossings"]
+    expect letters_in(tab, ".example") == "CAEBD" + "ABCED" + "CAEBD" + "DBEAC"
+    expect tab.count(css(".crossing")) == 13
     tab.type("Why is your favorite the best? (optional)", "It has a body count.")
     tab.click("Writer")
     tab.click("Lock in my ranking")

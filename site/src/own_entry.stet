@@ -23,12 +23,7 @@ pub view OwnEntry(round_id: Str, brief: Brief, mine: Submission) {
     if not mine.defense.is_blank() { <blockquote>{mine.defense}</blockquote> }
     if mine.craft is :observer { return }
     if @is_widening {
-      <WidenForm
-        round_id={round_id}
-        range={mine.range}
-        pairs={@pairs}
-        on.close={@is_widening = false}
-      />
+      <WidenForm round_id={round_id} mine={mine} pairs={@pairs} on.close={@is_widening = false}/>
     } else {
       <div class="row own-range">
         <p>
@@ -42,8 +37,8 @@ pub view OwnEntry(round_id: Str, brief: Brief, mine: Submission) {
   </aside>
 }
 
-view WidenForm(round_id: Str, range: Range, pairs: Int, on.close) {
-  var steps = steps_of(range, pairs)
+view WidenForm(round_id: Str, mine: Submission, pairs: Int, on.close) {
+  var steps = steps_of(mine.range, pairs)
 
   <form
     class="own-range"
@@ -52,7 +47,7 @@ view WidenForm(round_id: Str, range: Range, pairs: Int, on.close) {
       on.close()
     }
   >
-    <RangePicker steps={edit @steps} pairs={pairs}/>
+    <RangePicker steps={edit @steps} order={mine.order}/>
     <small class="muted">"A range can't be narrowed again, since an offer may rest on it."</small>
     <footer>
       <button class="primary">"Widen my range"</button>

@@ -79,7 +79,7 @@ pub view RankingForm(round: PostedRound, usual_craft: Craft?) {
           "{@ideas.size} ideas make {@pairs} pairs. On how many should a partner pick the other one?"
         </p>
       </hgroup>
-      <RangePicker steps={edit @steps} pairs={@pairs}/>
+      <RangePicker steps={edit @steps} order={@order}/>
       <CraftChoice usual={usual_craft}/>
       <button class="primary"><Icon name={icons.lock}/>"Lock in my ranking"</button>
     </div>
