@@ -3,7 +3,13 @@
 import calls
 import server/backend { Staff, User }
 import server/private_rows
-import ./state { Entry, Ranking, Round, State }
+import ./state { Entry, Person, Ranking, Round, State }
+
+// ## People
+
+pub fn own_person(db: State, user: User) -> Person {
+  db.people.get(user.id) else panic("every account is made with a Person")
+}
 
 // ## Rounds
 

@@ -1,16 +1,33 @@
 // Joining, signing in, and a user's own account.
-import calls
+import calls { Edit }
 import server/backend { Password, Session, User }
+import ../share/brief { Paragraph }
 import ../share/joining { anyone_may_join }
+import ./access
 import ./account_mail
 import ./roles { Role }
-import ./state { database, State }
+import ./state { database, Person, State }
 
 pub type UserName = state.UserName
 
-pub fn name_of(db: State, user_id: Str) -> Text { db.names.get(user_id) else "" }
+pub fn name_of(db: State, user_id: Str) -> Text { db.people.get(user_id)?.name else "" }
 
 export query my_name(user: User, db: State) -> Text { name_of(db, user.id) }
+
+// What the user says of themselves to those they're suggested to.
+pub data Profile { name: UserName, about: Paragraph }
+
+export query my_profile(user: User, db: State) -> Profile {
+  Person { name, about, .. } = access.own_person(db, user)
+  Profile { name, about }
+}
+
+export mutation edit_profile(user: User, edit db: State, change: Edit<Profile>) -> Profile {
+  saved = access.own_person(db, user)
+  edited = change.over(Profile { name: saved.name, about: saved.about })
+  db.people.put(user.id, Person { ..saved, name: edited.name, about: edited.about })
+  edited
+}
 
 export query is_director(user: User) -> Bool { user.role >= Role.director.rank() }
 export query is_admin(user: User) -> Bool { user.role >= Role.admin.rank() }
@@ -31,7 +48,7 @@ export mutation join(
   if not anyone_may_join { fail calls.forbidden("You need an invitation to join.") }
   account_mail.check_can_send()
   backend.sign_up_with_code(edit session, email, password, code, database, (draft, user) => {
-    draft.state.names.insert(user.id, name)
+    draft.state.people.insert(user.id, Person { name })
   })
 }
 

@@ -9,11 +9,14 @@ pub State is saved_state.Stored {
 
   fn rules(before: State, after: State, edit tx: saved_state.Tx) {
     // A new table won't compile until it's listed here.
-    State { names, rounds, entries: _, rankings: _ } = after
+    State { people, rounds, entries: _, rankings: _ } = after
     is_director = tx.role >= Role.director.rank()
 
-    only_own_name = names.all_changes(before.names, (member_id, _, _) => member_id == tx.user_id)
-    tx.guard_rule("only a director can set someone else's name", only_own_name or is_director)
+    only_own_profile = people.all_changes(before.people, (id, _, _) => id == tx.user_id)
+    tx.guard_rule(
+      "only a director can change someone else's profile",
+      only_own_profile or is_director,
+    )
 
     by_director = rounds.all_changes(before.rounds, (_, _, _) => is_director)
     kept_by_director = tx.keeps_rule("only a director can post or change a round", by_director)

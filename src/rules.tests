@@ -38,9 +38,10 @@ fn broken_rule(user_id: Str, make_edit: fn(edit State)) -> Text {
   if tx.broken_rule is some(rule) { "{rule.text()}" } else { "" }
 }
 
-test "only a director can set someone else's name" {
-  expect broken_rule(each("wes", "dee"), db => db.names.put("wes", "Wes")) == ""
-  expect broken_rule("ada", db => db.names.put("wes", "Wes")).contains("someone else's name")
+test "only a director can change someone else's profile" {
+  expect broken_rule(each("wes", "dee"), db => db.people.put("wes", Person { name: "Wes" })) == ""
+  expect broken_rule("ada", db => db.people.put("wes", Person { name: "Wes" }))
+    .contains("someone else's profile")
 }
 
 test "only a director can post or change a round" {

@@ -15,6 +15,9 @@ import ./roles { Role }
 pub type UserName = Text
   where not it.is_blank() and it.char_count() <= 100, "Enter a name of up to 100 characters."
 
+// What colleagues see of someone. `has_left` is set while their account is disabled.
+pub data Person { name: UserName, about: Paragraph = "", has_left: Bool = false }
+
 pub data Round { brief: Brief, author_id: Text, posted_at: Moment, is_open: Bool = true }
 
 // Someone's part in a round. It's saved along with their Ranking.
@@ -24,9 +27,8 @@ pub data Entry { craft: Craft, range: Range }
 pub data Ranking { order: Order, defense: Paragraph = "" }
 
 pub type State {
-  // By user id. Show these to others, and not email addresses.
-  pub names: store.Table<Text, UserName> = store.Table(),
-  pub rounds: store.Table<Text, Round> = store.Table(),  // by id, oldest first
+  pub people: store.Table<Text, Person> = store.Table(),  // by user id
+  pub rounds: store.Table<Text, Round> = store.Table(),   // by id, oldest first
 
   // These two are by round and person.
   pub entries: store.Table<(Text, Text), Entry> = store.Table(),

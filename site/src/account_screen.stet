@@ -1,21 +1,60 @@
 // A user's own account.
-import ../../src/account
+import editing { Draft }
+import widgets/toasts
+import ../../src/account { Profile }
 import ./layout { Field, Shell }
 
 view AccountScreen() at "/account" in Shell {
-  var is_changed = false
+  live profile = await Server.account.my_profile()
 
   <title>"Your account"</title>
   <h1>"Your account"</h1>
+  <div class="two-columns">
+    <ProfileForm key={1} profile={@profile}/>
+    <PasswordForm/>
+  </div>
+}
+
+view ProfileForm(profile: Profile) {
+  var draft = Draft.of(profile)
+
+  <form
+    class="card"
+    edits={edit @draft}
+    key={1}
+    on.submit={
+      await Server.account.edit_profile(form)
+      toasts.show("Your profile has been saved.", kind: :success)
+    }
+  >
+    <hgroup>
+      <h2>"Profile"</h2>
+      <p>"This is what people see when you're suggested to them."</p>
+    </hgroup>
+    <Field label="Name" value={edit @draft.name} required autocomplete="name"/>
+    <div>
+      <label>
+        "How you like to work"
+        <textarea
+          value={edit @draft.about}
+          placeholder="Mornings, paper first, no puns before lunch"
+        ></textarea>
+      </label>
+    </div>
+    <button class="primary">"Save profile"</button>
+  </form>
+}
+
+view PasswordForm() {
   <form
     class="card"
     on.submit={
-      @is_changed = false
       await Server.account.change_password(form)
       form.reset()
-      @is_changed = true
+      toasts.show("Your password has been changed.", kind: :success)
     }
   >
+    <h2>"Password"</h2>
     <Field
       label="Current password"
       name="old_password"
@@ -30,9 +69,6 @@ view AccountScreen() at "/account" in Shell {
       required
       autocomplete="new-password"
     />
-    <button class="primary">"Change password"</button>
-    <p role="status">
-      if @is_changed { "Your password has been changed." }
-    </p>
+    <button>"Change password"</button>
   </form>
 }
