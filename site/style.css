@@ -91,6 +91,19 @@ h2 { font-size: 1.45rem; line-height: 1.2 }
 .own-range p > small { display: block; color: var(--muted-foreground) }
 blockquote { white-space: pre-line; overflow-wrap: anywhere }
 
+/* Suggestions */
+.suggestions { display: grid; gap: 1rem; padding: 0; list-style: none }
+.suggestions > li { margin: 0 }
+.who { display: flex; align-items: start; gap: 0.75rem }
+.who > div { flex: 1; min-width: 0 }
+.who h3 { font-size: 1.3rem; line-height: 2.2rem }
+.gauge { display: grid; gap: 0.4rem }
+.gauge strong { color: var(--primary-text) }
+.cells { display: flex; gap: 3px }
+.cells span { flex: 1; height: 0.5rem; border-radius: 2px; background: var(--muted) }
+.cells .wanted { background: color-mix(in srgb, var(--primary-text) 22%, transparent) }
+.cells .here { background: var(--primary-text) }
+
 /* Braids. The rows are equally tall, so that each strand meets its idea. */
 .braid { display: grid; grid-template-columns: auto 1fr auto }
 .braid > div { position: relative }

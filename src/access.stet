@@ -3,7 +3,10 @@
 import calls
 import server/backend { Staff, User }
 import server/private_rows
-import ./state { Entry, Person, Ranking, Round, State }
+import ../share/disagreement
+import ../share/ranges { Range }
+import ./promises { are_matched, count_between, has_submitted }
+import ./state { Entry, Person, Ranking, Round, State, Team }
 
 // ## People
 
@@ -50,4 +53,72 @@ pub fn own_ranking(db: State, user: User, round_id: Str) -> Ranking? {
 
   stored = try db.rankings.get((round_id, user.id))
   stored.read(private_rows.read_as(user.id))
+}
+
+// ## Matches
+
+// `count` is blurred, so that it can't give away the other's ranking.
+pub data Match { other_id: Text, team: Team, count: Range }
+
+// The two of them as a team, if one is a writer and the other an art director.
+pub fn team_with(db: State, user: User, round_id: Str, other_id: Str) -> Team? {
+  mine = try db.entries.get((round_id, user.id))
+  theirs = try db.entries.get((round_id, other_id))
+  match (mine.craft, theirs.craft) {
+    (:writer, :art_director) => Team { writer: user.id, art_director: other_id }
+    (:art_director, :writer) => Team { writer: other_id, art_director: user.id }
+    else => none
+  }
+}
+
+// This reads the other person's ranking, and lets out only the blurred count.
+pub fn match_with(db: State, user: User, round_id: Str, other_id: Str) -> Match? {
+  claim (result is not none)
+    == (db.rounds.row(round_id) is not none and are_matched(db, round_id, user.id, other_id))
+  claim if result is some(found) {
+    found.other_id == other_id
+      and found.team == team_with(db, user, round_id, other_id)
+      and db.rounds.row(round_id) is some(posted)
+      and count_between(db, round_id, found.team.writer, found.team.art_director) is some(exact)
+      and found.count == ranges.blurred(exact, posted.brief.pair_count())
+  }
+
+  pairs = (try db.rounds.get(round_id)).brief.pair_count()
+  team = try team_with(db, user, round_id, other_id)
+  count = disagreement.count(
+    try order_of(db, round_id, team.writer),
+    try order_of(db, round_id, team.art_director),
+  )
+
+  mine = try db.entries.get((round_id, user.id))
+  theirs = try db.entries.get((round_id, other_id))
+  if not (mine.range.has(count) and theirs.range.has(count)) { return none }
+  Match { other_id, team, count: ranges.blurred(count, pairs) }
+}
+
+fn order_of(db: State, round_id: Str, person_id: Str) -> disagreement.Order? {
+  stored = try db.rankings.get((round_id, person_id))
+  stored.read(private_rows.read_as(person_id))?.order
+}
+
+pub fn matches(db: State, user: User, round_id: Str) -> List<Match> {
+  claim every found in result { are_matched(db, round_id, user.id, found.other_id) }
+  claim every other_id: Text {
+    if db.rounds.row(round_id) is not none and are_matched(db, round_id, user.id, other_id) {
+      any found in result { found.other_id == other_id }
+    }
+  }
+
+  // Nobody sees a match before submitting their own ranking, and nobody is matched with themselves.
+  claim has_submitted(db, round_id, user.id) or result.is_empty()
+  claim every found in result { found.other_id != user.id }
+
+  keys = db.entries.all().under(round_id).keys()
+  prove every other_id: Text {
+    if db.entries.row((round_id, other_id)) is not none {
+      any key in keys { key.1 == other_id }
+    }
+  }
+
+  keys.filter_map(key => match_with(db, user, round_id, key.1))
 }

@@ -18,7 +18,11 @@ import ./routes
 import ./state { database }
 
 // Only these can look inside a saved ranking, and each one in access.stet claims when it does.
-claim never uses private_rows.read_as except [access.own_ranking, state.State.rules]
+claim never uses private_rows.read_as except [
+  access.own_ranking,
+  access.match_with,
+  state.State.rules,
+]
 
 fn main() {
   system.private_file_modes()  // so that this machine's other users can't read what it saves

@@ -26,6 +26,9 @@ pub data Entry { craft: Craft, range: Range }
 // `defense` is what they have to say for their favorite.
 pub data Ranking { order: Order, defense: Paragraph = "" }
 
+// A writer and an art director, by their ids.
+pub data Team { writer: Text, art_director: Text }
+
 pub type State {
   pub people: store.Table<Text, Person> = store.Table(),  // by user id
   pub rounds: store.Table<Text, Round> = store.Table(),   // by id, oldest first

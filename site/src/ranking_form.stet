@@ -1,5 +1,6 @@
 // Where someone puts a round's ideas in order, chooses a range, and locks them in.
 import calls
+import fnv
 import icons { Icon }
 import random
 import extra/sortable { Sortable }
@@ -12,13 +13,13 @@ import ../../src/rounds { PostedRound }
 import ./ideas { IdeaText, letter }
 import ./range_picker { RangePicker, Steps }
 
-pub view RankingForm(round: PostedRound, usual_craft: Craft?) {
+pub view RankingForm(round: PostedRound, name: Str, usual_craft: Craft?) {
   live ideas = round.brief.ideas
   live pairs = round.brief.pair_count()
   live decision = calls.deciding_on(round.brief)
 
   // The ideas start shuffled, so that the order they were posted in doesn't sway everyone one way.
-  var arranged_ids = shuffled_ids(round.brief.ideas)
+  var arranged_ids = shuffled_ids(round.brief.ideas, "{name} {round.id}")
   var steps = middling(round.brief.pair_count())
   live order = order_from(@arranged_ids, @ideas)
 
@@ -98,8 +99,9 @@ view CraftChoice(usual: Craft?) {
   </fieldset>
 }
 
-fn shuffled_ids(ideas: [Idea]) -> List<Int> {
-  var ids = ideas.map(idea => idea.id), rng = random.new(u64(Random.below(1 << 50)))
+// The same seed gives the same order, so a reload doesn't deal the ideas afresh.
+fn shuffled_ids(ideas: [Idea], seed: Str) -> List<Int> {
+  var ids = ideas.map(idea => idea.id), rng = random.new(fnv.hash_64(seed))
   rng.shuffle(edit ids)
   ids
 }

@@ -6,15 +6,19 @@ import widgets/relative_time { RelativeTime }
 import ../../src/account
 import ../../src/entries
 import ../../src/rounds { PostedRound }
+import ../../src/suggestions
 import ./ideas { IdeaList }
 import ./layout { Shell }
 import ./own_entry { OwnEntry }
 import ./ranking_form { RankingForm }
+import ./suggestion_list { SuggestionList }
 
 view RoundScreen(id: Text) at "/rounds/{id}" in Shell {
   live round = await Server.rounds.one(id)
   live mine = await Server.entries.mine(id)
+  live suggested = await Server.suggestions.list(id)
   live usual_craft = await Server.entries.usual_craft()
+  live name = await Server.account.my_name()
   live is_director = await Server.account.is_director()
 
   <title>{@round.brief.title}</title>
@@ -27,9 +31,12 @@ view RoundScreen(id: Text) at "/rounds/{id}" in Shell {
   </header>
   if not @round.brief.background.is_blank() { <p class="lede">{@round.brief.background}</p> }
   if @mine is some(mine) {
-    <div class="two-columns"><OwnEntry round_id={id} brief={@round.brief} mine={mine}/></div>
+    <div class="two-columns">
+      <SuggestionList round={@round} mine={mine} suggested={@suggested}/>
+      <OwnEntry round_id={id} brief={@round.brief} mine={mine}/>
+    </div>
   } else if @round.is_open {
-    <RankingForm key={id} round={@round} usual_craft={@usual_craft}/>
+    <RankingForm key={id} round={@round} name={@name} usual_craft={@usual_craft}/>
   } else {
     <p class="alert">"This round closed before you ranked it, so it has no matches for you."</p>
     <IdeaList ideas={@round.brief.ideas}/>

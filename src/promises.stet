@@ -1,0 +1,35 @@
+// The brief's rules, in the form that claims compare the code with. None of this is ever run.
+import server/private_rows
+import ../share/disagreement
+import ./state { State }
+
+pub spec fn has_submitted(db: State, round_id: Str, person_id: Str) -> Bool {
+  db.entries.row((round_id, person_id)) is not none
+    and db.rankings.row((round_id, person_id)) is not none
+}
+
+// None unless both of them have submitted a ranking.
+pub spec fn count_between(db: State, round_id: Str, writer_id: Str, art_director_id: Str) -> Int? {
+  writers = try db.rankings.row((round_id, writer_id))
+  art_directors = try db.rankings.row((round_id, art_director_id))
+  disagreement.count(
+    (try writers.read(private_rows.read_as(writer_id))).order,
+    (try art_directors.read(private_rows.read_as(art_director_id))).order,
+  )
+}
+
+// One writer and one art director, whose disagreement is within both of their ranges.
+pub spec fn is_match(db: State, round_id: Str, writer_id: Str, art_director_id: Str) -> Bool {
+  db.entries.row((round_id, writer_id)) is some(writer)
+    and db.entries.row((round_id, art_director_id)) is some(art_director)
+    and writer.craft is :writer
+    and art_director.craft is :art_director
+    and count_between(db, round_id, writer_id, art_director_id) is some(count)
+    and writer.range.low <= count <= writer.range.high
+    and art_director.range.low <= count <= art_director.range.high
+}
+
+// The same, whichever of the two is the writer.
+pub spec fn are_matched(db: State, round_id: Str, one_id: Str, other_id: Str) -> Bool {
+  is_match(db, round_id, one_id, other_id) or is_match(db, round_id, other_id, one_id)
+}
