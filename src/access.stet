@@ -6,7 +6,7 @@ import server/private_rows
 import ../share/disagreement
 import ../share/ranges { Range }
 import ./promises { are_matched, count_between, has_submitted }
-import ./state { Entry, Person, Ranking, Round, State, Team }
+import ./state { Entry, Person, Ranking, Round, State, Team, TeamKey, Trial }
 
 // ## People
 
@@ -121,4 +121,77 @@ pub fn matches(db: State, user: User, round_id: Str) -> List<Match> {
   }
 
   keys.filter_map(key => match_with(db, user, round_id, key.1))
+}
+
+// ## Trials
+// A trial is always found by who the caller is and who the other person is, so there's no way to
+// ask for someone else's.
+
+pub fn trial_with(db: State, user: User, round_id: Str, other_id: Str) -> (TeamKey, Trial)? {
+  key = (try team_with(db, user, round_id, other_id)).key(round_id)
+  (key, try db.trials.get(key))
+}
+
+// Returns why these two can't start a trial just now, or none if they can.
+pub fn start_refusal(db: State, user: User, round_id: Str, other_id: Str) -> Text? {
+  other = db.people.get(other_id) else return "They've left the agency."
+  if other.has_left { return "{other.name} has left the agency." }
+  if db.trial_count(round_id, user.id) > 0 { return "You're already in a trial from this round." }
+  if db.trial_count(round_id, other_id) > 0 {
+    return "{other.name} is in a trial with someone else."
+  }
+
+  none
+}
+
+// Returns why the user can't offer this match a trial, or none if they can. The list of suggestions
+// asks this too, so the page offers only what the server would allow.
+pub fn offer_refusal(db: State, user: User, round_id: Str, found: Match) -> Text? {
+  if db.trials.get(found.team.key(round_id)) is some(trial)
+      and reoffer_rules(trial.stage, is_mine: trial.proposer_id == user.id) is some(reason) {
+    return "{reason}"
+  }
+
+  start_refusal(db, user, round_id, found.other_id)
+}
+
+table reoffer_rules(stage: state.Stage, is_mine: Bool) -> Str? {
+  :offered  | true  => "You've already made them an offer."
+  :offered  | false => "They've just made you an offer. Answer that one."
+  :declined | true  => "They passed on your offer, so the next move is theirs."
+  :declined | false => none
+  :agreed   | _     => "You're already partners."
+  :ended    | _     => none
+}
+
+// Returns an offer that's still waiting, which the user made if `is_mine`, or else was made to
+// them.
+pub fn waiting_offer(
+  db: State,
+  user: User,
+  round_id: Str,
+  other_id: Str,
+  is_mine: Bool,
+) -> (TeamKey, Trial) {
+  (key, trial) = trial_with(db, user, round_id, other_id)
+    else fail calls.not_found("There's no offer. It may have been taken back.")
+  if trial.stage is not :offered {
+    fail calls.forbidden("That offer has already been answered.")
+  }
+
+  if is_mine != (trial.proposer_id == user.id) {
+    fail calls.forbidden(
+      if is_mine { "That isn't your offer." } else { "You can't answer your own offer." }
+    )
+  }
+
+  (key, trial)
+}
+
+pub fn agreed_trial(db: State, user: User, round_id: Str, other_id: Str) -> (TeamKey, Trial) {
+  if trial_with(db, user, round_id, other_id) is some((key, trial)) and trial.stage is :agreed {
+    return (key, trial)
+  }
+
+  fail calls.not_found("You aren't in a trial together. If you were, it has ended.")
 }

@@ -2,13 +2,15 @@ import calls { Seen }
 import server/access_test { Customer }
 import server/scenarios { anonymous }
 import server/two_worlds
+import ../share/crafts { Craft }
 import ../share/ranges { Range }
 import ./account { joined, signed_in }
-import ./agency { oat_milk }
+import ./agency { Colleague, hire, oat_milk, pair_up, post_round }
 import ./entries { Submission }
 import ./main { play }
 import ./people { invited }
 import ./rounds
+import ./trials
 
 // This fails if a user can see or change what's another's, or use what's only for staff. It finds
 // each export by itself, so list here whatever is meant to be shared.
@@ -47,26 +49,43 @@ const only_for_admins = """
 // This is called for each of two users, on one server. If the test can't make an export work, it
 // prints a line to add here, and a release waits for that.
 fn set_up_users(name: Str) -> Customer {
-  (user, signed_out, admin) = (joined(name), joined("old-{name}"), signed_in("admin"))
+  (user, signed_out, admin) = (hire(name), joined("old-{name}"), signed_in("admin"))
   expect signed_out.post("/_calls/sign_out", "").status() == 204
-  ((clerk, _), (leaver, leaver_id)) =
-    (invited("clerk-{name}", :director), invited("left-{name}", :director))
-  round = admin.send(Server.rounds.post(oat_milk()))
-  range = Range { low: 2, high: 5 }
-  submission = Submission { craft: :writer, order: [0, 1, 2, 3, 4], range, defense: "Ask {name}" }
-  for member in [copy user, copy leaver] {
-    member.send(Server.entries.submit(round, Seen.of(oat_milk()), submission))
-  }
+  (director, leaver) = (hire("director-{name}", :director), hire("left-{name}", :director))
+  round = post_round(director)
+  submit_as(user, round, :writer, name)
+  submit_as(leaver, round, :art_director, name)
+  user.client.send(Server.entries.widen(round, Range { low: 0, high: 6 }))
 
-  user.send(Server.entries.widen(round, Range { low: 2, high: 6 }))
+  partner = hire("partner-{name}")
+  submit_as(partner, round, :art_director, name)
+  try_every_answer(round, user, partner)
   Customer {
-    people: [user],
-    staff: [copy admin, copy clerk],  // They may see every user's data.
+    people: [user.client, partner.client],
+    staff: [copy admin, copy director.client],
     staff_only: [
       "/_calls/people/*", "/_calls/rounds/post", "/_calls/rounds/reword", "/_calls/rounds/delete",
       "/_calls/rounds/set_open",
     ],
-    refused: [(signed_out, "/_calls/account/my_name"), (clerk, only_for_admins)],
-    leavers: [(leaver, admin.new_call(Server.people.set_disabled(leaver_id, true)))],
+    refused: [(signed_out, "/_calls/account/my_name"), (director.client, only_for_admins)],
+    leavers: [(leaver.client, admin.new_call(Server.people.set_disabled(leaver.id, true)))],
   }
+}
+
+// The test knows a leak by the user's name, so that goes in the defense.
+fn submit_as(colleague: Colleague, round: Str, craft: Craft, name: Str) {
+  range = Range { low: 0, high: 5 }
+  submission = Submission { craft, order: [0, 1, 2, 3, 4], range, defense: "Ask {name}" }
+  colleague.client.send(Server.entries.submit(round, Seen.of(oat_milk()), submission))
+}
+
+// This leaves them in a trial.
+fn try_every_answer(round: Str, user: Colleague, partner: Colleague) {
+  user.offer(round, partner)
+  user.client.send(Server.trials.take_back(round, partner.id, user.sees(round, partner)))
+  partner.offer(round, user)
+  user.client.send(Server.trials.decline(round, partner.id, user.sees(round, partner)))
+  pair_up(round, user, partner)
+  user.end_trial(round, partner)
+  pair_up(round, partner, user)
 }

@@ -3,11 +3,14 @@ import calls { ExportCall, Seen }
 import server/scenarios { TestClient }
 import ../share/brief { Brief, Idea }
 import ../share/crafts { Craft }
+import ../share/projects { Project }
 import ../share/ranges { Range }
 import ./entries { Submission }
 import ./people { invited }
 import ./roles { Role }
 import ./rounds
+import ./suggestions { Suggestion }
+import ./trials { Terms }
 
 pub data Colleague { client: TestClient, id: Text }
 
@@ -59,4 +62,46 @@ pub fn entrant(
   colleague = hire(name)
   colleague.client.send(submitting(round, craft, letters, low, high))
   colleague
+}
+
+// A round in which Wes, a writer, and Ada, an art director, differ on A and B, A and C, and D and
+// E.
+pub fn matched_pair() -> (Text, Colleague, Colleague) {
+  round = post_round(hire("Dee", :director))
+  (
+    round,
+    entrant(round, "Wes", :writer, "ABCDE", 2, 6),
+    entrant(round, "Ada", :art_director, "BCAED", 3, 7),
+  )
+}
+
+pub fn posters() -> Project {
+  Project { title: "Three posters", plan: "Bus stops first.", weeks: 2 }
+}
+
+pub fn Colleague.view_of(self, round: Str, other: Colleague) -> Suggestion {
+  suggested = @client.send(Server.suggestions.list(round))
+  suggested.first_where(it => it.person_id == other.id) else panic("they aren't suggested")
+}
+
+// The offer or the trial, as this colleague's page would show it now.
+pub fn Colleague.sees(self, round: Str, other: Colleague) -> Seen<Terms> {
+  Seen.of(@view_of(round, other).terms else panic("there has been no offer"))
+}
+
+pub fn Colleague.offer(self, round: Str, other: Colleague) {
+  @client.send(Server.trials.offer(round, other.id, posters()))
+}
+
+pub fn Colleague.accept(self, round: Str, other: Colleague) {
+  @client.send(Server.trials.accept(round, other.id, @sees(round, other)))
+}
+
+pub fn Colleague.end_trial(self, round: Str, other: Colleague) {
+  @client.send(Server.trials.end(round, other.id, @sees(round, other)))
+}
+
+pub fn pair_up(round: Str, proposer: Colleague, other: Colleague) {
+  proposer.offer(round, other)
+  other.accept(round, proposer)
 }

@@ -9,7 +9,7 @@ pub State is saved_state.Stored {
 
   fn rules(before: State, after: State, edit tx: saved_state.Tx) {
     // A new table won't compile until it's listed here.
-    State { people, rounds, entries: _, rankings: _ } = after
+    State { people, rounds, entries: _, rankings: _, trials: _ } = after
     is_director = tx.role >= Role.director.rank()
 
     only_own_profile = people.all_changes(before.people, (id, _, _) => id == tx.user_id)
@@ -42,6 +42,24 @@ pub State is saved_state.Stored {
       entries_only_widen(before, after, tx.user_id),
     )
     proved require kept_entries
+
+    kept_matches = tx.keeps_rule(
+      "a trial joins a writer and an art director within both ranges",
+      trials_are_matches(before, after),
+    )
+    proved require kept_matches
+
+    kept_consent = tx.keeps_rule(
+      "one of the two offers a trial, and only the other accepts it",
+      trials_have_consent(before, after, tx.user_id),
+    )
+    proved require kept_consent
+
+    kept_one_partner = tx.keeps_rule(
+      "nobody has two partners at once in a round",
+      partners_are_single(before, after),
+    )
+    proved require kept_one_partner
   }
 }
 
@@ -78,5 +96,51 @@ fn entries_only_widen(before: State, after: State, user_id: Str) -> Bool {
     }
 
     key.1 == user_id and follows_on and entry.range.is_allowed(round.brief.pair_count())
+  })
+}
+
+// Rankings and crafts are locked and ranges only widen, so a match stays one.
+fn trials_are_matches(before: State, after: State) -> Bool {
+  after.trials.all_changes(before.trials, (key, old_trial, new_trial) => {
+    if old_trial is not none or new_trial is none { return true }
+    (round_id, writer_id, art_director_id) = key
+    writer = after.entries.get((round_id, writer_id)) else return false
+    art_director = after.entries.get((round_id, art_director_id)) else return false
+    count = disagreement.count(
+      saved_order(after, round_id, writer_id) else return false,
+      saved_order(after, round_id, art_director_id) else return false,
+    )
+
+    writer.craft is :writer
+      and art_director.craft is :art_director
+      and writer.range.has(count)
+      and art_director.range.has(count)
+  })
+}
+
+fn saved_order(db: State, round_id: Str, person_id: Str) -> Order? {
+  stored = try db.rankings.get((round_id, person_id))
+  stored.read(private_rows.read_as(person_id))?.order
+}
+
+fn trials_have_consent(before: State, after: State, user_id: Str) -> Bool {
+  after.trials.all_changes(before.trials, (key, old_trial, new_trial) => {
+    if user_id != key.1 and user_id != key.2 { return false }
+    trial = new_trial else return true
+    match trial.stage {
+      :offered => trial.proposer_id == user_id
+      :agreed => old_trial is some(offer)
+        and offer.stage is :offered
+        and offer.proposer_id != user_id
+        and offer.project == trial.project
+      :declined | :ended => true
+    }
+  })
+}
+
+fn partners_are_single(before: State, after: State) -> Bool {
+  after.trials.all_changes(before.trials, (key, _, trial) => {
+    trial?.stage != :agreed
+      or (after.trial_count(key.0, key.1) <= 1 and after.trial_count(key.0, key.2) <= 1)
   })
 }

@@ -1,14 +1,36 @@
 // These tests break each rule on purpose. The mutations never do, so nothing else would notice if a
 // rule were weakened or removed.
-import ./agency { oat_milk, order_of }
+import ./agency { oat_milk, order_of, posters }
 
-// Wes has ranked the open round "oats". The round "shut" is closed.
+// The round "shut" is closed. In "oats", Win and Abe are in a trial. Wes has made offers to Ada and
+// Abe, and Win has made one to Ada.
 fn sample_state() -> State {
   var sample = State {}
   sample.rounds.insert("oats", oats_round())
   sample.rounds.insert("shut", Round { ..oats_round(), is_open: false })
   enter(edit sample, "wes", :writer, "ABCDE", 2, 5)
+  enter(edit sample, "win", :writer, "CBADE")
+  enter(edit sample, "fussy", :art_director, "CBADE", 4, 5)
+  enter(edit sample, "far", :art_director, "DCBAE")
+  enter(edit sample, "obi", :observer, "CBADE")
+  for id in ["ada", "abe", "amy"] { enter(edit sample, id, :art_director, "CBADE") }
+  set_trial(edit sample, "wes", "ada", :offered)
+  set_trial(edit sample, "wes", "abe", :offered)
+  set_trial(edit sample, "win", "ada", :offered)
+  set_trial(edit sample, "win", "abe", :agreed)
   sample
+}
+
+// The writer is the one who offered.
+fn set_trial(
+  edit db: State,
+  writer: Str,
+  art_director: Str,
+  stage: Stage,
+  project: Project = posters(),
+) {
+  trial = Trial { proposer_id: writer, project, stage, since: Moment.epoch() }
+  db.trials.put(("oats", writer, art_director), trial)
 }
 
 fn enter(
@@ -85,4 +107,37 @@ test "an entry comes with a ranking, and then only its range widens" {
   expect broken_rule("wes", db => set_entry(edit db, "wes", :art_director, 2, 5)).contains(rule)
   expect broken_rule("wes", db => db.entries.remove(("oats", "wes"))).contains(rule)
   expect broken_rule("new", db => set_entry(edit db, "new", :writer, 2, 5)).contains(rule)
+}
+
+test "a trial joins a writer and an art director within both ranges" {
+  expect broken_rule("wes", db => set_trial(edit db, "wes", "amy", :offered)) == ""
+  (writer, other) = each(
+    ("wes", "fussy"),
+    ("wes", "far"),
+    ("wes", "win"),
+    ("wes", "obi"),
+    ("wes", "new"),
+    ("amy", "ada"),
+  )
+  expect broken_rule(writer, db => set_trial(edit db, writer, other, :offered))
+    .contains("both ranges")
+}
+
+test "one of the two offers a trial, and only the other accepts it" {
+  rule = "only the other accepts"
+  longer = Project { ..posters(), weeks: 9 }
+  expect broken_rule("ada", db => set_trial(edit db, "wes", "ada", :agreed)) == ""
+  expect broken_rule(each("wes", "dee"), db => set_trial(edit db, "wes", "ada", :agreed))
+    .contains(rule)
+  expect broken_rule("ada", db => set_trial(edit db, "wes", "ada", :agreed, longer)).contains(rule)
+  expect broken_rule("amy", db => set_trial(edit db, "wes", "amy", each(:offered, :agreed)))
+    .contains(rule)
+  expect broken_rule("dee", db => db.trials.remove(("oats", "win", "abe"))).contains(rule)
+}
+
+test "nobody has two partners at once in a round" {
+  expect broken_rule("ada", db => set_trial(edit db, "win", "ada", :agreed))
+    .contains("two partners")
+  expect broken_rule("abe", db => set_trial(edit db, "wes", "abe", :agreed))
+    .contains("two partners")
 }

@@ -9,6 +9,7 @@ import server/store
 import ../share/brief { Brief, Paragraph }
 import ../share/crafts { Craft }
 import ../share/disagreement { Order }
+import ../share/projects { Project }
 import ../share/ranges { Range }
 import ./roles { Role }
 
@@ -29,6 +30,27 @@ pub data Ranking { order: Order, defense: Paragraph = "" }
 // A writer and an art director, by their ids.
 pub data Team { writer: Text, art_director: Text }
 
+// The round, the writer and the art director.
+pub type TeamKey = (Text, Text, Text)
+
+pub fn Team.key(self, round_id: Str) -> TeamKey { (round_id, @writer, @art_director) }
+
+pub type Stage = offered | declined | agreed | ended
+
+// A team's latest offer, and what came of it. `since` is when it reached its stage.
+pub data Trial { proposer_id: Text, project: Project, stage: Stage, since: Moment }
+
+// `agreed` finds the trial that someone is in, by round and person.
+pub data TrialIndexes { agreed: store.Index<(Text, Text)> }
+
+pub TrialIndexes is store.Indexes<TeamKey, Trial> {
+  fn add_keys(edit self, key: TeamKey, trial: Trial) {
+    if trial.stage is not :agreed { return }
+    @agreed.add((key.0, key.1))
+    @agreed.add((key.0, key.2))
+  }
+}
+
 pub type State {
   pub people: store.Table<Text, Person> = store.Table(),  // by user id
   pub rounds: store.Table<Text, Round> = store.Table(),   // by id, oldest first
@@ -36,6 +58,12 @@ pub type State {
   // These two are by round and person.
   pub entries: store.Table<(Text, Text), Entry> = store.Table(),
   pub rankings: store.Table<(Text, Text), Private<Ranking>> = store.Table(),
+
+  pub trials: store.Table<TeamKey, Trial, store.InMemory, TrialIndexes> = store.Table(),
+}
+
+pub fn State.trial_count(self, round_id: Str, person_id: Str) -> Int {
+  @trials.count_by(it => it.agreed, (round_id, person_id))
 }
 
 pub State is store.Tables

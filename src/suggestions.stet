@@ -2,29 +2,71 @@
 import server/backend { User }
 import ../share/ranges { Range }
 import ./access { Match }
-import ./state { State }
+import ./state { Stage, State }
+import ./trials { Terms, terms_of }
 
-// `count` is how many pairs the two put in opposite order, blurred at the extremes.
-pub data Suggestion { key person_id: Text, name: Text, about: Text, count: Range }
+// How things stand between the user and someone who is suggested to them.
+pub type Standing =
+  | untried
+  | you_offered
+  | they_offered
+  | you_declined
+  | they_declined
+  | partners
+  | ended
+
+// `count` is how many pairs the two put in opposite order, blurred at the extremes. `hindrance` is
+// why they couldn't start a trial just now.
+pub data Suggestion {
+  key person_id: Text,
+  name: Text,
+  about: Text,
+  count: Range,
+  standing: Standing,
+  terms: Terms?,
+  hindrance: Text?,
+  may_offer: Bool,
+}
 
 // Those nearest the middle of the user's range come first. It's empty until the user has ranked.
 export query list(user: User, db: State, round_id: Text) -> List<Suggestion> {
   mine = access.own_entry(db, user, round_id) else return []
-  found = access.matches(db, user, round_id).filter_map(match_found => suggest(db, match_found))
+  found = access.matches(db, user, round_id).filter_map(it => suggest(db, user, round_id, it))
   found.sorted_by(
     suggestion => (distance_between(suggestion.count, mine.range), suggestion.name[..])
   )
 }
 
-fn suggest(db: State, found: Match) -> Suggestion? {
+fn suggest(db: State, user: User, round_id: Str, found: Match) -> Suggestion? {
   person = try db.people.get(found.other_id)
-  if person.has_left { return none }
+  trial = access.trial_with(db, user, round_id, found.other_id)?.1
+  standing = if trial is some(it) {
+    standing_at(it.stage, is_mine: it.proposer_id == user.id)
+  } else {
+    Standing.untried
+  }
+
+  // A partner who has left stays on the list, or there would be no way to end the trial.
+  if person.has_left and standing is not :partners { return none }
   Suggestion {
     person_id: found.other_id,
     name: person.name,
     about: person.about,
     count: found.count,
+    standing,
+    terms: trial.map(terms_of),
+    hindrance: access.start_refusal(db, user, round_id, found.other_id),
+    may_offer: access.offer_refusal(db, user, round_id, found) is none,
   }
+}
+
+table standing_at(stage: Stage, is_mine: Bool) -> Standing {
+  :offered  | true  => :you_offered
+  :offered  | false => :they_offered
+  :declined | true  => :they_declined
+  :declined | false => :you_declined
+  :agreed   | _     => :partners
+  :ended    | _     => :ended
 }
 
 // This is twice the distance between their middles, which keeps it whole.

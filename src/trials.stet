@@ -1,0 +1,91 @@
+// Offering a trial project to a suggested partner, answering an offer, and ending a trial.
+import calls { Seen }
+import server/backend { Tx, User }
+import ../share/projects { Project }
+import ./access
+import ./state { Stage, State, Trial }
+
+// An offer or a trial as someone saw it. Each decision passes this back, so that it can't land on
+// another that has taken its place.
+pub data Terms { project: Project, since: Moment }
+
+pub fn terms_of(trial: Trial) -> Terms { Terms { project: trial.project, since: trial.since } }
+
+fn moved_to(trial: Trial, stage: Stage, now: Moment) -> Trial {
+  Trial { ..trial, stage, since: now }
+}
+
+export mutation offer(
+  user: User,
+  edit db: State,
+  edit tx: Tx,
+  round_id: Text,
+  other_id: Text,
+  project: Project,
+) {
+  found = access.match_with(db, user, round_id, other_id) else fail calls.not_found(
+    "You can only offer a trial to someone who has been suggested to you."
+  )
+  if access.offer_refusal(db, user, round_id, found) is some(reason) {
+    fail calls.forbidden("{reason}")
+  }
+
+  trial = Trial { proposer_id: user.id, project, stage: :offered, since: tx.now }
+  db.trials.put(found.team.key(round_id), trial)
+}
+
+export mutation take_back(
+  user: User,
+  edit db: State,
+  round_id: Text,
+  other_id: Text,
+  seen: Seen<Terms>,
+) {
+  (key, trial) = access.waiting_offer(db, user, round_id, other_id, is_mine: true)
+  seen.check_unchanged(terms_of(trial))
+  db.trials.remove(key)
+}
+
+export mutation accept(
+  user: User,
+  edit db: State,
+  edit tx: Tx,
+  round_id: Text,
+  other_id: Text,
+  seen: Seen<Terms>,
+) {
+  (key, trial) = access.waiting_offer(db, user, round_id, other_id, is_mine: false)
+  seen.check_unchanged(terms_of(trial))
+  if access.start_refusal(db, user, round_id, other_id) is some(reason) {
+    fail calls.forbidden("{reason}")
+  }
+
+  db.trials.put(key, moved_to(trial, :agreed, tx.now))
+}
+
+export mutation decline(
+  user: User,
+  edit db: State,
+  edit tx: Tx,
+  round_id: Text,
+  other_id: Text,
+  seen: Seen<Terms>,
+) {
+  (key, trial) = access.waiting_offer(db, user, round_id, other_id, is_mine: false)
+  seen.check_unchanged(terms_of(trial))
+  db.trials.put(key, moved_to(trial, :declined, tx.now))
+}
+
+// Either partner can do this alone.
+export mutation end(
+  user: User,
+  edit db: State,
+  edit tx: Tx,
+  round_id: Text,
+  other_id: Text,
+  seen: Seen<Terms>,
+) {
+  (key, trial) = access.agreed_trial(db, user, round_id, other_id)
+  seen.check_unchanged(terms_of(trial))
+  db.trials.put(key, moved_to(trial, :ended, tx.now))
+}

@@ -1,0 +1,159 @@
+import tasks
+import server/scenarios
+import ./account { signed_in }
+import ./agency { entrant, hire, matched_pair, pair_up, posters }
+import ./main { play }
+import ./people
+
+with scenarios
+
+test "an offer becomes a trial only when the other person accepts it" {
+  play(() => {
+    (round, wes, ada) = matched_pair()
+    wes.offer(round, ada)
+    expect wes.accept(round, ada) fails e and e.message == "You can't answer your own offer."
+    expect wes.view_of(round, ada).standing is :you_offered
+    expect ada.view_of(round, wes).standing is :they_offered
+
+    seen = ada.sees(round, wes)
+    expect ada.client.send(Server.trials.take_back(round, wes.id, seen)) fails e
+      and e.kind is :forbidden
+    win = entrant(round, "Win", :writer, "ABCDE")
+    expect win.client.send(Server.trials.accept(round, each(ada.id, wes.id), seen)) fails e
+      and e.kind is :not_found
+
+    ada.accept(round, wes)
+    expect wes.view_of(round, ada).standing is :partners
+    expect wes.client.send(Server.trials.take_back(round, ada.id, seen)) fails e
+      and e.message == "That offer has already been answered."
+  })
+}
+
+test "a trial can't be offered to anyone who isn't a match, or before ranking" {
+  play(() => {
+    (round, wes, ada) = matched_pair()
+    unmatched = [
+      entrant(round, "Far", :art_director, "EDCBA"),
+      entrant(round, "Fussy", :art_director, "BCAED", 4, 6),
+      entrant(round, "Win", :writer, "BCAED"),
+      entrant(round, "Obi", :observer, "BCAED"),
+      hire("New"),
+      copy wes,
+    ]
+
+    for other in unmatched {
+      expect wes.offer(round, other) fails e and e.message.contains("has been suggested to you")
+      expect other.offer(round, wes) fails e and e.message.contains("has been suggested to you")
+    }
+
+    expect ada.offer("no-such-round", wes) fails e and e.kind is :not_found
+  })
+}
+
+test "after a no, only the person who said it can make the next offer" {
+  play(() => {
+    (round, wes, ada) = matched_pair()
+    wes.offer(round, ada)
+    ada.client.send(Server.trials.decline(round, wes.id, ada.sees(round, wes)))
+    expect ada.accept(round, wes) fails e and e.kind is :forbidden
+    expect wes.client.send(Server.trials.take_back(round, ada.id, wes.sees(round, ada))) fails _
+    expect wes.offer(round, ada) fails e and e.message.contains("the next move is theirs")
+    expect not wes.view_of(round, ada).may_offer and ada.view_of(round, wes).may_offer
+    pair_up(round, ada, wes)
+  })
+}
+
+test "an offer that has been swapped for another isn't accepted unread" {
+  play(() => {
+    (round, wes, ada) = matched_pair()
+    wes.offer(round, ada)
+    seen = ada.sees(round, wes)
+    wes.client.send(Server.trials.take_back(round, ada.id, seen))
+    expect ada.client.send(Server.trials.accept(round, wes.id, seen)) fails e
+      and e.message.contains("taken back")
+    wes.client.send(Server.trials.offer(round, ada.id, Project { ..posters(), weeks: 12 }))
+    expect ada.client.send(Server.trials.accept(round, wes.id, seen)) fails e
+      and e.code == "changed_elsewhere"
+  })
+}
+
+test "other offers wait while someone is in a trial, and can be accepted once it ends" {
+  play(() => {
+    (round, wes, ada) = matched_pair()
+    (abe, amy) =
+      (entrant(round, "Abe", :art_director, "BCAED"), entrant(round, "Amy", :art_director, "BCAED"))
+    abe.offer(round, wes)
+    pair_up(round, wes, ada)
+    expect wes.accept(round, abe) fails e
+      and e.message == "You're already in a trial from this round."
+    expect wes.offer(round, amy) fails e
+      and e.message == "You're already in a trial from this round."
+    expect amy.offer(round, wes) fails e and e.message == "Wes is in a trial with someone else."
+    expect abe.end_trial(round, wes) fails e and e.kind is :not_found
+
+    ada.end_trial(round, wes)
+    wes.accept(round, abe)
+  })
+}
+
+test "three art directors accept one writer's offers at once, and just one gets the trial" {
+  play(() => {
+    (round, wes, ada) = matched_pair()
+    rivals = [
+      ada,
+      entrant(round, "Abe", :art_director, "BCAED"),
+      entrant(round, "Amy", :art_director, "BCAED"),
+    ]
+    for rival in rivals { wes.offer(round, rival) }
+    answers = rivals.map(rival => Server.trials.accept(round, wes.id, rival.sees(round, wes)))
+    simulate(only: [], () => {
+      replies = tasks.map_index(3, i => rivals[i].client.post_call(answers[i]))
+      expect replies.map(reply => Int(reply.status())).sorted() == [200, 403, 403]
+      expect rivals.count(rival => wes.view_of(round, rival).standing is :partners) == 1
+    })
+  })
+}
+
+test "if two people offer at once, one is told to answer the other" {
+  play(() => {
+    (round, wes, ada) = matched_pair()
+    both = [wes, ada]
+    simulate(only: [], () => {
+      replies = tasks.map_index(
+        2,
+        i => both[i].client.post_call(Server.trials.offer(round, both[1 - i].id, posters())),
+      )
+      expect replies.count(reply => reply.status() == 200) == 1
+      expect replies.count(reply => reply.contains("Answer that one")) == 1
+    })
+  })
+}
+
+test "an acceptance is saved once, even if the server crashes or its disk fails" {
+  play(() => {
+    (round, wes, ada) = matched_pair()
+    wes.offer(round, ada)
+    accepting = Server.trials.accept(round, wes.id, ada.sees(round, wes))
+    same_call = ada.client.with_header("idempotency-key", "yes")
+    _ = simulate(() => same_call.post_call(accepting))
+    same_call.send(accepting)
+    expect wes.view_of(round, ada).standing is :partners
+  })
+}
+
+test "a leaver's offer can't be accepted, but a trial with them can be ended" {
+  play(() => {
+    (round, wes, ada) = matched_pair()
+    abe = entrant(round, "Abe", :art_director, "BCAED")
+    abe.offer(round, wes)
+    seen = wes.sees(round, abe)
+    pair_up(round, wes, ada)
+    for id in [ada.id, abe.id] {
+      signed_in("admin").send(Server.people.set_disabled(id, true))
+    }
+
+    wes.end_trial(round, ada)
+    expect wes.client.send(Server.trials.accept(round, abe.id, seen)) fails e
+      and e.message == "Abe has left the agency."
+  })
+}
