@@ -40,7 +40,8 @@ Matching:
 ## Other rules that a user would notice
 - A round has 4 to 8 ideas with different headlines. Any director can manage any round.
 - Each person's ideas start in a shuffled order. They choose their craft afresh in each round.
-- Suggestions nearest the middle of my range come first. Someone who has left isn't suggested.
+- My partner is listed first, then offers to me, then those nearest the middle of my range.
+- Someone who has left isn't suggested.
 - Closing a round stops new rankings. Those who have ranked can still widen, offer and accept.
 - An offer names a project and 1 to 12 weeks. It can be taken back until it's answered.
 - After a no, only the person who said it can make the next offer between the two.

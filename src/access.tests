@@ -9,7 +9,6 @@ import ./agency { Colleague, hire, oat_milk, pair_up, post_round }
 import ./entries { Submission }
 import ./main { play }
 import ./people { invited }
-import ./rounds
 import ./trials
 
 // This fails if a user can see or change what's another's, or use what's only for staff. It finds

@@ -28,12 +28,17 @@ pub data Suggestion {
   may_offer: Bool,
 }
 
-// Those nearest the middle of the user's range come first. It's empty until the user has ranked.
+// A partner comes first, then offers to answer, and then those nearest the middle of the user's
+// range. It's empty until the user has ranked.
 export query list(user: User, db: State, round_id: Text) -> List<Suggestion> {
   mine = access.own_entry(db, user, round_id) else return []
   found = access.matches(db, user, round_id).filter_map(it => suggest(db, user, round_id, it))
   found.sorted_by(
-    suggestion => (distance_between(suggestion.count, mine.range), suggestion.name[..])
+    suggestion => (
+      urgency(suggestion.standing),
+      distance_between(suggestion.count, mine.range),
+      suggestion.name[..],
+    )
   )
 }
 
@@ -67,6 +72,12 @@ table standing_at(stage: Stage, is_mine: Bool) -> Standing {
   :declined | false => :you_declined
   :agreed   | _     => :partners
   :ended    | _     => :ended
+}
+
+table urgency(standing: Standing) -> Int {
+  :partners     => 0
+  :they_offered => 1
+  else          => 2
 }
 
 // This is twice the distance between their middles, which keeps it whole.

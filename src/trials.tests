@@ -1,5 +1,6 @@
 import tasks
-import server/scenarios
+import test_tabs { css }
+import server/scenarios { becomes_true, wait }
 import ./account { signed_in }
 import ./agency { entrant, hire, matched_pair, pair_up, posters }
 import ./main { play }
@@ -155,5 +156,68 @@ test "a leaver's offer can't be accepted, but a trial with them can be ended" {
     wes.end_trial(round, ada)
     expect wes.client.send(Server.trials.accept(round, abe.id, seen)) fails e
       and e.message == "Abe has left the agency."
+  })
+}
+
+// ## Through the page
+
+test "a writer offers a trial, and an art director reads it and accepts" with test_tabs {
+  play(() => {
+    (round, wes, ada) = matched_pair()
+    _ = entrant(round, "Al", :writer, "ABCED", 0, 10)
+    _ = entrant(round, "Bea", :writer, "ACBDE", 0, 10)
+    (his, hers) = (wes.client.open_tab("/rounds/{round}"), ada.client.open_tab("/rounds/{round}"))
+    expect hers.texts(css(".suggestion h3")) == ["Bea", "Wes"]
+    his.click("Offer Ada a trial")
+    his.type("Project", "Radio spot")
+    his.type("What you have in mind (optional)", "Thirty seconds of mooing.")
+    his.type("Weeks", "13")
+    his.click("Send the offer")
+    expect his.is_visible("A trial lasts from 1 to 12 weeks.")
+    his.type("Weeks", "3")
+    his.set_network(each(:ok, :lost_reply(1)))
+    his.click("Send the offer")
+    wait(45s)
+    expect his.is_visible("Offer sent") and not his.is_visible("Send the offer")
+
+    expect hers.texts(css(".suggestion h3")) == ["Wes", "Bea"]
+    expect hers.texts(css(".project p")) == ["Radio spot, for 3 weeks", "Thirty seconds of mooing."]
+    hers.click("Accept Wes's offer")
+    expect becomes_true(15s, () => his.is_visible("Your partner"))
+    hers.visit("/rounds/{round}")
+    expect hers.is_visible("You're already in a trial from this round.")
+    expect not hers.is_visible("Offer Bea a trial")
+  })
+}
+
+test "an offer is taken back, or passed on" with test_tabs {
+  play(() => {
+    (round, wes, ada) = matched_pair()
+    wes.offer(round, ada)
+    his = wes.client.open_tab("/rounds/{round}")
+    his.click("Take back your offer to Ada")
+    expect his.is_visible("Offer Ada a trial")
+
+    wes.offer(round, ada)
+    hers = ada.client.open_tab("/rounds/{round}")
+    hers.click("Pass on Wes's offer")
+    expect hers.is_visible("You passed") and hers.is_visible("Offer Wes a trial")
+    expect becomes_true(15s, () => his.is_visible("They passed"))
+      and not his.is_visible("Offer Ada a trial")
+  })
+}
+
+test "of two who accept the same writer, the slower is told why not" with test_tabs {
+  play(() => {
+    (round, wes, ada) = matched_pair()
+    abe = entrant(round, "Abe", :art_director, "BCAED")
+    wes.offer(round, ada)
+    wes.offer(round, abe)
+    slow = abe.client.open_tab("/rounds/{round}")
+    slow.set_network(:late_request(2s))
+    slow.click("Accept Wes's offer")
+    ada.accept(round, wes)
+    expect becomes_true(15s, () => slow.is_visible("On hold. Wes is in a trial with someone else."))
+    expect not slow.is_visible("Accept Wes's offer") and not slow.is_visible("Your partner")
   })
 }

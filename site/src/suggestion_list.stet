@@ -1,10 +1,10 @@
 // The people who are suggested as partners in a round.
-import avatar { Avatar }
 import ../../share/crafts { Craft }
 import ../../share/ranges { Range }
 import ../../src/entries { Submission }
 import ../../src/rounds { PostedRound }
 import ../../src/suggestions { Suggestion }
+import ./suggestion_card { SuggestionCard }
 
 pub view SuggestionList(round: PostedRound, mine: Submission, suggested: List<Suggestion>) {
   <div class="stack">
@@ -21,6 +21,7 @@ pub view SuggestionList(round: PostedRound, mine: Submission, suggested: List<Su
     <ul class="suggestions">
       for suggestion in suggested {
         <SuggestionCard
+          round_id={round.id}
           suggestion={suggestion}
           range={mine.range}
           pairs={round.brief.pair_count()}
@@ -48,29 +49,4 @@ fn advice(round: PostedRound, range: Range) -> Str {
     (false, true) => "The round has closed, but you can still widen your range."
     (false, false) => "The round has closed, but someone may still widen their range."
   }
-}
-
-view SuggestionCard(suggestion: Suggestion, range: Range, pairs: Int) {
-  <li class="card stack suggestion">
-    <div class="who">
-      <Avatar name={suggestion.name}/>
-      <div>
-        <h3>{suggestion.name}</h3>
-        if not suggestion.about.is_blank() { <p class="muted">{suggestion.about}</p> }
-      </div>
-    </div>
-    <Gauge count={suggestion.count} range={range} pairs={pairs}/>
-  </li>
-}
-
-// Has a cell for each possible count. The person's range is shaded, and this count is filled in.
-view Gauge(count: Range, range: Range, pairs: Int) {
-  <div class="gauge">
-    <p>"You differ on " <strong>{count.label()}</strong> " of {pairs} pairs"</p>
-    <div class="cells" aria-hidden="true">
-      for cell in 0..=pairs {
-        <span class.wanted={range.has(cell)} class.here={count.has(cell)}></span>
-      }
-    </div>
-  </div>
 }

@@ -1,0 +1,72 @@
+// One suggested partner, and how things stand with them.
+import avatar { Avatar }
+import ../../share/ranges { Range }
+import ../../src/suggestions { Standing, Suggestion }
+import ./offers { MyOffer, OfferDialog, ProjectSummary, TheirOffer }
+
+pub view SuggestionCard(round_id: Str, suggestion: Suggestion, range: Range, pairs: Int) {
+  var is_offering = false
+
+  <li
+    class="card stack suggestion"
+    class.current={suggestion.standing is :partners | :they_offered}
+  >
+    <div class="who">
+      <Avatar name={suggestion.name}/>
+      <div>
+        <h3>{suggestion.name}</h3>
+        if not suggestion.about.is_blank() { <p class="muted">{suggestion.about}</p> }
+      </div>
+      if badge(suggestion.standing) is some((words, tone)) {
+        <span class="badge {tone}">{words}</span>
+      }
+    </div>
+    <Gauge count={suggestion.count} range={range} pairs={pairs}/>
+    match (suggestion.standing, suggestion.terms) {
+      (:you_offered, some(terms)) => <MyOffer round_id={round_id} to={suggestion} terms={terms}/>
+      (:they_offered, some(terms)) => <TheirOffer
+        round_id={round_id}
+        from={suggestion}
+        terms={terms}
+      />
+      (:partners, some(terms)) => <ProjectSummary project={terms.project}/>
+      (:they_declined, _) => <p class="muted">
+        "They passed on your offer, so the next move is theirs."
+      </p>
+      else => if suggestion.may_offer {
+        <div class="row">
+          <button aria-label="Offer {suggestion.name} a trial" on.click={@is_offering = true}>
+            "Offer a trial"
+          </button>
+        </div>
+      } else {
+        <p class="muted">{suggestion.hindrance else ""}</p>
+      }
+    }
+    if @is_offering {
+      <OfferDialog round_id={round_id} to={suggestion} on.close={@is_offering = false}/>
+    }
+  </li>
+}
+
+table badge(standing: Standing) -> (Str, Literal)? {
+  :untried       => none
+  :you_offered   => ("Offer sent", "hue-1")
+  :they_offered  => ("Your move", "warning")
+  :you_declined  => ("You passed", "")
+  :they_declined => ("They passed", "")
+  :partners      => ("Your partner", "success")
+  :ended         => ("Trial ended", "")
+}
+
+// Has a cell for each possible count. The person's range is shaded, and this count is filled in.
+view Gauge(count: Range, range: Range, pairs: Int) {
+  <div class="gauge">
+    <p>"You differ on " <strong>{count.label()}</strong> " of {pairs} pairs"</p>
+    <div class="cells" aria-hidden="true">
+      for cell in 0..=pairs {
+        <span class.wanted={range.has(cell)} class.here={count.has(cell)}></span>
+      }
+    </div>
+  </div>
+}
