@@ -47,3 +47,4 @@ Matching:
 - After a no, only the person who said it can make the next offer between the two.
 - While I'm in a trial, my other offers in that round wait, and my suggestions can see that I'm taken.
 - A trial doesn't end by itself when its weeks are up. Either partner can end it at any time.
+- Ending a trial hides the partners' rankings from each other again.

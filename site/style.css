@@ -121,6 +121,39 @@ blockquote { white-space: pre-line; overflow-wrap: anywhere }
 .example .letter { width: 1.25rem; height: 1.25rem; margin-block: 0.15rem; font-size: 0.7rem }
 .example figcaption { margin-top: 0.3rem; font-size: 0.85rem; text-align: center }
 
+/* Partners */
+.back { display: inline-flex; align-items: center; gap: 0.4rem; justify-self: start }
+.comparison { --strand: 5px }
+.comparison .braid { grid-template-columns: minmax(0, 1fr) 30% minmax(0, 1fr) }
+.comparison .ends { margin: 0; padding: 0; list-style: none }
+.comparison .ends > li { margin: 0; padding-block: 0.6rem }
+.comparison .idea { align-items: center }
+.comparison .idea strong { display: block; line-height: 1.2 }
+.comparison .mine .idea { flex-direction: row-reverse; text-align: end }
+.sides { display: grid; grid-template-columns: 1fr 1fr; gap: 30%; padding-bottom: 1rem; border-bottom: 1px solid var(--border) }
+.statement { display: grid; align-content: start; gap: 0.5rem; min-width: 0 }
+.statement:first-child { justify-items: end; text-align: end }
+.statement:first-child .row { flex-direction: row-reverse }
+.statement h3 { font-size: 1.3rem }
+.statement p { font: italic 1.1rem/1.3 var(--font-heading); white-space: pre-line }
+.arguments { display: grid; gap: 0.75rem; padding: 0; list-style: none }
+.arguments > li { display: grid; grid-template-columns: 1fr auto 1fr; align-items: center; gap: 0.75rem; margin: 0 }
+.contender { align-items: center; height: 100%; padding: 0.6rem 0.75rem; border: 1px solid var(--border); border-radius: var(--radius); background: var(--card) }
+.contender strong { font-size: 1.05rem; line-height: 1.2 }
+.versus { color: var(--primary-text); font: italic 1.1rem var(--font-heading) }
+.dates { display: flex; gap: 2rem }
+.dates dt { color: var(--muted-foreground); font-size: 0.85rem }
+.dates dd { margin: 0 }
+@media (max-width: 40rem) {
+  .comparison { --strand: 3px; padding: 0.75rem }
+  .comparison .braid { grid-template-columns: minmax(0, 1fr) 18% minmax(0, 1fr) }
+  .sides { gap: 1.5rem }
+  :is(.comparison, .contender) .letter { width: 1.4rem; height: 1.4rem; font-size: 0.7rem }
+  .comparison .idea, .contender, .arguments > li { gap: 0.4rem }
+  .comparison .idea strong, .contender strong { font-size: 0.95rem }
+  .comparison .idea small { display: none }
+}
+
 /* Signing in */
 .sign-in { width: 100%; max-width: 24rem; margin-inline: auto }
 .signed-out { visibility: hidden }

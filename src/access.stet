@@ -5,7 +5,7 @@ import server/backend { Staff, User }
 import server/private_rows
 import ../share/disagreement
 import ../share/ranges { Range }
-import ./promises { are_matched, count_between, has_submitted }
+import ./promises { are_matched, are_partners, count_between, has_submitted }
 import ./state { Entry, Person, Ranking, Round, State, Team, TeamKey, Trial }
 
 // ## People
@@ -194,4 +194,17 @@ pub fn agreed_trial(db: State, user: User, round_id: Str, other_id: Str) -> (Tea
   }
 
   fail calls.not_found("You aren't in a trial together. If you were, it has ended.")
+}
+
+// This is the only way to another person's ranking.
+pub fn partners_ranking(db: State, user: User, round_id: Str, other_id: Str) -> Ranking {
+  claim if succeeds { are_partners(db, round_id, user.id, other_id) }
+  claim if succeeds {
+    db.rankings.row((round_id, other_id)) is some(stored)
+      and stored.read(private_rows.read_as(other_id)) == result
+  }
+
+  _ = agreed_trial(db, user, round_id, other_id)
+  stored = db.rankings.get((round_id, other_id)) else panic("a partner has ranked")
+  stored.read(private_rows.read_as(other_id)) else panic("a ranking is saved under its owner")
 }

@@ -21,6 +21,7 @@ import ./state { database }
 claim never uses private_rows.read_as except [
   access.own_ranking,
   access.match_with,
+  access.partners_ranking,
   state.State.rules,
 ]
 

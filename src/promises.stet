@@ -33,3 +33,8 @@ pub spec fn is_match(db: State, round_id: Str, writer_id: Str, art_director_id: 
 pub spec fn are_matched(db: State, round_id: Str, one_id: Str, other_id: Str) -> Bool {
   is_match(db, round_id, one_id, other_id) or is_match(db, round_id, other_id, one_id)
 }
+
+pub spec fn are_partners(db: State, round_id: Str, one_id: Str, other_id: Str) -> Bool {
+  db.trials.row((round_id, one_id, other_id))?.stage == :agreed
+    or db.trials.row((round_id, other_id, one_id))?.stage == :agreed
+}

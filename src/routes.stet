@@ -5,6 +5,7 @@ import ./account
 import ./account_mail
 import ./rounds
 import ./entries
+import ./partners
 import ./people
 import ./reset
 import ./state { database }
@@ -23,6 +24,7 @@ pub fn add(edit router: backend.Router) {
   account.add_routes(edit router)
   rounds.add_routes(edit router)
   entries.add_routes(edit router)
+  partners.add_routes(edit router)
   people.add_routes(edit router)
   reset.add_routes(edit router)
   suggestions.add_routes(edit router)

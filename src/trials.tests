@@ -183,6 +183,7 @@ test "a writer offers a trial, and an art director reads it and accepts" with te
     expect hers.texts(css(".suggestion h3")) == ["Wes", "Bea"]
     expect hers.texts(css(".project p")) == ["Radio spot, for 3 weeks", "Thirty seconds of mooing."]
     hers.click("Accept Wes's offer")
+    expect hers.address() == "/rounds/{round}/with/{wes.id}"
     expect becomes_true(15s, () => his.is_visible("Your partner"))
     hers.visit("/rounds/{round}")
     expect hers.is_visible("You're already in a trial from this round.")

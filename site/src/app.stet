@@ -6,6 +6,7 @@ import ./layout { Layout }
 import ./account_screen
 import ./brief_screens
 import ./home_screen
+import ./partner_screen
 import ./people_screen
 import ./reset_screens
 import ./round_screen

@@ -1,5 +1,6 @@
 // Making an offer of a trial project, and answering one.
 import calls
+import router
 import widgets/dialog
 import ../../share/projects { Project }
 import ../../src/suggestions { Suggestion }
@@ -64,14 +65,17 @@ pub view MyOffer(round_id: Str, to: Suggestion, terms: Terms) {
 pub view TheirOffer(round_id: Str, from: Suggestion, terms: Terms) {
   live decision = calls.deciding_on(terms)
 
+  action accept() {
+    skip if running
+
+    await Server.trials.accept(round_id, from.person_id, @decision.seen)
+    router.push("/rounds/{round_id}/with/{from.person_id}")
+  }
+
   <ProjectSummary project={terms.project}/>
   <div class="row">
     if from.hindrance is none {
-      <button
-        class="primary"
-        aria-label="Accept {from.name}'s offer"
-        on.click={await Server.trials.accept(round_id, from.person_id, @decision.seen)}
-      >
+      <button class="primary" aria-label="Accept {from.name}'s offer" on.click={accept()}>
         "Accept and share rankings"
       </button>
     }

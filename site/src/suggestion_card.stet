@@ -29,7 +29,14 @@ pub view SuggestionCard(round_id: Str, suggestion: Suggestion, range: Range, pai
         from={suggestion}
         terms={terms}
       />
-      (:partners, some(terms)) => <ProjectSummary project={terms.project}/>
+      (:partners, some(terms)) => {
+        <ProjectSummary project={terms.project}/>
+        <div class="row">
+          <a class="button primary" href="/rounds/{round_id}/with/{suggestion.person_id}">
+            "Compare rankings"
+          </a>
+        </div>
+      }
       (:they_declined, _) => <p class="muted">
         "They passed on your offer, so the next move is theirs."
       </p>

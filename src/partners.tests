@@ -1,0 +1,87 @@
+import test_tabs { css }
+import server/scenarios { becomes_true }
+import ./account { signed_in }
+import ./agency { Colleague, entrant, hire, matched_pair, order_of, pair_up, post_round }
+import ./main { play }
+
+with scenarios
+
+fn can_compare(colleague: Colleague, round: Str, other: Colleague) -> Bool {
+  _ = colleague.client.send(Server.partners.compare(round, other.id)) catch refusal {
+    expect refusal.kind is :not_found
+    return false
+  }
+
+  true
+}
+
+test "rankings are shared from when an offer is accepted until the trial ends" {
+  play(() => {
+    (round, wes, ada) = matched_pair()
+    expect not can_compare(wes, round, ada)
+    wes.offer(round, ada)
+    expect not can_compare(wes, round, ada) and not can_compare(ada, round, wes)
+    ada.accept(round, wes)
+    expect wes.client.send(Server.partners.compare(round, ada.id)).partner.order
+      == order_of("BCAED")
+    expect ada.client.send(Server.partners.compare(round, wes.id)).partner.order
+      == order_of("ABCDE")
+    wes.end_trial(round, ada)
+    expect not can_compare(wes, round, ada) and not can_compare(ada, round, wes)
+  })
+}
+
+test "nobody else sees partners' rankings, and partners don't see another round's" {
+  play(() => {
+    (round, wes, ada) = matched_pair()
+    later = post_round(hire("Dan", :director))
+    wes.client.send(agency.submitting(later, :writer, "ABCDE"))
+    ada.client.send(agency.submitting(later, :art_director, "BCAED"))
+    pair_up(round, wes, ada)
+    expect not can_compare(wes, later, ada)
+
+    admin = Colleague { client: signed_in("admin"), id: "" }
+    for outsider in [admin, entrant(round, "Win", :writer, "ABCDE")] {
+      expect not can_compare(outsider, round, ada) and not can_compare(outsider, round, wes)
+    }
+  })
+}
+
+// ## Through the page
+
+test "partners see both rankings, each argument and the trial's dates" with test_tabs {
+  play(() => {
+    (round, wes, ada) = matched_pair()
+    pair_up(round, wes, ada)
+    tab = ada.client.open_tab("/rounds/{round}")
+    tab.click("Compare rankings")
+    expect tab.is_visible("You differ on 3 of 10 pairs. Only the two of you can see this.")
+    expect tab.texts(css(".mine .letter")).join("") == "BCAED"
+    expect tab.texts(css(".theirs .letter")).join("") == "ABCDE"
+    expect tab.count(css(".crossing")) == 3
+    expect tab.texts(css(".contender .letter")).join("") == "BA" + "CA" + "ED"
+    expect tab.texts(css(".arguments li:first-child small")) == ["Your pick", "Wes's pick"]
+    expect tab.texts(css(".dates dd")) == ["Mar 1, 2027", "Mar 15, 2027"]
+
+    tab.hover(css(".arguments li:last-child"))
+    expect tab.count(css(".strand.faded")) == 3 and tab.count(css(".crossing.faded")) == 2
+    expect tab.count(css(".strand.idea-3.faded, .strand.idea-4.faded")) == 0
+  })
+}
+
+test "when one partner ends the trial, the rankings go from the other's screen" with test_tabs {
+  play(() => {
+    (round, wes, ada) = matched_pair()
+    pair_up(round, wes, ada)
+    his = wes.client.open_tab("/rounds/{round}/with/{ada.id}")
+    hers = ada.client.open_tab("/rounds/{round}/with/{wes.id}")
+    his.click("End the trial")
+    his.click("End it")
+    expect his.address() == "/rounds/{round}" and his.is_visible("Trial ended")
+    expect becomes_true(
+      15s,
+      () => hers.is_visible("You aren't in a trial together. If you were, it has ended."),
+    )
+    expect hers.count(css(".letter")) == 0
+  })
+}
