@@ -48,3 +48,4 @@ Matching:
 - While I'm in a trial, my other offers in that round wait, and my suggestions can see that I'm taken.
 - A trial doesn't end by itself when its weeks are up. Either partner can end it at any time.
 - Ending a trial hides the partners' rankings from each other again.
+- A partner can concede an argument, or take that back. Nobody can award one to themselves.

@@ -137,17 +137,23 @@ blockquote { white-space: pre-line; overflow-wrap: anywhere }
 .statement h3 { font-size: 1.3rem }
 .statement p { font: italic 1.1rem/1.3 var(--font-heading); white-space: pre-line }
 .arguments { display: grid; gap: 0.75rem; padding: 0; list-style: none }
-.arguments > li { display: grid; grid-template-columns: 1fr auto 1fr; align-items: center; gap: 0.75rem; margin: 0 }
+.arguments > li { display: grid; grid-template-columns: 1fr auto 1fr 5.5rem; align-items: center; gap: 0.75rem; margin: 0 }
 .contender { align-items: center; height: 100%; padding: 0.6rem 0.75rem; border: 1px solid var(--border); border-radius: var(--radius); background: var(--card) }
 .contender strong { font-size: 1.05rem; line-height: 1.2 }
+.contender.lost { border-style: dashed; background: none; color: var(--muted-foreground) }
+.contender.lost strong { text-decoration: line-through }
+.arguments .badge { justify-self: center }
+.score dd { font: 700 1.75rem var(--font-heading) }
 .versus { color: var(--primary-text); font: italic 1.1rem var(--font-heading) }
-.dates { display: flex; gap: 2rem }
-.dates dt { color: var(--muted-foreground); font-size: 0.85rem }
-.dates dd { margin: 0 }
+.facts { display: flex; gap: 2rem }
+.facts dt { color: var(--muted-foreground); font-size: 0.85rem }
+.facts dd { margin: 0 }
 @media (max-width: 40rem) {
   .comparison { --strand: 3px; padding: 0.75rem }
   .comparison .braid { grid-template-columns: minmax(0, 1fr) 18% minmax(0, 1fr) }
   .sides { gap: 1.5rem }
+  .arguments > li { grid-template-columns: 1fr auto 1fr }
+  .arguments > li > :last-child { grid-column: 1 / -1; justify-self: end }
   :is(.comparison, .contender) .letter { width: 1.4rem; height: 1.4rem; font-size: 0.7rem }
   .comparison .idea, .contender, .arguments > li { gap: 0.4rem }
   .comparison .idea strong, .contender strong { font-size: 0.95rem }

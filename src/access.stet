@@ -86,8 +86,8 @@ pub fn match_with(db: State, user: User, round_id: Str, other_id: Str) -> Match?
   pairs = (try db.rounds.get(round_id)).brief.pair_count()
   team = try team_with(db, user, round_id, other_id)
   count = disagreement.count(
-    try order_of(db, round_id, team.writer),
-    try order_of(db, round_id, team.art_director),
+    try saved_order(db, round_id, team.writer),
+    try saved_order(db, round_id, team.art_director),
   )
 
   mine = try db.entries.get((round_id, user.id))
@@ -96,7 +96,7 @@ pub fn match_with(db: State, user: User, round_id: Str, other_id: Str) -> Match?
   Match { other_id, team, count: ranges.blurred(count, pairs) }
 }
 
-fn order_of(db: State, round_id: Str, person_id: Str) -> disagreement.Order? {
+fn saved_order(db: State, round_id: Str, person_id: Str) -> disagreement.Order? {
   stored = try db.rankings.get((round_id, person_id))
   stored.read(private_rows.read_as(person_id))?.order
 }

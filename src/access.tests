@@ -5,11 +5,12 @@ import server/two_worlds
 import ../share/crafts { Craft }
 import ../share/ranges { Range }
 import ./account { joined, signed_in }
-import ./agency { Colleague, hire, oat_milk, pair_up, post_round }
+import ./agency { Colleague, hire, oat_milk, order_of, pair_up, post_round }
 import ./entries { Submission }
 import ./main { play }
 import ./people { invited }
 import ./trials
+import ./partners
 
 // This fails if a user can see or change what's another's, or use what's only for staff. It finds
 // each export by itself, so list here whatever is meant to be shared.
@@ -59,6 +60,7 @@ fn set_up_users(name: Str) -> Customer {
   partner = hire("partner-{name}")
   submit_as(partner, round, :art_director, name)
   try_every_answer(round, user, partner)
+  user.client.send(Server.partners.set_conceded(round, partner.id, 0, true))
   Customer {
     people: [user.client, partner.client],
     staff: [copy admin, copy director.client],
@@ -74,7 +76,8 @@ fn set_up_users(name: Str) -> Customer {
 // The test knows a leak by the user's name, so that goes in the defense.
 fn submit_as(colleague: Colleague, round: Str, craft: Craft, name: Str) {
   range = Range { low: 0, high: 5 }
-  submission = Submission { craft, order: [0, 1, 2, 3, 4], range, defense: "Ask {name}" }
+  order = order_of(if craft is :writer { "ABCDE" } else { "BCAED" })
+  submission = Submission { craft, order, range, defense: "Ask {name}" }
   colleague.client.send(Server.entries.submit(round, Seen.of(oat_milk()), submission))
 }
 

@@ -1,23 +1,65 @@
 // What two people share while they're in a trial.
+import calls
 import server/backend { User }
+import ../share/disagreement { Pair, opposite_pairs }
 import ./access
 import ./account
 import ./state { Ranking, State }
 import ./trials { Terms, terms_of }
 
 pub data Side { name: Text, order: List<Int>, defense: Text }
-pub data Partnership { me: Side, partner: Side, terms: Terms }
+
+// An argument is won when the other partner concedes it.
+pub type Outcome = open | won | conceded
+
+// A pair of ideas that the partners put in opposite order. It has the same number for both of them.
+pub data Argument { key number: Int, pair: Pair, outcome: Outcome }
+
+pub data Partnership { me: Side, partner: Side, arguments: List<Argument>, terms: Terms }
 
 export query compare(user: User, db: State, round_id: Text, other_id: Text) -> Partnership {
-  (_, trial) = access.agreed_trial(db, user, round_id, other_id)
+  partnership(db, user, round_id, other_id)
+}
+
+fn partnership(db: State, user: User, round_id: Str, other_id: Str) -> Partnership {
+  (team, trial) = access.agreed_trial(db, user, round_id, other_id)
   mine = access.own_ranking(db, user, round_id) else panic("a partner has ranked")
-  Partnership {
-    me: side(db, user.id, mine),
-    partner: side(db, other_id, access.partners_ranking(db, user, round_id, other_id)),
-    terms: terms_of(trial),
+  theirs = access.partners_ranking(db, user, round_id, other_id)
+  var arguments = List<Argument>()
+  for number, pair in opposite_pairs(mine.order, theirs.order) {
+    outcome = match db.concessions.get((team.0, team.1, team.2, number)) {
+      none => Outcome.open
+      some(id) => if id == user.id { :conceded } else { :won }
+    }
+
+    arguments.push(Argument { number, pair, outcome })
   }
+
+  (me, partner) = (side(db, user.id, mine), side(db, other_id, theirs))
+  Partnership { me, partner, arguments, terms: terms_of(trial) }
 }
 
 fn side(db: State, person_id: Str, ranking: Ranking) -> Side {
   Side { name: account.name_of(db, person_id), order: ranking.order, defense: ranking.defense }
+}
+
+export mutation set_conceded(
+  user: User,
+  edit db: State,
+  round_id: Text,
+  other_id: Text,
+  number: Int,
+  is_conceded: Bool,
+) {
+  if partnership(db, user, round_id, other_id).arguments.get(number) is none {
+    fail calls.invalid("You don't have that argument.")
+  }
+
+  (team, _) = access.agreed_trial(db, user, round_id, other_id)
+  key = (team.0, team.1, team.2, number)
+  if db.concessions.get(key) is some(id) and id != user.id {
+    fail calls.forbidden("They've already conceded that one. Take the win.")
+  }
+
+  if is_conceded { db.concessions.put(key, user.id) } else { db.concessions.remove(key) }
 }

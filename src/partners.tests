@@ -47,6 +47,23 @@ test "nobody else sees partners' rankings, and partners don't see another round'
   })
 }
 
+test "an argument is conceded by one partner, who alone can reopen it" {
+  play(() => {
+    (round, wes, ada) = matched_pair()
+    expect wes.client.send(Server.partners.set_conceded(round, ada.id, 0, true)) fails e
+      and e.kind is :not_found
+    pair_up(round, wes, ada)
+    wes.client.send(Server.partners.set_conceded(round, ada.id, 0, true))
+    expect ada.client.send(
+      Server.partners.set_conceded(round, wes.id, 0, each(true, false))
+    ) fails e and e.message.contains("Take the win")
+    for number in [-1, 3] {
+      expect ada.client.send(Server.partners.set_conceded(round, wes.id, number, true)) fails e
+        and e.kind is :invalid
+    }
+  })
+}
+
 // ## Through the page
 
 test "partners see both rankings, each argument and the trial's dates" with test_tabs {
@@ -83,5 +100,27 @@ test "when one partner ends the trial, the rankings go from the other's screen" 
       () => hers.is_visible("You aren't in a trial together. If you were, it has ended."),
     )
     expect hers.count(css(".letter")) == 0
+  })
+}
+
+test "each partner's score follows what has been conceded" with test_tabs {
+  play(() => {
+    round = post_round(hire("Dee", :director))
+    (wes, ada) =
+      (entrant(round, "Wes", :writer, "ABCDE"), entrant(round, "Ada", :art_director, "EACBD"))
+    pair_up(round, wes, ada)
+    his = wes.client.open_tab("/rounds/{round}/with/{ada.id}")
+    hers = ada.client.open_tab("/rounds/{round}/with/{wes.id}")
+
+    // These are 6, 5, 5, 4 and 2 places apart, adding both rankings together.
+    expect his.texts(css(".contender .letter")).join("") == "BE" + "AE" + "DE" + "CE" + "BC"
+    his.click("Concede B against C")
+    expect becomes_true(15s, () => hers.is_visible("You won"))
+    expect hers.texts(css(".score dd")) == ["1", "0", "4"]
+      and his.texts(css(".score dd")) == ["0", "1", "4"]
+    expect hers.texts(css(".lost strong")) == ["Barista tears"]
+      and his.texts(css(".lost strong")) == ["Barista tears"]
+    his.click("Reopen B against C")
+    expect his.texts(css(".score dd")) == ["0", "0", "5"]
   })
 }

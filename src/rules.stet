@@ -9,7 +9,7 @@ pub State is saved_state.Stored {
 
   fn rules(before: State, after: State, edit tx: saved_state.Tx) {
     // A new table won't compile until it's listed here.
-    State { people, rounds, entries: _, rankings: _, trials: _ } = after
+    State { people, rounds, entries: _, rankings: _, trials: _, concessions: _ } = after
     is_director = tx.role >= Role.director.rank()
 
     only_own_profile = people.all_changes(before.people, (id, _, _) => id == tx.user_id)
@@ -60,6 +60,12 @@ pub State is saved_state.Stored {
       partners_are_single(before, after),
     )
     proved require kept_one_partner
+
+    kept_concessions = tx.keeps_rule(
+      "partners concede only for themselves",
+      concessions_are_own(before, after, tx.user_id),
+    )
+    proved require kept_concessions
   }
 }
 
@@ -142,5 +148,14 @@ fn partners_are_single(before: State, after: State) -> Bool {
   after.trials.all_changes(before.trials, (key, _, trial) => {
     trial?.stage != :agreed
       or (after.trial_count(key.0, key.1) <= 1 and after.trial_count(key.0, key.2) <= 1)
+  })
+}
+
+fn concessions_are_own(before: State, after: State, user_id: Str) -> Bool {
+  after.concessions.all_changes(before.concessions, (key, old_id, new_id) => {
+    after.trials.get((key.0, key.1, key.2))?.stage == :agreed
+      and (user_id == key.1 or user_id == key.2)
+      and (old_id is none or old_id == user_id)
+      and (new_id is none or new_id == user_id)
   })
 }

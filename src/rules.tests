@@ -18,6 +18,7 @@ fn sample_state() -> State {
   set_trial(edit sample, "wes", "abe", :offered)
   set_trial(edit sample, "win", "ada", :offered)
   set_trial(edit sample, "win", "abe", :agreed)
+  sample.concessions.put(("oats", "win", "abe", 0), "abe")
   sample
 }
 
@@ -140,4 +141,16 @@ test "nobody has two partners at once in a round" {
     .contains("two partners")
   expect broken_rule("abe", db => set_trial(edit db, "wes", "abe", :agreed))
     .contains("two partners")
+}
+
+test "partners concede only for themselves" {
+  rule = "concede only for themselves"
+  expect broken_rule("win", db => db.concessions.put(("oats", "win", "abe", 1), "win")) == ""
+  expect broken_rule("win", db => db.concessions.put(("oats", "win", "abe", 1), "abe"))
+    .contains(rule)
+  expect broken_rule("win", db => db.concessions.remove(("oats", "win", "abe", 0))).contains(rule)
+  expect broken_rule("dee", db => db.concessions.put(("oats", "win", "abe", 1), "dee"))
+    .contains(rule)
+  expect broken_rule("wes", db => db.concessions.put(("oats", "wes", "ada", 0), "wes"))
+    .contains(rule)
 }

@@ -60,6 +60,10 @@ pub type State {
   pub rankings: store.Table<(Text, Text), Private<Ranking>> = store.Table(),
 
   pub trials: store.Table<TeamKey, Trial, store.InMemory, TrialIndexes> = store.Table(),
+
+  // Who conceded, by the team's key and the argument's number. The two ideas aren't saved, since
+  // that would be a copy of part of a ranking.
+  pub concessions: store.Table<(Text, Text, Text, Int), Text> = store.Table(),
 }
 
 pub fn State.trial_count(self, round_id: Str, person_id: Str) -> Int {

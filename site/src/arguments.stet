@@ -1,40 +1,93 @@
-// The pairs of ideas that two partners put in opposite order.
+// The pairs of ideas that two partners put in opposite order, and who has conceded which.
 import ../../share/brief { Idea }
-import ../../share/disagreement { Pair, opposite_pairs, place, prefers }
-import ../../src/partners { Partnership }
-import ./ideas { Letter }
+import ../../share/disagreement { Pair, place, prefers }
+import ../../src/partners { Argument, Partnership }
+import ./ideas { Letter, letter }
 
 // `on.mark` says which argument the person is pointing at.
-pub view Arguments(ideas: List<Idea>, both: Partnership, on.mark: Pair?) {
-  live pairs =
-    opposite_pairs(both.me.order, both.partner.order).sorted_by(pair => -heat(both, pair))
-
+pub view Arguments(
+  round_id: Str,
+  other_id: Str,
+  ideas: List<Idea>,
+  both: Partnership,
+  on.mark: Pair?,
+) {
   <div class="stack">
     <hgroup>
       <h2>"What to argue about"</h2>
-      <p>"There's one for each crossing, and the fiercest comes first."</p>
+      <p>"There's one for each crossing, fiercest first. If you're talked round, concede."</p>
     </hgroup>
-    if @pairs.is_empty() {
+    if both.arguments.is_empty() {
       <p class="empty">"You agree on everything. You'll have to find something else."</p>
     }
     <ul class="arguments" on.pointerleave={on.mark(none)}>
-      for pair in @pairs key (pair.first, pair.second) {
-        (mine, theirs) = sides_of(pair, both.me.order)
-        <li on.pointerenter={on.mark(pair)}>
-          <Contender ideas={ideas} position={mine} backer="Your pick"/>
-          <span class="versus">"or"</span>
-          <Contender ideas={ideas} position={theirs} backer="{both.partner.name}'s pick"/>
-        </li>
+      for argument in both.arguments.sorted_by(it => -heat(both, it.pair)) {
+        <ArgumentRow
+          ideas={ideas}
+          both={both}
+          argument={argument}
+          on.concede={
+            await Server.partners.set_conceded(round_id, other_id, argument.number, value)
+          }
+          on.pointerenter={on.mark(argument.pair)}
+        />
       }
     </ul>
   </div>
 }
 
-view Contender(ideas: [Idea], position: Int, backer: Str) {
-  <div class="idea contender">
+view ArgumentRow(
+  ideas: List<Idea>,
+  both: Partnership,
+  argument: Argument,
+  on.concede: Bool,
+  ...li,
+) {
+  (mine, theirs) = sides_of(argument.pair, both.me.order)
+  name = "{letter(mine)} against {letter(theirs)}"
+  <li ...>
+    <Contender
+      ideas={ideas}
+      position={mine}
+      backer="Your pick"
+      has_lost={argument.outcome is :conceded}
+    />
+    <span class="versus">"or"</span>
+    <Contender
+      ideas={ideas}
+      position={theirs}
+      backer="{both.partner.name}'s pick"
+      has_lost={argument.outcome is :won}
+    />
+    match argument.outcome {
+      :open => <button aria-label="Concede {name}" on.click={await on.concede(true)}>
+        "Concede"
+      </button>
+      :conceded => <button
+        class="ghost"
+        aria-label="Reopen {name}"
+        on.click={await on.concede(false)}
+      >
+        "Reopen"
+      </button>
+      :won => <span class="badge success">"You won"</span>
+    }
+  </li>
+}
+
+view Contender(ideas: [Idea], position: Int, backer: Str, has_lost: Bool) {
+  <div class="idea contender" class.lost={has_lost}>
     <Letter position={position}/>
     <div><strong>{ideas.get(position)?.headline else ""}</strong><small>{backer}</small></div>
   </div>
+}
+
+pub view Score(arguments: List<Argument>) {
+  <dl class="facts score">
+    <div><dt>"Won"</dt><dd>"{arguments.count(it => it.outcome is :won)}"</dd></div>
+    <div><dt>"Conceded"</dt><dd>"{arguments.count(it => it.outcome is :conceded)}"</dd></div>
+    <div><dt>"Still open"</dt><dd>"{arguments.count(it => it.outcome is :open)}"</dd></div>
+  </dl>
 }
 
 // The idea that `order` puts higher, and then the other.

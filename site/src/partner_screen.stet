@@ -9,17 +9,17 @@ import ../../share/brief { Idea }
 import ../../share/disagreement { Pair }
 import ../../src/partners { Partnership, Side }
 import ../../src/rounds
-import ../../src/trials { Terms }
-import ./arguments { Arguments }
+import ./arguments { Arguments, Score }
 import ./braid { Strands }
 import ./ideas { IdeaText }
 import ./layout { Shell }
 import ./offers { ProjectSummary }
+import ../../src/trials
 
 view PartnerScreen(id: Text, other_id: Text) at "/rounds/{id}/with/{other_id}" in Shell {
   live round = await Server.rounds.one(id)
   live both = await Server.partners.compare(id, other_id)
-  live count = disagreement.count(@both.me.order, @both.partner.order)
+  live count = @both.arguments.size
   var marked: Pair? = none
 
   <title>"You and {@both.partner.name}"</title>
@@ -32,8 +32,14 @@ view PartnerScreen(id: Text, other_id: Text) at "/rounds/{id}/with/{other_id}" i
   </hgroup>
   <Comparison ideas={@round.brief.ideas} both={@both} marked={@marked}/>
   <div class="two-columns">
-    <Arguments ideas={@round.brief.ideas} both={@both} on.mark={@marked = value}/>
-    <TrialCard round_id={id} other_id={other_id} terms={@both.terms}/>
+    <Arguments
+      round_id={id}
+      other_id={other_id}
+      ideas={@round.brief.ideas}
+      both={@both}
+      on.mark={@marked = value}
+    />
+    <TrialCard round_id={id} other_id={other_id} both={@both}/>
   </div>
 }
 
@@ -64,8 +70,9 @@ view Statement(side: Side, label: Str) {
   </div>
 }
 
-view TrialCard(round_id: Str, other_id: Str, terms: Terms) {
-  live decision = calls.deciding_on(terms)
+view TrialCard(round_id: Str, other_id: Str, both: Partnership) {
+  live terms = both.terms
+  live decision = calls.deciding_on(@terms)
 
   action end_trial() {
     skip if running
@@ -84,11 +91,12 @@ view TrialCard(round_id: Str, other_id: Str, terms: Terms) {
 
   <aside class="card stack">
     <h2>"Your trial"</h2>
-    <ProjectSummary project={terms.project}/>
-    <dl class="dates">
-      <div><dt>"Agreed"</dt><dd>{locale.moment_date(terms.since)}</dd></div>
-      <div><dt>"Due"</dt><dd>{locale.moment_date(terms.project.due(terms.since))}</dd></div>
+    <ProjectSummary project={@terms.project}/>
+    <dl class="facts dates">
+      <div><dt>"Agreed"</dt><dd>{locale.moment_date(@terms.since)}</dd></div>
+      <div><dt>"Due"</dt><dd>{locale.moment_date(@terms.project.due(@terms.since))}</dd></div>
     </dl>
+    <Score arguments={both.arguments}/>
     <div class="row"><button on.click={end_trial()}>"End the trial"</button></div>
   </aside>
 }
