@@ -96,7 +96,7 @@ blockquote { white-space: pre-line; overflow-wrap: anywhere }
 .suggestions > li { margin: 0 }
 .who { display: flex; align-items: start; gap: 0.75rem }
 .who > div { flex: 1; min-width: 0 }
-.who h3 { font-size: 1.3rem; line-height: 2.2rem }
+.who h3, .team h3 { font-size: 1.3rem; line-height: 2.2rem }
 .who .badge { flex: none; margin-top: 0.35rem }
 .suggestion.current { border-color: var(--foreground) }
 .project { padding: 0.75rem 1rem; border-radius: var(--radius); background: var(--muted); white-space: pre-line }

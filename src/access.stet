@@ -3,6 +3,7 @@
 import calls
 import server/backend { Staff, User }
 import server/private_rows
+import ../share/crafts { Craft }
 import ../share/disagreement
 import ../share/ranges { Range }
 import ./promises { are_matched, are_partners, count_between, has_submitted }
@@ -53,6 +54,11 @@ pub fn own_ranking(db: State, user: User, round_id: Str) -> Ranking? {
 
   stored = try db.rankings.get((round_id, user.id))
   stored.read(private_rows.read_as(user.id))
+}
+
+// A director may know who has ranked a round and as what, but not how.
+pub fn roll_call(db: State, _director: Staff, round_id: Str) -> List<(Person, Craft?)> {
+  db.people.all().to_list().map(((id, person)) => (person, db.entries.get((round_id, id))?.craft))
 }
 
 // ## Matches
@@ -194,6 +200,17 @@ pub fn agreed_trial(db: State, user: User, round_id: Str, other_id: Str) -> (Tea
   }
 
   fail calls.not_found("You aren't in a trial together. If you were, it has ended.")
+}
+
+// A trial is a match too, so even a director sees none before submitting a ranking. Offers and
+// refusals stay between the two people.
+pub fn agreed_trials(db: State, director: Staff, round_id: Str) -> List<(TeamKey, Trial)>? {
+  claim (result is not none) == has_submitted(db, round_id, director.id)
+  claim every row in result else [] { row.1.stage is :agreed }
+
+  key = (round_id, director.id)
+  if not (db.entries.has(key) and db.rankings.has(key)) { return none }
+  db.trials.all().under(round_id).to_list().filter(row => row.1.stage is :agreed)
 }
 
 // This is the only way to another person's ranking.

@@ -65,8 +65,8 @@ fn set_up_users(name: Str) -> Customer {
     people: [user.client, partner.client],
     staff: [copy admin, copy director.client],
     staff_only: [
-      "/_calls/people/*", "/_calls/rounds/post", "/_calls/rounds/reword", "/_calls/rounds/delete",
-      "/_calls/rounds/set_open",
+      "/_calls/desk/*", "/_calls/people/*", "/_calls/rounds/post", "/_calls/rounds/reword",
+      "/_calls/rounds/delete", "/_calls/rounds/set_open",
     ],
     refused: [(signed_out, "/_calls/account/my_name"), (director.client, only_for_admins)],
     leavers: [(leaver.client, admin.new_call(Server.people.set_disabled(leaver.id, true)))],

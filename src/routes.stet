@@ -4,6 +4,7 @@ import server/http
 import ./account
 import ./account_mail
 import ./rounds
+import ./desk
 import ./entries
 import ./partners
 import ./people
@@ -23,6 +24,7 @@ pub fn config() -> http.Config {
 pub fn add(edit router: backend.Router) {
   account.add_routes(edit router)
   rounds.add_routes(edit router)
+  desk.add_routes(edit router)
   entries.add_routes(edit router)
   partners.add_routes(edit router)
   people.add_routes(edit router)

@@ -5,6 +5,7 @@ import site
 import ./layout { Layout }
 import ./account_screen
 import ./brief_screens
+import ./desk_screen
 import ./home_screen
 import ./partner_screen
 import ./people_screen

@@ -47,6 +47,7 @@ view DirectorButtons(round: PostedRound) {
   live decision = calls.deciding_on(round.brief)
 
   <div class="row">
+    <a class="button" href="/rounds/{round.id}/desk">"Director's desk"</a>
     <button on.click={await Server.rounds.set_open(round.id, not round.is_open)}>
       if round.is_open { "Close the round" } else { "Reopen the round" }
     </button>
