@@ -32,10 +32,20 @@ h2 { font-size: 1.45rem; line-height: 1.2 }
 .lede { max-width: 46rem; font-size: 1.1rem; white-space: pre-line }
 
 /* The whole of a round's card is its link. */
-.round-card { position: relative }
+.round-card { position: relative; display: flex; flex-direction: column }
 .round-card:hover { border-color: var(--foreground) }
 .round-card h2 a { color: inherit; text-decoration: none }
 .round-card h2 a::after { content: ""; position: absolute; inset: 0 }
+
+.round-card > .row { margin-top: auto }
+.round-card .badge { max-width: 100%; white-space: normal }
+.headlines { display: grid; gap: 0.4rem; padding: 0; list-style: none }
+.headlines > li { display: flex; align-items: center; gap: 0.6rem; margin: 0; overflow-wrap: anywhere }
+.headlines .letter { width: 1.3rem; height: 1.3rem; font-size: 0.7rem }
+.how { display: grid; grid-template-columns: repeat(auto-fit, minmax(14rem, 1fr)); gap: 1.5rem }
+.how > div { margin: 0 }
+.how h3 { font-size: 1.15rem }
+.how p { color: var(--muted-foreground) }
 
 /* Ideas. Each keeps its color wherever it's shown. */
 .idea-0 { --idea: #f4846a }

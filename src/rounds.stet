@@ -6,6 +6,7 @@ import ../share/brief { Brief }
 import ./access { Turnout }
 import ./account
 import ./state { Round, State }
+import ./suggestions
 
 pub data PostedRound {
   key id: Text,
@@ -27,8 +28,28 @@ fn shown(db: State, id: Str, round: Round) -> PostedRound {
   }
 }
 
-export query list(user: User, db: State) -> List<PostedRound> {
-  access.rounds(db, user).map(((id, round)) => shown(db, id, round))
+// How far the user has got in a round. The counts are of people.
+pub type Progress = to_rank | missed | observing | suggested(Int) | offered(Int) | partnered(Text)
+
+pub data ListedRound { round: PostedRound, progress: Progress }
+
+export query list(user: User, db: State) -> List<ListedRound> {
+  access.rounds(db, user).map(((id, round)) => ListedRound {
+    round: shown(db, id, round),
+    progress: progress_in(db, user, id, round),
+  })
+}
+
+fn progress_in(db: State, user: User, id: Str, round: Round) -> Progress {
+  entry = access.own_entry(db, user, id) else return if round.is_open { :to_rank } else { :missed }
+  if entry.craft is :observer { return :observing }
+  suggested = suggestions.for_user(db, user, id)
+  if suggested.first_where(it => it.standing is :partners) is some(partner) {
+    return :partnered(partner.name)
+  }
+
+  offers = suggested.count(it => it.standing is :they_offered)
+  if offers > 0 { :offered(offers) } else { :suggested(suggested.size) }
 }
 
 export query one(user: User, db: State, id: Text) -> PostedRound {

@@ -1,6 +1,6 @@
-import test_tabs { css }
-import server/scenarios { anonymous, kill, start }
-import ./agency { brief_of, hire, oat_milk, post_round }
+import test_tabs { BrowserTab, css }
+import server/scenarios { anonymous, becomes_true, kill, start }
+import ./agency { brief_of, entrant, hire, oat_milk, post_round, submitting }
 import ./main { play }
 
 with scenarios
@@ -10,7 +10,7 @@ test "only a director posts a round, and only members see it" {
     (dee, wes) = (hire("Dee", :director).client, hire("Wes").client)
     expect wes.send(Server.rounds.post(oat_milk())) fails e and e.kind is :forbidden
     _ = dee.send(Server.rounds.post(oat_milk()))
-    expect wes.send(Server.rounds.list()).map(round => round.brief) == [oat_milk()]
+    expect wes.send(Server.rounds.list()).map(it => it.round.brief) == [oat_milk()]
     expect anonymous().send(Server.rounds.list()) fails e and e.kind is :signed_out
   })
 }
@@ -115,4 +115,35 @@ test "a member isn't offered a director's buttons or forms" with test_tabs {
     tab.visit("/rounds/{id}/edit")
     expect tab.is_visible("Only a creative director can edit a round.")
   })
+}
+
+test "a round's card says how far the person has got" with test_tabs {
+  play(() => {
+    (dee, wes) = (hire("Dee", :director), hire("Wes"))
+    round = post_round(dee)
+    tab = wes.client.open_tab("/")
+    expect_card(tab, "Waiting for your ranking", "0 ranked")
+    dee.client.send(Server.rounds.set_open(round, false))
+    expect_card(tab, "You didn't rank this one", "0 ranked, closed")
+    dee.client.send(Server.rounds.set_open(round, true))
+    wes.client.send(submitting(round, :writer, "ABCDE", 2, 5))
+    expect_card(tab, "No suggestions yet", "1 ranked")
+
+    (ada, abe) =
+      (entrant(round, "Ada", :art_director, "CBADE"), entrant(round, "Abe", :art_director, "CBADE"))
+    _ = entrant(round, "Far", :art_director, "EDCBA")
+    wes.offer(round, abe)
+    expect_card(tab, "2 suggestions", "4 ranked")
+    ada.offer(round, wes)
+    expect_card(tab, "1 offer to answer", "4 ranked")
+    abe.accept(round, wes)
+    expect_card(tab, "In a trial with Abe", "4 ranked")
+
+    dee.client.send(submitting(round, :observer, "ABCDE"))
+    expect_card(dee.client.open_tab("/"), "Ranked, not looking", "5 ranked")
+  })
+}
+
+fn expect_card(tab: BrowserTab, progress: Str, turnout: Str) {
+  expect becomes_true(15s, () => tab.texts(css(".round-card .row > *")) == [progress, turnout])
 }

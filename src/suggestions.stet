@@ -31,6 +31,10 @@ pub data Suggestion {
 // A partner comes first, then offers to answer, and then those nearest the middle of the user's
 // range. It's empty until the user has ranked.
 export query list(user: User, db: State, round_id: Text) -> List<Suggestion> {
+  for_user(db, user, round_id)
+}
+
+pub fn for_user(db: State, user: User, round_id: Str) -> List<Suggestion> {
   mine = access.own_entry(db, user, round_id) else return []
   found = access.matches(db, user, round_id).filter_map(it => suggest(db, user, round_id, it))
   found.sorted_by(
