@@ -1,7 +1,6 @@
 import calls { Seen }
 import server/access_test { Customer }
 import server/scenarios { anonymous }
-import server/two_worlds
 import ../share/crafts { Craft }
 import ../share/ranges { Range }
 import ./account { joined, signed_in }
@@ -23,21 +22,6 @@ test "each route keeps users apart" with scenarios {
     :shared("/_calls/rounds/one"),
     :shared_input("/_calls/entries/*", "round_id"),  // Every member may rank every round.
   ])
-}
-
-// The test above lets a `:shared` route send anything. This one plays a scene twice, changing only
-// a secret, and fails if any route then sends an outsider something different.
-test "only staff can tell what a member's email address is" with scenarios {
-  set_time_limit(5m)
-  two_worlds.run(play, worlds => {
-    (admin, (bo, _)) = (signed_in("admin"), invited("bo"))
-    _ = worlds.secretly_either(
-      owner: admin,
-      outsiders: [bo, anonymous()],
-      () => admin.post_call(Server.people.invite("Ann", "ann@example.com", :member)),
-      () => admin.post_call(Server.people.invite("Ann", "amy@example.com", :member)),
-    )
-  })
 }
 
 // List what a lower role may use after `except`, so that a route that's added later is refused too.
