@@ -49,3 +49,4 @@ Matching:
 - A trial doesn't end by itself when its weeks are up. Either partner can end it at any time.
 - Ending a trial hides the partners' rankings from each other again.
 - A partner can concede an argument, or take that back. Nobody can award one to themselves.
+- People get an email when they're offered a trial, and when their offer is accepted.

@@ -3,6 +3,7 @@ import calls { Seen }
 import server/backend { Tx, User }
 import ../share/projects { Project }
 import ./access
+import ./notices { Notice }
 import ./state { Stage, State, Trial }
 
 // An offer or a trial as someone saw it. Each decision passes this back, so that it can't land on
@@ -32,6 +33,7 @@ export mutation offer(
 
   trial = Trial { proposer_id: user.id, project, stage: :offered, since: tx.now }
   db.trials.put(found.team.key(round_id), trial)
+  notices.add(edit tx, Notice { news: :offered, round_id, from_id: user.id, to_id: other_id })
 }
 
 export mutation take_back(
@@ -61,6 +63,7 @@ export mutation accept(
   }
 
   db.trials.put(key, moved_to(trial, :agreed, tx.now))
+  notices.add(edit tx, Notice { news: :accepted, round_id, from_id: user.id, to_id: other_id })
 }
 
 export mutation decline(

@@ -1,0 +1,38 @@
+import calls { Edit }
+import server/scenarios { Checkpoint, checkpoint, last_as_reply, wait }
+import ./account { Profile }
+import ./agency { matched_pair }
+import ./main { play }
+
+with scenarios
+
+fn only_mail_to(address: Str, since: Checkpoint) -> Text {
+  wait(20s)
+  expect since.outgoing_calls("MAIL {address}").size == 1
+  copy last_as_reply(since.outgoing_calls("MAIL {address}")).body
+}
+
+test "an offer and its acceptance are each mailed to the other person" {
+  play(() => {
+    (round, wes, ada) = matched_pair()
+    since = checkpoint()
+    wes.offer(round, ada)
+    ada.accept(round, wes)
+    to_ada = only_mail_to("ada@example.com", since)
+    expect to_ada.starts_with("Wes has offered you a trial.")
+    expect to_ada.contains("https://app.example/rounds/{round}")
+    expect only_mail_to("wes@example.com", since).starts_with("Ada has accepted your offer")
+  })
+}
+
+test "a line break in a name doesn't stop the mail" {
+  play(() => {
+    (round, wes, ada) = matched_pair()
+    renaming =
+      Edit.of(Profile { name: "Wes", about: "" }, Profile { name: "Wes\r\nLee", about: "" })
+    _ = wes.client.send(Server.account.edit_profile(renaming))
+    since = checkpoint()
+    wes.offer(round, ada)
+    expect only_mail_to("ada@example.com", since).starts_with("Wes Lee has offered")
+  })
+}
