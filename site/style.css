@@ -170,7 +170,24 @@ blockquote { white-space: pre-line; overflow-wrap: anywhere }
   .comparison .idea small { display: none }
 }
 
+.email { display: block; color: var(--muted-foreground) }
+
 /* Signing in */
+.welcome {
+  display: grid;
+  grid-template-columns: repeat(auto-fit, minmax(min(22rem, 100%), 1fr));
+  place-content: center;
+  align-items: center;
+  gap: 3rem;
+  max-width: 66rem;
+  min-height: 100dvh;
+  margin-inline: auto;
+  padding: 2rem 1.25rem;
+}
+.welcome h1 { font-size: clamp(2.75rem, 6vw, 4.25rem); line-height: 1 }
+.welcome em { color: var(--primary-text) }
+.welcome .example { --strand: 5px }
+.welcome .letter { width: 2rem; height: 2rem; margin-block: 0.3rem; font-size: 0.9rem }
 .sign-in { width: 100%; max-width: 24rem; margin-inline: auto }
 .signed-out { visibility: hidden }
 .sign-in-again { width: 26rem; border: 0; background: none; box-shadow: none }

@@ -1,4 +1,10 @@
-// The staff's list of accounts. For anyone else the query is refused, and they get the error page.
+// The directors' list of accounts. For anyone else the query is refused, and they get the error
+// page.
+import fields
+import icons { Icon }
+import extra/data_table
+import widgets/menus { Menu, MenuItem }
+import widgets/toasts
 import ../../src/account
 import ../../src/people { Person }
 import ../../src/roles { Role }
@@ -9,68 +15,105 @@ view PeopleScreen() at "/people" in Shell {
   live is_admin = await Server.account.is_admin()
 
   <title>"People"</title>
-  <h1>"People"</h1>
-  <ul class="list">
-    for person in @everyone { <PersonRow person={person} is_admin={@is_admin}/> }
-  </ul>
-  <h2>"Invite someone"</h2>
+  <hgroup>
+    <h1>"People"</h1>
+    <p>"Everyone joins by invitation, so that the ideas stay inside the agency."</p>
+  </hgroup>
+  <div class="two-columns">
+    <PeopleTable everyone={@everyone} is_admin={@is_admin}/>
+    <InviteForm is_admin={@is_admin}/>
+  </div>
+}
+
+table title_of(role: Role) -> Str {
+  :member   => "Member"
+  :director => "Creative director"
+  :admin    => "Admin"
+}
+
+data Line { id: Text, name: Text, email: Text, role: Text }
+
+Line is fields.Fields
+
+view PeopleTable(everyone: List<Person>, is_admin: Bool) {
+  live lines =
+    everyone.map(it => Line { id: it.id, name: it.name, email: it.email, role: title_of(it.role) })
+  live columns = [
+    data_table.column("name", "Name", cell_class: "wrap", also_shows: ["email"]),
+    data_table.column("role", "Role"),
+    data_table.actions_column("Manage"),
+  ]
+  live table = data_table.table(@lines, line => line.id, @columns, default_sort: "name")
+
+  <div class="stack">
+    <data_table.Search table={@table}/>
+    <data_table.Table table={@table} label="People">
+      view cell(line, field) {
+        person = everyone.first_where(it => it.id == line.id) else return
+        match field {
+          "name" => <div>{person.name}<small class="email">{person.email}</small></div>
+          "role" => <Standing person={person}/>
+          else => if person.may_change { <PersonMenu person={person} is_admin={is_admin}/> }
+        }
+      }
+    </data_table.Table>
+    if @table.page_count > 1 { <data_table.Footer table={@table}/> }
+  </div>
+}
+
+view Standing(person: Person) {
+  <span>
+    "{title_of(person.role)} "
+    if person.is_invited { <span class="badge">"Invited"</span> }
+    if person.is_disabled { <span class="badge danger">"Disabled"</span> }
+  </span>
+}
+
+view PersonMenu(person: Person, is_admin: Bool) {
+  <Menu class="icon ghost" aria-label="Manage {person.email}">
+    view label() { <Icon name={icons.ellipsis}/> }
+    for role in Role.all.filter(it => is_admin and it != person.role) key role {
+      <MenuItem on.click={await Server.people.set_role(person.id, role)}>
+        "Make {title_of(role).lower_ascii()}"
+      </MenuItem>
+    }
+    <MenuItem on.click={await Server.people.set_disabled(person.id, not person.is_disabled)}>
+      if person.is_disabled { "Enable" } else { "Disable" }
+    </MenuItem>
+    if person.is_invited {
+      <MenuItem on.click={await Server.people.withdraw(person.id)}>
+        "Withdraw the invitation"
+      </MenuItem>
+    }
+  </Menu>
+}
+
+view InviteForm(is_admin: Bool) {
   <form
     class="card"
     on.submit={
       await Server.people.invite(form)
       form.reset()
+      toasts.show("The invitation is on its way.", kind: :success)
     }
   >
+    <h2>"Invite someone"</h2>
     <Field label="Their name" name="name" required autocomplete="off"/>
     <Field label="Their email" name="email" type="email" required autocomplete="off"/>
     <label>
       "Their role"
       <select name="role">
-        for role in Role.all.filter(it => @is_admin or it is :member) key role {
-          <option value={role}>{role.name}</option>
+        for role in Role.all.filter(it => is_admin or it is :member) key role {
+          <option value={role}>{title_of(role)}</option>
         }
       </select>
     </label>
-    if @is_admin {
+    <small class="muted">
+      "Writers and art directors are both members. They say which when they rank."
+    </small>
+    if is_admin {
       <p class="muted">"An admin can demote or disable any other admin, including you."</p>
     }
     <button class="primary">"Invite"</button>
   </form>
-}
-
-view PersonRow(person: Person, is_admin: Bool) {
-  <li tabindex="-1">
-    <div>
-      "{person.name} ({person.email})"
-      <small>
-        {person.role.name}
-        if person.is_invited { ", invited" }
-      </small>
-    </div>
-    if person.may_change {
-      for role in Role.all.filter(it => is_admin and it != person.role) key role {
-        <button
-          aria-label="Make {person.email} {role.name}"
-          on.click={await Server.people.set_role(person.id, role)}
-        >
-          "Make {role.name}"
-        </button>
-      }
-      verb = if person.is_disabled { "Enable" } else { "Disable" }
-      <button
-        aria-label="{verb} {person.email}"
-        on.click={await Server.people.set_disabled(person.id, not person.is_disabled)}
-      >
-        {verb}
-      </button>
-      if person.is_invited {
-        <button
-          aria-label="Delete {person.email}"
-          on.click={await Server.people.withdraw(person.id)}
-        >
-          "Delete"
-        </button>
-      }
-    }
-  </li>
 }
