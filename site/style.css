@@ -24,6 +24,7 @@ h2 { font-size: 1.45rem; line-height: 1.2 }
 .cards > li { margin: 0 }
 
 .two-columns { display: grid; gap: 2rem; align-items: start; max-width: none }
+main.flow > :is(.two-columns, .stats, .comparison) { margin-top: 2rem }
 .two-columns > * { min-width: 0 }
 @media (min-width: 56rem) {
   .two-columns { grid-template-columns: 1fr 25rem }
@@ -99,18 +100,26 @@ h2 { font-size: 1.45rem; line-height: 1.2 }
 .own-entry .idea strong { font-size: 1.05rem }
 .own-range { padding-top: 1rem; border-top: 1px solid var(--border) }
 .own-range p > small { display: block; color: var(--muted-foreground) }
-blockquote { white-space: pre-line; overflow-wrap: anywhere }
+.own-entry blockquote {
+  padding: 0;
+  font: italic 1.1rem/1.3 var(--font-heading);
+  white-space: pre-line;
+  overflow-wrap: anywhere;
+}
 
 /* Suggestions */
 .suggestions { display: grid; gap: 1rem; padding: 0; list-style: none }
 .suggestions > li { margin: 0 }
-.who { display: flex; align-items: start; gap: 0.75rem }
-.who > div { flex: 1; min-width: 0 }
-.who h3, .team h3 { font-size: 1.3rem; line-height: 2.2rem }
-.who .badge { flex: none; margin-top: 0.35rem }
+.who { display: flex; align-items: center; gap: 0.75rem }
+.who h3 { flex: 1; min-width: 0 }
+.suggestion { --gap: 0.75rem }
+:is(.who, .project, .gauge) > * { margin: 0 }
+.who h3, .team h3 { font-size: 1.3rem; line-height: 1.2 }
+.who .badge { flex: none }
 .suggestion.current { border-color: var(--foreground) }
 .project { padding: 0.75rem 1rem; border-radius: var(--radius); background: var(--muted); white-space: pre-line }
 .gauge { display: grid; gap: 0.4rem }
+.gauge .row { justify-content: space-between; row-gap: 0 }
 .gauge strong { color: var(--primary-text) }
 .cells { display: flex; gap: 3px }
 .cells span { flex: 1; height: 0.5rem; border-radius: 2px; background: var(--muted) }
@@ -136,13 +145,15 @@ blockquote { white-space: pre-line; overflow-wrap: anywhere }
 .comparison { --strand: 5px }
 .comparison .braid { grid-template-columns: minmax(0, 1fr) 30% minmax(0, 1fr) }
 .comparison .ends { margin: 0; padding: 0; list-style: none }
-.comparison .ends > li { margin: 0; padding-block: 0.6rem }
+.comparison .ends > li { margin: 0; padding-block: 0.4rem }
+.comparison .idea small { display: none }
 .comparison .idea { align-items: center }
 .comparison .idea strong { display: block; line-height: 1.2 }
 .comparison .mine .idea { flex-direction: row-reverse; text-align: end }
 .sides { display: grid; grid-template-columns: 1fr 1fr; gap: 30%; padding-bottom: 1rem; border-bottom: 1px solid var(--border) }
 .statement { display: grid; align-content: start; gap: 0.5rem; min-width: 0 }
 .statement:first-child { justify-items: end; text-align: end }
+.statement .row { flex-wrap: nowrap }
 .statement:first-child .row { flex-direction: row-reverse }
 .statement h3 { font-size: 1.3rem }
 .statement p { font: italic 1.1rem/1.3 var(--font-heading); white-space: pre-line }
@@ -155,7 +166,7 @@ blockquote { white-space: pre-line; overflow-wrap: anywhere }
 .arguments .badge { justify-self: center }
 .score dd { font: 700 1.75rem var(--font-heading) }
 .versus { color: var(--primary-text); font: italic 1.1rem var(--font-heading) }
-.facts { display: flex; gap: 2rem }
+.facts { display: flex; flex-wrap: wrap; gap: 0.5rem 2rem }
 .facts dt { color: var(--muted-foreground); font-size: 0.85rem }
 .facts dd { margin: 0 }
 @media (max-width: 40rem) {
@@ -167,7 +178,6 @@ blockquote { white-space: pre-line; overflow-wrap: anywhere }
   :is(.comparison, .contender) .letter { width: 1.4rem; height: 1.4rem; font-size: 0.7rem }
   .comparison .idea, .contender, .arguments > li { gap: 0.4rem }
   .comparison .idea strong, .contender strong { font-size: 0.95rem }
-  .comparison .idea small { display: none }
 }
 
 .email { display: block; color: var(--muted-foreground) }

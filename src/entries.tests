@@ -124,7 +124,7 @@ test "a writer ranks the ideas, locks them in, and later widens their range" wit
     tab.type("Why is your favorite the best? (optional)", "It has a body count.")
     tab.click("Writer")
     tab.click("Lock in my ranking")
-    expect tab.is_visible("Your order is C, A, E, B, D, best first. You can't change it afterward.")
+    expect tab.is_visible("C, A, E, B, D, best first. Writer. You can't change either afterward.")
     tab.click("Not yet")
     expect wes.send(Server.entries.mine(round)) is none
 

@@ -1,6 +1,6 @@
 // What two people share while they're in a trial.
 import calls
-import server/backend { User }
+import server/backend { Now, User }
 import ../share/disagreement { Pair, opposite_pairs }
 import ./access
 import ./account
@@ -15,16 +15,23 @@ pub type Outcome = open | won | conceded
 // A pair of ideas that the partners put in opposite order. It has the same number for both of them.
 pub data Argument { key number: Int, pair: Pair, outcome: Outcome }
 
-pub data Partnership { me: Side, partner: Side, arguments: List<Argument>, terms: Terms }
-
-export query compare(user: User, db: State, round_id: Text, other_id: Text) -> Partnership {
-  partnership(db, user, round_id, other_id)
+pub data Partnership {
+  me: Side,
+  partner: Side,
+  arguments: List<Argument>,
+  terms: Terms,
+  is_overdue: Bool,
 }
 
-fn partnership(db: State, user: User, round_id: Str, other_id: Str) -> Partnership {
+export query compare(
+  user: User,
+  db: State,
+  now: Now,
+  round_id: Text,
+  other_id: Text,
+) -> Partnership {
   (team, trial) = access.agreed_trial(db, user, round_id, other_id)
-  mine = access.own_ranking(db, user, round_id) else panic("a partner has ranked")
-  theirs = access.partners_ranking(db, user, round_id, other_id)
+  (mine, theirs) = both_rankings(db, user, round_id, other_id)
   var arguments = List<Argument>()
   for number, pair in opposite_pairs(mine.order, theirs.order) {
     outcome = match db.concessions.get((team.0, team.1, team.2, number)) {
@@ -35,8 +42,18 @@ fn partnership(db: State, user: User, round_id: Str, other_id: Str) -> Partnersh
     arguments.push(Argument { number, pair, outcome })
   }
 
-  (me, partner) = (side(db, user.id, mine), side(db, other_id, theirs))
-  Partnership { me, partner, arguments, terms: terms_of(trial) }
+  Partnership {
+    me: side(db, user.id, mine),
+    partner: side(db, other_id, theirs),
+    arguments,
+    terms: terms_of(trial),
+    is_overdue: now > trial.project.due(trial.since),
+  }
+}
+
+fn both_rankings(db: State, user: User, round_id: Str, other_id: Str) -> (Ranking, Ranking) {
+  theirs = access.partners_ranking(db, user, round_id, other_id)
+  (access.own_ranking(db, user, round_id) else panic("a partner has ranked"), theirs)
 }
 
 fn side(db: State, person_id: Str, ranking: Ranking) -> Side {
@@ -51,7 +68,8 @@ export mutation set_conceded(
   number: Int,
   is_conceded: Bool,
 ) {
-  if partnership(db, user, round_id, other_id).arguments.get(number) is none {
+  (mine, theirs) = both_rankings(db, user, round_id, other_id)
+  if opposite_pairs(mine.order, theirs.order).get(number) is none {
     fail calls.invalid("You don't have that argument.")
   }
 

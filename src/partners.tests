@@ -1,5 +1,5 @@
 import test_tabs { css }
-import server/scenarios { becomes_true }
+import server/scenarios { becomes_true, wait }
 import ./account { signed_in }
 import ./agency { Colleague, entrant, hire, matched_pair, order_of, pair_up, post_round }
 import ./main { play }
@@ -77,12 +77,27 @@ test "partners see both rankings, each argument and the trial's dates" with test
     expect tab.texts(css(".theirs .letter")).join("") == "ABCDE"
     expect tab.count(css(".crossing")) == 3
     expect tab.texts(css(".contender .letter")).join("") == "BA" + "CA" + "ED"
-    expect tab.texts(css(".arguments li:first-child small")) == ["Your pick", "Wes's pick"]
+    expect tab.texts(css(".arguments li:first-child small")) == ["Your pick", "Their pick"]
     expect tab.texts(css(".dates dd")) == ["Mar 1, 2027", "Mar 15, 2027"]
 
     tab.hover(css(".arguments li:last-child"))
     expect tab.count(css(".strand.faded")) == 3 and tab.count(css(".crossing.faded")) == 2
     expect tab.count(css(".strand.idea-3.faded, .strand.idea-4.faded")) == 0
+  })
+}
+
+test "a trial runs from when it's accepted, and goes on after it's due" with test_tabs {
+  play(() => {
+    (round, wes, ada) = matched_pair()
+    wes.offer(round, ada)
+    wait(48h)
+    ada.accept(round, wes)
+    wait(24h * 13)
+    expect not wes.client.send(Server.partners.compare(round, ada.id)).is_overdue
+    wait(48h)
+    tab = wes.client.open_tab("/rounds/{round}/with/{ada.id}")
+    expect tab.texts(css(".dates dd")) == ["Mar 3, 2027", "Mar 17, 2027"]
+      and tab.is_visible("Time's up")
   })
 }
 

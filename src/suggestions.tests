@@ -84,3 +84,13 @@ test "suggestions appear as people rank, with the extremes blurred" with test_ta
       and tab.count(css(".here")) == 3
   })
 }
+
+test "someone who isn't looking sees only the turnout" with test_tabs {
+  play(() => {
+    (round, _, _) = agency.matched_pair()
+    _ = entrant(round, "Win", :writer, "ABCDE")
+    tab = entrant(round, "Obi", :observer, "ABCDE").client.open_tab("/rounds/{round}")
+    expect tab.has_text(css(".empty"), "2 writers and 1 art director have ranked.")
+    expect tab.count(css(".suggestion")) == 0 and not tab.is_visible("Widen")
+  })
+}

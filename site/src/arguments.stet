@@ -30,6 +30,8 @@ pub view Arguments(
             await Server.partners.set_conceded(round_id, other_id, argument.number, value)
           }
           on.pointerenter={on.mark(argument.pair)}
+          on.focusin={on.mark(argument.pair)}
+          on.focusout={on.mark(none)}
         />
       }
     </ul>
@@ -56,7 +58,7 @@ view ArgumentRow(
     <Contender
       ideas={ideas}
       position={theirs}
-      backer="{both.partner.name}'s pick"
+      backer="Their pick"
       has_lost={argument.outcome is :won}
     />
     match argument.outcome {

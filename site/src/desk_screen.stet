@@ -36,7 +36,9 @@ view DeskScreen(id: Text) at "/rounds/{id}/desk" in Shell {
         </div>
       }
     </div>
-    <div class="stack"><h2>"Who has ranked"</h2><RollCall people={@people}/></div>
+    <div class="stack">
+      <h2>"Who has ranked"</h2><RollCall people={@people.sorted_by(it => it.name)}/>
+    </div>
   </div>
 }
 
@@ -70,8 +72,7 @@ view RollCall(people: List<Attendee>) {
     data_table.column("name", "Name", cell_class: "wrap"),
     data_table.column("status", "Ranked as"),
   ]
-  live table =
-    data_table.table(@lines, line => "{line.number}", @columns, default_sort: "status,name")
+  live table = data_table.table(@lines, line => "{line.number}", @columns, default_sort: "status")
 
   <data_table.Table table={@table} label="Who has ranked"/>
   if @table.page_count > 1 { <data_table.Footer table={@table}/> }

@@ -1,5 +1,6 @@
 // What someone has submitted, with the means to widen their range.
 import icons { Icon }
+import widgets/dialog
 import ../../share/brief { Brief }
 import ../../share/ranges { Range }
 import ../../src/entries { Submission }
@@ -22,36 +23,37 @@ pub view OwnEntry(round_id: Str, brief: Brief, mine: Submission) {
     </ol>
     if not mine.defense.is_blank() { <blockquote>{mine.defense}</blockquote> }
     if mine.craft is :observer { return }
+    <div class="row own-range">
+      <p><small>"You'd like to differ on"</small><strong>{describe(mine.range, @pairs)}</strong></p>
+      if mine.range != Range { low: 0, high: @pairs } {
+        <button class="end" on.click={@is_widening = true}>"Widen"</button>
+      }
+    </div>
     if @is_widening {
-      <WidenForm round_id={round_id} mine={mine} pairs={@pairs} on.close={@is_widening = false}/>
-    } else {
-      <div class="row own-range">
-        <p>
-          <small>"You'd like to differ on"</small><strong>{describe(mine.range, @pairs)}</strong>
-        </p>
-        if mine.range != Range { low: 0, high: @pairs } {
-          <button class="end" on.click={@is_widening = true}>"Widen"</button>
-        }
-      </div>
+      <WidenDialog round_id={round_id} mine={mine} pairs={@pairs} on.close={@is_widening = false}/>
     }
   </aside>
 }
 
-view WidenForm(round_id: Str, mine: Submission, pairs: Int, on.close) {
+view WidenDialog(round_id: Str, mine: Submission, pairs: Int, on.close) {
   var steps = steps_of(mine.range, pairs)
 
-  <form
-    class="own-range"
-    on.submit={
-      await Server.entries.widen(round_id, range_of(@steps, pairs))
-      on.close()
-    }
-  >
-    <RangePicker steps={edit @steps} order={mine.order}/>
-    <small class="muted">"A range can't be narrowed again, since an offer may rest on it."</small>
-    <footer>
-      <button class="primary">"Widen my range"</button>
-      <button type="button" on.click={on.close()}>"Cancel"</button>
-    </footer>
-  </form>
+  <dialog.Dialog aria-label="Widen your range" on.close={on.close()}>
+    <form
+      on.submit={
+        await Server.entries.widen(round_id, range_of(@steps, pairs))
+        on.close()
+      }
+    >
+      <hgroup>
+        <h2>"Widen your range"</h2>
+        <p>"It can't be narrowed again, since an offer may rest on it."</p>
+      </hgroup>
+      <RangePicker steps={edit @steps} order={mine.order}/>
+      <footer>
+        <button class="primary">"Widen my range"</button>
+        <button type="button" on.click={on.close()}>"Cancel"</button>
+      </footer>
+    </form>
+  </dialog.Dialog>
 }

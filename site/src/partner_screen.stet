@@ -72,6 +72,7 @@ view Statement(side: Side, label: Str) {
 
 view TrialCard(round_id: Str, other_id: Str, both: Partnership) {
   live terms = both.terms
+  live due = @terms.project.due(@terms.since)
   live decision = calls.deciding_on(@terms)
 
   action end_trial() {
@@ -90,11 +91,14 @@ view TrialCard(round_id: Str, other_id: Str, both: Partnership) {
   }
 
   <aside class="card stack">
-    <h2>"Your trial"</h2>
+    <div class="row">
+      <h2>"Your trial"</h2>
+      if both.is_overdue { <span class="badge warning end">"Time's up"</span> }
+    </div>
     <ProjectSummary project={@terms.project}/>
     <dl class="facts dates">
       <div><dt>"Agreed"</dt><dd>{locale.moment_date(@terms.since)}</dd></div>
-      <div><dt>"Due"</dt><dd>{locale.moment_date(@terms.project.due(@terms.since))}</dd></div>
+      <div><dt>"Due"</dt><dd>{locale.moment_date(@due)}</dd></div>
     </dl>
     <Score arguments={both.arguments}/>
     <div class="row"><button on.click={end_trial()}>"End the trial"</button></div>

@@ -35,7 +35,7 @@ pub view RankingForm(round: PostedRound, name: Str, usual_craft: Craft?) {
     chosen = Order.of(@order) else panic("order_from gives each idea once")
     range = range_picker.range_of(@steps, @pairs)
     letters = chosen.map(letter).join(", ")
-    detail = "Your order is {letters}, best first. You can't change it afterward."
+    detail = "{letters}, best first. {craft.title()}. You can't change either afterward."
     if await dialog.confirm(
       "Lock in your ranking?",
       detail: detail,
@@ -89,7 +89,7 @@ pub view RankingForm(round: PostedRound, name: Str, usual_craft: Craft?) {
 
 view CraftChoice(usual: Craft?) {
   <fieldset class="crafts">
-    <legend>"Your side of the desk"</legend>
+    <legend>"Your craft"</legend>
     for craft in Craft.all key craft {
       <label>
         <input type="radio" name="craft" value={craft.name} checked={usual == craft} required/>

@@ -13,14 +13,12 @@ pub view SuggestionCard(round_id: Str, suggestion: Suggestion, range: Range, pai
   >
     <div class="who">
       <Avatar name={suggestion.name}/>
-      <div>
-        <h3>{suggestion.name}</h3>
-        if not suggestion.about.is_blank() { <p class="muted">{suggestion.about}</p> }
-      </div>
+      <h3>{suggestion.name}</h3>
       if badge(suggestion.standing) is some((words, tone)) {
         <span class="badge {tone}">{words}</span>
       }
     </div>
+    if not suggestion.about.is_blank() { <p class="muted">{suggestion.about}</p> }
     <Gauge count={suggestion.count} range={range} pairs={pairs}/>
     match (suggestion.standing, suggestion.terms) {
       (:you_offered, some(terms)) => <MyOffer round_id={round_id} to={suggestion} terms={terms}/>
@@ -59,7 +57,7 @@ pub view SuggestionCard(round_id: Str, suggestion: Suggestion, range: Range, pai
 table badge(standing: Standing) -> (Str, Literal)? {
   :untried       => none
   :you_offered   => ("Offer sent", "hue-1")
-  :they_offered  => ("Your move", "warning")
+  :they_offered  => ("Offer for you", "warning")
   :you_declined  => ("You passed", "")
   :they_declined => ("They passed", "")
   :partners      => ("Your partner", "success")
@@ -69,11 +67,17 @@ table badge(standing: Standing) -> (Str, Literal)? {
 // Has a cell for each possible count. The person's range is shaded, and this count is filled in.
 view Gauge(count: Range, range: Range, pairs: Int) {
   <div class="gauge">
-    <p>"You differ on " <strong>{count.label()}</strong> " of {pairs} pairs"</p>
+    <div class="row">
+      <p>"You differ on " <strong>{count.label()}</strong> " of {pairs} pairs"</p>
+      <small class="muted">"Your range is {range.label()}"</small>
+    </div>
     <div class="cells" aria-hidden="true">
       for cell in 0..=pairs {
         <span class.wanted={range.has(cell)} class.here={count.has(cell)}></span>
       }
     </div>
+    if count.low != count.high {
+      <small class="muted">"We can't be more exact without giving their ranking away."</small>
+    }
   </div>
 }

@@ -7,12 +7,23 @@ import ../../src/suggestions { Suggestion }
 import ./suggestion_card { SuggestionCard }
 
 pub view SuggestionList(round: PostedRound, mine: Submission, suggested: List<Suggestion>) {
+  if mine.craft is :observer {
+    <div class="empty">
+      <h2>"You're watching this one"</h2>
+      <p>
+        "{round.turnout.writers.with_noun("writer", "writers")} and "
+        "{round.turnout.art_directors.with_noun("art director", "art directors")} have ranked. "
+        "You aren't looking for a partner, so nobody is suggested to you."
+      </p>
+    </div>
+    return
+  }
   <div class="stack">
     <hgroup>
       <h2>"Worth an argument"</h2>
       <p>{summary(round, mine.craft, suggested.size)}</p>
     </hgroup>
-    if suggested.is_empty() and mine.craft is not :observer {
+    if suggested.is_empty() {
       <div class="empty">
         <h3>"Nobody fits yet"</h3>
         <p>{advice(round, mine.range)}</p>
@@ -32,10 +43,10 @@ pub view SuggestionList(round: PostedRound, mine: Submission, suggested: List<Su
 }
 
 fn summary(round: PostedRound, craft: Craft, fitting: Int) -> Text {
-  others = match craft {
-    :writer => round.turnout.art_directors.with_noun("art director has", "art directors have")
-    :art_director => round.turnout.writers.with_noun("writer has", "writers have")
-    :observer => return "You ranked as someone who isn't looking, so nobody is suggested to you."
+  others = if craft is :writer {
+    round.turnout.art_directors.with_noun("art director has", "art directors have")
+  } else {
+    round.turnout.writers.with_noun("writer has", "writers have")
   }
 
   "{others} ranked. {fitting.with_noun("fits", "fit")} both your range and their own."
