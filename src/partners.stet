@@ -4,6 +4,7 @@ import server/backend { Now, User }
 import ../share/disagreement { Pair, opposite_pairs }
 import ./access
 import ./account
+import ./promises { are_partners }
 import ./state { Ranking, State }
 import ./trials { Terms, terms_of }
 
@@ -30,6 +31,8 @@ export query compare(
   round_id: Text,
   other_id: Text,
 ) -> Partnership {
+  claim if succeeds { are_partners(db, round_id, user.id, other_id) }
+
   (team, trial) = access.agreed_trial(db, user, round_id, other_id)
   (mine, theirs) = both_rankings(db, user, round_id, other_id)
   var arguments = List<Argument>()

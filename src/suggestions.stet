@@ -2,6 +2,7 @@
 import server/backend { User }
 import ../share/ranges { Range }
 import ./access { Match }
+import ./promises { are_matched, has_submitted }
 import ./state { Stage, State }
 import ./trials { Terms, terms_of }
 
@@ -31,6 +32,12 @@ pub data Suggestion {
 // A partner comes first, then offers to answer, and then those nearest the middle of the user's
 // range. It's empty until the user has ranked.
 export query list(user: User, db: State, round_id: Text) -> List<Suggestion> {
+  claim if succeeds {
+    every suggestion in result { are_matched(db, round_id, user.id, suggestion.person_id) }
+  }
+
+  claim if succeeds { has_submitted(db, round_id, user.id) or result.is_empty() }
+
   for_user(db, user, round_id)
 }
 
