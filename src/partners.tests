@@ -76,6 +76,10 @@ test "partners see both rankings, each argument and the trial's dates" with test
     expect tab.texts(css(".mine .letter")).join("") == "BCAED"
     expect tab.texts(css(".theirs .letter")).join("") == "ABCDE"
     expect tab.count(css(".crossing")) == 3
+
+    // A's strand runs from third place on her side to first on his.
+    strand = tab.attribute(css(".strand.idea-0"), "d") else ""
+    expect strand.starts_with("M0 25 ") and strand.ends_with(" 5")
     expect tab.texts(css(".contender .letter")).join("") == "BA" + "CA" + "ED"
     expect tab.texts(css(".arguments li:first-child small")) == ["Your pick", "Their pick"]
     expect tab.texts(css(".dates dd")) == ["Mar 1, 2027", "Mar 15, 2027"]
