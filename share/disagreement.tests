@@ -49,6 +49,13 @@ test "the count is the number of swaps between any two rankings of five ideas, e
   }
 }
 
+test "the count is the number of swaps for every ranking, in a round of each size" {
+  mine = each([2, 0, 3, 1], [4, 1, 5, 0, 3, 2], [3, 6, 0, 5, 1, 4, 2], [5, 2, 7, 0, 3, 6, 1, 4])
+  for theirs in all_orders(mine.size) { expect count(mine, theirs) == swaps_between(mine, theirs) }
+
+  expect count(mine, mine.reversed()) == pair_count(mine.size)
+}
+
 test "a ranking can't repeat an idea, skip one or make one up" {
   expect Order.of([2, 0, 3, 1]) is not none
   expect Order.of([0, 1, 1, 3]) is none

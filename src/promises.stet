@@ -1,6 +1,6 @@
 // The brief's rules, in the form that claims compare the code with. None of this is ever run.
 import server/private_rows
-import ../share/disagreement
+import ../share/promised_count { opposite_count }
 import ./state { State }
 
 pub spec fn has_submitted(db: State, round_id: Str, person_id: Str) -> Bool {
@@ -12,7 +12,7 @@ pub spec fn has_submitted(db: State, round_id: Str, person_id: Str) -> Bool {
 pub spec fn count_between(db: State, round_id: Str, writer_id: Str, art_director_id: Str) -> Int? {
   writers = try db.rankings.row((round_id, writer_id))
   art_directors = try db.rankings.row((round_id, art_director_id))
-  disagreement.count(
+  opposite_count(
     (try writers.read(private_rows.read_as(writer_id))).order,
     (try art_directors.read(private_rows.read_as(art_director_id))).order,
   )
