@@ -8,7 +8,11 @@ pub data Range { low: Int, high: Int } where 0 <= low <= high
 
 pub fn Range.has(self, count: Int) -> Bool { @low <= count <= @high }
 
-pub fn Range.covers(self, other: Range) -> Bool { @low <= other.low and other.high <= @high }
+pub fn Range.covers(self, other: Range) -> Bool {
+  claim result == every count in other.low..=other.high { @low <= count <= @high }
+
+  @low <= other.low and other.high <= @high
+}
 
 // What may be said of a count, out of `pairs`, to someone who isn't the other's partner.
 pub fn blurred(count: Int, pairs: Int) -> Range {
@@ -16,9 +20,19 @@ pub fn blurred(count: Int, pairs: Int) -> Range {
     result.has(count) and result.high - result.low <= 1 and result.high > 0 and result.low < pairs
   }
 
+  claim if 1 < count < pairs - 1 { result.low == count and result.high == count }
+  claim never panics
+
   if count <= 1 { return Range { low: 0, high: 1 } }
-  if count >= pairs - 1 and pairs > 0 { return Range { low: pairs - 1, high: pairs } }
+  if pairs > 0 and count >= pairs - 1 { return Range { low: pairs - 1, high: pairs } }
   Range { low: count, high: count }
+}
+
+// Nothing that's said of a count means only "the same as yours", or only "the reverse of yours".
+pub proof fn extremes_look_like_their_neighbors(pairs: Int) {
+  require pairs >= 3
+  claim blurred(0, pairs) == blurred(1, pairs)
+  claim blurred(pairs, pairs) == blurred(pairs - 1, pairs)
 }
 
 // A range that ended between two counts that are blurred together would tell them apart, by who it

@@ -8,7 +8,7 @@ expect from_steps(2, 8, 10) == Range { low: 2, high: 8 }
 expect not Range { low: 2, high: 11 }.is_allowed(10)
 
 test "whatever count is shown, at least four rankings would have given it" {
-  idea_count = each(4..=7)
+  idea_count = each(4..=8)
   (orders, pairs) = (all_orders(idea_count), pair_count(idea_count))
   var rankings_by_label = Map<Text, Int>()
   for theirs in orders {
