@@ -34,6 +34,9 @@ Matching:
   So does every offer and every trial.
 - Nobody sees a match before submitting their own ranking.
 - Nobody is put in a trial without agreeing: one of us offers, and only the other can accept.
+- Only the person who made an offer can take it back, and only until it's answered.
+- After a no, only the person who said it can make the next offer between the two.
+- A trial that's under way can be ended, but not reworded, redated or deleted.
 - Nobody has two partners at once in a round.
 - Full rankings are shared only between agreed partners, and only while their trial lasts.
 
@@ -43,8 +46,8 @@ Matching:
 - My partner is listed first, then offers to me, then those nearest the middle of my range.
 - Someone who has left isn't suggested.
 - Closing a round stops new rankings. Those who have ranked can still widen, offer and accept.
-- An offer names a project and 1 to 12 weeks. It can be taken back until it's answered.
-- After a no, only the person who said it can make the next offer between the two.
+- An offer names a project and 1 to 12 weeks.
+- Taking an offer back leaves a clean slate, even if that offer followed a no or an ended trial.
 - While I'm in a trial, my other offers in that round wait, and my suggestions can see that I'm taken.
 - A trial doesn't end by itself when its weeks are up. Either partner can end it at any time.
 - Ending a trial hides the partners' rankings from each other again.

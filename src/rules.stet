@@ -55,6 +55,18 @@ pub State is saved_state.Stored {
     )
     proved require kept_consent
 
+    kept_steps = tx.keeps_rule(
+      "a trial moves one step at a time, and a no is only replaced by whoever said it",
+      trials_go_in_steps(before, after, tx.user_id),
+    )
+    proved require kept_steps
+
+    kept_terms = tx.keeps_rule(
+      "each step is dated now, and only a new offer has new terms",
+      terms_stand(before, after, tx.now),
+    )
+    proved require kept_terms
+
     kept_one_partner = tx.keeps_rule(
       "nobody has two partners at once in a round",
       partners_are_single(before, after),
@@ -141,6 +153,36 @@ fn trials_have_consent(before: State, after: State, user_id: Str) -> Bool {
         and offer.project == trial.project
       :declined | :ended => true
     }
+  })
+}
+
+fn trials_go_in_steps(before: State, after: State, user_id: Str) -> Bool {
+  after.trials.all_changes(before.trials, (_, old_trial, new_trial) => {
+    is_step(old_trial?.stage, new_trial?.stage, by_proposer: old_trial?.proposer_id == user_id)
+  })
+}
+
+// A stage is none while the team has no row. `by_proposer` is about the offer that was there.
+table is_step(from: Stage?, to: Stage?, by_proposer: Bool) -> Bool {
+  none            | some(:offered)  | _     => true
+  some(:offered)  | none            | true  => true
+  some(:offered)  | some(:agreed)   | false => true
+  some(:offered)  | some(:declined) | false => true
+  some(:declined) | some(:offered)  | false => true
+  some(:agreed)   | some(:ended)    | _     => true
+  some(:ended)    | some(:offered)  | _     => true
+  _               | _               | _     => false
+}
+
+// Keeping the proposer matters after a no, since that's how we know who said it.
+fn terms_stand(before: State, after: State, now: Moment) -> Bool {
+  after.trials.all_changes(before.trials, (_, old_trial, new_trial) => {
+    trial = new_trial else return true
+    has_same_terms = old_trial is some(previous)
+      and previous.proposer_id == trial.proposer_id
+      and previous.project == trial.project
+
+    trial.since == now and (trial.stage is :offered or has_same_terms)
   })
 }
 

@@ -3,7 +3,7 @@
 import ./agency { oat_milk, order_of, posters }
 
 // The round "shut" is closed. In "oats", Win and Abe are in a trial. Wes has made offers to Ada and
-// Abe, and Win has made one to Ada.
+// Abe, and Win has made one to Ada. Ari has passed on Wes's offer, and Aya has ended their trial.
 fn sample_state() -> State {
   var sample = State {}
   sample.rounds.insert("oats", oats_round())
@@ -13,9 +13,11 @@ fn sample_state() -> State {
   enter(edit sample, "fussy", :art_director, "CBADE", 4, 5)
   enter(edit sample, "far", :art_director, "DCBAE")
   enter(edit sample, "obi", :observer, "CBADE")
-  for id in ["ada", "abe", "amy"] { enter(edit sample, id, :art_director, "CBADE") }
+  for id in ["ada", "abe", "amy", "ari", "aya"] { enter(edit sample, id, :art_director, "CBADE") }
   set_trial(edit sample, "wes", "ada", :offered)
   set_trial(edit sample, "wes", "abe", :offered)
+  set_trial(edit sample, "wes", "ari", :declined)
+  set_trial(edit sample, "wes", "aya", :ended)
   set_trial(edit sample, "win", "ada", :offered)
   set_trial(edit sample, "win", "abe", :agreed)
   sample.concessions.put(("oats", "win", "abe", 0), "abe")
@@ -134,6 +136,71 @@ test "one of the two offers a trial, and only the other accepts it" {
   expect broken_rule("amy", db => set_trial(edit db, "wes", "amy", each(:offered, :agreed)))
     .contains(rule)
   expect broken_rule("dee", db => db.trials.remove(("oats", "win", "abe"))).contains(rule)
+}
+
+// Tries every row that one of the two could save for their team, and no row at all, which is
+// "gone". Returns those that the rules allow. "Longer" ones are for another project.
+fn moves_open_to(user_id: Str, writer: Str, art_director: Str) -> List<Text> {
+  key: TeamKey = ("oats", writer, art_director)
+  saved = sample_state().trials.get(key)
+  var moves = List<Text>()
+  if saved is not none and broken_rule(user_id, db => db.trials.remove(key)) == "" {
+    moves.push("gone")
+  }
+
+  for stage in Stage.all {
+    for proposer_id in [writer, art_director, "dee"] {
+      for (label, project) in [("", posters()), (", longer", Project { ..posters(), weeks: 9 })] {
+        trial = Trial { proposer_id, project, stage, since: Moment.epoch() }
+        if saved != trial and broken_rule(user_id, db => db.trials.put(key, trial)) == "" {
+          moves.push("{proposer_id}'s {stage.name}{label}")
+        }
+      }
+    }
+  }
+
+  moves
+}
+
+test moves_open_to {
+  // There has been no offer, so there's nothing to answer or to end.
+  "wes", "wes", "amy" => ["wes's offered", "wes's offered, longer"]
+  "amy", "wes", "amy" => ["amy's offered", "amy's offered, longer"]
+
+  // Wes's offer is waiting. He can't swap it, and she can't make it vanish.
+  "wes", "wes", "ada" => ["gone"]
+  "ada", "wes", "ada" => ["wes's declined", "wes's agreed"]
+
+  // Ari said no.
+  "wes", "wes", "ari" => []
+  "ari", "wes", "ari" => ["ari's offered", "ari's offered, longer"]
+
+  // Their trial is under way.
+  "win", "win", "abe" => ["win's ended"]
+  "abe", "win", "abe" => ["win's ended"]
+
+  // Their trial has ended, so it takes a new offer to start another.
+  "wes", "wes", "aya" => ["wes's offered", "wes's offered, longer"]
+  "aya", "wes", "aya" => ["aya's offered", "aya's offered, longer"]
+}
+
+test "nobody else can touch a team's row, at any stage" {
+  (writer, art_director) =
+    each(("wes", "amy"), ("wes", "ada"), ("wes", "ari"), ("win", "abe"), ("wes", "aya"))
+  expect moves_open_to(each("dee", "obi"), writer, art_director) == []
+}
+
+test "a trial's dates can't be moved" {
+  later = Moment.epoch() + 24h
+  expect broken_rule("ada", db => {
+    _ = db.trials.update(("oats", "wes", "ada"), it => {
+      it = Trial { ..it, stage: :agreed, since: later }
+    })
+  }).contains("dated now")
+
+  expect broken_rule("win", db => {
+    _ = db.trials.update(("oats", "win", "abe"), it => { it.since = later })
+  }).contains("only the other accepts")
 }
 
 test "nobody has two partners at once in a round" {
