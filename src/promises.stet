@@ -38,3 +38,18 @@ pub spec fn are_partners(db: State, round_id: Str, one_id: Str, other_id: Str) -
   db.trials.row((round_id, one_id, other_id))?.stage == :agreed
     or db.trials.row((round_id, other_id, one_id))?.stage == :agreed
 }
+
+pub spec fn is_in_a_trial(db: State, round_id: Str, person_id: Str) -> Bool {
+  any other_id: Text { are_partners(db, round_id, person_id, other_id) }
+}
+
+pub spec fn has_one_partner_at_most(db: State, round_id: Str, person_id: Str) -> Bool {
+  every one_id: Text {
+    every other_id: Text {
+      if are_partners(db, round_id, person_id, one_id)
+          and are_partners(db, round_id, person_id, other_id) {
+        one_id == other_id
+      }
+    }
+  }
+}

@@ -11,6 +11,7 @@ import ../share/crafts { Craft }
 import ../share/disagreement { Order }
 import ../share/projects { Project }
 import ../share/ranges { Range }
+import ./promises { has_one_partner_at_most, is_in_a_trial }
 import ./roles { Role }
 
 pub type UserName = Text
@@ -67,6 +68,10 @@ pub type State {
 }
 
 pub fn State.trial_count(self, round_id: Str, person_id: Str) -> Int {
+  // The rule about one partner counts with this too, so these say what it counts without the index.
+  claim (result > 0) == is_in_a_trial(self, round_id, person_id)
+  claim if result <= 1 { has_one_partner_at_most(self, round_id, person_id) }
+
   @trials.count_by(it => it.agreed, (round_id, person_id))
 }
 
