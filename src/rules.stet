@@ -13,10 +13,11 @@ pub State is saved_state.Stored {
     is_director = tx.role >= Role.director.rank()
 
     only_own_profile = people.all_changes(before.people, (id, _, _) => id == tx.user_id)
-    tx.guard_rule(
+    kept_profiles = tx.keeps_rule(
       "only a director can change someone else's profile",
       only_own_profile or is_director,
     )
+    proved require kept_profiles
 
     by_director = rounds.all_changes(before.rounds, (_, _, _) => is_director)
     kept_by_director = tx.keeps_rule("only a director can post or change a round", by_director)
