@@ -21,3 +21,10 @@ pub spec fn opposite_to(one: [Int], another: [Int], idea: Int) -> Int {
 pub spec fn opposite_count(one: [Int], another: [Int]) -> Int {
   range_list(0, one.size).sum(idea => opposite_to(one, another, idea))
 }
+
+// The lowest and highest count that someone is told, if they aren't the other's partner.
+pub spec fn told_as(count: Int, idea_count: Int) -> (Int, Int) {
+  pairs = idea_count * (idea_count - 1) / 2
+  if count <= 1 { return (0, 1) }
+  if count >= pairs - 1 { (pairs - 1, pairs) } else { (count, count) }
+}

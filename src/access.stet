@@ -6,7 +6,7 @@ import server/private_rows
 import ../share/crafts { Craft }
 import ../share/disagreement
 import ../share/ranges { Range }
-import ./promises { are_matched, are_partners, count_between, has_submitted }
+import ./promises { are_matched, are_partners, has_submitted, is_their_count }
 import ./state { Entry, Person, Ranking, Round, State, Team, TeamKey, Trial }
 
 // ## People
@@ -84,9 +84,7 @@ pub fn match_with(db: State, user: User, round_id: Str, other_id: Str) -> Match?
   claim if result is some(found) {
     found.other_id == other_id
       and found.team == team_with(db, user, round_id, other_id)
-      and db.rounds.row(round_id) is some(posted)
-      and count_between(db, round_id, found.team.writer, found.team.art_director) is some(exact)
-      and found.count == ranges.blurred(exact, posted.brief.pair_count())
+      and is_their_count(db, round_id, user.id, other_id, found.count)
   }
 
   pairs = (try db.rounds.get(round_id)).brief.pair_count()
@@ -108,7 +106,15 @@ fn saved_order(db: State, round_id: Str, person_id: Str) -> disagreement.Order? 
 }
 
 pub fn matches(db: State, user: User, round_id: Str) -> List<Match> {
-  claim every found in result { are_matched(db, round_id, user.id, found.other_id) }
+  claim every found in result {
+    are_matched(db, round_id, user.id, found.other_id)
+      and is_their_count(db, round_id, user.id, found.other_id, found.count)
+  }
+
+  claim every j in 0..result.size {
+    every i in 0..j { result[i].other_id != result[j].other_id }
+  }
+
   claim every other_id: Text {
     if db.rounds.row(round_id) is not none and are_matched(db, round_id, user.id, other_id) {
       any found in result { found.other_id == other_id }
@@ -124,6 +130,13 @@ pub fn matches(db: State, user: User, round_id: Str) -> List<Match> {
     if db.entries.row((round_id, other_id)) is not none {
       any key in keys { key.1 == other_id }
     }
+  }
+
+  prove every key in keys { key.0 == round_id }
+  prove keys.all_distinct(key => key)
+  prove keys.all_distinct(key => key.1)
+  prove every j in 0..keys.size {
+    every i in 0..j { keys[i].1 != keys[j].1 }
   }
 
   keys.filter_map(key => match_with(db, user, round_id, key.1))

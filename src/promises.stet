@@ -1,7 +1,8 @@
 // The brief's rules, in the form that claims compare the code with. None of this is ever run.
 import server/private_rows
-import ../share/promised_count { opposite_count }
-import ./state { State }
+import ../share/promised_count { opposite_count, told_as }
+import ../share/ranges { Range }
+import ./state { State, Trial }
 
 pub spec fn has_submitted(db: State, round_id: Str, person_id: Str) -> Bool {
   db.entries.row((round_id, person_id)) is not none
@@ -52,4 +53,41 @@ pub spec fn has_one_partner_at_most(db: State, round_id: Str, person_id: Str) ->
       }
     }
   }
+}
+
+// The two of them, with the writer first.
+pub spec fn as_team(db: State, round_id: Str, one_id: Str, other_id: Str) -> (Str, Str) {
+  if db.entries.row((round_id, one_id))?.craft == :writer {
+    (one_id, other_id)
+  } else {
+    (other_id, one_id)
+  }
+}
+
+// The latest offer between two matched people, and what came of it.
+pub spec fn trial_between(db: State, round_id: Str, one_id: Str, other_id: Str) -> Trial? {
+  (writer_id, art_director_id) = as_team(db, round_id, one_id, other_id)
+  db.trials.row((round_id, writer_id, art_director_id))
+}
+
+// `shown` is these two people's count, with the extremes blurred.
+pub spec fn is_their_count(
+  db: State,
+  round_id: Str,
+  one_id: Str,
+  other_id: Str,
+  shown: Range,
+) -> Bool {
+  (writer_id, art_director_id) = as_team(db, round_id, one_id, other_id)
+  db.rounds.row(round_id) is some(round)
+    and count_between(db, round_id, writer_id, art_director_id) is some(count)
+    and told_as(count, round.brief.ideas.size) == (shown.low, shown.high)
+}
+
+// Every match is suggested, unless they've left the agency and aren't the user's partner.
+pub spec fn is_suggested(db: State, round_id: Str, user_id: Str, other_id: Str) -> Bool {
+  db.rounds.row(round_id) is not none
+    and are_matched(db, round_id, user_id, other_id)
+    and db.people.row(other_id) is some(other)
+    and (not other.has_left or trial_between(db, round_id, user_id, other_id)?.stage == :agreed)
 }

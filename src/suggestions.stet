@@ -2,7 +2,7 @@
 import server/backend { User }
 import ../share/ranges { Range }
 import ./access { Match }
-import ./promises { are_matched, has_submitted }
+import ./promises { are_matched, has_submitted, is_suggested, is_their_count, trial_between }
 import ./state { Stage, State }
 import ./trials { Terms, terms_of }
 
@@ -37,11 +37,41 @@ export query list(user: User, db: State, round_id: Text) -> List<Suggestion> {
   }
 
   claim if succeeds { has_submitted(db, round_id, user.id) or result.is_empty() }
+  claim succeeds and are_the_suggestions(db, round_id, user.id, result)
 
   for_user(db, user, round_id)
 }
 
+// Everyone who should be suggested is listed once, truly, and nobody else is.
+pub spec fn are_the_suggestions(
+  db: State,
+  round_id: Str,
+  user_id: Str,
+  listed: [Suggestion],
+) -> Bool {
+  (every it in listed { is_true_suggestion(db, round_id, user_id, it) })
+    and listed.all_distinct(it => it.person_id)
+    and every other_id: Text {
+      if is_suggested(db, round_id, user_id, other_id) {
+        any it in listed { it.person_id == other_id }
+      }
+    }
+}
+
+spec fn is_true_suggestion(db: State, round_id: Str, user_id: Str, shown: Suggestion) -> Bool {
+  trial = trial_between(db, round_id, user_id, shown.person_id)
+  is_suggested(db, round_id, user_id, shown.person_id)
+    and db.people.row(shown.person_id)?.name == shown.name
+    and is_their_count(db, round_id, user_id, shown.person_id, shown.count)
+    and shown.terms?.project == trial?.project
+    and (shown.standing is :partners) == (trial?.stage == :agreed)
+    and (shown.standing is :they_offered)
+      == (trial?.stage == :offered and trial?.proposer_id != user_id)
+}
+
 pub fn for_user(db: State, user: User, round_id: Str) -> List<Suggestion> {
+  claim are_the_suggestions(db, round_id, user.id, result)
+
   mine = access.own_entry(db, user, round_id) else return []
   found = access.matches(db, user, round_id).filter_map(it => suggest(db, user, round_id, it))
   found.sorted_by(
