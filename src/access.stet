@@ -6,7 +6,7 @@ import server/private_rows
 import ../share/crafts { Craft }
 import ../share/disagreement
 import ../share/ranges { Range }
-import ./promises { are_matched, are_partners, has_submitted, is_their_count }
+import ./promises { are_matched, are_partners, has_submitted, is_running, is_their_count }
 import ./state { Entry, Person, Ranking, Round, State, Team, TeamKey, Trial }
 
 // ## People
@@ -220,6 +220,19 @@ pub fn agreed_trial(db: State, user: User, round_id: Str, other_id: Str) -> (Tea
 pub fn agreed_trials(db: State, director: Staff, round_id: Str) -> List<(TeamKey, Trial)>? {
   claim (result is not none) == has_submitted(db, round_id, director.id)
   claim every row in result else [] { row.1.stage is :agreed }
+  claim if result is some(rows) {
+    every row in rows {
+      is_running(db, round_id, row.0) and db.trials.row(row.0) == row.1
+    }
+  }
+
+  claim if result is some(rows) {
+    every team: TeamKey {
+      if is_running(db, round_id, team) {
+        any row in rows { row.0 == team }
+      }
+    }
+  }
 
   key = (round_id, director.id)
   if not (db.entries.has(key) and db.rankings.has(key)) { return none }

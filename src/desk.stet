@@ -4,7 +4,8 @@ import ../share/crafts { Craft }
 import ../share/projects { Project }
 import ./access
 import ./account { name_of }
-import ./state { State }
+import ./promises { has_submitted, is_running }
+import ./state { State, TeamKey }
 
 // `craft` is none for someone who hasn't ranked.
 pub data Attendee { name: Text, craft: Craft? }
@@ -15,6 +16,13 @@ pub data RunningTrial { writer: Text, art_director: Text, project: Project, sinc
 pub data Overview { title: Text, people: List<Attendee>, trials: List<RunningTrial>? }
 
 export query overview(director: Staff, db: State, round_id: Text) -> Overview {
+  claim succeeds == (db.rounds.row(round_id) is not none)
+  claim if succeeds {
+    (result.trials is not none) == has_submitted(db, round_id, director.id)
+  }
+
+  claim if succeeds and result.trials is some(shown) { are_the_running_trials(db, round_id, shown) }
+
   title = access.round_to_manage(db, director, round_id).brief.title
   var people = List<Attendee>()
   for (person, craft) in access.roll_call(db, director, round_id) {
@@ -26,7 +34,29 @@ export query overview(director: Staff, db: State, round_id: Text) -> Overview {
   Overview { title, people, trials: running_trials(db, director, round_id) }
 }
 
+// Each of the round's agreed trials is shown, and no offer, refusal or ended trial is.
+spec fn are_the_running_trials(db: State, round_id: Str, shown: [RunningTrial]) -> Bool {
+  (every it in shown {
+    any key: TeamKey { is_running(db, round_id, key) and describes(db, key, it) }
+  })
+    and every key: TeamKey {
+      if is_running(db, round_id, key) {
+        any it in shown { describes(db, key, it) }
+      }
+    }
+}
+
+spec fn describes(db: State, key: TeamKey, shown: RunningTrial) -> Bool {
+  shown.writer == (db.people.row(key.1)?.name else "")
+    and shown.art_director == (db.people.row(key.2)?.name else "")
+    and db.trials.row(key)?.project == shown.project
+    and db.trials.row(key)?.since == shown.since
+}
+
 fn running_trials(db: State, director: Staff, round_id: Str) -> List<RunningTrial>? {
+  claim (result is not none) == has_submitted(db, round_id, director.id)
+  claim if result is some(shown) { are_the_running_trials(db, round_id, shown) }
+
   agreed = try access.agreed_trials(db, director, round_id)
   agreed.map(((key, trial)) => RunningTrial {
     writer: name_of(db, key.1),

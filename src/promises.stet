@@ -2,7 +2,7 @@
 import server/private_rows
 import ../share/promised_count { opposite_count, told_as }
 import ../share/ranges { Range }
-import ./state { State, Trial }
+import ./state { State, TeamKey, Trial }
 
 pub spec fn has_submitted(db: State, round_id: Str, person_id: Str) -> Bool {
   db.entries.row((round_id, person_id)) is not none
@@ -38,6 +38,11 @@ pub spec fn are_matched(db: State, round_id: Str, one_id: Str, other_id: Str) ->
 pub spec fn are_partners(db: State, round_id: Str, one_id: Str, other_id: Str) -> Bool {
   db.trials.row((round_id, one_id, other_id))?.stage == :agreed
     or db.trials.row((round_id, other_id, one_id))?.stage == :agreed
+}
+
+// This team is in a trial from this round.
+pub spec fn is_running(db: State, round_id: Str, key: TeamKey) -> Bool {
+  key.0 == round_id and db.trials.row(key)?.stage == :agreed
 }
 
 pub spec fn is_in_a_trial(db: State, round_id: Str, person_id: Str) -> Bool {

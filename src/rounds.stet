@@ -5,6 +5,7 @@ import server/backend { Staff, Tx, User }
 import ../share/brief { Brief }
 import ./access { Turnout }
 import ./account
+import ./promises { has_submitted }
 import ./state { Round, State }
 import ./suggestions
 
@@ -34,13 +35,45 @@ pub type Progress = to_rank | missed | observing | suggested(Int) | offered(Int)
 pub data ListedRound { round: PostedRound, progress: Progress }
 
 export query list(user: User, db: State) -> List<ListedRound> {
+  // Nobody sees a match before submitting their own ranking, not even as a number.
+  claim succeeds and every listed in result {
+    has_submitted(db, listed.round.id, user.id) or not tells_of_a_match(listed.progress)
+  }
+
+  claim succeeds
+    and every listed in result { is_true_progress(db, user, listed.round.id, listed.progress) }
+  claim succeeds and every id: Text {
+    (db.rounds.row(id) is not none) == any listed in result { listed.round.id == id }
+  }
+
   access.rounds(db, user).map(((id, round)) => ListedRound {
     round: shown(db, id, round),
     progress: progress_in(db, user, id, round),
   })
 }
 
+spec fn tells_of_a_match(progress: Progress) -> Bool {
+  progress is not :to_rank | :missed | :observing | :suggested(0)
+}
+
+// A card says no more and no less than the round's suggestions, which have their own claim.
+spec fn is_true_progress(db: State, user: User, id: Str, progress: Progress) -> Bool {
+  suggested = suggestions.for_user(db, user, id)
+  offers = suggested.count(it => it.standing is :they_offered)
+  is_single = every it in suggested { it.standing is not :partners }
+  match progress {
+    :to_rank | :missed => db.entries.row((id, user.id)) is none
+    :observing => db.entries.row((id, user.id))?.craft == :observer
+    :suggested(count) => is_single and offers == 0 and count == suggested.size
+    :offered(count) => is_single and count == offers > 0
+    :partnered(name) => any it in suggested { it.standing is :partners and it.name == name }
+  }
+}
+
 fn progress_in(db: State, user: User, id: Str, round: Round) -> Progress {
+  claim has_submitted(db, id, user.id) or not tells_of_a_match(result)
+  claim is_true_progress(db, user, id, result)
+
   entry = access.own_entry(db, user, id) else return if round.is_open { :to_rank } else { :missed }
   if entry.craft is :observer { return :observing }
   suggested = suggestions.for_user(db, user, id)
