@@ -6,7 +6,9 @@ import server/private_rows
 import ../share/crafts { Craft }
 import ../share/disagreement
 import ../share/ranges { Range }
-import ./promises { are_matched, are_partners, has_submitted, is_running, is_their_count }
+import ./promises {
+  are_matched, are_partners, has_submitted, is_running, is_their_count, ranking_of,
+}
 import ./state { Entry, Person, Ranking, Round, State, Team, TeamKey, Trial }
 
 // ## People
@@ -51,6 +53,7 @@ pub fn own_entry(db: State, user: User, round_id: Str) -> Entry? {
 
 pub fn own_ranking(db: State, user: User, round_id: Str) -> Ranking? {
   claim if result is not none { db.rankings.row((round_id, user.id))?.owner == user.id }
+  claim result == ranking_of(db, round_id, user.id)
 
   stored = try db.rankings.get((round_id, user.id))
   stored.read(private_rows.read_as(user.id))
@@ -242,10 +245,7 @@ pub fn agreed_trials(db: State, director: Staff, round_id: Str) -> List<(TeamKey
 // This is the only way to another person's ranking.
 pub fn partners_ranking(db: State, user: User, round_id: Str, other_id: Str) -> Ranking {
   claim if succeeds { are_partners(db, round_id, user.id, other_id) }
-  claim if succeeds {
-    db.rankings.row((round_id, other_id)) is some(stored)
-      and stored.read(private_rows.read_as(other_id)) == result
-  }
+  claim if succeeds { ranking_of(db, round_id, other_id) == result }
 
   _ = agreed_trial(db, user, round_id, other_id)
   stored = db.rankings.get((round_id, other_id)) else panic("a partner has ranked")

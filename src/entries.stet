@@ -7,11 +7,20 @@ import ../share/crafts { Craft }
 import ../share/disagreement { Order }
 import ../share/ranges { Range }
 import ./access
+import ./promises { ranking_of }
 import ./state { Entry, Ranking, State }
 
 pub data Submission { craft: Craft, order: Order, range: Range, defense: Paragraph = "" }
 
 export query mine(user: User, db: State, round_id: Text) -> Submission? {
+  spec entry = db.entries.row((round_id, user.id))
+  spec ranking = ranking_of(db, round_id, user.id)
+  claim succeeds and (result is not none) == (entry is not none and ranking is not none)
+  claim if succeeds and result is some(it) {
+    entry == Entry { craft: it.craft, range: it.range }
+      and ranking == Ranking { order: it.order, defense: it.defense }
+  }
+
   Entry { craft, range } = try access.own_entry(db, user, round_id)
   Ranking { order, defense } = try access.own_ranking(db, user, round_id)
   Submission { craft, order, range, defense }

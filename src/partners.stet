@@ -2,9 +2,10 @@
 import calls
 import server/backend { Now, User }
 import ../share/disagreement { Pair, opposite_pairs }
+import ../share/promised_count { opposite_count }
 import ./access
 import ./account
-import ./promises { are_partners }
+import ./promises { are_matched, are_partners, as_team, ranking_of, trial_between }
 import ./state { Ranking, State }
 import ./trials { Terms, terms_of }
 
@@ -32,6 +33,26 @@ export query compare(
   other_id: Text,
 ) -> Partnership {
   claim if succeeds { are_partners(db, round_id, user.id, other_id) }
+  claim if are_matched(db, round_id, user.id, other_id) {
+    succeeds == (trial_between(db, round_id, user.id, other_id)?.stage == :agreed)
+  }
+
+  claim if succeeds {
+    is_side_of(db, round_id, user.id, result.me)
+      and is_side_of(db, round_id, other_id, result.partner)
+  }
+
+  // Each pair that those two rankings put in opposite order is an argument, and nothing else is.
+  claim if succeeds {
+    result.arguments.map(it => it.pair) == opposite_pairs(result.me.order, result.partner.order)
+      and result.arguments.size == opposite_count(result.me.order, result.partner.order)
+  }
+
+  claim if succeeds {
+    every number, it in result.arguments {
+      it.number == number and is_outcome_for(db, round_id, user.id, other_id, it)
+    }
+  }
 
   (team, trial) = access.agreed_trial(db, user, round_id, other_id)
   (mine, theirs) = both_rankings(db, user, round_id, other_id)
@@ -52,6 +73,26 @@ export query compare(
     terms: terms_of(trial),
     is_overdue: now > trial.project.due(trial.since),
   }
+}
+
+spec fn is_side_of(db: State, round_id: Str, person_id: Str, shown: Side) -> Bool {
+  ranking_of(db, round_id, person_id) is some(ranking)
+    and shown.order == ranking.order
+    and shown.defense == ranking.defense
+    and shown.name == (db.people.row(person_id)?.name else "")
+}
+
+spec fn is_outcome_for(
+  db: State,
+  round_id: Str,
+  user_id: Str,
+  other_id: Str,
+  shown: Argument,
+) -> Bool {
+  (writer_id, art_director_id) = as_team(db, round_id, user_id, other_id)
+  loser_id = db.concessions.row((round_id, writer_id, art_director_id, shown.number))
+  (shown.outcome is :open) == (loser_id is none)
+    and (shown.outcome is :conceded) == (loser_id == user_id)
 }
 
 fn both_rankings(db: State, user: User, round_id: Str, other_id: Str) -> (Ranking, Ranking) {

@@ -2,20 +2,23 @@
 import server/private_rows
 import ../share/promised_count { opposite_count, told_as }
 import ../share/ranges { Range }
-import ./state { State, TeamKey, Trial }
+import ./state { Ranking, State, TeamKey, Trial }
 
 pub spec fn has_submitted(db: State, round_id: Str, person_id: Str) -> Bool {
   db.entries.row((round_id, person_id)) is not none
     and db.rankings.row((round_id, person_id)) is not none
 }
 
+pub spec fn ranking_of(db: State, round_id: Str, person_id: Str) -> Ranking? {
+  stored = try db.rankings.row((round_id, person_id))
+  stored.read(private_rows.read_as(person_id))
+}
+
 // None unless both of them have submitted a ranking.
 pub spec fn count_between(db: State, round_id: Str, writer_id: Str, art_director_id: Str) -> Int? {
-  writers = try db.rankings.row((round_id, writer_id))
-  art_directors = try db.rankings.row((round_id, art_director_id))
   opposite_count(
-    (try writers.read(private_rows.read_as(writer_id))).order,
-    (try art_directors.read(private_rows.read_as(art_director_id))).order,
+    (try ranking_of(db, round_id, writer_id)).order,
+    (try ranking_of(db, round_id, art_director_id)).order,
   )
 }
 
