@@ -13,17 +13,23 @@ import ./state { Entry, Ranking, State }
 pub data Submission { craft: Craft, order: Order, range: Range, defense: Paragraph = "" }
 
 export query mine(user: User, db: State, round_id: Text) -> Submission? {
-  spec entry = db.entries.row((round_id, user.id))
-  spec ranking = ranking_of(db, round_id, user.id)
-  claim succeeds and (result is not none) == (entry is not none and ranking is not none)
-  claim if succeeds and result is some(it) {
-    entry == Entry { craft: it.craft, range: it.range }
-      and ranking == Ranking { order: it.order, defense: it.defense }
-  }
+  claim succeeds
+    and if result is some(it) {
+      is_saved(db, round_id, user.id, it)
+    } else {
+      db.entries.row((round_id, user.id)) is none or ranking_of(db, round_id, user.id) is none
+    }
 
   Entry { craft, range } = try access.own_entry(db, user, round_id)
   Ranking { order, defense } = try access.own_ranking(db, user, round_id)
   Submission { craft, order, range, defense }
+}
+
+spec fn is_saved(db: State, round_id: Str, person_id: Str, submission: Submission) -> Bool {
+  db.entries.row((round_id, person_id))
+      == Entry { craft: submission.craft, range: submission.range }
+    and ranking_of(db, round_id, person_id)
+      == Ranking { order: submission.order, defense: submission.defense }
 }
 
 // What the user last ranked as, so that the form can start from that.
@@ -40,6 +46,9 @@ export mutation submit(
   seen: Seen<Brief>,
   submission: Submission,
 ) {
+  claim succeeds == may_submit(old db, round_id, user.id, seen.value, submission)
+  claim if succeeds { is_saved(db, round_id, user.id, submission) }
+
   Submission { craft, order, range, defense } = submission
   round = access.round(db, user, round_id)
   key = (round_id, user.id)
@@ -62,7 +71,20 @@ export mutation submit(
   db.rankings.insert(key, Private(user.id, Ranking { order, defense }))
 }
 
+spec fn may_submit(db: State, round_id: Str, user_id: Str, seen: Brief, sent: Submission) -> Bool {
+  db.entries.row((round_id, user_id)) is none
+    and db.rankings.row((round_id, user_id)) is none
+    and db.rounds.row(round_id) is some(round)
+    and round.is_open
+    and round.brief == seen
+    and sent.order.size == seen.ideas.size
+    and sent.range.is_allowed(seen.pair_count())
+}
+
 export mutation widen(user: User, edit db: State, round_id: Text, range: Range) {
+  claim succeeds == may_widen(old db, round_id, user.id, range)
+  claim if succeeds { db.entries.row((round_id, user.id))?.range == range }
+
   round = access.round(db, user, round_id)
   entry =
     access.own_entry(db, user, round_id) else fail calls.forbidden("Lock in your ranking first.")
@@ -72,6 +94,15 @@ export mutation widen(user: User, edit db: State, round_id: Text, range: Range) 
 
   check_range(range, round.brief)
   db.entries.put((round_id, user.id), Entry { ..entry, range })
+}
+
+// The round needn't be open.
+spec fn may_widen(db: State, round_id: Str, user_id: Str, range: Range) -> Bool {
+  db.entries.row((round_id, user_id)) is some(entry)
+    and db.rounds.row(round_id) is some(round)
+    and range.low <= entry.range.low
+    and range.high >= entry.range.high
+    and range.is_allowed(round.brief.pair_count())
 }
 
 fn check_range(range: Range, brief: Brief) {

@@ -99,3 +99,10 @@ pub spec fn is_suggested(db: State, round_id: Str, user_id: Str, other_id: Str) 
     and db.people.row(other_id) is some(other)
     and (not other.has_left or trial_between(db, round_id, user_id, other_id)?.stage == :agreed)
 }
+
+// Neither of them is in a trial from this round, and the other person is still at the agency.
+pub spec fn can_start(db: State, round_id: Str, user_id: Str, other_id: Str) -> Bool {
+  db.people.row(other_id)?.has_left == false
+    and not is_in_a_trial(db, round_id, user_id)
+    and not is_in_a_trial(db, round_id, other_id)
+}

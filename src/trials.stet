@@ -4,6 +4,7 @@ import server/backend { Tx, User }
 import ../share/projects { Project }
 import ./access
 import ./notices { Notice }
+import ./promises { are_matched, can_start, trial_between }
 import ./state { Stage, State, Trial }
 
 // An offer or a trial as someone saw it. Each decision passes this back, so that it can't land on
@@ -24,6 +25,13 @@ export mutation offer(
   other_id: Text,
   project: Project,
 ) {
+  claim succeeds == may_offer(old db, round_id, user.id, other_id)
+  claim if succeeds {
+    trial_between(db, round_id, user.id, other_id) is some(made)
+      and made.stage is :offered
+      and made.project == project
+  }
+
   found = access.match_with(db, user, round_id, other_id) else fail calls.not_found(
     "You can only offer a trial to someone who has been suggested to you."
   )
@@ -43,6 +51,12 @@ export mutation take_back(
   other_id: Text,
   seen: Seen<Terms>,
 ) {
+  claim if stands_at(old db, round_id, user.id, other_id, :offered, seen.value) {
+    succeeds == (trial_between(old db, round_id, user.id, other_id)?.proposer_id == user.id)
+  }
+
+  claim if succeeds { trial_between(db, round_id, user.id, other_id) is none }
+
   (key, trial) = access.waiting_offer(db, user, round_id, other_id, is_mine: true)
   seen.check_unchanged(terms_of(trial))
   db.trials.remove(key)
@@ -56,6 +70,18 @@ export mutation accept(
   other_id: Text,
   seen: Seen<Terms>,
 ) {
+  claim if stands_at(old db, round_id, user.id, other_id, :offered, seen.value) {
+    succeeds
+      == (trial_between(old db, round_id, user.id, other_id)?.proposer_id != user.id
+        and can_start(old db, round_id, user.id, other_id))
+  }
+
+  claim if succeeds {
+    trial_between(db, round_id, user.id, other_id) is some(agreed)
+      and agreed.stage is :agreed
+      and agreed.project == seen.value.project
+  }
+
   (key, trial) = access.waiting_offer(db, user, round_id, other_id, is_mine: false)
   seen.check_unchanged(terms_of(trial))
   if access.start_refusal(db, user, round_id, other_id) is some(reason) {
@@ -74,6 +100,14 @@ export mutation decline(
   other_id: Text,
   seen: Seen<Terms>,
 ) {
+  claim if stands_at(old db, round_id, user.id, other_id, :offered, seen.value) {
+    succeeds == (trial_between(old db, round_id, user.id, other_id)?.proposer_id != user.id)
+  }
+
+  claim if succeeds {
+    trial_between(db, round_id, user.id, other_id)?.stage == :declined
+  }
+
   (key, trial) = access.waiting_offer(db, user, round_id, other_id, is_mine: false)
   seen.check_unchanged(terms_of(trial))
   db.trials.put(key, moved_to(trial, :declined, tx.now))
@@ -88,7 +122,43 @@ export mutation end(
   other_id: Text,
   seen: Seen<Terms>,
 ) {
+  claim if stands_at(old db, round_id, user.id, other_id, :agreed, seen.value) { succeeds }
+  claim if succeeds {
+    trial_between(db, round_id, user.id, other_id)?.stage == :ended
+  }
+
   (key, trial) = access.agreed_trial(db, user, round_id, other_id)
   seen.check_unchanged(terms_of(trial))
   db.trials.put(key, moved_to(trial, :ended, tx.now))
+}
+
+// ## What the claims above go by
+
+spec fn may_offer(db: State, round_id: Str, user_id: Str, other_id: Str) -> Bool {
+  is_users_move = match trial_between(db, round_id, user_id, other_id) {
+    none => true
+    some(earlier) =>
+      earlier.stage is :ended or (earlier.stage is :declined and earlier.proposer_id != user_id)
+  }
+
+  db.rounds.row(round_id) is not none
+    and are_matched(db, round_id, user_id, other_id)
+    and can_start(db, round_id, user_id, other_id)
+    and is_users_move
+}
+
+// The two are a match, and what's between them is at this stage, just as the user saw it.
+spec fn stands_at(
+  db: State,
+  round_id: Str,
+  user_id: Str,
+  other_id: Str,
+  stage: Stage,
+  seen: Terms,
+) -> Bool {
+  are_matched(db, round_id, user_id, other_id)
+    and trial_between(db, round_id, user_id, other_id) is some(trial)
+    and trial.stage == stage
+    and trial.project == seen.project
+    and trial.since == seen.since
 }
