@@ -15,6 +15,7 @@ import server/saved_state
 import ./access
 import ./people
 import ./routes
+import ./secrecy  // so that its claim is proved
 import ./state { database }
 
 // Only these can look inside a saved ranking, and each one in access.stet claims when it does.
