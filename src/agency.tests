@@ -97,6 +97,10 @@ pub fn Colleague.accept(self, round: Str, other: Colleague) {
   @client.send(Server.trials.accept(round, other.id, @sees(round, other)))
 }
 
+pub fn Colleague.decline(self, round: Str, other: Colleague) {
+  @client.send(Server.trials.decline(round, other.id, @sees(round, other)))
+}
+
 pub fn Colleague.end_trial(self, round: Str, other: Colleague) {
   @client.send(Server.trials.end(round, other.id, @sees(round, other)))
 }

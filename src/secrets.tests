@@ -6,10 +6,12 @@ import server/two_worlds
 import ../share/ranges { Range }
 import ./account { signed_in }
 import ./agency {
-  Colleague, entrant, hire, matched_pair, oat_milk, order_of, post_round, posters, submitting,
+  Colleague, entrant, hire, matched_pair, oat_milk, order_of, pair_up, post_round, posters,
+  submitting,
 }
 import ./entries { Submission }
 import ./main { play }
+import ./partners
 import ./rounds
 import ./trials
 import ./people
@@ -31,6 +33,13 @@ fn submit_art(ada: Colleague, round: Str, letters: Str, range: Range, defense: S
   ada.client.post_call(Server.entries.submit(round, Seen.of(oat_milk()), submission))
 }
 
+// The admin ranks as a writer, so that they have the most that a role and a match can give.
+fn ranked_admin(round: Str) -> TestClient {
+  admin = signed_in("admin")
+  admin.send(submitting(round, :writer, "ABCDE"))
+  admin
+}
+
 // Each two rankings give Wes the same count, once it's blurred.
 test "nobody but a partner can tell someone's ranking, range or defense" {
   set_time_limit(5m)
@@ -40,7 +49,7 @@ test "nobody but a partner can tell someone's ranking, range or defense" {
     round = post_round(dee)
     dee.client.send(submitting(round, :observer, "ABCDE"))
     wes = entrant(round, "Wes", :writer, "ABCDE")
-    outsiders = [copy wes.client, copy dee.client, anonymous()]
+    outsiders = [copy wes.client, copy dee.client, ranked_admin(round), anonymous()]
     _ = worlds.secretly_either(
       owner: ada.client,
       outsiders: outsiders,
@@ -60,11 +69,71 @@ fn range_around(letters: Str) -> Range {
   if letters.starts_with("E") { Range { low: 9, high: 10 } } else { Range { low: 0, high: 3 } }
 }
 
-test "someone who hasn't ranked can't tell that there's a trial, even as a director" {
+// Ada ranks in secret, and then `go_on` is played with the round, Ada and Wes, who is an outsider.
+fn keep_ranking_from_wes(go_on: concurrent fn(Str, Colleague, Colleague)) {
+  two_worlds.run(play, worlds => {
+    (round, ada) = (post_round(hire("Dee", :director)), hire("Ada"))
+    wes = entrant(round, "Wes", :writer, "ABCDE")
+    outsiders = [copy wes.client, ranked_admin(round)]
+    _ = worlds.secretly_either(
+      owner: ada.client,
+      outsiders: outsiders,
+      () => submit_art(ada, round, "ABCDE", Range { low: 0, high: 10 }, "It sings."),
+      () => submit_art(ada, round, "BACDE", Range { low: 0, high: 3 }, "It sells."),
+    )
+
+    go_on(round, ada, wes)
+    taking_back = Server.trials.take_back(round, ada.id, wes.sees(round, ada))
+    for outsider in outsiders { _ = outsider.post_call(taking_back) }
+
+    // There's an argument to concede in just one of the worlds.
+    _ = wes.client.post_call(Server.partners.set_conceded(round, ada.id, 0, true))
+    try_the_briefs(outsiders, round)
+  })
+}
+
+test "making an offer doesn't give a ranking away" {
+  set_time_limit(5m)
+  keep_ranking_from_wes((round, ada, wes) => ada.offer(round, wes))
+}
+
+test "passing on an offer doesn't give a ranking away" {
+  set_time_limit(5m)
+  keep_ranking_from_wes((round, ada, wes) => {
+    wes.offer(round, ada)
+    ada.decline(round, wes)
+  })
+}
+
+test "being in a trial doesn't give a ranking away to anyone but the partner" {
+  set_time_limit(5m)
+  keep_ranking_from_wes((round, ada, wes) => {
+    wes.offer(round, ada)
+    win = entrant(round, "Win", :writer, "ABCED")
+    pair_up(round, ada, win)
+  })
+}
+
+test "a partner who didn't look can't find a ranking out once the trial has ended" {
+  set_time_limit(5m)
+  keep_ranking_from_wes((round, ada, wes) => {
+    pair_up(round, wes, ada)
+    ada.end_trial(round, wes)
+  })
+}
+
+// A writer who is also suggested to Ada, a director and an admin, who have all ranked.
+fn onlookers(round: Str) -> List<TestClient> {
+  dee = signed_in("dee")
+  dee.send(submitting(round, :observer, "ABCDE"))
+  [entrant(round, "Win", :writer, "ABCDE").client, dee, ranked_admin(round)]
+}
+
+test "someone who hasn't ranked can't tell that there's a trial, even as a director or an admin" {
   set_time_limit(5m)
   two_worlds.run(play, worlds => {
     (round, wes, ada) = matched_pair()
-    outsiders = [hire("New").client, signed_in("dee")]
+    outsiders = [hire("New").client, signed_in("dee"), signed_in("admin")]
     signed_in("dee").send(Server.rounds.set_open(round, false))
     wes.offer(round, ada)
     accepting = Server.trials.accept(round, wes.id, ada.sees(round, wes))
@@ -81,14 +150,44 @@ test "an offer is known only to the two people that it's between" {
   set_time_limit(5m)
   two_worlds.run(play, worlds => {
     (round, wes, ada) = matched_pair()
-    dee = signed_in("dee")
-    dee.send(submitting(round, :observer, "ABCDE"))
-    outsiders = [entrant(round, "Win", :writer, "ABCDE").client, dee]
+    outsiders = onlookers(round)
     offering = Server.trials.offer(round, ada.id, posters())
     _ = worlds.secretly(
       owner: ada.client,
       outsiders: outsiders,
       () => wes.client.post_call(offering),
+    )
+    try_the_briefs(outsiders, round)
+  })
+}
+
+test "a no is known only to the two people that it's between" {
+  set_time_limit(5m)
+  two_worlds.run(play, worlds => {
+    (round, wes, ada) = matched_pair()
+    outsiders = onlookers(round)
+    wes.offer(round, ada)
+    declining = Server.trials.decline(round, wes.id, ada.sees(round, wes))
+    _ = worlds.secretly(
+      owner: wes.client,
+      outsiders: outsiders,
+      () => ada.client.post_call(declining),
+    )
+    try_the_briefs(outsiders, round)
+  })
+}
+
+test "a concession is known only to the two partners" {
+  set_time_limit(5m)
+  two_worlds.run(play, worlds => {
+    (round, wes, ada) = matched_pair()
+    outsiders = onlookers(round)
+    pair_up(round, wes, ada)
+    conceding = Server.partners.set_conceded(round, wes.id, 0, true)
+    _ = worlds.secretly(
+      owner: wes.client,
+      outsiders: outsiders,
+      () => ada.client.post_call(conceding),
     )
     try_the_briefs(outsiders, round)
   })
