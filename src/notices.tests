@@ -25,6 +25,28 @@ test "an offer and its acceptance are each mailed to the other person" {
   })
 }
 
+// two_worlds doesn't compare mail, so this pins down all that's sent.
+test "mail says nothing of rankings or counts, and none is sent about a no or an ending" {
+  play(() => {
+    (round, wes, ada) = matched_pair()
+    since = checkpoint()
+    wes.offer(round, ada)
+    ada.decline(round, wes)
+    look = "Have a look:\n\nhttps://app.example/rounds/{round}"
+    expect only_mail_to("ada@example.com", since).trim() == "Wes has offered you a trial. {look}"
+    expect since.outgoing_calls("MAIL").size == 1
+
+    ada.offer(round, wes)
+    wait(20s)
+    later = checkpoint()
+    wes.accept(round, ada)
+    wes.end_trial(round, ada)
+    expect only_mail_to("ada@example.com", later).trim()
+      == "Wes has accepted your offer of a trial. {look}"
+    expect later.outgoing_calls("MAIL").size == 1
+  })
+}
+
 test "a line break in a name doesn't stop the mail" {
   play(() => {
     (round, wes, ada) = matched_pair()
