@@ -1,3 +1,4 @@
+import tasks
 import test_tabs { css }
 import server/scenarios { becomes_true, wait }
 import ./account { signed_in }
@@ -61,6 +62,29 @@ test "an argument is conceded by one partner, who alone can reopen it" {
       expect ada.client.send(Server.partners.set_conceded(round, wes.id, number, true)) fails e
         and e.kind is :invalid
     }
+  })
+}
+
+test "if both partners concede an argument at once, the quicker one loses it" {
+  play(() => {
+    (round, wes, ada) = matched_pair()
+    pair_up(round, wes, ada)
+    both = [wes, ada]
+    simulate(only: [], () => {
+      statuses = tasks.map_index(2, i => {
+        Int(
+          both[i].client.post_call(Server.partners.set_conceded(round, both[1 - i].id, 1, true))
+            .status()
+        )
+      })
+
+      expect statuses.sorted() == [200, 403]
+      for i, status in statuses {
+        arguments = both[i].client.send(Server.partners.compare(round, both[1 - i].id)).arguments
+        expect arguments.map(it => it.outcome)
+          == [:open, if status == 200 { :conceded } else { :won }, :open]
+      }
+    })
   })
 }
 

@@ -5,6 +5,7 @@ import ./account { signed_in }
 import ./agency { entrant, hire, matched_pair, pair_up, posters }
 import ./main { play }
 import ./people
+import ./suggestions { Standing }
 
 with scenarios
 
@@ -126,6 +127,30 @@ test "if two people offer at once, one is told to answer the other" {
       )
       expect replies.count(reply => reply.status() == 200) == 1
       expect replies.count(reply => reply.contains("Answer that one")) == 1
+    })
+  })
+}
+
+test "if an offer is answered just as it's taken back, only one of the two happens" {
+  (answer, standing) = each(("accept", Standing.partners), ("decline", Standing.they_declined))
+  play(() => {
+    (round, wes, ada) = matched_pair()
+    wes.offer(round, ada)
+    seen = ada.sees(round, wes)
+    answering = if answer == "accept" {
+      Server.trials.accept(round, wes.id, seen)
+    } else {
+      Server.trials.decline(round, wes.id, seen)
+    }
+
+    moves = [
+      (copy ada.client, answering),
+      (copy wes.client, Server.trials.take_back(round, ada.id, seen)),
+    ]
+    simulate(only: [], () => {
+      statuses = tasks.map_index(2, i => Int(moves[i].0.post_call(moves[i].1).status()))
+      outcome = (statuses, wes.view_of(round, ada).standing)
+      expect outcome == ([200, 403], standing) or outcome == ([404, 200], :untried)
     })
   })
 }
