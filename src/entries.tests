@@ -2,7 +2,7 @@ import calls { Edit }
 import tasks
 import test_tabs { BrowserTab, css }
 import server/scenarios { becomes_true, kill, start, wait }
-import ./agency { entrant, hire, oat_milk, order_of, post_round, submitting }
+import ./agency { brief_of, entrant, hire, oat_milk, order_of, pair_up, post_round, submitting }
 import ./main { play }
 import ./rounds
 
@@ -141,6 +141,40 @@ test "a writer ranks the ideas, locks them in, and later widens their range" wit
     tab.type("Least disagreement", "1")
     tab.click("Widen my range")
     expect tab.is_visible("0–10 of 10 pairs") and not tab.is_visible("Widen")
+  })
+}
+
+test "the smallest and the largest round go from the form to the partners' screen" with test_tabs {
+  (size, pairs, blurred) = each((4, 6, "5–6"), (8, 28, "27–28"))
+  play(() => {
+    (dee, wes, ada) = (hire("Dee", :director), hire("Wes"), hire("Ada"))
+    brief =
+      brief_of("Tea", ["Steep", "Stir", "Sip", "Spill", "Stew", "Sigh", "Strain", "Slurp"][..size])
+    round = dee.client.send(Server.rounds.post(brief))
+    tab = wes.client.open_tab("/rounds/{round}")
+    letters = letters_in(tab, ".ranking")
+    expect letters.size == size
+    tab.type("Most disagreement", "{pairs - 1}")
+    tab.click("Writer")
+    tab.click("Lock in my ranking")
+    tab.click("Lock it in")
+
+    reverse_of_his = Submission {
+      craft: :art_director,
+      order: order_of(letters).reversed(),
+      range: Range { low: 0, high: pairs },
+    }
+
+    ada.client.send(Server.entries.submit(round, Seen.of(brief), reverse_of_his))
+    pair_up(round, ada, wes)
+    tab.reload()
+    expect tab.texts(css(".gauge p")) == ["You differ on {blurred} of {pairs} pairs"]
+    tab.click("Compare rankings")
+    expect tab.is_visible(
+      "You differ on {pairs} of {pairs} pairs. Only the two of you can see this."
+    )
+    expect letters_in(tab, ".mine") == letters
+    expect tab.count(css(".crossing")) == pairs and tab.count(css(".arguments li")) == pairs
   })
 }
 
