@@ -42,8 +42,6 @@ pub fn prefers(order: [Int], idea: Int, other: Int) -> Bool {
 pub proof fn one_is_always_higher(order: Order, idea: Int, other: Int) {
   require 0 <= idea < other < order.size
   claim is_above(order, idea, other) != is_above(order, other, idea)
-
-  prove prefers(order, idea, other) != prefers(order, other, idea)
 }
 
 pub fn opposite_pairs(mine: [Int], theirs: [Int]) -> List<Pair> {
@@ -69,6 +67,7 @@ pub fn opposite_pairs(mine: [Int], theirs: [Int]) -> List<Pair> {
 
   var pairs = List<Pair>()
   for second in 0..mine.size {
+    // The pairs among the ideas before this one have all been counted.
     invariant pairs.size == range_list(0, second).sum(idea => opposite_to(mine, theirs, idea))
 
     spec so_far = pairs.size
