@@ -5,13 +5,15 @@
    and someone who disagrees on all of them has its reverse. Yet rankings are only for agreed
    partners. So the two lowest counts are treated as one ("0–1"), and so are the two highest
    ("9–10", of 10). A range takes in both of them or neither, and only partners get the exact count.
-   Colleagues who pool their counts could still narrow a ranking down.
+   But three colleagues who pool their counts can often work out a ranking of four or five ideas
+   exactly. Is that acceptable? Coarser counts, or more ideas in a round, would make it harder.
 2. **May a creative director see who has paired up without ranking?** The spec says that nobody sees
    a match before submitting, so no. A director ranks too, as someone who isn't looking for a partner.
 3. **Is the range locked with the ranking?** The spec locks only the ranking. A range can be widened
    later, for someone who has no suggestions. It can't be narrowed, since an offer may rest on it.
 4. **Who may join?** Campaign ideas are confidential, and a second account would be a way to see
-   matches early. So everyone is invited.
+   matches early. So everyone is invited. That trusts directors and admins, who could invite accounts
+   of their own, and pool those accounts' counts. Should an invitation need a second person?
 
 ## Rules that must always hold
 Who may see and do what:

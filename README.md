@@ -10,26 +10,46 @@ NOTES.md has the rules, and the questions that the brief left open.
 Open http://127.0.0.1:8081, sign in, and invite people from People. `stet run` prints each invitation's link instead of mailing it. The server also starts with no settings, but then nobody can sign in. An admin can do all that a creative director can, and can demote or disable any other admin. `stet test` runs the tests, which need Node 22.15 or later and Chromium.
 
 ## What's proved
-For every mutation, including any that's added later (src/rules.stet). These are also checked as each change is saved.
-- Only a director or an admin can post or change a round, and a round that has been ranked isn't reworded or deleted.
-- People rank only for themselves, while the round is open. A ranking and its craft are then locked, and a range can only widen.
-- Every offer, and so every trial, joins one writer with one art director within both of their ranges.
+**Of every mutation,** including any that's added later (src/rules.stet). None may skip the proof, and each rule is also checked as a change is saved.
+- Only a director or an admin can change someone else's profile, or post or change a round. A round that has been ranked isn't reworded or deleted.
+- People rank only for themselves, while the round is open, and rank each idea once. A ranking and its craft are then locked, and a range can only widen.
+- Two people's first offer joins one writer with one art director within both of their ranges. It stays a match because of the line above.
 - A trial starts only when one of the two accepts the other's offer, for the project that was offered. Nobody has two partners at once in a round, or concedes an argument for someone else.
+- A waiting offer can only be taken back by whoever made it, or answered by the other. A no stands until whoever said it makes an offer. A trial that's under way can be ended by either partner, and can't be changed or deleted.
 
-For what the server sends (src/access.stet, against src/promises.stet):
-- Each suggestion joins one writer with one art director within both ranges, and someone who hasn't submitted gets none. Every such match is found. Leaving out just those who have left the agency, and the order of the list, are only tested.
-- A director gets a round's trials only after submitting a ranking.
-- Another person's ranking is handed out only to their agreed partner. The compiler checks that, apart from the rules, just three functions can open a saved ranking: for its owner, for a partner, and for a blurred count.
-- Counts that are blurred together can't be told apart by any range that can be chosen.
-- The pairs that are counted are those in opposite order, each once. The proof shares the code's test of which idea is higher, so the count is also tested against another method, for every two rankings of five ideas.
+**Of the count** (share/, against share/promised_count.stet, which calls none of the code):
+- It's the number of pairs that two rankings put in opposite order, for any number of ideas, and it's the same from either side.
+- Just the two lowest counts are blurred together, and the two highest. No range that can be chosen tells those apart.
+
+**Of what the page is sent** (the claims on each query, against src/promises.stet):
+- Someone who hasn't submitted sees no match in their suggestions, on a round's card or on the director's desk.
+- The suggestions have each match once and nobody else, less those who have left the agency, unless that's the partner. Each has the right name, blurred count and project, and says truly whether it's the partner or an offer to answer. A round's card counts just those.
+- A director who has ranked gets all of the round's agreed trials, and no offer, refusal or ended trial.
+- Only partners in a trial get a comparison, and they always do. It has the user's own ranking on their side and the partner's on the other, one argument for each opposite pair, and who has conceded it.
+- The compiler checks that, apart from the rules, just three functions can open a saved ranking: for its owner, for a partner, and to find a match. What that last one returns depends on the other's ranking only through the blurred count (src/secrecy.stet).
+
+**Of what's accepted** (src/entries.stet and src/trials.stet). A valid ranking, widening, offer, answer, taking back or ending succeeds, and is saved as it was asked for.
+
+### Where the proofs stop
+- They trust Stet's store, and that signing in found the right person and role. They say nothing of a call that panics, of a full disk, or of what the page does with a reply.
+- The rules are about changes. Rows that another release saved aren't checked again.
+- The proof about a match takes for granted that the saved rankings and ranges are ones that the rules allow. It doesn't cover the replies that are built from a match, or the secrecy of ranges.
 
 ## What's only tested
-- That nothing else in a reply gives away a ranking, a range, an offer or a trial (src/secrets.tests).
-- That what should be allowed is, the wording of refusals, who may offer again after a no, and the emails.
+- That nothing else in a reply gives away a ranking, a range, an offer, a no, a trial or a concession, even to an admin (src/secrets.tests). A ranking is the secret before any offer, and while its owner has made one, has passed on one, is in a trial with someone else, or has ended one. How long a reply takes isn't compared.
+- The order of the suggestions, and the rest of what each says, such as whether an offer can be made. src/model.tests compares the server with a plain model on random moves, in rounds of 4 to 8 ideas.
+- That a valid round, profile or concession is accepted, the wording of refusals, and the emails.
+- Signing in, invitations, who may give out roles, and that only directors get the desk.
 - Races, lost replies, crashes and restarts.
-- Signing in, and the whole page, including its figures and drawings.
+- The whole page, including its figures and drawings.
 
-Whoever can read the server's files can read every ranking.
+## Where the secrecy of rankings stops
+The app sends a ranking only to its owner and their partner. But it shows counts, and counts add up.
+- **Colleagues can pool their counts.** Say that someone is suggested to three colleagues, who ranked at random. Their three counts fix that person's ranking exactly 65% of the time for four ideas, and 28% for five (share/ranges.tests). More ideas take more colleagues.
+- **A director or an admin can do that alone,** by inviting accounts of their own and ranking with each. That also shows them matches before they rank as themselves. Nothing stops it, though each such account is listed on People.
+- **A suggestion says something of a range,** since the count is within it. Pooled suggestions say more.
+- **A partner can remember a ranking** after the trial has ended.
+- **Whoever can read the server's files** can read every ranking.
 
 ## The code
 - src/ is the server. Start with state.stet, rules.stet and access.stet. Each of rounds, entries, suggestions, trials, partners and desk exports one feature, and has its scenes in a .tests file.
