@@ -93,6 +93,10 @@ pub fn Colleague.offer(self, round: Str, other: Colleague) {
   @client.send(Server.trials.offer(round, other.id, posters()))
 }
 
+pub fn Colleague.take_back(self, round: Str, other: Colleague) {
+  @client.send(Server.trials.take_back(round, other.id, @sees(round, other)))
+}
+
 pub fn Colleague.accept(self, round: Str, other: Colleague) {
   @client.send(Server.trials.accept(round, other.id, @sees(round, other)))
 }

@@ -58,3 +58,17 @@ test "a line break in a name doesn't stop the mail" {
     expect only_mail_to("ada@example.com", since).starts_with("Wes Lee has offered")
   })
 }
+
+test "offering and taking back, over and over, doesn't flood someone's inbox" {
+  play(() => {
+    (round, wes, ada) = matched_pair()
+    since = checkpoint()
+    for _ in 0..10 {
+      wes.offer(round, ada)
+      wes.take_back(round, ada)
+    }
+
+    wait(3h)
+    expect since.outgoing_calls("MAIL ada@example.com").size == 1
+  })
+}
