@@ -1,7 +1,8 @@
 import calls { Edit }
-import server/scenarios { Checkpoint, checkpoint, last_as_reply, wait }
+import random
+import server/scenarios { Checkpoint, checkpoint, kill, last_as_reply, start, wait }
 import ./account { Profile }
-import ./agency { matched_pair }
+import ./agency { Colleague, matched_pair }
 import ./main { play }
 
 with scenarios
@@ -70,5 +71,61 @@ test "offering and taking back, over and over, doesn't flood someone's inbox" {
 
     wait(3h)
     expect since.outgoing_calls("MAIL ada@example.com").size == 1
+  })
+}
+
+// ## Whatever two people do
+
+// Makes one of the moves that are open to `me`. Returns whether that was to accept an offer.
+fn make_a_move(edit rng: random.Rng, round: Str, me: Colleague, other: Colleague) -> Bool {
+  match me.view_of(round, other).standing {
+    :untried | :you_declined | :ended => me.offer(round, other)
+    :you_offered => me.take_back(round, other)
+    :they_offered if rng.below(2) == 0 => me.decline(round, other)
+    :they_offered => {
+      me.accept(round, other)
+      return true
+    }
+    :partners => me.end_trial(round, other)
+    :they_declined => {}
+  }
+
+  false
+}
+
+// Only an acceptance is mail that she asked for. A minute is allowed for sending.
+fn expect_fair_mail(since: Checkpoint, round: Str, ada: Colleague, wes: Colleague, accepted: Int) {
+  mail = since.outgoing_calls("MAIL ada@example.com")
+  times = mail.filter(it => not it.contains("accepted")).map(it => it.at)
+  expect mail.size - times.size == accepted
+  for i in 1..times.size { expect times[i] - times[i - 1] >= (59m).ms() }
+
+  shown = ada.view_of(round, wes)
+  if shown.standing is :they_offered and shown.terms is some(offer) {
+    made_at = offer.since.ms() - since.at + since.since  // Calls are timed from the scene's start.
+    expect checkpoint().since - made_at < (61m).ms() or times.any(at => at >= made_at)
+  }
+}
+
+test "nobody is mailed unasked twice in an hour, or left untold of an offer for one" (seed: u64) {
+  set_time_limit(5m)
+  play(() => {
+    (round, wes, ada) = matched_pair()
+    since = checkpoint()
+    var rng = random.new(seed), accepted = 0
+    for _ in 0..30 {
+      match rng.below(10) {
+        0..=4 => if make_a_move(edit rng, round, wes, ada) { accepted += 1 }
+        5..=6 => _ = make_a_move(edit rng, round, ada, wes)
+        7..=8 => for _ in 0..rng.below(9) { wait(9m) }
+        else => {
+          kill()
+          start([])
+        }
+      }
+
+      wait(5s)
+      expect_fair_mail(since, round, ada, wes, accepted)
+    }
   })
 }
