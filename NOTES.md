@@ -55,3 +55,5 @@ Matching:
 - Ending a trial hides the partners' rankings from each other again.
 - A partner can concede an argument, or take that back. Nobody can award one to themselves.
 - People get an email when they're offered a trial, and when their offer is accepted.
+- One person's offers to another in a round are mailed at most once an hour. A later offer is mailed
+  when the hour is up, if it's still waiting.

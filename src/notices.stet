@@ -8,13 +8,13 @@ import server/jobs
 import server/mail
 import ./account
 import ./mail_settings { Mailer }
-import ./state { database }
+import ./state { database, OfferKey, QuietHour, State }
 
-pub type News = offered | accepted
+type News = offered | accepted
 
 News is Json { is_saved = true }
 
-pub data Notice { news: News, round_id: Text, from_id: Text, to_id: Text }
+data Notice { news: News, round_id: Text, from_id: Text, to_id: Text }
 
 Notice is Json { is_saved = true }
 
@@ -25,7 +25,38 @@ Notices is jobs.Queue {
   Value = Notice
 }
 
-pub fn add(edit tx: Tx, notice: Notice) { Notices {}.add(edit tx, notice.to_id, notice) }
+pub fn tell_of_acceptance(edit tx: Tx, round_id: Str, from_id: Str, to_id: Str) {
+  Notices {}.add(edit tx, to_id, Notice { news: :accepted, round_id, from_id, to_id })
+}
+
+// An offer can be taken back and made again at will, so mailing each at once could flood an inbox.
+pub fn tell_of_offer(edit db: State, edit tx: Tx, key: OfferKey) {
+  is_quiet = db.quiet_hours.update(key, hour => { hour.holds_mail = true })
+  if is_quiet { return }
+
+  (round_id, from_id, to_id) = key
+  Notices {}.add(edit tx, to_id, Notice { news: :offered, round_id, from_id, to_id })
+  db.quiet_hours.put(key, QuietHour { until: tx.now + 1h })
+}
+
+// Runs until the server stops.
+pub fn end_quiet_hours() {
+  jobs.when_due(database, db => db.quiet_hours.times(it => it.ends), end_quiet_hour)
+}
+
+fn end_quiet_hour(edit db: State, edit tx: Tx, key: OfferKey) {
+  hour = db.quiet_hours.get(key) else panic("a row that's due is there")
+  db.quiet_hours.remove(key)
+  if hour.holds_mail and is_waiting(db, key) { tell_of_offer(edit db, edit tx, key) }
+}
+
+fn is_waiting(db: State, key: OfferKey) -> Bool {
+  (round_id, from_id, to_id) = key
+  trial = db.trials.get((round_id, from_id, to_id))
+    else db.trials.get((round_id, to_id, from_id))
+    else return false
+  trial.stage is :offered and trial.proposer_id == from_id
+}
 
 // Runs until the server stops. `account_mail.send_links` logs what's wrong with the settings.
 pub fn send_queued() {

@@ -74,6 +74,22 @@ test "offering and taking back, over and over, doesn't flood someone's inbox" {
   })
 }
 
+test "an offer that's made again within the hour is mailed once the hour is up" {
+  play(() => {
+    (round, wes, ada) = matched_pair()
+    (from, to, address) = if each(true, false) { (wes, ada, "ada") } else { (ada, wes, "wes") }
+    from.offer(round, to)
+    wait(10m)
+    from.take_back(round, to)
+    since = checkpoint()
+    from.offer(round, to)
+    wait(49m)
+    expect since.outgoing_calls("MAIL").is_empty()
+    wait(3h)
+    expect only_mail_to("{address}@example.com", since).contains("has offered you a trial")
+  })
+}
+
 // ## Whatever two people do
 
 // Makes one of the moves that are open to `me`. Returns whether that was to accept an offer.

@@ -52,6 +52,18 @@ pub TrialIndexes is store.Indexes<TeamKey, Trial> {
   }
 }
 
+// The round, who made an offer, and who it was made to.
+pub type OfferKey = (Text, Text, Text)
+
+// The hour after an offer is mailed. If another is made in that time, its mail is held.
+pub data QuietHour { until: Moment, holds_mail: Bool = false }
+
+pub data QuietHourIndexes { ends: store.Due }
+
+pub QuietHourIndexes is store.Indexes<OfferKey, QuietHour> {
+  fn add_keys(edit self, _key: OfferKey, hour: QuietHour) { @ends.add(hour.until) }
+}
+
 pub type State {
   pub people: store.Table<Text, Person> = store.Table(),  // by user id
   pub rounds: store.Table<Text, Round> = store.Table(),   // by id, oldest first
@@ -65,6 +77,8 @@ pub type State {
   // Who conceded, by the team's key and the argument's number. The two ideas aren't saved, since
   // that would be a copy of part of a ranking.
   pub concessions: store.Table<(Text, Text, Text, Int), Text> = store.Table(),
+
+  pub quiet_hours: store.Table<OfferKey, QuietHour, store.InMemory, QuietHourIndexes> = store.Table(),
 }
 
 pub fn State.trial_count(self, round_id: Str, person_id: Str) -> Int {

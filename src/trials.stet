@@ -3,7 +3,7 @@ import calls { Seen }
 import server/backend { Tx, User }
 import ../share/projects { Project }
 import ./access
-import ./notices { Notice }
+import ./notices
 import ./promises { are_matched, can_start, trial_between }
 import ./state { Stage, State, Trial }
 
@@ -41,7 +41,7 @@ export mutation offer(
 
   trial = Trial { proposer_id: user.id, project, stage: :offered, since: tx.now }
   db.trials.put(found.team.key(round_id), trial)
-  notices.add(edit tx, Notice { news: :offered, round_id, from_id: user.id, to_id: other_id })
+  notices.tell_of_offer(edit db, edit tx, (round_id, user.id, other_id))
 }
 
 export mutation take_back(
@@ -89,7 +89,7 @@ export mutation accept(
   }
 
   db.trials.put(key, moved_to(trial, :agreed, tx.now))
-  notices.add(edit tx, Notice { news: :accepted, round_id, from_id: user.id, to_id: other_id })
+  notices.tell_of_acceptance(edit tx, round_id, user.id, other_id)
 }
 
 export mutation decline(
