@@ -144,6 +144,28 @@ test "a writer ranks the ideas, locks them in, and later widens their range" wit
   })
 }
 
+test "a ranking that isn't locked in yet survives a reload" with test_tabs {
+  play(() => {
+    (round, wes) = (post_round(hire("Dee", :director)), hire("Wes").client)
+    tab = wes.open_tab("/rounds/{round}")
+    arrange(tab, "CAEBD")
+    tab.type("Least disagreement", "4")
+    tab.type("Why is your favorite the best? (optional)", "It has a body count.")
+    tab.click("Writer")
+    tab.reload()
+    expect letters_in(tab, ".ranking") == "CAEBD"
+
+    tab.click("Lock in my ranking")
+    tab.click("Lock it in")
+    expect wes.send(Server.entries.mine(round)) == Submission {
+      craft: :writer,
+      order: order_of("CAEBD"),
+      range: Range { low: 4, high: 6 },
+      defense: "It has a body count.",
+    }
+  })
+}
+
 test "the smallest and the largest round go from the form to the partners' screen" with test_tabs {
   (size, pairs, blurred) = each((4, 6, "5–6"), (8, 28, "27–28"))
   play(() => {

@@ -9,7 +9,8 @@ pub State is saved_state.Stored {
 
   fn rules(before: State, after: State, edit tx: saved_state.Tx) {
     // A new table won't compile until it's listed here.
-    State { people, rounds, entries: _, rankings: _, trials: _, concessions: _, quiet_hours: _ } = after
+    State { people, rounds, entries: _, rankings: _, trials: _, concessions: _, quiet_hours: _ } =
+      after
     is_director = tx.role >= Role.director.rank()
 
     only_own_profile = people.all_changes(before.people, (id, _, _) => id == tx.user_id)

@@ -78,7 +78,8 @@ pub type State {
   // that would be a copy of part of a ranking.
   pub concessions: store.Table<(Text, Text, Text, Int), Text> = store.Table(),
 
-  pub quiet_hours: store.Table<OfferKey, QuietHour, store.InMemory, QuietHourIndexes> = store.Table(),
+  pub quiet_hours: store.Table<OfferKey, QuietHour, store.InMemory, QuietHourIndexes> =
+    store.Table(),
 }
 
 pub fn State.trial_count(self, round_id: Str, person_id: Str) -> Int {
