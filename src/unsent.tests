@@ -1,9 +1,13 @@
 // Work that hasn't been sent has to be there when its owner comes back, however they left.
+import calls { Edit }
 import random
 import test_tabs { BrowserTab, css }
 import server/scenarios { TestClient, wait }
+import ../share/brief { Brief }
+import ./account { sign_in_by_form }
 import ./agency { hire, oat_milk, post_round }
 import ./main { play }
+import ./rounds
 
 with scenarios, test_tabs
 
@@ -54,7 +58,10 @@ fn ranking_in(tab: BrowserTab) -> List<Text> {
     + [tab.value(defense)]
 }
 
-test "a ranking is as it was left" (seed: u64, how: Interruption) {
+// Moving an idea needs Chromium, where each run takes seconds.
+type FewSeeds = u64 where it < 8
+
+test "a ranking is as it was left" (seed: FewSeeds, how: Interruption) {
   set_time_limit(5m)
   play(() => {
     (round, wes) = (post_round(hire("Dee", :director)), hire("Wes").client)
@@ -95,5 +102,71 @@ test "a new round, or a rewording, is as it was left" (seed: u64, how: Interrupt
     for _ in 0..rng.below(10) { change_the_brief(edit rng, tab) }
     left = brief_in(tab)
     expect brief_in(come_back(dee.client, tab, how)) == left
+  })
+}
+
+test "a ranking waits while the round is closed, and is erased by a sign-out or by locking it in" {
+  signs_out = each(true, false)
+  play(() => {
+    (dee, wes) = (hire("Dee", :director), hire("Wes").client)
+    round = post_round(dee)
+    tab = wes.open_tab("/rounds/{round}")
+    tab.type("Least disagreement", "4")
+    tab.type(defense, "It sings.")
+    tab.click("Writer")
+    left = ranking_in(tab)
+    for is_open in [false, true] {
+      dee.client.send(Server.rounds.set_open(round, is_open))
+      wait(5s)
+      expect tab.is_visible("Lock in my ranking") == is_open and tab.screen().contains("It sings.")
+    }
+
+    expect ranking_in(tab) == left
+    if signs_out {
+      tab.click("Sign out")
+      sign_in_by_form(tab, "wes", "a-password")
+      tab.visit("/rounds/{round}")
+      expect tab.value(defense) == "" and not tab.screen().contains("It sings.")
+    } else {
+      tab.click("Lock in my ranking")
+      tab.click("Lock it in")
+      tab.reload()
+      expect tab.is_visible("Locked") and tab.screen().split_text("It sings.").list().size == 2
+    }
+  })
+}
+
+test "a ranking can be carried on with if an idea was removed meanwhile, or discarded" {
+  play(() => {
+    (dee, wes) = (hire("Dee", :director), hire("Wes").client)
+    round = post_round(dee)
+    tab = wes.open_tab("/rounds/{round}")
+    tab.type("Least disagreement", "4")
+    tab.type(defense, "It sings.")
+    order = tab.texts(css(".ranking strong")).filter(it => it != "Ask a cow")
+    tab.click("Account")
+    fewer = Brief { ..oat_milk(), ideas: oat_milk().ideas[1..] }
+    _ = dee.client.send(Server.rounds.reword(round, Edit.of(oat_milk(), fewer)))
+    tab.back()
+    tab.click("Continue here")
+    expect ranking_in(tab) == order + ["4–6 of 6 pairs", "It sings."]
+
+    wait(1s)
+    tab.click("Discard")
+    tab.click("Discard them all")
+    expect tab.is_visible("2–3 of 6 pairs") and tab.value(defense) == ""
+  })
+}
+
+test "a round that has been posted or canceled doesn't come back in the form" {
+  button = each("Post these ideas", "Cancel")
+  play(() => {
+    tab = hire("Dee", :director).client.open_tab("/new-round")
+    blank = brief_in(tab)
+    tab.type("Title", "Tea")
+    for letter in idea_letters(tab) { tab.type("Headline {letter}", "Idea {letter}") }
+    tab.click(button)
+    tab.visit("/new-round")
+    expect brief_in(tab) == blank and not tab.screen().contains("Tea")
   })
 }

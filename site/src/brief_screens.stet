@@ -1,4 +1,5 @@
 // Where a director writes a round's ideas, and rewords them.
+import drafts
 import editing { Draft }
 import icons { Icon }
 import router
@@ -32,10 +33,19 @@ view NewRound() at "/new-round" in Shell {
       router.push("/rounds/{id}")
     }
   >
+    <drafts.Autosave name="new round"/>
     <BriefFields draft={edit @draft}/>
     <footer>
       <button class="primary">"Post these ideas"</button>
-      <button type="button" on.click={router.push("/")}>"Cancel"</button>
+      <button
+        type="button"
+        on.click={
+          form.reset()
+          router.push("/")
+        }
+      >
+        "Cancel"
+      </button>
     </footer>
   </form>
 }
@@ -63,10 +73,19 @@ view EditRound(id: Text) at "/rounds/{id}/edit" in Shell {
       router.push("/rounds/{id}")
     }
   >
+    <drafts.Autosave name="rewording"/>
     <BriefFields draft={edit @draft}/>
     <footer>
       <button class="primary">"Save"</button>
-      <button type="button" on.click={router.push("/rounds/{id}")}>"Cancel"</button>
+      <button
+        type="button"
+        on.click={
+          form.reset()
+          router.push("/rounds/{id}")
+        }
+      >
+        "Cancel"
+      </button>
     </footer>
   </form>
 }

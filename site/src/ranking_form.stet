@@ -1,5 +1,7 @@
 // Where someone puts a round's ideas in order, chooses a range, and locks them in.
 import calls
+import drafts
+import editing { Draft }
 import fnv
 import icons { Icon }
 import random
@@ -13,42 +15,61 @@ import ../../src/rounds { PostedRound }
 import ./ideas { IdeaText, letter }
 import ./range_picker { RangePicker, Steps }
 
+// What's kept on the device until it's locked in. `arranged_ids` is the ideas, best first.
+data Choices { arranged_ids: List<Int>, thumbs: Thumbs, craft: Craft, defense: Paragraph = "" }
+
+// A draft doesn't bring back the slider's own type, so it keeps this.
+data Thumbs { low: Int, high: Int }
+
+fn Thumbs.steps(self) -> Steps { Steps { low: @low, high: @high } }
+
 pub view RankingForm(round: PostedRound, name: Str, usual_craft: Craft?) {
   live ideas = round.brief.ideas
   live pairs = round.brief.pair_count()
   live decision = calls.deciding_on(round.brief)
 
-  // The ideas start shuffled, so that the order they were posted in doesn't sway everyone one way.
-  var arranged_ids = shuffled_ids(round.brief.ideas, "{name} {round.id}")
-  var steps = middling(round.brief.pair_count())
-  live order = order_from(@arranged_ids, @ideas)
+  var draft = Draft<Choices>.blank().preset((edit first) => {
+    // The ideas start shuffled, so that the order they were posted in doesn't sway everyone.
+    first.arranged_ids.set(shuffled_ids(round.brief.ideas, "{name} {round.id}"))
+    first.thumbs.set(middling(round.brief.pair_count()))
+    if usual_craft is some(craft) { first.craft.set(craft) }
+  })
+
+  live order = order_from(@draft.arranged_ids.value() else [], @ideas)
 
   fn rearrange(move: sortable.Move<Int>) {
     var moved = copy @order
     move.apply(edit moved, position => position)
-    @arranged_ids = moved.map(position => @ideas[position].id)
+    @draft.arranged_ids.set(moved.map(position => @ideas[position].id))
   }
 
-  action lock_in(craft: Craft, defense: Paragraph) {
-    skip if running
-
+  // Returns false if the person thinks better of it.
+  fn lock_in(choices: Choices) -> Bool {
+    Choices { thumbs, craft, defense, .. } = choices
     chosen = Order.of(@order) else panic("order_from gives each idea once")
-    range = range_picker.range_of(@steps, @pairs)
+    range = range_picker.range_of(thumbs.steps(), @pairs)
     letters = chosen.map(letter).join(", ")
     detail = "{letters}, best first. {craft.title()}. You can't change either afterward."
-    if await dialog.confirm(
+    is_sure = await dialog.confirm(
       "Lock in your ranking?",
       detail: detail,
       accept: "Lock it in",
       decline: "Not yet",
-    ) {
-      submission = Submission { craft, order: chosen, range, defense }
-      await Server.entries.submit(round.id, @decision.seen, submission)
-    }
+    )
+    if not is_sure { return false }
+    submission = Submission { craft, order: chosen, range, defense }
+    await Server.entries.submit(round.id, @decision.seen, submission)
+    true
   }
 
-  <form class="two-columns" on.submit={lock_in(form)}>
+  <form
+    class="two-columns"
+    edits={edit @draft}
+    key={round.id}
+    on.submit={if await lock_in(form) { form.reset() }}
+  >
     <div class="stack">
+      <drafts.Autosave name="ranking"/>
       <hgroup>
         <h2>"Rank the ideas"</h2>
         <p>"Drag the best to the top. Only a partner you've agreed to will see your order."</p>
@@ -67,7 +88,7 @@ pub view RankingForm(round: PostedRound, name: Str, usual_craft: Craft?) {
         <label>
           "Why is your favorite the best? (optional)"
           <textarea
-            name="defense"
+            value={edit @draft.defense}
             placeholder="Your opening statement, for a partner's eyes only"
           ></textarea>
         </label>
@@ -80,19 +101,35 @@ pub view RankingForm(round: PostedRound, name: Str, usual_craft: Craft?) {
           "{@ideas.size} ideas make {@pairs} pairs. On how many should a partner pick the other one?"
         </p>
       </hgroup>
-      <RangePicker steps={edit @steps} order={@order}/>
-      <CraftChoice usual={usual_craft}/>
+      <RangeField part={edit @draft.thumbs} order={@order}/>
+      <CraftChoice chosen={edit @draft.craft}/>
       <button class="primary"><Icon name={icons.lock}/>"Lock in my ranking"</button>
     </div>
   </form>
 }
 
-view CraftChoice(usual: Craft?) {
+// The slider edits a plain var, so this keeps one in step with the draft.
+view RangeField(edit part: Draft<Thumbs>, order: List<Int>) {
+  live drafted = @part.value()?.steps() else panic("the form starts with both thumbs")
+  var steps = @drafted
+
+  task follow_draft {
+    restart on @drafted
+
+    @steps = @drafted
+  }
+
+  <div on.input={@part.set(Thumbs { low: @steps.low, high: @steps.high })}>
+    <RangePicker steps={edit @steps} order={order}/>
+  </div>
+}
+
+view CraftChoice(edit chosen: Draft<Craft>) {
   <fieldset class="crafts">
     <legend>"Your craft"</legend>
     for craft in Craft.all key craft {
       <label>
-        <input type="radio" name="craft" value={craft.name} checked={usual == craft} required/>
+        <input type="radio" name="craft" value={craft.name} checked={edit @chosen} required/>
         {craft.title()}
       </label>
     }
@@ -106,7 +143,7 @@ fn shuffled_ids(ideas: [Idea], seed: Str) -> List<Int> {
   ids
 }
 
-fn middling(pairs: Int) -> Steps { Steps { low: max(2, pairs / 4), high: pairs * 3 / 5 } }
+fn middling(pairs: Int) -> Thumbs { Thumbs { low: max(2, pairs / 4), high: pairs * 3 / 5 } }
 
 // The form goes by ids, since a director may still add or remove an idea. A new one goes last.
 fn order_from(arranged_ids: [Int], ideas: [Idea]) -> List<Int> {
