@@ -2,6 +2,7 @@ import calls { Edit }
 import tasks
 import test_tabs { BrowserTab, css }
 import server/scenarios { becomes_true, kill, start, wait }
+import ./account { Profile }
 import ./agency { brief_of, entrant, hire, oat_milk, order_of, pair_up, post_round, submitting }
 import ./main { play }
 import ./rounds
@@ -163,6 +164,22 @@ test "a ranking that isn't locked in yet survives a reload" with test_tabs {
       range: Range { low: 4, high: 6 },
       defense: "It has a body count.",
     }
+  })
+}
+
+// With this many, two shuffles are the same only once in 40,320 times.
+fn post_eight_ideas() -> Text {
+  brief = brief_of("Tea", ["Steep", "Stir", "Sip", "Spill", "Stew", "Sigh", "Strain", "Slurp"])
+  hire("Dee", :director).client.send(Server.rounds.post(brief))
+}
+
+test "taking a colleague's name doesn't show the order that their ideas started in" with test_tabs {
+  play(() => {
+    (round, wes, ada) = (post_eight_ideas(), hire("Wes").client, hire("Ada").client)
+    hers = letters_in(ada.open_tab("/rounds/{round}"), ".ranking")
+    renaming = Edit.of(Profile { name: "Wes", about: "" }, Profile { name: "Ada", about: "" })
+    _ = wes.send(Server.account.edit_profile(renaming))
+    expect letters_in(wes.open_tab("/rounds/{round}"), ".ranking") != hers
   })
 }
 
