@@ -183,6 +183,22 @@ test "taking a colleague's name doesn't show the order that their ideas started 
   })
 }
 
+// One person's devices share all that a colleague or the server could know of them.
+test "nothing but the device decides the order that the ideas start in" with test_tabs {
+  play(() => {
+    (round, ada) = (post_eight_ideas(), hire("Ada").client)
+    orders = ["desk", "laptop", "phone"].map(device => {
+      tab = ada.open_tab("/rounds/{round}", browser: device)
+      order = letters_in(tab, ".ranking")
+      tab.reload()
+      expect letters_in(tab, ".ranking") == order
+      order
+    })
+
+    expect Set.of(orders).size == 3
+  })
+}
+
 test "the smallest and the largest round go from the form to the partners' screen" with test_tabs {
   (size, pairs, blurred) = each((4, 6, "5–6"), (8, 28, "27–28"))
   play(() => {
