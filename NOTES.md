@@ -44,7 +44,8 @@ Matching:
 
 ## Other rules that a user would notice
 - A round has 4 to 8 ideas with different headlines. Any director can manage any round.
-- Each person's ideas start in a shuffled order. They choose their craft afresh in each round.
+- Each person's ideas start in a shuffled order, which nobody else can work out.
+- People choose their craft afresh in each round.
 - A ranking or a round that hasn't been sent is kept on that device, until its owner signs out.
 - My partner is listed first, then offers to me, then those nearest the middle of my range.
 - Someone who has left isn't suggested.

@@ -23,14 +23,15 @@ data Thumbs { low: Int, high: Int }
 
 fn Thumbs.steps(self) -> Steps { Steps { low: @low, high: @high } }
 
-pub view RankingForm(round: PostedRound, name: Str, usual_craft: Craft?) {
+pub view RankingForm(round: PostedRound, usual_craft: Craft?) {
   live ideas = round.brief.ideas
   live pairs = round.brief.pair_count()
   live decision = calls.deciding_on(round.brief)
 
+  var secret = device_secret()
   var draft = Draft<Choices>.blank().preset((edit first) => {
     // The ideas start shuffled, so that the order they were posted in doesn't sway everyone.
-    first.arranged_ids.set(shuffled_ids(round.brief.ideas, "{name} {round.id}"))
+    first.arranged_ids.set(shuffled_ids(round.brief.ideas, "{@secret} {round.id}"))
     first.thumbs.set(middling(round.brief.pair_count()))
     if usual_craft is some(craft) { first.craft.set(craft) }
   })
@@ -134,6 +135,15 @@ view CraftChoice(edit chosen: Draft<Craft>) {
       </label>
     }
   </fieldset>
+}
+
+// A ranking keeps much of the order that it started in, so nobody else may know its seed. If the
+// browser won't store this, the ideas are just dealt afresh each time.
+fn device_secret() -> Text {
+  if Storage.get(:local, "shuffle") is some(saved) { return saved }
+  secret = "{Random.below(1 << 50)}"
+  _ = Storage.set(:local, "shuffle", secret)
+  secret
 }
 
 // The same seed gives the same order, so a reload doesn't deal the ideas afresh.

@@ -18,7 +18,6 @@ view RoundScreen(id: Text) at "/rounds/{id}" in Shell {
   live mine = await Server.entries.mine(id)
   live suggested = await Server.suggestions.list(id)
   live usual_craft = await Server.entries.usual_craft()
-  live name = await Server.account.my_name()
   live is_director = await Server.account.is_director()
 
   <title>{@round.brief.title}</title>
@@ -36,7 +35,7 @@ view RoundScreen(id: Text) at "/rounds/{id}" in Shell {
       <OwnEntry round_id={id} brief={@round.brief} mine={mine}/>
     </div>
   } else if @round.is_open {
-    <RankingForm key={id} round={@round} name={@name} usual_craft={@usual_craft}/>
+    <RankingForm key={id} round={@round} usual_craft={@usual_craft}/>
   } else {
     <p class="alert">"This round closed before you ranked it, so it has no matches for you."</p>
     <IdeaList ideas={@round.brief.ideas}/>
