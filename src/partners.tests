@@ -167,3 +167,23 @@ test "each partner's score follows what has been conceded" with test_tabs {
     expect his.texts(css(".score dd")) == ["0", "0", "5"]
   })
 }
+
+test "Tab picks out the strands of each argument, as pointing does, whoever conceded it"
+    with test_tabs {
+  play(() => {
+    (round, wes, ada) = matched_pair()
+    pair_up(round, wes, ada)
+    ada.client.send(Server.partners.set_conceded(round, wes.id, 0, true))
+    wes.client.send(Server.partners.set_conceded(round, ada.id, 1, true))
+    tab = wes.client.open_tab("/rounds/{round}/with/{ada.id}")
+    var picked_out = List<Text>()
+    for _ in 0..20 {
+      if tab.is_focused("End the trial") { break }
+      tab.press("tab")
+      bright = "ABCDE".bytes.filter(it => tab.count(css(".strand.idea-{it - 'A'}.faded")) == 0)
+      if bright.size == 2 { picked_out.push(bright.utf8_lossy()) }
+    }
+
+    expect picked_out == ["AB", "AC", "DE"]
+  })
+}
