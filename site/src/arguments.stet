@@ -72,7 +72,8 @@ view ArgumentRow(
       >
         "Reopen"
       </button>
-      :won => <span class="badge success">"You won"</span>
+      // This takes the focus as the buttons do, so that a keyboard can mark its crossing too.
+      :won => <span class="badge success" tabindex="0">"You won"</span>
     }
   </li>
 }
