@@ -24,14 +24,28 @@ data Thumbs { low: Int, high: Int }
 fn Thumbs.steps(self) -> Steps { Steps { low: @low, high: @high } }
 
 pub view RankingForm(round: PostedRound, usual_craft: Craft?) {
+  // The server draws the first screen, and has no device to ask. So the form waits for a task.
+  var secret: Text? = none
+  task read_secret { @secret = device_secret() }
+
+  if @secret is some(secret) {
+    <ShuffledForm
+      key={round.id}
+      round={round}
+      seed="{secret} {round.id}"
+      usual_craft={usual_craft}
+    />
+  }
+}
+
+view ShuffledForm(round: PostedRound, seed: Str, usual_craft: Craft?) {
   live ideas = round.brief.ideas
   live pairs = round.brief.pair_count()
   live decision = calls.deciding_on(round.brief)
 
-  var secret = device_secret()
   var draft = Draft<Choices>.blank().preset((edit first) => {
     // The ideas start shuffled, so that the order they were posted in doesn't sway everyone.
-    first.arranged_ids.set(shuffled_ids(round.brief.ideas, "{@secret} {round.id}"))
+    first.arranged_ids.set(shuffled_ids(round.brief.ideas, seed))
     first.thumbs.set(middling(round.brief.pair_count()))
     if usual_craft is some(craft) { first.craft.set(craft) }
   })

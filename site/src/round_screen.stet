@@ -35,7 +35,7 @@ view RoundScreen(id: Text) at "/rounds/{id}" in Shell {
       <OwnEntry round_id={id} brief={@round.brief} mine={mine}/>
     </div>
   } else if @round.is_open {
-    <RankingForm key={id} round={@round} usual_craft={@usual_craft}/>
+    <RankingForm round={@round} usual_craft={@usual_craft}/>
   } else {
     <p class="alert">"This round closed before you ranked it, so it has no matches for you."</p>
     <IdeaList ideas={@round.brief.ideas}/>
