@@ -13,16 +13,23 @@
    later, for someone who has no suggestions. It can't be narrowed, since an offer may rest on it.
 4. **Who may join?** Campaign ideas are confidential, and a second account would be a way to see
    matches early. So everyone is invited. That trusts directors and admins, who could invite accounts
-   of their own, and pool those accounts' counts. Should an invitation need a second person?
+   of their own, and pool those accounts' counts. That works even for eight ideas, and breaks the
+   spec's rule about rankings. Should an invitation need a second person?
+5. **May two people have the same name?** They may, and anyone can change theirs. An offer shows only
+   a name and a profile, so someone can pass as a colleague, and see the ranking of whoever accepts.
+   Should names be unique, or set only by a director, or should an offer show an email address?
+6. **Should a no outlast an offer that's taken back?** If Ada passes on Wes, then offers him a trial
+   and takes that back, he may offer again. She would have to pass a second time.
 
 ## Rules that must always hold
 Who may see and do what:
 - A **visitor** can sign in, and sees nothing else.
 - A **member** sees every round and its ideas, and how many people have ranked them. They rank as a
   writer, as an art director, or as someone who isn't looking for a partner.
-- A **creative director** also posts, edits, closes and deletes rounds, invites members, and sees who
-  has ranked. Once they've ranked a round themselves, they see its agreed trials.
-- An **admin** also gives out roles. No role lets anyone see another person's ranking or range.
+- A **creative director** also posts, edits, closes and deletes rounds, and sees who has ranked. They
+  invite, disable and enable members, even one whom an admin disabled. Once they've ranked a round
+  themselves, they see its agreed trials.
+- An **admin** also gives out roles. No role is sent another person's ranking or range.
 
 Ranking:
 - A ranking has each of the round's ideas exactly once.
@@ -56,6 +63,7 @@ Matching:
 - A trial doesn't end by itself when its weeks are up. Either partner can end it at any time.
 - Ending a trial hides the partners' rankings from each other again.
 - A partner can concede an argument, or take that back. Nobody can award one to themselves.
+- If the same two start another trial in that round, their concessions still stand.
 - People get an email when they're offered a trial, and when their offer is accepted.
 - One person's offers to another in a round are mailed at most once an hour. A later offer is mailed
   when the hour is up, if it's still waiting.

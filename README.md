@@ -38,23 +38,26 @@ Open http://127.0.0.1:8081, sign in, and invite people from People. `stet run` p
 ## What's only tested
 - That nothing else in a reply gives away a ranking, a range, an offer, a no, a trial or a concession, even to an admin (src/secrets.tests). A ranking is the secret before any offer, and while its owner has made one, has passed on one, is in a trial with someone else, or has ended one. How long a reply takes isn't compared.
 - The order of the suggestions, and the rest of what each says, such as whether an offer can be made. src/model.tests compares the server with a plain model on random moves, in rounds of 4 to 8 ideas.
-- That a valid round, profile or concession is accepted, the wording of refusals, and the emails.
-- Signing in, invitations, who may give out roles, and that only directors get the desk.
+- How many people have ranked a round and who they are, and the project and dates in a comparison.
+- That a valid round, profile or concession is accepted, and the wording of refusals.
+- The emails, and that repeated offers can't flood an inbox (src/notices.tests).
+- Signing in, invitations, who may give out roles, that only directors get the desk, and that disabling someone marks them as having left.
 - Races, lost replies, crashes and restarts.
-- The whole page, including its figures and drawings.
+- The whole page, including its figures and drawings, and that unsent work survives a reload (src/unsent.tests).
 
 ## Where the secrecy of rankings stops
 The app sends a ranking only to its owner and their partner. But it shows counts, and counts add up.
 - **Colleagues can pool their counts.** Say that someone is suggested to three colleagues, who ranked at random. Their three counts fix that person's ranking exactly 65% of the time for four ideas, and 28% for five (share/ranges.tests). More ideas take more colleagues.
-- **A director or an admin can do that alone,** by inviting accounts of their own and ranking with each. That also shows them matches before they rank as themselves. Nothing stops it, though each such account is listed on People.
+- **A director or an admin can do that alone,** by inviting accounts of their own and ranking with each. Up to nine were enough in each of 20 tries, with 4 to 8 ideas. That also shows them matches before they rank as themselves. Nothing stops it, though each such account is listed on People.
 - **A suggestion says something of a range,** since the count is within it. Pooled suggestions say more.
+- **Someone can pass as a colleague** by taking their name, and so become the partner of whoever accepts their offer.
 - **A partner can remember a ranking** after the trial has ended.
-- **Whoever can read the server's files** can read every ranking.
+- **Whoever can read the server's files** can read every ranking. One that isn't locked in yet is in its owner's browser, until they sign out.
 
 ## The code
 - src/ is the server. Start with state.stet, rules.stet and access.stet. Each of rounds, entries, suggestions, trials, partners and desk exports one feature, and has its scenes in a .tests file.
 - share/ has the counting and the types that both sides use.
-- site/ is the page. It uses Stet's look, sortable, data_table, range_slider, dialog, menus, toasts, avatar and icons. The crossing strands (site/src/braid.stet) are drawn by hand, since Stet has no part for charts.
+- site/ is the page. It uses Stet's look, sortable, data_table, range_slider, drafts, dialog, menus, toasts, avatar and icons. The crossing strands (site/src/braid.stet) are drawn by hand, since Stet has no part for charts.
 
 ## Putting it online
 Stet's pages are experimental, and `stet doc KNOWN.pages` lists their known bugs.

@@ -1,5 +1,6 @@
-// The emails that tell someone of an offer, or that theirs has been accepted. Each is queued in the
-// change that causes it, so none is lost in a crash. They say nothing of rankings or counts.
+// The emails that tell someone of an offer, or that theirs has been accepted. Each is queued or
+// held in the change that causes it, so none is lost in a crash. They say nothing of rankings or
+// counts.
 import error
 import json { Json }
 import smtp
