@@ -1,25 +1,9 @@
 # Notes
 
 ## Open questions about the spec
-1. **A count can give a ranking away.** Someone who disagrees with you on no pairs has your ranking,
-   and someone who disagrees on all of them has its reverse. Yet rankings are only for agreed
-   partners. So the two lowest counts are treated as one ("0–1"), and so are the two highest
-   ("9–10", of 10). A range takes in both of them or neither, and only partners get the exact count.
-   But three colleagues who pool their counts can often work out a ranking of four or five ideas
-   exactly. Is that acceptable? Coarser counts, or more ideas in a round, would make it harder.
-2. **May a creative director see who has paired up without ranking?** The spec says that nobody sees
-   a match before submitting, so no. A director ranks too, as someone who isn't looking for a partner.
-3. **Is the range locked with the ranking?** The spec locks only the ranking. A range can be widened
-   later, for someone who has no suggestions. It can't be narrowed, since an offer may rest on it.
-4. **Who may join?** Campaign ideas are confidential, and a second account would be a way to see
-   matches early. So everyone is invited. That trusts directors and admins, who could invite accounts
-   of their own, and pool those accounts' counts. That works even for eight ideas, and breaks the
-   spec's rule about rankings. Should an invitation need a second person?
-5. **May two people have the same name?** They may, and anyone can change theirs. An offer shows only
+1. **May two people have the same name?** They may, and anyone can change theirs. An offer shows only
    a name and a profile, so someone can pass as a colleague, and see the ranking of whoever accepts.
    Should names be unique, or set only by a director, or should an offer show an email address?
-6. **Should a no outlast an offer that's taken back?** If Ada passes on Wes, then offers him a trial
-   and takes that back, he may offer again. She would have to pass a second time.
 
 ## Rules that must always hold
 Who may see and do what:
@@ -28,17 +12,23 @@ Who may see and do what:
   writer, as an art director, or as someone who isn't looking for a partner.
 - A **creative director** also posts, edits, closes and deletes rounds, and sees who has ranked. They
   invite, disable and enable members, even one whom an admin disabled. Once they've ranked a round
-  themselves, they see its agreed trials.
+  themselves, if only as someone who isn't looking, they see its agreed trials, and not before.
 - An **admin** also gives out roles. No role is sent another person's ranking or range.
+- Everyone joins by invitation, which needs no second person. Directors and admins are trusted not
+  to invite accounts of their own. README.md says what they could learn that way.
 
 Ranking:
 - A ranking has each of the round's ideas exactly once.
 - Only I can submit my ranking, once, and only while the round is open.
-- Once I've submitted, my ranking and my craft are locked. My range can only get wider.
+- Once I've submitted, my ranking and my craft are locked. My range can only get wider, since an
+  offer may rest on it.
 - Once anyone has ranked a round's ideas, the round can't be reworded or deleted.
 
 Matching:
 - Our disagreement is the number of pairs of ideas that we put in opposite order.
+- The two lowest counts are treated as one ("0–1"), and so are the two highest ("9–10", of 10), since
+  an extreme count would give a ranking away. A range takes in both or neither, and only partners get
+  the exact count. That colleagues can pool their counts is an accepted limit, which README.md gives.
 - A suggestion always joins one writer with one art director, and satisfies both people's ranges.
   So does every offer and every trial.
 - Nobody sees a match before submitting their own ranking.
@@ -58,7 +48,8 @@ Matching:
 - Someone who has left isn't suggested.
 - Closing a round stops new rankings. Those who have ranked can still widen, offer and accept.
 - An offer names a project and 1 to 12 weeks.
-- Taking an offer back leaves a clean slate, even if that offer followed a no or an ended trial.
+- Taking an offer back leaves a clean slate, even after an ended trial, or after a no, since whoever
+  said no chose to make that offer.
 - While I'm in a trial, my other offers in that round wait, and my suggestions can see that I'm taken.
 - A trial doesn't end by itself when its weeks are up. Either partner can end it at any time.
 - Ending a trial hides the partners' rankings from each other again.
