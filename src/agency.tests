@@ -1,10 +1,11 @@
 // The people and the round that most scenes start from.
-import calls { ExportCall, Seen }
+import calls { Edit, ExportCall, Seen }
 import server/scenarios { TestClient }
 import ../share/brief { Brief, Idea }
 import ../share/crafts { Craft }
 import ../share/projects { Project }
 import ../share/ranges { Range }
+import ./account { Profile }
 import ./entries { Submission }
 import ./people { invited }
 import ./roles { Role }
@@ -17,6 +18,11 @@ pub data Colleague { client: TestClient, id: Text }
 pub fn hire(name: Str, role: Role = :member) -> Colleague {
   (client, id) = invited(name, role)
   Colleague { client, id }
+}
+
+pub fn Colleague.set_profile(self, name: Str, about: Str = "") {
+  change = Edit.of(@client.send(Server.account.my_profile()), Profile { name, about })
+  _ = @client.send(Server.account.edit_profile(change))
 }
 
 // Returns the id of a new round of `oat_milk`.
