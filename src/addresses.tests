@@ -1,7 +1,10 @@
 // People may share a name, so they're told apart by the address that they sign in with.
-import test_tabs { css, in_row }
-import server/scenarios { Checkpoint, checkpoint, wait }
-import ./agency { entrant, matched_pair }
+import test_tabs { BrowserTab, css, in_row }
+import unicode
+import server/scenarios { Checkpoint, becomes_true, checkpoint, wait }
+import ../share/ranges { Range }
+import ./agency { Colleague, entrant, hire, matched_pair }
+import ./entries
 import ./main { play }
 import ./partners
 
@@ -11,9 +14,13 @@ with scenarios
 fn addresses_mailed_to(name: Str, since: Checkpoint) -> List<List<Text>> {
   wait(20s)
   since.outgoing_calls("MAIL {name}@example.com").map(mail => {
-    mail.body.lines().filter(line => line.has('@') and not line.has(' ')).map(line => Text(line))
+    lines = unicode.split_where(mail.body, is_line_break).map(line => Text(unicode.trim(line)))
+    lines.filter(line => line.has('@') and not line.has(' '))
   })
 }
+
+// A mail reader may start a new line at any of these.
+fn is_line_break(c: Char) -> Bool { c is '\n'..='\r' | '\u{85}' | '\u{2028}' | '\u{2029}' }
 
 test "two offers under one name are told apart by their addresses" with test_tabs {
   play(() => {
@@ -56,5 +63,100 @@ test "an address that's typed as a name or a profile doesn't take the real one's
     hers = mal.client.open_tab("/account")
     expect hers.texts(css(".address")) == ["mal@example.com"]
     expect hers.has_text(css("main"), "Those you're suggested to see it")
+  })
+}
+
+// Of these people, the ones whose address has reached this browser, whether or not it was shown.
+fn addresses_sent_to(tab: BrowserTab) -> List<Text> {
+  received = tab.received_text()
+  names: List<Text> = ["ada", "admin", "bo", "dee", "wes", "zed"]
+  names.filter(name => received.contains("{name}@example.com"))
+}
+
+fn browse(colleague: Colleague, round: Str) -> BrowserTab {
+  tab = colleague.client.open_tab("/")
+  for path in ["/account", "/people", "/rounds/{round}/desk", "/rounds/{round}"] { tab.visit(path) }
+  tab
+}
+
+test "a member is sent their own address, those of their suggestions, and no others"
+    with test_tabs {
+  play(() => {
+    (round, wes, _) = matched_pair()
+    (zed, bo) = (entrant(round, "Zed", :art_director, "EDCBA"), hire("Bo"))
+    (wes_tab, zed_tab, bo_tab) = (browse(wes, round), browse(zed, round), browse(bo, round))
+    expect addresses_sent_to(wes_tab) == ["ada", "wes"]
+    expect addresses_sent_to(zed_tab) == ["zed"] and addresses_sent_to(bo_tab) == ["bo"]
+
+    wes.client.send(Server.entries.widen(round, Range { low: 2, high: 10 }))
+    wait(15s)
+    expect wes_tab.texts(css(".suggestion .address")) == ["ada@example.com", "zed@example.com"]
+    expect zed_tab.texts(css(".suggestion .address")) == ["wes@example.com"]
+    expect addresses_sent_to(zed_tab) == ["wes", "zed"] and addresses_sent_to(bo_tab) == ["bo"]
+  })
+}
+
+// ## Whatever someone calls themselves
+
+table Gap        | text: Str {
+  space          | " "
+  new_line       | "\n"
+  crlf           | "\r\n"
+  vertical_tab   | "\u{b}"
+  next_line      | "\u{85}"
+  line_separator | "\u{2028}"
+  new_paragraph  | "\u{2029}"
+}
+
+table Word | text: Str {
+  her_name | "Ada"
+  address  | "ada@example.com"
+  markup   | "<p class=address>ada@example.com"
+}
+
+type Disguise = List<(Word, Gap)> where it.size <= 2
+
+// Wes's cards are known here by their counts, which are 3 for Ada and 4 for Mal.
+fn on_card(count: Int, target: Str) -> Text { in_row("You differ on {count} of 10 pairs", target) }
+
+fn expect_own_addresses(tab: BrowserTab, once_it_says: Str) {
+  expect becomes_true(15s, () => tab.has_text(on_card(4, css("div")), once_it_says))
+  expect tab.texts(on_card(3, css(".address"))) == ["ada@example.com"]
+  expect tab.texts(on_card(4, css(".address"))) == ["mal@example.com"]
+}
+
+test "at each step of a trial, the page and the mail give the other's own address" (
+  gap: Gap,
+  disguise: Disguise,
+) with test_tabs {
+  set_time_limit(5m)
+  play(() => {
+    (round, wes, _) = matched_pair()
+    mal = entrant(round, "Mal", :art_director, "BCDEA")
+    typed = "Ada{gap.text}" + disguise.map(((word, after)) => "{word.text}{after.text}").join("")
+    mal.set_profile(typed, about: typed)
+    (tab, since) = (wes.client.open_tab("/rounds/{round}"), checkpoint())
+    expect_own_addresses(tab, "Offer a trial")
+    mal.offer(round, wes)
+    expect_own_addresses(tab, "Offer for you")
+    wes.decline(round, mal)
+    expect_own_addresses(tab, "You passed")
+
+    wait(1s)  // A click is dropped if its button has only just moved.
+    tab.click(on_card(4, css("button")))
+    expect tab.texts(css("dialog .address")) == ["mal@example.com"]
+    tab.type("Project", "Tea")
+    tab.click("Send the offer")
+    expect_own_addresses(tab, "Offer sent")
+    mal.accept(round, wes)
+    expect_own_addresses(tab, "Your partner")
+    tab.visit("/rounds/{round}/with/{mal.id}")
+    expect tab.texts(css(".address")) == ["mal@example.com"]
+    tab.visit("/rounds/{round}")
+    mal.end_trial(round, wes)
+    expect_own_addresses(tab, "Trial ended")
+
+    expect addresses_mailed_to("wes", since) == [["mal@example.com"], ["mal@example.com"]]
+    expect addresses_mailed_to("mal", since) == [["wes@example.com"]]
   })
 }
