@@ -1,9 +1,7 @@
 # Notes
 
 ## Open questions about the spec
-1. **May two people have the same name?** They may, and anyone can change theirs. An offer shows only
-   a name and a profile, so someone can pass as a colleague, and see the ranking of whoever accepts.
-   Should names be unique, or set only by a director, or should an offer show an email address?
+None.
 
 ## Rules that must always hold
 Who may see and do what:
@@ -16,6 +14,14 @@ Who may see and do what:
 - An **admin** also gives out roles. No role is sent another person's ranking or range.
 - Everyone joins by invitation, which needs no second person. Directors and admins are trusted not
   to invite accounts of their own. README.md says what they could learn that way.
+
+Addresses:
+- Names needn't be unique, and anyone can change theirs. The address that people sign in with tells
+  them apart.
+- Wherever I can offer or accept a trial, I see the other person's own sign-in address, whatever they
+  call themselves.
+- A member is never sent the address of a colleague who hasn't been suggested to them. Directors and
+  admins see everyone's.
 
 Ranking:
 - A ranking has each of the round's ideas exactly once.
@@ -45,6 +51,9 @@ Matching:
 - People choose their craft afresh in each round.
 - A ranking or a round that hasn't been sent is kept on that device, until its owner signs out.
 - My partner is listed first, then offers to me, then those nearest the middle of my range.
+- The address is under the name on every suggestion's card, in the form for an offer, and on the
+  partners' screen. It has a look that nothing typed can have, and wraps rather than being cut short.
+- The Account screen shows me my address, and says that those I'm suggested to see it.
 - Someone who has left isn't suggested.
 - Closing a round stops new rankings. Those who have ranked can still widen, offer and accept.
 - An offer names a project and 1 to 12 weeks.
@@ -55,6 +64,8 @@ Matching:
 - Ending a trial hides the partners' rankings from each other again.
 - A partner can concede an argument, or take that back. Nobody can award one to themselves.
 - If the same two start another trial in that round, their concessions still stand.
-- People get an email when they're offered a trial, and when their offer is accepted.
+- People get an email when they're offered a trial, and when their offer is accepted. It gives the
+  other person's address on a line of its own, even if they've left by the time that it's sent. Any
+  line break in their name becomes a space.
 - One person's offers to another in a round are mailed at most once an hour. A later offer is mailed
   when the hour is up, if it's still waiting.

@@ -50,7 +50,7 @@ The app sends a ranking only to its owner and their partner. But it shows counts
 - **Colleagues can pool their counts.** Say that someone is suggested to three colleagues, who ranked at random. Their three counts fix that person's ranking exactly 65% of the time for four ideas, and 28% for five (share/ranges.tests). More ideas take more colleagues.
 - **A director or an admin can do that alone,** by inviting accounts of their own and ranking with each. Up to nine were enough in each of 20 tries, with 4 to 8 ideas. That also shows them matches before they rank as themselves. Nothing stops it, though each such account is listed on People.
 - **A suggestion says something of a range,** since the count is within it. Pooled suggestions say more.
-- **Someone can pass as a colleague** by taking their name, and so become the partner of whoever accepts their offer.
+- **Someone can take a colleague's name,** but not their address, which is beside every offer. Whoever accepts without reading it may share their ranking with the wrong person.
 - **A partner can remember a ranking** after the trial has ended.
 - **Whoever can read the server's files** can read every ranking. One that isn't locked in yet is in its owner's browser, until they sign out.
 

@@ -107,15 +107,32 @@ main.flow > :is(.two-columns, .stats, .comparison) { margin-top: 2rem }
   overflow-wrap: anywhere;
 }
 
+/* An address wraps, and is never cut short. It's opaque and positioned, so that accents piled on a
+   name can't be drawn over it. */
+.address {
+  position: relative;
+  display: flex;
+  gap: 0.4rem;
+  width: fit-content;
+  max-width: 100%;
+  padding: 0.15rem 0.5rem;
+  border: 1px solid var(--muted-foreground);
+  border-radius: var(--radius);
+  background: var(--card);
+  color: var(--foreground);
+  font: 0.85rem/1.4 ui-monospace, Menlo, Consolas, monospace;
+}
+.address svg { flex: none; height: 1.4em }
+hgroup > .address { margin-block: 0.5rem }
+
 /* Suggestions */
 .suggestions { display: grid; gap: 1rem; padding: 0; list-style: none }
 .suggestions > li { margin: 0 }
-.who { display: flex; align-items: center; gap: 0.75rem }
-.who h3 { flex: 1; min-width: 0 }
+.who { display: grid; grid-template-columns: auto minmax(0, 1fr) auto; align-items: center; gap: 0.25rem 0.75rem }
+.who .address { grid-column: 2 / -1 }
 .suggestion { --gap: 0.75rem }
 :is(.who, .project, .gauge) > * { margin: 0 }
 .who h3, .team h3 { font-size: 1.3rem; line-height: 1.2 }
-.who .badge { flex: none }
 .suggestion.current { border-color: var(--foreground) }
 .project { padding: 0.75rem 1rem; border-radius: var(--radius); background: var(--muted); white-space: pre-line }
 .gauge { display: grid; gap: 0.4rem }
@@ -156,7 +173,7 @@ main.flow > :is(.two-columns, .stats, .comparison) { margin-top: 2rem }
 .statement .row { flex-wrap: nowrap }
 .statement:first-child .row { flex-direction: row-reverse }
 .statement h3 { font-size: 1.3rem }
-.statement p { font: italic 1.1rem/1.3 var(--font-heading); white-space: pre-line }
+.statement p:not(.address) { font: italic 1.1rem/1.3 var(--font-heading); white-space: pre-line }
 .arguments { display: grid; gap: 0.75rem; padding: 0; list-style: none }
 .arguments > li { display: grid; grid-template-columns: 1fr auto 1fr 5.5rem; align-items: center; gap: 0.75rem; margin: 0 }
 .contender { align-items: center; height: 100%; padding: 0.6rem 0.75rem; border: 1px solid var(--border); border-radius: var(--radius); background: var(--card) }
@@ -173,6 +190,7 @@ main.flow > :is(.two-columns, .stats, .comparison) { margin-top: 2rem }
   .comparison { --strand: 3px; padding: 0.75rem }
   .comparison .braid { grid-template-columns: minmax(0, 1fr) 18% minmax(0, 1fr) }
   .sides { gap: 1.5rem }
+  .statement .address { gap: 0.25rem; padding-inline: 0.3rem; font-size: 0.8rem }
   .arguments > li { grid-template-columns: 1fr auto 1fr }
   .arguments > li > :last-child { grid-column: 1 / -1; justify-self: end }
   :is(.comparison, .contender) .letter { width: 1.4rem; height: 1.4rem; font-size: 0.7rem }

@@ -2,12 +2,13 @@
 // user themselves. What's only for directors takes `Staff`.
 import calls
 import server/backend { Staff, User }
+import server/members { Members }
 import server/private_rows
 import ../share/crafts { Craft }
 import ../share/disagreement
 import ../share/ranges { Range }
 import ./promises {
-  are_matched, are_partners, has_submitted, is_running, is_their_count, ranking_of,
+  are_matched, are_partners, has_submitted, is_running, is_suggested, is_their_count, ranking_of,
 }
 import ./state { Entry, Person, Ranking, Round, State, Team, TeamKey, Trial }
 
@@ -15,6 +16,30 @@ import ./state { Entry, Person, Ranking, Round, State, Team, TeamKey, Trial }
 
 pub fn own_person(db: State, user: User) -> Person {
   db.people.get(user.id) else panic("every account is made with a Person")
+}
+
+// ## Addresses
+// An account's `name` is the address that it signs in with, which nothing in the app can change.
+
+pub fn own_email(accounts: Members, user: User) -> Text {
+  claim result == accounts.get(user.id)?.name
+
+  accounts.get(user.id)?.name else panic("whoever is signed in has an account")
+}
+
+// This is a member's only way to another person's address, apart from the mail about an offer.
+pub fn colleagues_email(
+  db: State,
+  accounts: Members,
+  user: User,
+  round_id: Str,
+  other_id: Str,
+) -> Text {
+  proved require is_suggested(db, round_id, user.id, other_id)
+    or are_partners(db, round_id, user.id, other_id)
+  claim result == accounts.get(other_id)?.name
+
+  accounts.get(other_id)?.name else panic("someone who has ranked keeps their account")
 }
 
 // ## Rounds

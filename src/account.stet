@@ -14,6 +14,8 @@ pub fn name_of(db: State, user_id: Str) -> Text { db.people.get(user_id)?.name e
 
 export query my_name(user: User, db: State) -> Text { name_of(db, user.id) }
 
+export query my_email(user: User) -> Text { access.own_email(database.members(), user) }
+
 // What the user says of themselves to those they're suggested to.
 pub data Profile { name: UserName, about: Paragraph }
 

@@ -3,7 +3,7 @@ import test_tabs { BrowserTab, css, in_row }
 import unicode
 import server/scenarios { Checkpoint, becomes_true, checkpoint, wait }
 import ../share/ranges { Range }
-import ./agency { Colleague, entrant, hire, matched_pair }
+import ./agency { Colleague, entrant, hire, matched_pair, post_round }
 import ./entries
 import ./main { play }
 import ./partners
@@ -63,6 +63,60 @@ test "an address that's typed as a name or a profile doesn't take the real one's
     hers = mal.client.open_tab("/account")
     expect hers.texts(css(".address")) == ["mal@example.com"]
     expect hers.has_text(css("main"), "Those you're suggested to see it")
+  })
+}
+
+test "to a screen reader, each of a card's buttons is described by that card's address"
+    with test_tabs {
+  play(() => {
+    (round, wes, ada) = matched_pair()
+    _ = entrant(round, "Abe", :art_director, "BCAED")
+    wes.offer(round, entrant(round, "Amy", :art_director, "BCAED"))
+    ada.offer(round, wes)
+    tab = wes.client.open_tab("/rounds/{round}")
+    labels: List<Text> = [
+      "Accept Ada's offer",
+      "Pass on Ada's offer",
+      "Offer Abe a trial",
+      "Take back your offer to Amy",
+    ]
+    described = labels.flat_map(label => {
+      tab.texts(css("#{tab.attribute(label, "aria-describedby") else panic("it has none")}"))
+    })
+
+    expect described == ["ada@example.com", "ada@example.com", "abe@example.com", "amy@example.com"]
+  })
+}
+
+fn expect_whole_on_a_phone(tab: BrowserTab, target: Str, email: Str) {
+  box = tab.bounding_box(target)
+  expect tab.texts(target) == [email] and 0.0 <= box.x and box.x + box.width <= 390.0
+  expect not tab.overflows_horizontally(css("html, dialog, .address, .address span"))
+}
+
+test "a long address under a long name can be read whole on a phone" with test_tabs {
+  play(() => {
+    round = post_round(hire("Dee", :director))
+    wes = entrant(round, "Wes", :writer, "ABCDE", 2, 6)
+    long = entrant(round, "m".repeat(60), :art_director, "BCAED", 3, 7)
+    long.set_profile("W".repeat(100))
+    email = "m".repeat(60) + "@example.com"
+
+    tab = wes.client.open_tab("/rounds/{round}")
+    tab.resize(390, 800)
+    expect_whole_on_a_phone(tab, css(".address"), email)
+    tab.click(css(".suggestion button"))
+    expect_whole_on_a_phone(tab, css("dialog .address"), email)
+    tab.click("Cancel")
+    long.offer(round, wes)
+    tab.reload()
+    expect_whole_on_a_phone(tab, css(".address"), email)
+    tab.click(css(".suggestion .primary"))
+    expect_whole_on_a_phone(tab, css(".statement .address"), email)
+
+    theirs = long.client.open_tab("/account")
+    theirs.resize(390, 800)
+    expect_whole_on_a_phone(theirs, css(".address"), email)
   })
 }
 

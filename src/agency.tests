@@ -86,7 +86,7 @@ pub fn posters() -> Project {
 }
 
 pub fn Colleague.view_of(self, round: Str, other: Colleague) -> Suggestion {
-  suggested = @client.send(Server.suggestions.list(round))
+  suggested = @client.send(Server.suggestions.list(round)).map(it => it.suggestion)
   suggested.first_where(it => it.person_id == other.id) else panic("they aren't suggested")
 }
 

@@ -30,6 +30,8 @@ data Model {
   standings: Map<(Int, Int), Standing> = Map(),
 }
 
+fn email_of(person: Int) -> Text { "{names[person].lower_ascii()}@example.com" }
+
 fn opposites(one: [Int], another: [Int]) -> Int {
   var count = 0
   for at, higher in one {
@@ -89,12 +91,13 @@ fn expect_replies(model: Model, round: Str, people: [Colleague], me: Int) {
   suggested = client.send(Server.suggestions.list(round))
   for other, colleague in people {
     count = model.count(me, other)
-    found = suggested.filter(it => it.person_id == colleague.id)
+    found = suggested.filter(it => it.suggestion.person_id == colleague.id)
     expect found.size == if count is none { 0 } else { 1 }
     if count is some(exact) {
-      expect found[0].count.label() == model.shown(exact)
-      expect found[0].standing == model.standing(me, other)
-      expect found[0].may_offer == (model.outcome(me, other, :offer) is not none)
+      expect found[0].email == email_of(other)
+      expect found[0].suggestion.count.label() == model.shown(exact)
+      expect found[0].suggestion.standing == model.standing(me, other)
+      expect found[0].suggestion.may_offer == (model.outcome(me, other, :offer) is not none)
     }
 
     comparing = Server.partners.compare(round, colleague.id)
@@ -102,7 +105,7 @@ fn expect_replies(model: Model, round: Str, people: [Colleague], me: Int) {
       both = client.send(comparing)
       expect both.me.order == model.entries[me].order
         and both.partner.order == model.entries[other].order
-      expect both.arguments.size == count
+      expect both.arguments.size == count and both.partner_email == email_of(other)
     } else {
       expect client.send(comparing) fails e and e.kind is :not_found
     }
@@ -125,7 +128,8 @@ fn expect_desk(model: Model, round: Str, director: Colleague) {
 }
 
 fn answering(round: Str, me: Colleague, other: Colleague, answer: Answer) -> ExportCall<()> {
-  shown = me.client.send(Server.suggestions.list(round)).first_where(it => it.person_id == other.id)
+  suggested = me.client.send(Server.suggestions.list(round)).map(it => it.suggestion)
+  shown = suggested.first_where(it => it.person_id == other.id)
   seen = Seen.of(shown?.terms else Terms { project: posters(), since: Moment.epoch() })
   match answer {
     :offer => Server.trials.offer(round, other.id, posters())

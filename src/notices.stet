@@ -4,6 +4,7 @@
 import error
 import json { Json }
 import smtp
+import unicode
 import server/backend { Tx }
 import server/jobs
 import server/mail
@@ -72,8 +73,12 @@ fn send(mailer: Mailer, site_url: Href, notice: Notice) {
   address =
     smtp.Address.parse_international(member.name) else fail jobs.give_up(error.other("bad address"))
 
-  // A name may have a line break in it, which a subject can't.
-  name = account.name_of(database.state(), notice.from_id).words().list().join(" ")
+  other =
+    database.members().get(notice.from_id) else panic("someone who has ranked keeps their account")
+
+  // A name may have line breaks in it. A subject can't, and in the text they could give a false
+  // address a line of its own.
+  name = unicode.words(account.name_of(database.state(), notice.from_id)).join(" ")
   subject = match notice.news {
     :offered => "{name} has offered you a trial"
     :accepted => "{name} has accepted your offer of a trial"
@@ -84,7 +89,7 @@ fn send(mailer: Mailer, site_url: Href, notice: Notice) {
     sender: smtp.Mailbox { name: "Enough to Argue About", address: mailer.sender },
     to: [smtp.Mailbox { name: "", address }],
     subject,
-    text: "{subject}. Have a look:\n\n{link}\n",
+    text: "{subject}. They sign in as:\n\n{other.name}\n\nHave a look:\n\n{link}\n",
   }
 
   with mail.Transport = mailer.relay { jobs.require_sent(mail.try_send("", message)) }

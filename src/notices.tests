@@ -33,8 +33,9 @@ test "mail says nothing of rankings or counts, and none is sent about a no or an
     since = checkpoint()
     wes.offer(round, ada)
     ada.decline(round, wes)
-    look = "Have a look:\n\nhttps://app.example/rounds/{round}"
-    expect only_mail_to("ada@example.com", since).trim() == "Wes has offered you a trial. {look}"
+    rest =
+      "They sign in as:\n\nwes@example.com\n\nHave a look:\n\nhttps://app.example/rounds/{round}"
+    expect only_mail_to("ada@example.com", since).trim() == "Wes has offered you a trial. {rest}"
     expect since.outgoing_calls("MAIL").size == 1
 
     ada.offer(round, wes)
@@ -43,7 +44,7 @@ test "mail says nothing of rankings or counts, and none is sent about a no or an
     wes.accept(round, ada)
     wes.end_trial(round, ada)
     expect only_mail_to("ada@example.com", later).trim()
-      == "Wes has accepted your offer of a trial. {look}"
+      == "Wes has accepted your offer of a trial. {rest}"
     expect later.outgoing_calls("MAIL").size == 1
   })
 }

@@ -1,12 +1,13 @@
 // What two people share while they're in a trial.
 import calls
 import server/backend { Now, User }
+import server/saved_state { Database }
 import ../share/disagreement { Pair, opposite_pairs }
 import ../share/promised_count { opposite_count }
 import ./access
 import ./account
 import ./promises { are_matched, are_partners, as_team, ranking_of, trial_between }
-import ./state { Ranking, State }
+import ./state { database, Ranking, State }
 import ./trials { Terms, terms_of }
 
 pub data Side { name: Text, order: List<Int>, defense: Text }
@@ -20,26 +21,28 @@ pub data Argument { key number: Int, pair: Pair, outcome: Outcome }
 pub data Partnership {
   me: Side,
   partner: Side,
+  partner_email: Text,
   arguments: List<Argument>,
   terms: Terms,
   is_overdue: Bool,
 }
 
-export query compare(
-  user: User,
-  db: State,
-  now: Now,
-  round_id: Text,
-  other_id: Text,
-) -> Partnership {
-  claim if succeeds { are_partners(db, round_id, user.id, other_id) }
-  claim if are_matched(db, round_id, user.id, other_id) {
-    succeeds == (trial_between(db, round_id, user.id, other_id)?.stage == :agreed)
+export query compare(user: User, now: Now, round_id: Text, other_id: Text) -> Partnership {
+  claim any Database<State>.state(_) returned db {
+    if are_matched(db, round_id, user.id, other_id) {
+      succeeds == (trial_between(db, round_id, user.id, other_id)?.stage == :agreed)
+    }
   }
 
   claim if succeeds {
-    is_side_of(db, round_id, user.id, result.me)
-      and is_side_of(db, round_id, other_id, result.partner)
+    any Database<State>.state(_) returned db {
+      are_partners(db, round_id, user.id, other_id)
+        and is_side_of(db, round_id, user.id, result.me)
+        and is_side_of(db, round_id, other_id, result.partner)
+        and every number, it in result.arguments {
+          it.number == number and is_outcome_for(db, round_id, user.id, other_id, it)
+        }
+    }
   }
 
   // Each pair that those two rankings put in opposite order is an argument, and nothing else is.
@@ -49,11 +52,12 @@ export query compare(
   }
 
   claim if succeeds {
-    every number, it in result.arguments {
-      it.number == number and is_outcome_for(db, round_id, user.id, other_id, it)
+    any Database<State>.members(_) returned accounts {
+      result.partner_email == accounts.get(other_id)?.name
     }
   }
 
+  db = database.state()
   (team, trial) = access.agreed_trial(db, user, round_id, other_id)
   (mine, theirs) = both_rankings(db, user, round_id, other_id)
   var arguments = List<Argument>()
@@ -69,6 +73,7 @@ export query compare(
   Partnership {
     me: side(db, user.id, mine),
     partner: side(db, other_id, theirs),
+    partner_email: access.colleagues_email(db, database.members(), user, round_id, other_id),
     arguments,
     terms: terms_of(trial),
     is_overdue: now > trial.project.due(trial.since),

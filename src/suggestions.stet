@@ -1,9 +1,10 @@
 // The partners that are suggested to someone who has ranked a round.
 import server/backend { User }
+import server/saved_state { Database }
 import ../share/ranges { Range }
 import ./access { Match }
 import ./promises { are_matched, has_submitted, is_suggested, is_their_count, trial_between }
-import ./state { Stage, State }
+import ./state { database, Stage, State }
 import ./trials { Terms, terms_of }
 
 // How things stand between the user and someone who is suggested to them.
@@ -29,17 +30,31 @@ pub data Suggestion {
   may_offer: Bool,
 }
 
+// People may share a name, so each suggestion comes with the address that they sign in with.
+pub data ListedSuggestion { suggestion: Suggestion, email: Text }
+
 // A partner comes first, then offers to answer, and then those nearest the middle of the user's
-// range. It's empty until the user has ranked.
-export query list(user: User, db: State, round_id: Text) -> List<Suggestion> {
-  claim if succeeds {
-    every suggestion in result { are_matched(db, round_id, user.id, suggestion.person_id) }
-  }
+// range. It's empty until the user has ranked. A query that takes `db` can't read the accounts.
+export query list(user: User, round_id: Text) -> List<ListedSuggestion> {
+  claim succeeds
+    and any Database<State>.state(_) returned db {
+      (every it in result { are_matched(db, round_id, user.id, it.suggestion.person_id) })
+        and (has_submitted(db, round_id, user.id) or result.is_empty())
+        and are_the_suggestions(db, round_id, user.id, result.map(it => it.suggestion))
+    }
 
-  claim if succeeds { has_submitted(db, round_id, user.id) or result.is_empty() }
-  claim succeeds and are_the_suggestions(db, round_id, user.id, result)
+  claim succeeds
+    and any Database<State>.members(_) returned accounts {
+      every it in result { it.email == accounts.get(it.suggestion.person_id)?.name }
+    }
 
-  for_user(db, user, round_id)
+  // The accounts are read last, so that everyone in `db` is among them.
+  db = database.state()
+  accounts = database.members()
+  for_user(db, user, round_id).map(suggestion => ListedSuggestion {
+    suggestion,
+    email: access.colleagues_email(db, accounts, user, round_id, suggestion.person_id),
+  })
 }
 
 // Everyone who should be suggested is listed once, truly, and nobody else is.

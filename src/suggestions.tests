@@ -10,7 +10,8 @@ with scenarios
 
 // Each name, with its count.
 fn suggested_to(colleague: Colleague, round: Str) -> List<Text> {
-  colleague.client.send(Server.suggestions.list(round)).map(it => "{it.name} {it.count.label()}")
+  suggested = colleague.client.send(Server.suggestions.list(round)).map(it => it.suggestion)
+  suggested.map(it => "{it.name} {it.count.label()}")
 }
 
 test "a suggestion joins a writer and an art director, within both of their ranges" {

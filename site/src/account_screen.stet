@@ -2,13 +2,19 @@
 import editing { Draft }
 import widgets/toasts
 import ../../src/account { Profile }
+import ./address { Address }
 import ./layout { Field, Shell }
 
 view AccountScreen() at "/account" in Shell {
   live profile = await Server.account.my_profile()
+  live email = await Server.account.my_email()
 
   <title>"Your account"</title>
-  <h1>"Your account"</h1>
+  <hgroup>
+    <h1>"Your account"</h1>
+    <Address email={@email}/>
+    <p>"You sign in with this address. Those you're suggested to see it, under your name."</p>
+  </hgroup>
   <div class="two-columns">
     <ProfileForm key={1} profile={@profile}/>
     <PasswordForm/>

@@ -5,6 +5,7 @@ import widgets/dialog
 import ../../share/projects { Project }
 import ../../src/suggestions { Suggestion }
 import ../../src/trials { Terms }
+import ./address { Address, address_id }
 import ./layout { Field }
 
 pub view ProjectSummary(project: Project) {
@@ -18,7 +19,7 @@ pub view ProjectSummary(project: Project) {
   </div>
 }
 
-pub view OfferDialog(round_id: Str, to: Suggestion, on.close) {
+pub view OfferDialog(round_id: Str, to: Suggestion, email: Str, on.close) {
   <dialog.Dialog aria-label="Offer a trial" on.close={on.close()}>
     <form
       on.submit={
@@ -28,6 +29,7 @@ pub view OfferDialog(round_id: Str, to: Suggestion, on.close) {
     >
       <hgroup>
         <h2>"Offer {to.name} a trial"</h2>
+        <Address email={email}/>
         <p>"If they accept, you'll each see the other's full ranking."</p>
       </hgroup>
       <Field
@@ -54,6 +56,7 @@ pub view MyOffer(round_id: Str, to: Suggestion, terms: Terms) {
   <div class="row">
     <button
       aria-label="Take back your offer to {to.name}"
+      aria-describedby={address_id(to.person_id)}
       on.click={await Server.trials.take_back(round_id, to.person_id, @decision.seen)}
     >
       "Take it back"
@@ -75,12 +78,18 @@ pub view TheirOffer(round_id: Str, from: Suggestion, terms: Terms) {
   <ProjectSummary project={terms.project}/>
   <div class="row">
     if from.hindrance is none {
-      <button class="primary" aria-label="Accept {from.name}'s offer" on.click={accept()}>
+      <button
+        class="primary"
+        aria-label="Accept {from.name}'s offer"
+        aria-describedby={address_id(from.person_id)}
+        on.click={accept()}
+      >
         "Accept and share rankings"
       </button>
     }
     <button
       aria-label="Pass on {from.name}'s offer"
+      aria-describedby={address_id(from.person_id)}
       on.click={await Server.trials.decline(round_id, from.person_id, @decision.seen)}
     >
       "Pass"

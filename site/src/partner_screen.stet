@@ -9,6 +9,7 @@ import ../../share/brief { Idea }
 import ../../share/disagreement { Pair }
 import ../../src/partners { Partnership, Side }
 import ../../src/rounds
+import ./address { Address }
 import ./arguments { Arguments, Score }
 import ./braid { Strands }
 import ./ideas { IdeaText }
@@ -47,7 +48,7 @@ view Comparison(ideas: List<Idea>, both: Partnership, marked: Pair?) {
   <div class="card stack comparison">
     <div class="sides">
       <Statement side={both.me} label="You"/>
-      <Statement side={both.partner} label={both.partner.name}/>
+      <Statement side={both.partner} label={both.partner.name} email={both.partner_email}/>
     </div>
     <div class="braid">
       <ol class="ends mine" aria-label="Your ranking">
@@ -63,9 +64,10 @@ view Comparison(ideas: List<Idea>, both: Partnership, marked: Pair?) {
   </div>
 }
 
-view Statement(side: Side, label: Str) {
+view Statement(side: Side, label: Str, email: Str? = none) {
   <div class="statement">
     <div class="row"><Avatar name={side.name}/><h3>{label}</h3></div>
+    if email is some(theirs) { <Address email={theirs}/> }
     if not side.defense.is_blank() { <p>"“{side.defense}”"</p> }
   </div>
 }

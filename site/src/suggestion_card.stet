@@ -2,9 +2,16 @@
 import avatar { Avatar }
 import ../../share/ranges { Range }
 import ../../src/suggestions { Standing, Suggestion }
+import ./address { Address, address_id }
 import ./offers { MyOffer, OfferDialog, ProjectSummary, TheirOffer }
 
-pub view SuggestionCard(round_id: Str, suggestion: Suggestion, range: Range, pairs: Int) {
+pub view SuggestionCard(
+  round_id: Str,
+  suggestion: Suggestion,
+  email: Str,
+  range: Range,
+  pairs: Int,
+) {
   var is_offering = false
 
   <li
@@ -17,6 +24,7 @@ pub view SuggestionCard(round_id: Str, suggestion: Suggestion, range: Range, pai
       if badge(suggestion.standing) is some((words, tone)) {
         <span class="badge {tone}">{words}</span>
       }
+      <Address email={email} id={address_id(suggestion.person_id)}/>
     </div>
     if not suggestion.about.is_blank() { <p class="muted">{suggestion.about}</p> }
     <Gauge count={suggestion.count} range={range} pairs={pairs}/>
@@ -40,7 +48,11 @@ pub view SuggestionCard(round_id: Str, suggestion: Suggestion, range: Range, pai
       </p>
       else => if suggestion.may_offer {
         <div class="row">
-          <button aria-label="Offer {suggestion.name} a trial" on.click={@is_offering = true}>
+          <button
+            aria-label="Offer {suggestion.name} a trial"
+            aria-describedby={address_id(suggestion.person_id)}
+            on.click={@is_offering = true}
+          >
             "Offer a trial"
           </button>
         </div>
@@ -49,7 +61,12 @@ pub view SuggestionCard(round_id: Str, suggestion: Suggestion, range: Range, pai
       }
     }
     if @is_offering {
-      <OfferDialog round_id={round_id} to={suggestion} on.close={@is_offering = false}/>
+      <OfferDialog
+        round_id={round_id}
+        to={suggestion}
+        email={email}
+        on.close={@is_offering = false}
+      />
     }
   </li>
 }

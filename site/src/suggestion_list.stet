@@ -3,10 +3,10 @@ import ../../share/crafts { Craft }
 import ../../share/ranges { Range }
 import ../../src/entries { Submission }
 import ../../src/rounds { PostedRound }
-import ../../src/suggestions { Suggestion }
+import ../../src/suggestions { ListedSuggestion }
 import ./suggestion_card { SuggestionCard }
 
-pub view SuggestionList(round: PostedRound, mine: Submission, suggested: List<Suggestion>) {
+pub view SuggestionList(round: PostedRound, mine: Submission, suggested: List<ListedSuggestion>) {
   if mine.craft is :observer {
     <div class="empty">
       <h2>"You're watching this one"</h2>
@@ -30,10 +30,11 @@ pub view SuggestionList(round: PostedRound, mine: Submission, suggested: List<Su
       </div>
     }
     <ul class="suggestions">
-      for suggestion in suggested {
+      for listed in suggested key listed.suggestion.person_id {
         <SuggestionCard
           round_id={round.id}
-          suggestion={suggestion}
+          suggestion={listed.suggestion}
+          email={listed.email}
           range={mine.range}
           pairs={round.brief.pair_count()}
         />
