@@ -193,7 +193,7 @@ test "a concession is known only to the two partners" {
   })
 }
 
-test "only directors can tell what a member's email address is" {
+test "only directors can tell the address of someone who hasn't ranked" {
   set_time_limit(5m)
   two_worlds.run(play, worlds => {
     (admin, outsiders) = (signed_in("admin"), [hire("Bo").client, anonymous()])
@@ -203,6 +203,36 @@ test "only directors can tell what a member's email address is" {
       outsiders: outsiders,
       () => admin.post_call(Server.people.invite("Ann", "ann@example.com", :member)),
       () => admin.post_call(Server.people.invite("Ann", "amy@example.com", :member)),
+    )
+
+    try_the_briefs(outsiders, round)
+  })
+}
+
+// Ann signs in as `login`, and differs from ABCDE on 3 pairs.
+fn rank_as_ann(round: Str, login: Str, has_left: Bool) -> Reply {
+  ann = entrant(round, login, :art_director, "BCAED", 3, 7)
+  ann.set_profile("Ann")
+
+  // Outsiders repeat the scene's calls, so they would otherwise sign in as her.
+  ann.client.send(Server.account.change_password("a-password", "her-own-password"))
+  signed_in("admin").post_call(Server.people.set_disabled(ann.id, has_left))
+}
+
+test "a member can't tell the address of someone who has ranked, but isn't suggested to them" {
+  set_time_limit(5m)
+  has_left = each(false, true)
+  two_worlds.run(play, worlds => {
+    round = post_round(hire("Dee", :director))
+
+    // Wes's ranking is too close for her, unless she has left, when he would otherwise suit her.
+    wes = entrant(round, "Wes", :writer, if has_left { "ABCDE" } else { "BCADE" })
+    outsiders = [wes.client, entrant(round, "Abe", :art_director, "ABCDE").client]
+    _ = worlds.secretly_either(
+      owner: signed_in("admin"),
+      outsiders: outsiders,
+      () => rank_as_ann(round, "ann", has_left),
+      () => rank_as_ann(round, "amy", has_left),
     )
 
     try_the_briefs(outsiders, round)
