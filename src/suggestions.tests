@@ -1,10 +1,11 @@
-import test_tabs { css }
-import server/scenarios { becomes_true }
+import test_tabs { BrowserTab, css }
+import server/scenarios { becomes_true, wait }
 import ./account { signed_in }
-import ./agency { Colleague, entrant, hire, post_round, submitting }
+import ./agency { Colleague, entrant, hire, matched_pair, pair_up, post_round, submitting }
 import ./entries
 import ./main { play }
 import ./people
+import ./rounds
 
 with scenarios
 
@@ -88,10 +89,56 @@ test "suggestions appear as people rank, with the extremes blurred" with test_ta
 
 test "someone who isn't looking sees only the turnout" with test_tabs {
   play(() => {
-    (round, _, _) = agency.matched_pair()
+    (round, _, _) = matched_pair()
     _ = entrant(round, "Win", :writer, "ABCDE")
     tab = entrant(round, "Obi", :observer, "ABCDE").client.open_tab("/rounds/{round}")
     expect tab.has_text(css(".empty"), "2 writers and 1 art director have ranked.")
     expect tab.count(css(".suggestion")) == 0 and not tab.is_visible("Widen")
+  })
+}
+
+// ## Who is counted
+
+fn set_left(colleague: Colleague, has_left: Bool) {
+  signed_in("admin").send(Server.people.set_disabled(colleague.id, has_left))
+}
+
+// The sentence above the suggestions, and then any advice, once the page has caught up.
+fn summary_on(tab: BrowserTab) -> List<Text> {
+  wait(15s)
+  tab.texts(css(".two-columns hgroup p, .empty p"))
+}
+
+test "someone who has left isn't counted as not fitting, until they're enabled" with test_tabs {
+  play(() => {
+    (round, wes, ada) = matched_pair()
+    tab = wes.client.open_tab("/rounds/{round}")
+    set_left(ada, true)
+    nobody = "0 art directors have ranked. 0 fit both your range and their own."
+    expect summary_on(tab) == [nobody, "More may appear as people rank."]
+    expect tab.is_visible("Widen") and wes.client.open_tab("/").is_visible("2 ranked")
+
+    signed_in("dee").send(Server.rounds.set_open(round, false))
+    expect summary_on(tab) == [nobody, "The round has closed."] and tab.is_visible("Widen")
+    set_left(ada, false)
+    expect summary_on(tab) == ["1 art director has ranked. 1 fits both your range and their own."]
+  })
+}
+
+test "a partner who has left is counted until the trial ends" with test_tabs {
+  play(() => {
+    (round, wes, ada) = matched_pair()
+    _ = entrant(round, "Zed", :art_director, "EDCBA")
+    pair_up(round, wes, ada)
+    set_left(ada, true)
+    tab = wes.client.open_tab("/rounds/{round}")
+    expect summary_on(tab) == ["2 art directors have ranked. 1 fits both your range and their own."]
+    expect tab.texts(css(".suggestion .address")) == ["ada@example.com"]
+
+    wes.end_trial(round, ada)
+    expect summary_on(tab) == [
+      "1 art director has ranked. 0 fit both your range and their own.",
+      "More may appear as people rank. You can also widen your range.",
+    ]
   })
 }
