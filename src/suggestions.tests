@@ -1,7 +1,11 @@
+import calls { Edit, Seen }
 import test_tabs { BrowserTab, css }
 import server/scenarios { becomes_true, wait }
+import ../share/crafts { Craft }
 import ./account { signed_in }
-import ./agency { Colleague, entrant, hire, matched_pair, pair_up, post_round, submitting }
+import ./agency {
+  Colleague, entrant, hire, matched_pair, oat_milk, pair_up, post_round, submitting,
+}
 import ./entries
 import ./main { play }
 import ./people
@@ -140,5 +144,117 @@ test "a partner who has left is counted until the trial ends" with test_tabs {
       "1 art director has ranked. 0 fit both your range and their own.",
       "More may appear as people rank. You can also widen your range.",
     ]
+  })
+}
+
+// What someone who fits the reader did before they left, if they did leave.
+type Tie = untried | offered | ended | partner | partner_in_another_round | someone_elses_partner
+type Other = same_craft | not_looking | misfit | fit(Tie)
+type Presence = here | left | back
+
+type Others = List<(Other, Presence)>
+  where it.size <= 4 and it.count(((other, _)) => other is :fit(:partner)) <= 1
+
+data Reader { colleague: Colleague, craft: Craft, wanted: Craft }
+
+fn add_other(round: Str, reader: Reader, name: Str, other: Other) -> Colleague {
+  craft = match other {
+    :same_craft => reader.craft
+    :not_looking => Craft.observer
+    else => reader.wanted
+  }
+
+  them = entrant(round, name, craft, "BCAED", low: if other is :misfit { 5 } else { 0 })
+  :fit(tie) = other else return them
+  match tie {
+    :untried | :partner => {}  // A partner would stand in the others' way, so that's done last.
+    :offered => them.offer(round, reader.colleague)
+    :ended => {
+      pair_up(round, them, reader.colleague)
+      them.end_trial(round, reader.colleague)
+    }
+    :partner_in_another_round => {
+      later = signed_in("dee").send(Server.rounds.post(oat_milk()))
+      reader.colleague.client.send(submitting(later, reader.craft, "ABCDE"))
+      them.client.send(submitting(later, craft, "ABCDE"))
+      pair_up(later, them, reader.colleague)
+    }
+    :someone_elses_partner =>
+      pair_up(round, them, entrant(round, "{name}-s", reader.craft, "ABCDE"))
+  }
+
+  them
+}
+
+table advice_for(anyone_counts: Bool, is_open: Bool, can_widen: Bool) -> Str {
+  true  | true  | true  => "More may appear as people rank. You can also widen your range."
+  _     | true  | _     => "More may appear as people rank."
+  false | false | _     => "The round has closed."
+  true  | false | true  => "The round has closed, but you can still widen your range."
+  true  | false | false => "The round has closed, but someone may still widen their range."
+}
+
+test "the page counts just those who are still here, or are the reader's partner" (
+  others: Others,
+  is_writer: Bool,
+  is_open: Bool,
+  can_widen: Bool,
+) with test_tabs {
+  set_time_limit(5m)
+  play(() => {
+    round = post_round(hire("Dee", :director))
+    (craft, wanted) = if is_writer {
+      (Craft.writer, Craft.art_director)
+    } else {
+      (:art_director, :writer)
+    }
+
+    me = entrant(round, "Me", craft, "ABCDE", high: if can_widen { 6 } else { 10 })
+    var colleagues = List<Colleague>()
+    for i, (other, _) in others {
+      colleagues.push(add_other(round, Reader { colleague: me, craft, wanted }, "p{i}", other))
+    }
+
+    var counted = 0, fitting = 0
+    for i, (other, presence) in others {
+      if other is :fit(:partner) { pair_up(round, me, colleagues[i]) }
+      if presence is not :here { set_left(colleagues[i], true) }
+      if presence is :back { set_left(colleagues[i], false) }
+      if presence is :left and other is not :fit(:partner) { continue }
+      if other is :misfit | :fit(_) { counted += 1 }
+      if other is :fit(_) { fitting += 1 }
+    }
+
+    signed_in("dee").send(Server.rounds.set_open(round, is_open))
+    noun = wanted.title().lower_ascii()
+    ranked = if counted == 1 { "1 {noun} has" } else { "{counted} {noun}s have" }
+    fit = if fitting == 1 { "1 fits" } else { "{fitting} fit" }
+    var expected: List<Text> = ["{ranked} ranked. {fit} both your range and their own."]
+    if fitting == 0 { expected.push(advice_for(counted > 0, is_open, can_widen)) }
+    tab = me.client.open_tab("/rounds/{round}")
+    expect summary_on(tab) == expected and tab.is_visible("Widen") == can_widen
+  })
+}
+
+test "every other count still has those who have left" with test_tabs {
+  play(() => {
+    dee = hire("Dee", :director)
+    round = post_round(dee)
+    set_left(entrant(round, "Ada", :art_director, "BCAED"), true)
+    brief = oat_milk()
+    expect dee.client.send(Server.rounds.delete(round, Seen.of(brief))) fails e
+      and e.kind is :forbidden
+    expect dee.client.send(Server.rounds.reword(round, Edit.of(brief, brief))) fails e
+      and e.kind is :forbidden
+
+    tab = dee.client.open_tab("/")
+    expect tab.is_visible("1 ranked")
+    tab.visit("/rounds/{round}/desk")
+    expect tab.texts(css(".stats dd"))[..2] == ["0", "1"]
+    tab.visit("/rounds/{round}")
+    expect not tab.is_visible("Edit") and not tab.is_visible("Delete")
+    dee.client.send(submitting(round, :observer, "ABCDE"))
+    tab.reload()
+    expect tab.has_text(css(".empty"), "0 writers and 1 art director have ranked.")
   })
 }
