@@ -28,7 +28,7 @@ Ranking:
 - Only I can submit my ranking, once, and only while the round is open.
 - Once I've submitted, my ranking and my craft are locked. My range can only get wider, since an
   offer may rest on it.
-- Once anyone has ranked a round's ideas, the round can't be reworded or deleted.
+- Once anyone has ranked a round's ideas, the round can't be reworded or deleted, even if they leave.
 
 Matching:
 - Our disagreement is the number of pairs of ideas that we put in opposite order.
@@ -54,7 +54,11 @@ Matching:
 - The address is under the name on every suggestion's card, in the form for an offer, and on the
   partners' screen. It has a look that nothing typed can have, and wraps rather than being cut short.
 - The Account screen shows me my address, and says that those I'm suggested to see it.
-- Someone who has left isn't suggested.
+- Someone who has left isn't suggested, or counted in the sentence above my suggestions, unless
+  they're still my partner in that round. Someone who is enabled again counts again. A round's card,
+  the desk and the page for someone who isn't looking count everyone who has ranked.
+- When that sentence counts nobody, the advice is only "More may appear as people rank.", or "The
+  round has closed." The Widen button stays.
 - Closing a round stops new rankings. Those who have ranked can still widen, offer and accept.
 - An offer names a project and 1 to 12 weeks.
 - Taking an offer back leaves a clean slate, even after an ended trial, or after a no, since whoever

@@ -24,6 +24,7 @@ Open http://127.0.0.1:8081, sign in, and invite people from People. `stet run` p
 **Of what the page is sent** (the claims on each query, against src/promises.stet):
 - Someone who hasn't submitted sees no match in their suggestions, on a round's card or on the director's desk.
 - The suggestions have each match once and nobody else, less those who have left the agency, unless that's the partner. Each has the right name, blurred count and project, and says truly whether it's the partner or an offer to answer. A round's card counts just those.
+- The number that the suggestions are chosen from counts each person of the other craft who has ranked, less those who have left, unless that's the partner. Everyone who is suggested is among them.
 - A director who has ranked gets all of the round's agreed trials, and no offer, refusal or ended trial.
 - Only partners in a trial get a comparison, and they always do. It has the user's own ranking on their side and the partner's on the other, one argument for each opposite pair, and who has conceded it.
 - Each suggestion and each comparison has the address of that person's own account. The function that looks up a colleague's address can only be called for someone who is suggested to the user, or is their partner. The compiler checks that only src/access.stet, the mail and the directors' list of people can look an account up (package.stet).
@@ -39,13 +40,13 @@ Open http://127.0.0.1:8081, sign in, and invite people from People. `stet run` p
 ## What's only tested
 - That nothing else in a reply gives away a ranking, a range, an offer, a no, a trial or a concession, even to an admin (src/secrets.tests). A ranking is the secret before any offer, and while its owner has made one, has passed on one, is in a trial with someone else, or has ended one. How long a reply takes isn't compared.
 - The order of the suggestions, and the rest of what each says, such as whether an offer can be made. src/model.tests compares the server with a plain model on random moves, in rounds of 4 to 8 ideas.
-- How many people have ranked a round and who they are, and the project and dates in a comparison.
+- How many people have ranked a round in all and who they are, and the project and dates in a comparison.
 - That a valid round, profile or concession is accepted, and the wording of refusals.
 - The emails, whose address they give, and that repeated offers can't flood an inbox (src/notices.tests).
 - That the page shows each address whole and in its own place, whatever people call themselves (src/addresses.tests), and that no other reply gives a member one (src/secrets.tests).
 - Signing in, invitations, who may give out roles, that only directors get the desk, and that disabling someone marks them as having left.
 - Races, lost replies, crashes and restarts.
-- The whole page, including its figures and drawings, and that unsent work survives a reload (src/unsent.tests).
+- The whole page, including its figures, advice and drawings, and that unsent work survives a reload (src/unsent.tests).
 
 ## Where the secrecy of rankings stops
 The app sends a ranking only to its owner and their partner. But it shows counts, and counts add up.

@@ -8,7 +8,8 @@ import ../share/crafts { Craft }
 import ../share/disagreement
 import ../share/ranges { Range }
 import ./promises {
-  are_matched, are_partners, has_submitted, is_running, is_suggested, is_their_count, ranking_of,
+  are_matched, are_partners, has_submitted, is_candidate, is_running, is_suggested, is_their_count,
+  ranking_of,
 }
 import ./state { Entry, Person, Ranking, Round, State, Team, TeamKey, Trial }
 
@@ -103,6 +104,32 @@ pub fn team_with(db: State, user: User, round_id: Str, other_id: Str) -> Team? {
     (:art_director, :writer) => Team { writer: other_id, art_director: user.id }
     else => none
   }
+}
+
+// The ids of those who would be suggested to the user if the ranges allowed it.
+pub fn candidates(db: State, user: User, round_id: Str) -> List<Text> {
+  claim result.all_distinct(id => id)
+  claim every id: Text { result.has(id) == is_candidate(db, round_id, user.id, id) }
+
+  // Nobody is suggested without being counted.
+  claim every id: Text {
+    if is_suggested(db, round_id, user.id, id) { result.has(id) }
+  }
+
+  entrant_ids(db, round_id).filter(id => {
+    team = team_with(db, user, round_id, id) else return false
+    person = db.people.get(id) else return false
+    not person.has_left or db.trials.get(team.key(round_id))?.stage == :agreed
+  })
+}
+
+fn entrant_ids(db: State, round_id: Str) -> List<Text> {
+  claim result.all_distinct(id => id)
+  claim every id: Text {
+    result.has(id) == (db.entries.row((round_id, id)) is not none)
+  }
+
+  db.entries.all().under(round_id).keys().map(key => key.1)
 }
 
 // This reads the other person's ranking, and lets out only the blurred count.

@@ -100,6 +100,15 @@ pub spec fn is_suggested(db: State, round_id: Str, user_id: Str, other_id: Str) 
     and (not other.has_left or trial_between(db, round_id, user_id, other_id)?.stage == :agreed)
 }
 
+// They've ranked as the other craft, and are still at the agency or are still the user's partner.
+pub spec fn is_candidate(db: State, round_id: Str, user_id: Str, other_id: Str) -> Bool {
+  (writer_id, art_director_id) = as_team(db, round_id, user_id, other_id)
+  db.entries.row((round_id, writer_id))?.craft == :writer
+    and db.entries.row((round_id, art_director_id))?.craft == :art_director
+    and db.people.row(other_id) is some(other)
+    and (not other.has_left or trial_between(db, round_id, user_id, other_id)?.stage == :agreed)
+}
+
 // Neither of them is in a trial from this round, and the other person is still at the agency.
 pub spec fn can_start(db: State, round_id: Str, user_id: Str, other_id: Str) -> Bool {
   db.people.row(other_id)?.has_left == false

@@ -57,6 +57,14 @@ export query list(user: User, round_id: Text) -> List<ListedSuggestion> {
   })
 }
 
+// How many people the user's suggestions are chosen from. Unlike a round's turnout, it leaves out
+// those who have left, whom no range would bring back.
+export query candidate_count(user: User, db: State, round_id: Text) -> Int {
+  claim succeeds and result == access.candidates(db, user, round_id).size
+
+  access.candidates(db, user, round_id).size
+}
+
 // Everyone who should be suggested is listed once, truly, and nobody else is.
 pub spec fn are_the_suggestions(
   db: State,

@@ -72,7 +72,7 @@ test "suggestions appear as people rank, with the extremes blurred" with test_ta
   play(() => {
     round = post_round(hire("Dee", :director))
     tab = entrant(round, "Wes", :writer, "ABCDE", 0, 7).client.open_tab("/rounds/{round}")
-    expect tab.is_visible("More may appear as people rank. You can also widen your range.")
+    expect tab.is_visible("More may appear as people rank.")
     _ = entrant(round, "Twin", :art_director, "ABCDE")
     _ = entrant(round, "Ada", :art_director, "CBADE")
     _ = entrant(round, "Foe", :art_director, "EDCBA")

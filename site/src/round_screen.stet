@@ -17,6 +17,7 @@ view RoundScreen(id: Text) at "/rounds/{id}" in Shell {
   live round = await Server.rounds.one(id)
   live mine = await Server.entries.mine(id)
   live suggested = await Server.suggestions.list(id)
+  live candidates = await Server.suggestions.candidate_count(id)
   live usual_craft = await Server.entries.usual_craft()
   live is_director = await Server.account.is_director()
 
@@ -31,7 +32,7 @@ view RoundScreen(id: Text) at "/rounds/{id}" in Shell {
   if not @round.brief.background.is_blank() { <p class="lede">{@round.brief.background}</p> }
   if @mine is some(mine) {
     <div class="two-columns">
-      <SuggestionList round={@round} mine={mine} suggested={@suggested}/>
+      <SuggestionList round={@round} mine={mine} suggested={@suggested} candidates={@candidates}/>
       <OwnEntry round_id={id} brief={@round.brief} mine={mine}/>
     </div>
   } else if @round.is_open {

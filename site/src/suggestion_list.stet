@@ -6,7 +6,12 @@ import ../../src/rounds { PostedRound }
 import ../../src/suggestions { ListedSuggestion }
 import ./suggestion_card { SuggestionCard }
 
-pub view SuggestionList(round: PostedRound, mine: Submission, suggested: List<ListedSuggestion>) {
+pub view SuggestionList(
+  round: PostedRound,
+  mine: Submission,
+  suggested: List<ListedSuggestion>,
+  candidates: Int,
+) {
   if mine.craft is :observer {
     <div class="empty">
       <h2>"You're watching this one"</h2>
@@ -21,12 +26,12 @@ pub view SuggestionList(round: PostedRound, mine: Submission, suggested: List<Li
   <div class="stack">
     <hgroup>
       <h2>"Worth an argument"</h2>
-      <p>{summary(round, mine.craft, suggested.size)}</p>
+      <p>{summary(mine.craft, candidates, suggested.size)}</p>
     </hgroup>
     if suggested.is_empty() {
       <div class="empty">
         <h3>"Nobody fits yet"</h3>
-        <p>{advice(round, mine.range)}</p>
+        <p>{advice(round, mine.range, candidates)}</p>
       </div>
     }
     <ul class="suggestions">
@@ -43,17 +48,22 @@ pub view SuggestionList(round: PostedRound, mine: Submission, suggested: List<Li
   </div>
 }
 
-fn summary(round: PostedRound, craft: Craft, fitting: Int) -> Text {
+fn summary(craft: Craft, candidates: Int, fitting: Int) -> Text {
   others = if craft is :writer {
-    round.turnout.art_directors.with_noun("art director has", "art directors have")
+    candidates.with_noun("art director has", "art directors have")
   } else {
-    round.turnout.writers.with_noun("writer has", "writers have")
+    candidates.with_noun("writer has", "writers have")
   }
 
   "{others} ranked. {fitting.with_noun("fits", "fit")} both your range and their own."
 }
 
-fn advice(round: PostedRound, range: Range) -> Str {
+fn advice(round: PostedRound, range: Range, candidates: Int) -> Str {
+  // Widening can't be undone, so it isn't advised when there's nobody for it to find.
+  if candidates == 0 {
+    return if round.is_open { "More may appear as people rank." } else { "The round has closed." }
+  }
+
   can_widen = range != Range { low: 0, high: round.brief.pair_count() }
   match (round.is_open, can_widen) {
     (true, true) => "More may appear as people rank. You can also widen your range."
