@@ -5,11 +5,13 @@ import random
 import server/scenarios { kill, start }
 import ../share/crafts { Craft }
 import ../share/ranges { Range }
+import ./account { signed_in }
 import ./agency { Colleague, brief_of, hire, posters }
 import ./desk
 import ./entries { Submission }
 import ./main { play }
 import ./partners
+import ./people
 import ./rounds
 import ./suggestions { Standing }
 import ./trials { Terms }
@@ -28,6 +30,7 @@ data Model {
   is_open: Bool = true,
   entries: Map<Int, Submission> = Map(),
   standings: Map<(Int, Int), Standing> = Map(),
+  leavers: Set<Int> = Set(),
 }
 
 fn email_of(person: Int) -> Text { "{names[person].lower_ascii()}@example.com" }
@@ -45,10 +48,16 @@ fn opposites(one: [Int], another: [Int]) -> Int {
 
 fn is_within(count: Int, range: Range) -> Bool { range.low <= count <= range.high }
 
-// Their count, if they're a match.
+fn Model.is_candidate(self, me: Int, other: Int) -> Bool {
+  if not (@entries.has(me) and @entries.has(other)) or me == dee or other == dee { return false }
+  their_crafts[me] != their_crafts[other]
+    and (not @leavers.has(other) or @standing(me, other) is :partners)
+}
+
+// Their count, if the other is suggested.
 fn Model.count(self, me: Int, other: Int) -> Int? {
   (mine, theirs) = (try @entries.get(me), try @entries.get(other))
-  if me == dee or other == dee or mine.craft == theirs.craft { return none }
+  if not @is_candidate(me, other) { return none }
   count = opposites(mine.order, theirs.order)
   if is_within(count, mine.range) and is_within(count, theirs.range) { count } else { none }
 }
@@ -111,6 +120,8 @@ fn expect_replies(model: Model, round: Str, people: [Colleague], me: Int) {
     }
   }
 
+  expect client.send(Server.suggestions.candidate_count(round))
+    == positions(people.size).count(other => model.is_candidate(me, other))
   expect client.send(Server.entries.mine(round)) == model.entries.get(me)
 }
 
@@ -152,15 +163,22 @@ test "the server agrees with a plain model, for 4 to 8 ideas" (seed: u64, size: 
   play(() => {
     var rng = random.new(seed)
     var model = Model { pairs: opposites(positions(size), positions(size).reversed()) }
-    people = names.map(name => hire(name, if name == "Dee" { :director } else { :member }))
+    var people = names.map(name => hire(name, if name == "Dee" { :director } else { :member }))
     brief = brief_of("Tea", ["A", "B", "C", "D", "E", "F", "G", "H"][..size])
     round = people[dee].client.send(Server.rounds.post(brief))
-    for _ in 0..40 {
+    for _ in 0..48 {
       me = rng.below(names.size)
       low = rng.below(model.pairs / 2)
       range = Range { low, high: model.pairs + 1 - rng.below(model.pairs / 2 + 1) }
-      roll = rng.below(20)
-      if roll == 0 {
+      roll = rng.below(22)
+      if model.leavers.has(me) {
+        _ = model.leavers.swap_remove(me)
+        signed_in("admin").send(Server.people.set_disabled(people[me].id, false))
+        people[me].client = signed_in(names[me])
+      } else if roll >= 20 and me != dee {
+        _ = model.leavers.add(me)
+        signed_in("admin").send(Server.people.set_disabled(people[me].id, true))
+      } else if roll == 0 {
         model.is_open = not model.is_open
         people[dee].client.send(Server.rounds.set_open(round, model.is_open))
       } else if roll == 1 {
@@ -185,7 +203,10 @@ test "the server agrees with a plain model, for 4 to 8 ideas" (seed: u64, size: 
         try_answers(edit model, edit rng, round, people, me)
       }
 
-      for person in 0..people.size { expect_replies(model, round, people, person) }
+      for person in 0..people.size {
+        if not model.leavers.has(person) { expect_replies(model, round, people, person) }
+      }
+
       expect_desk(model, round, people[dee])
     }
   })
