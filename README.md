@@ -2,7 +2,9 @@
 
 An agency's matcher for writers and art directors. A creative director posts a handful of campaign ideas. Everyone ranks them, and says how much disagreement they'd like in a partner. The app counts the pairs of ideas that two people put in opposite order, and suggests those who fall within both ranges. Two who agree to a trial project see their rankings side by side, with each argument to be had.
 
-NOTES.md has the rules, and the questions that the brief left open.
+People may share a name, so each suggestion also shows the address that the person signs in with.
+
+NOTES.md has the rules.
 
 ## Starting it
     ADMIN_EMAIL=you@example.com ADMIN_PASSWORD=a-long-password stet run --watch
@@ -27,13 +29,14 @@ Open http://127.0.0.1:8081, sign in, and invite people from People. `stet run` p
 - The number that the suggestions are chosen from counts each person of the other craft who has ranked, less those who have left, unless that's the partner. Everyone who is suggested is among them.
 - A director who has ranked gets all of the round's agreed trials, and no offer, refusal or ended trial.
 - Only partners in a trial get a comparison, and they always do. It has the user's own ranking on their side and the partner's on the other, one argument for each opposite pair, and who has conceded it.
-- Each suggestion and each comparison has the address of that person's own account. The function that looks up a colleague's address can only be called for someone who is suggested to the user, or is their partner. The compiler checks that only src/access.stet, the mail and the directors' list of people can look an account up (package.stet).
+- Each suggestion and each comparison has the address of that person's own account. The function that looks up a colleague's address can only be called for someone who is suggested to the user, or is their partner. The compiler checks that no file but access.stet, notices.stet and people.stet looks an account up (package.stet).
 - The compiler checks that, apart from the rules, just three functions can open a saved ranking: for its owner, for a partner, and to find a match. What that last one returns depends on the other's ranking only through the blurred count (src/secrecy.stet).
 
 **Of what's accepted** (src/entries.stet and src/trials.stet). A valid ranking, widening, offer, answer, taking back or ending succeeds, and is saved as it was asked for.
 
 ### Where the proofs stop
 - They trust Stet's store, and that signing in found the right person and role. They say nothing of a call that panics, of a full disk, or of what the page does with a reply.
+- The proof about addresses doesn't cover the mail or the directors' list of people, which look them up for themselves.
 - The rules are about changes. Rows that another release saved aren't checked again.
 - The proof about a match takes for granted that the saved rankings and ranges are ones that the rules allow. It doesn't cover the replies that are built from a match, or the secrecy of ranges.
 
