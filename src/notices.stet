@@ -76,20 +76,21 @@ fn send(mailer: Mailer, site_url: Href, notice: Notice) {
   other =
     database.members().get(notice.from_id) else panic("someone who has ranked keeps their account")
 
-  // A name may have line breaks in it. A subject can't, and in the text they could give a false
-  // address a line of its own.
-  name = unicode.words(account.name_of(database.state(), notice.from_id)).join(" ")
+  // A name may have a line break in it, which a subject can't.
+  name = account.name_of(database.state(), notice.from_id).words().list().join(" ")
   subject = match notice.news {
     :offered => "{name} has offered you a trial"
     :accepted => "{name} has accepted your offer of a trial"
   }
 
+  // Unicode has more line breaks, and one in a name could give a false address a line of its own.
+  opening = unicode.words(subject).join(" ")
   link: Href = "{site_url}/rounds/{notice.round_id}"
   message = smtp.Mail {
     sender: smtp.Mailbox { name: "Enough to Argue About", address: mailer.sender },
     to: [smtp.Mailbox { name: "", address }],
     subject,
-    text: "{subject}. They sign in as:\n\n{other.name}\n\nHave a look:\n\n{link}\n",
+    text: "{opening}. They sign in as:\n\n{other.name}\n\nHave a look:\n\n{link}\n",
   }
 
   with mail.Transport = mailer.relay { jobs.require_sent(mail.try_send("", message)) }

@@ -61,6 +61,18 @@ test "a line break in a name doesn't stop the mail" {
   })
 }
 
+test "a subject keeps a name's wide space" {
+  play(() => {
+    (round, wes, ada) = matched_pair()
+    wes.set_profile("Wes\u{3000}Lee")
+    since = checkpoint()
+    wes.offer(round, ada)
+    wait(20s)
+    expect since.outgoing_calls("MAIL").map(mail => mail.header("subject"))
+      == ["Wes\u{3000}Lee has offered you a trial"]
+  })
+}
+
 test "offering and taking back, over and over, doesn't flood someone's inbox" {
   play(() => {
     (round, wes, ada) = matched_pair()
