@@ -1,7 +1,11 @@
 # Notes
 
 ## Open questions about the spec
-None.
+- Two people may be in trials together in two rounds. If they team up in one and then part, may they
+  team up in the other, which has carried on? "Teaming up again takes a new trial" could forbid it.
+  For now they may, if both say yes there afresh.
+- If an offer's mail was being held, and a team hides the offer when the hour is up, should it be
+  mailed once the team parts? For now it isn't. The offer just comes back on the page.
 
 ## Rules that must always hold
 Who may see and do what:
@@ -10,7 +14,8 @@ Who may see and do what:
   writer, as an art director, or as someone who isn't looking for a partner.
 - A **creative director** also posts, edits, closes and deletes rounds, and sees who has ranked. They
   invite, disable and enable members, even one whom an admin disabled. Once they've ranked a round
-  themselves, if only as someone who isn't looking, they see its agreed trials, and not before.
+  themselves, if only as someone who isn't looking, they see its agreed trials and the standing
+  teams that came from it, and not before.
 - An **admin** also gives out roles. No role is sent another person's ranking or range.
 - Everyone joins by invitation, which needs no second person. Directors and admins are trusted not
   to invite accounts of their own. README.md says what they could learn that way.
@@ -45,6 +50,17 @@ Matching:
 - Nobody has two partners at once in a round.
 - Full rankings are shared only between agreed partners, and only while their trial lasts.
 
+Teams:
+- I'm in a team only if we both said yes in the same trial. While I am, I join no second team and
+  start no trial: no offer can be made or accepted, by me or to me, in any round.
+- Unless we become a team, nobody can tell whether I've said yes: not my partner, a director or an
+  admin. That someone can say yes and then part is an accepted limit, which README.md gives.
+- Only I can say my yes or take it back. It's refused while either of us is in a team or has left.
+- A yes is wiped when its trial ends, and when either partner joins a team or is disabled. Nothing
+  brings it back.
+- A team ends only when a teammate parts or is disabled. Enabling them doesn't restore it.
+- Apart from the desk, nobody else is told who is in a team with whom.
+
 ## Other rules that a user would notice
 - A round has 4 to 8 ideas with different headlines. Any director can manage any round.
 - Each person's ideas start in a shuffled order, which nobody else can work out.
@@ -54,9 +70,10 @@ Matching:
 - The address is under the name on every suggestion's card, in the form for an offer, and on the
   partners' screen. It has a look that nothing typed can have, and wraps rather than being cut short.
 - The Account screen shows me my address, and says that those I'm suggested to see it.
-- Someone who has left isn't suggested, or counted in the sentence above my suggestions, unless
-  they're still my partner in that round. Someone who is enabled again counts again. A round's card,
-  the desk and the page for someone who isn't looking count everyone who has ranked.
+- Someone who has left or is in a team isn't suggested, or counted in the sentence above my
+  suggestions, unless they're still my partner in that round. They count again once they're enabled,
+  or have parted. A round's card, the desk and the page for someone who isn't looking count everyone
+  who has ranked.
 - When that sentence counts nobody, the advice is only "More may appear as people rank.", or "The
   round has closed." The Widen button stays.
 - Closing a round stops new rankings. Those who have ranked can still widen, offer and accept.
@@ -68,8 +85,25 @@ Matching:
 - Ending a trial hides the partners' rankings from each other again.
 - A partner can concede an argument, or take that back. Nobody can award one to themselves.
 - If the same two start another trial in that round, their concessions still stand.
-- People get an email when they're offered a trial, and when their offer is accepted. It gives the
-  other person's address on a line of its own, even if they've left by the time that it's sent. Any
-  line break in their name becomes a space.
+- The partners' screen has "I'd like to team up", what follows if both say it, and my own yes. If a
+  yes would be refused, the reason takes the button's place, such as "Wes is in a team."
+- The second yes makes the team at once, and ends that trial. Trials in other rounds carry on, with
+  their cards and comparisons.
+- The top of my first screen has my teammate's name and address, the round that we came from, and
+  the date. I can part there, alone, after confirming.
+- While I'm in a team I can still rank, but nobody is suggested to me except a partner in that round.
+  Where I've ranked as a writer or an art director, "You're in a team with Ada." replaces the sentence
+  and the advice. The round's card says "In a team with Ada", unless I'm in a trial there.
+- A team hides the waiting offers by and to its two people, until it parts. A page that was already
+  open can still take one back, or pass on it.
+- People get an email when they're offered a trial, and when their offer is accepted. Also:
+  - "Your trial with Ada is due" goes to both, once, when its weeks are up and it's still under way,
+    however long ago that was.
+  - "Your trial with Ada has ended" goes to the partner who didn't end it, unless it ended in a team.
+  - "You and Ada are a team" goes to both.
+  - "You and Ada are no longer a team" goes to the teammate who didn't part or leave.
+- Each of those has a link, and gives the other person's address on a line of its own, even if they've
+  left by the time that it's sent. Any line break in their name becomes a space. Nobody who has left
+  is mailed.
 - One person's offers to another in a round are mailed at most once an hour. A later offer is mailed
-  when the hour is up, if it's still waiting.
+  when the hour is up, if it's still waiting and no team hides it.
