@@ -210,7 +210,9 @@ test "at each step of a trial, the page and the mail give the other's own addres
     mal.end_trial(round, wes)
     expect_own_addresses(tab, "Trial ended")
 
-    expect addresses_mailed_to("wes", since) == [["mal@example.com"], ["mal@example.com"]]
+    // He's told of her offer, her acceptance and the ending.
+    expect addresses_mailed_to("wes", since)
+      == [["mal@example.com"], ["mal@example.com"], ["mal@example.com"]]
     expect addresses_mailed_to("mal", since) == [["wes@example.com"]]
   })
 }

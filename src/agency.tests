@@ -1,11 +1,11 @@
 // The people and the round that most scenes start from.
 import calls { Edit, ExportCall, Seen }
-import server/scenarios { TestClient }
+import server/scenarios { Checkpoint, TestClient, wait }
 import ../share/brief { Brief, Idea }
 import ../share/crafts { Craft }
 import ../share/projects { Project }
 import ../share/ranges { Range }
-import ./account { Profile }
+import ./account { Profile, signed_in }
 import ./entries { Submission }
 import ./people { invited }
 import ./roles { Role }
@@ -118,4 +118,24 @@ pub fn Colleague.end_trial(self, round: Str, other: Colleague) {
 pub fn pair_up(round: Str, proposer: Colleague, other: Colleague) {
   proposer.offer(round, other)
   other.accept(round, proposer)
+}
+
+pub fn Colleague.set_left(self, has_left: Bool) {
+  signed_in("admin").send(Server.people.set_disabled(@id, has_left))
+}
+
+// Lets the mail that's on its way arrive, so that it isn't counted.
+pub fn after_the_mail() -> Checkpoint {
+  wait(20s)
+  scenarios.checkpoint()
+}
+
+// Each mail since then, as in "ada: Wes has offered you a trial", in alphabetical order.
+pub fn mail_since(since: Checkpoint) -> List<Text> {
+  wait(20s)
+  lines: List<Text> = since.outgoing_calls("MAIL").map(mail => {
+    "{mail.text.replace("MAIL ", "").cut('@').0}: {mail.header("subject")}"
+  })
+
+  lines.sorted()
 }

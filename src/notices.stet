@@ -1,6 +1,5 @@
-// The emails that tell someone of an offer, or that theirs has been accepted. Each is queued or
-// held in the change that causes it, so none is lost in a crash. They say nothing of rankings or
-// counts.
+// The emails that tell someone of an offer, or of what has come of one. Each is queued or held in
+// the change that causes it, so none is lost in a crash. They say nothing of rankings or counts.
 import error
 import json { Json }
 import smtp
@@ -12,9 +11,9 @@ import ./account
 import ./mail_settings { Mailer }
 import ./state { database, OfferKey, QuietHour, State }
 
-type News = offered | accepted
+pub type News = offered | accepted | ended
 
-News is Json { is_saved = true }
+pub News is Json { is_saved = true }
 
 data Notice { news: News, round_id: Text, from_id: Text, to_id: Text }
 
@@ -27,8 +26,8 @@ Notices is jobs.Queue {
   Value = Notice
 }
 
-pub fn tell_of_acceptance(edit tx: Tx, round_id: Str, from_id: Str, to_id: Str) {
-  Notices {}.add(edit tx, to_id, Notice { news: :accepted, round_id, from_id, to_id })
+pub fn tell(edit tx: Tx, news: News, round_id: Str, from_id: Str, to_id: Str) {
+  Notices {}.add(edit tx, to_id, Notice { news, round_id, from_id, to_id })
 }
 
 // An offer can be taken back and made again at will, so mailing each at once could flood an inbox.
@@ -37,7 +36,7 @@ pub fn tell_of_offer(edit db: State, edit tx: Tx, key: OfferKey) {
   if is_quiet { return }
 
   (round_id, from_id, to_id) = key
-  Notices {}.add(edit tx, to_id, Notice { news: :offered, round_id, from_id, to_id })
+  tell(edit tx, :offered, round_id, from_id, to_id)
   db.quiet_hours.put(key, QuietHour { until: tx.now + 1h })
 }
 
@@ -81,6 +80,7 @@ fn send(mailer: Mailer, site_url: Href, notice: Notice) {
   subject = match notice.news {
     :offered => "{name} has offered you a trial"
     :accepted => "{name} has accepted your offer of a trial"
+    :ended => "Your trial with {name} has ended"
   }
 
   // Unicode has more line breaks, and one in a name could give a false address a line of its own.

@@ -2,7 +2,7 @@ import calls { Edit }
 import random
 import server/scenarios { Checkpoint, checkpoint, kill, last_as_reply, start, wait }
 import ./account { Profile }
-import ./agency { Colleague, matched_pair }
+import ./agency { Colleague, after_the_mail, mail_since, matched_pair, pair_up }
 import ./main { play }
 
 with scenarios
@@ -27,7 +27,7 @@ test "an offer and its acceptance are each mailed to the other person" {
 }
 
 // two_worlds doesn't compare mail, so this pins down all that's sent.
-test "mail says nothing of rankings or counts, and none is sent about a no or an ending" {
+test "mail says nothing of rankings or counts, and none is sent about a no" {
   play(() => {
     (round, wes, ada) = matched_pair()
     since = checkpoint()
@@ -42,10 +42,25 @@ test "mail says nothing of rankings or counts, and none is sent about a no or an
     wait(20s)
     later = checkpoint()
     wes.accept(round, ada)
-    wes.end_trial(round, ada)
     expect only_mail_to("ada@example.com", later).trim()
       == "Wes has accepted your offer of a trial. {rest}"
     expect later.outgoing_calls("MAIL").size == 1
+
+    last = checkpoint()
+    wes.end_trial(round, ada)
+    expect only_mail_to("ada@example.com", last).trim() == "Your trial with Wes has ended. {rest}"
+    expect last.outgoing_calls("MAIL").size == 1
+  })
+}
+
+test "a partner who has left isn't mailed that the trial has ended" {
+  play(() => {
+    (round, wes, ada) = matched_pair()
+    pair_up(round, wes, ada)
+    ada.set_left(true)
+    since = after_the_mail()
+    wes.end_trial(round, ada)
+    expect mail_since(since) == []
   })
 }
 
@@ -105,7 +120,7 @@ test "an offer that's made again within the hour is mailed once the hour is up" 
 
 // ## Whatever two people do
 
-// Makes one of the moves that are open to `me`. Returns whether that was to accept an offer.
+// Makes one of the moves that are open to `me`. Returns whether that was to start or end a trial.
 fn make_a_move(edit rng: random.Rng, round: Str, me: Colleague, other: Colleague) -> Bool {
   match me.view_of(round, other).standing {
     :untried | :you_declined | :ended => me.offer(round, other)
@@ -115,18 +130,22 @@ fn make_a_move(edit rng: random.Rng, round: Str, me: Colleague, other: Colleague
       me.accept(round, other)
       return true
     }
-    :partners => me.end_trial(round, other)
+    :partners => {
+      me.end_trial(round, other)
+      return true
+    }
     :they_declined => {}
   }
 
   false
 }
 
-// Only an acceptance is mail that she asked for. A minute is allowed for sending.
-fn expect_fair_mail(since: Checkpoint, round: Str, ada: Colleague, wes: Colleague, accepted: Int) {
+// She only asked for mail about a trial that she agreed to. A minute is allowed for sending.
+fn expect_fair_mail(since: Checkpoint, round: Str, ada: Colleague, wes: Colleague, asked: Int) {
   mail = since.outgoing_calls("MAIL ada@example.com")
-  times = mail.filter(it => not it.contains("accepted")).map(it => it.at)
-  expect mail.size - times.size == accepted
+  times =
+    mail.filter(it => not (it.contains("accepted") or it.contains("has ended"))).map(it => it.at)
+  expect mail.size - times.size == asked
   for i in 1..times.size { expect times[i] - times[i - 1] >= (59m).ms() }
 
   shown = ada.view_of(round, wes)
@@ -141,10 +160,10 @@ test "nobody is mailed unasked twice in an hour, or left untold of an offer for 
   play(() => {
     (round, wes, ada) = matched_pair()
     since = checkpoint()
-    var rng = random.new(seed), accepted = 0
+    var rng = random.new(seed), asked = 0
     for _ in 0..30 {
       match rng.below(10) {
-        0..=4 => if make_a_move(edit rng, round, wes, ada) { accepted += 1 }
+        0..=4 => if make_a_move(edit rng, round, wes, ada) { asked += 1 }
         5..=6 => _ = make_a_move(edit rng, round, ada, wes)
         7..=8 => for _ in 0..rng.below(9) { wait(9m) }
         else => {
@@ -154,7 +173,7 @@ test "nobody is mailed unasked twice in an hour, or left untold of an offer for 
       }
 
       wait(5s)
-      expect_fair_mail(since, round, ada, wes, accepted)
+      expect_fair_mail(since, round, ada, wes, asked)
     }
   })
 }

@@ -103,10 +103,6 @@ test "someone who isn't looking sees only the turnout" with test_tabs {
 
 // ## Who is counted
 
-fn set_left(colleague: Colleague, has_left: Bool) {
-  signed_in("admin").send(Server.people.set_disabled(colleague.id, has_left))
-}
-
 // The sentence above the suggestions, and then any advice, once the page has caught up.
 fn summary_on(tab: BrowserTab) -> List<Text> {
   wait(15s)
@@ -117,14 +113,14 @@ test "someone who has left isn't counted as not fitting, until they're enabled" 
   play(() => {
     (round, wes, ada) = matched_pair()
     tab = wes.client.open_tab("/rounds/{round}")
-    set_left(ada, true)
+    ada.set_left(true)
     nobody = "0 art directors have ranked. 0 fit both your range and their own."
     expect summary_on(tab) == [nobody, "More may appear as people rank."]
     expect tab.is_visible("Widen") and wes.client.open_tab("/").is_visible("2 ranked")
 
     signed_in("dee").send(Server.rounds.set_open(round, false))
     expect summary_on(tab) == [nobody, "The round has closed."] and tab.is_visible("Widen")
-    set_left(ada, false)
+    ada.set_left(false)
     expect summary_on(tab) == ["1 art director has ranked. 1 fits both your range and their own."]
   })
 }
@@ -134,7 +130,7 @@ test "a partner who has left is counted until the trial ends" with test_tabs {
     (round, wes, ada) = matched_pair()
     _ = entrant(round, "Zed", :art_director, "EDCBA")
     pair_up(round, wes, ada)
-    set_left(ada, true)
+    ada.set_left(true)
     tab = wes.client.open_tab("/rounds/{round}")
     expect summary_on(tab) == ["2 art directors have ranked. 1 fits both your range and their own."]
     expect tab.texts(css(".suggestion .address")) == ["ada@example.com"]
@@ -218,8 +214,8 @@ test "the page counts just those who are still here, or are the reader's partner
     var counted = 0, fitting = 0
     for i, (other, presence) in others {
       if other is :fit(:partner) { pair_up(round, me, colleagues[i]) }
-      if presence is not :here { set_left(colleagues[i], true) }
-      if presence is :back { set_left(colleagues[i], false) }
+      if presence is not :here { colleagues[i].set_left(true) }
+      if presence is :back { colleagues[i].set_left(false) }
       if presence is :left and other is not :fit(:partner) { continue }
       if other is :misfit | :fit(_) { counted += 1 }
       if other is :fit(_) { fitting += 1 }
@@ -240,7 +236,7 @@ test "every other count still has those who have left" with test_tabs {
   play(() => {
     dee = hire("Dee", :director)
     round = post_round(dee)
-    set_left(entrant(round, "Ada", :art_director, "BCAED"), true)
+    entrant(round, "Ada", :art_director, "BCAED").set_left(true)
     brief = oat_milk()
     expect dee.client.send(Server.rounds.delete(round, Seen.of(brief))) fails e
       and e.kind is :forbidden

@@ -89,7 +89,7 @@ export mutation accept(
   }
 
   db.trials.put(key, moved_to(trial, :agreed, tx.now))
-  notices.tell_of_acceptance(edit tx, round_id, user.id, other_id)
+  notices.tell(edit tx, :accepted, round_id, user.id, other_id)
 }
 
 export mutation decline(
@@ -130,6 +130,7 @@ export mutation end(
   (key, trial) = access.agreed_trial(db, user, round_id, other_id)
   seen.check_unchanged(terms_of(trial))
   db.trials.put(key, moved_to(trial, :ended, tx.now))
+  notices.tell(edit tx, :ended, round_id, user.id, other_id)
 }
 
 // ## What the claims above go by
