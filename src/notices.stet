@@ -9,9 +9,9 @@ import server/jobs
 import server/mail
 import ./account
 import ./mail_settings { Mailer }
-import ./state { database, OfferKey, QuietHour, State }
+import ./state { database, OfferKey, QuietHour, State, TeamKey, Trial }
 
-pub type News = offered | accepted | ended
+pub type News = offered | accepted | due | ended
 
 pub News is Json { is_saved = true }
 
@@ -28,6 +28,12 @@ Notices is jobs.Queue {
 
 pub fn tell(edit tx: Tx, news: News, round_id: Str, from_id: Str, to_id: Str) {
   Notices {}.add(edit tx, to_id, Notice { news, round_id, from_id, to_id })
+}
+
+pub fn tell_both(edit tx: Tx, news: News, key: TeamKey) {
+  (round_id, writer_id, art_director_id) = key
+  tell(edit tx, news, round_id, writer_id, art_director_id)
+  tell(edit tx, news, round_id, art_director_id, writer_id)
 }
 
 // An offer can be taken back and made again at will, so mailing each at once could flood an inbox.
@@ -59,6 +65,18 @@ fn is_waiting(db: State, key: OfferKey) -> Bool {
   trial.stage is :offered and trial.proposer_id == from_id
 }
 
+// Runs until the server stops.
+pub fn remind_of_due_trials() {
+  jobs.when_due(database, db => db.trials.times(it => it.reminders), remind)
+}
+
+fn remind(edit db: State, edit tx: Tx, key: TeamKey) {
+  trial = db.trials.get(key) else panic("a row that's due is there")
+  if not trial.needs_reminder(tx.now) { return }  // The clock was put back, so it's tried again.
+  db.trials.put(key, Trial { ..trial, is_reminded: true })
+  tell_both(edit tx, :due, key)
+}
+
 // Runs until the server stops. `account_mail.send_links` logs what's wrong with the settings.
 pub fn send_queued() {
   (mailer, site_url) = (mail_settings.mailer(), mail_settings.site_url()) catch _ { return }
@@ -80,12 +98,17 @@ fn send(mailer: Mailer, site_url: Href, notice: Notice) {
   subject = match notice.news {
     :offered => "{name} has offered you a trial"
     :accepted => "{name} has accepted your offer of a trial"
+    :due => "Your trial with {name} is due"
     :ended => "Your trial with {name} has ended"
   }
 
   // Unicode has more line breaks, and one in a name could give a false address a line of its own.
   opening = unicode.words(subject).join(" ")
-  link: Href = "{site_url}/rounds/{notice.round_id}"
+  link: Href = match notice.news {
+    :offered | :accepted | :ended => "{site_url}/rounds/{notice.round_id}"
+    :due => "{site_url}/rounds/{notice.round_id}/with/{notice.from_id}"
+  }
+
   message = smtp.Mail {
     sender: smtp.Mailbox { name: "Enough to Argue About", address: mailer.sender },
     to: [smtp.Mailbox { name: "", address }],

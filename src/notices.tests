@@ -2,7 +2,7 @@ import calls { Edit }
 import random
 import server/scenarios { Checkpoint, checkpoint, kill, last_as_reply, start, wait }
 import ./account { Profile }
-import ./agency { Colleague, after_the_mail, mail_since, matched_pair, pair_up }
+import ./agency { Colleague, after_the_mail, entrant, mail_since, matched_pair, pair_up }
 import ./main { play }
 
 with scenarios
@@ -115,6 +115,67 @@ test "an offer that's made again within the hour is mailed once the hour is up" 
     expect since.outgoing_calls("MAIL").is_empty()
     wait(3h)
     expect only_mail_to("{address}@example.com", since).contains("has offered you a trial")
+  })
+}
+
+// ## When a trial is due
+
+const both_reminders: List<Text> = [
+  "ada: Your trial with Wes is due",
+  "wes: Your trial with Ada is due",
+]
+
+test "both partners are mailed once when the weeks are up, unless the trial has ended" {
+  play(() => {
+    (round, wes, ada) = matched_pair()
+    win = entrant(round, "Win", :writer, "ABCDE", 2, 6)
+    mal = entrant(round, "Mal", :art_director, "BCAED", 3, 7)
+    pair_up(round, wes, ada)
+    pair_up(round, win, mal)
+    seen = wes.sees(round, ada)
+    wait(24h * 13)
+    win.end_trial(round, mal)
+    since = after_the_mail()
+    wait(23h + 58m)
+    expect mail_since(since) == []
+    wait(2m)
+    expect mail_since(since) == both_reminders
+    expect only_mail_to("wes@example.com", since).trim()
+      == "Your trial with Ada is due. They sign in as:\n\nada@example.com\n\nHave a look:\n\n"
+        + "https://app.example/rounds/{round}/with/{ada.id}"
+
+    kill()
+    start([])
+    wait(24h * 7)
+    expect mail_since(since) == both_reminders
+    expect wes.view_of(round, ada).standing is :partners
+      and wes.sees(round, ada).value == seen.value
+  })
+}
+
+test "a trial that fell due while the server was stopped is mailed about when it starts" {
+  play(() => {
+    (round, wes, ada) = matched_pair()
+    pair_up(round, wes, ada)
+    since = after_the_mail()
+    kill()
+    wait(24h * 20)
+    start([])
+    expect mail_since(since) == both_reminders
+  })
+}
+
+test "a second trial has a reminder of its own, which a partner who has left doesn't get" {
+  play(() => {
+    (round, wes, ada) = matched_pair()
+    pair_up(round, wes, ada)
+    wait(24h * 15)
+    wes.end_trial(round, ada)
+    pair_up(round, wes, ada)
+    since = after_the_mail()
+    ada.set_left(true)
+    wait(24h * 14)
+    expect mail_since(since) == ["wes: Your trial with Ada is due"]
   })
 }
 

@@ -37,6 +37,7 @@ pub fn add(edit router: backend.Router) {
   router.background(() => account_mail.send_links(database))
   router.background(() => notices.send_queued())
   router.background(() => notices.end_quiet_hours())
+  router.background(() => notices.remind_of_due_trials())
 }
 
 // Says who sent each request.

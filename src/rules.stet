@@ -53,13 +53,13 @@ pub State is saved_state.Stored {
 
     kept_consent = tx.keeps_rule(
       "one of the two offers a trial, and only the other accepts it",
-      trials_have_consent(before, after, tx.user_id),
+      trials_have_consent(before, after, tx.user_id, tx.now),
     )
     proved require kept_consent
 
     kept_steps = tx.keeps_rule(
       "a trial moves one step at a time, and a no is only replaced by whoever said it",
-      trials_go_in_steps(before, after, tx.user_id),
+      trials_go_in_steps(before, after, tx.user_id, tx.now),
     )
     proved require kept_steps
 
@@ -143,8 +143,17 @@ fn saved_order(db: State, round_id: Str, person_id: Str) -> Order? {
   stored.read(private_rows.read_as(person_id))?.order
 }
 
-fn trials_have_consent(before: State, after: State, user_id: Str) -> Bool {
+// A reminder is the one change to a trial that isn't a step by one of its two people. It only notes
+// that they've been told, and can't come early or twice.
+fn is_reminder(old_trial: Trial?, new_trial: Trial?, now: Moment) -> Bool {
+  old_trial is some(trial)
+    and trial.needs_reminder(now)
+    and new_trial == Trial { ..trial, is_reminded: true }
+}
+
+fn trials_have_consent(before: State, after: State, user_id: Str, now: Moment) -> Bool {
   after.trials.all_changes(before.trials, (key, old_trial, new_trial) => {
+    if is_reminder(old_trial, new_trial, now) { return true }
     if user_id != key.1 and user_id != key.2 { return false }
     trial = new_trial else return true
     match trial.stage {
@@ -158,8 +167,9 @@ fn trials_have_consent(before: State, after: State, user_id: Str) -> Bool {
   })
 }
 
-fn trials_go_in_steps(before: State, after: State, user_id: Str) -> Bool {
+fn trials_go_in_steps(before: State, after: State, user_id: Str, now: Moment) -> Bool {
   after.trials.all_changes(before.trials, (_, old_trial, new_trial) => {
+    if is_reminder(old_trial, new_trial, now) { return true }
     is_step(old_trial?.stage, new_trial?.stage, by_proposer: old_trial?.proposer_id == user_id)
   })
 }
@@ -179,18 +189,20 @@ table is_step(from: Stage?, to: Stage?, by_proposer: Bool) -> Bool {
 // Keeping the proposer matters after a no, since that's how we know who said it.
 fn terms_stand(before: State, after: State, now: Moment) -> Bool {
   after.trials.all_changes(before.trials, (_, old_trial, new_trial) => {
+    if is_reminder(old_trial, new_trial, now) { return true }
     trial = new_trial else return true
     has_same_terms = old_trial is some(previous)
       and previous.proposer_id == trial.proposer_id
       and previous.project == trial.project
 
-    trial.since == now and (trial.stage is :offered or has_same_terms)
+    trial.since == now and not trial.is_reminded and (trial.stage is :offered or has_same_terms)
   })
 }
 
 fn partners_are_single(before: State, after: State) -> Bool {
-  after.trials.all_changes(before.trials, (key, _, trial) => {
+  after.trials.all_changes(before.trials, (key, old_trial, trial) => {
     trial?.stage != :agreed
+      or old_trial?.stage == :agreed
       or (after.trial_count(key.0, key.1) <= 1 and after.trial_count(key.0, key.2) <= 1)
   })
 }

@@ -54,10 +54,10 @@ fn oats_round() -> Round {
 }
 
 // Returns the name of the rule that stops this edit, or "" if it's allowed. Dee is the director.
-fn broken_rule(user_id: Str, make_edit: fn(edit State)) -> Text {
+fn broken_rule(user_id: Str, make_edit: fn(edit State), now: Moment = Moment.epoch()) -> Text {
   before = sample_state()
   role = if user_id == "dee" { Role.director } else { Role.member }
-  var after = copy before, tx = saved_state.fake_tx(user_id, Moment.epoch(), role.rank())
+  var after = copy before, tx = saved_state.fake_tx(user_id, now, role.rank())
   make_edit(edit after)
   saved_state.run_rules(before, after, edit tx)
   if tx.broken_rule is some(rule) { "{rule.text()}" } else { "" }
@@ -201,6 +201,29 @@ test "a trial's dates can't be moved" {
   expect broken_rule("win", db => {
     _ = db.trials.update(("oats", "win", "abe"), it => { it.since = later })
   }).contains("only the other accepts")
+}
+
+fn mark_reminded(edit db: State, writer: Str, art_director: Str, weeks: Int = 2) {
+  _ = db.trials.update(("oats", writer, art_director), it => {
+    it = Trial { ..it, project: Project { ..it.project, weeks }, is_reminded: true }
+  })
+}
+
+test "a job can only mark a trial as reminded, once it's due and if it's under way" {
+  due = Moment.epoch() + 24h * 14
+  rule = "only the other accepts"
+  expect broken_rule("", db => mark_reminded(edit db, "win", "abe"), now: due) == ""
+  expect broken_rule("", db => mark_reminded(edit db, "win", "abe"), now: due - 1ms).contains(rule)
+  expect broken_rule("", db => mark_reminded(edit db, "win", "abe", 3), now: due).contains(rule)
+  expect broken_rule("", db => mark_reminded(edit db, "wes", each("ada", "aya")), now: due)
+    .contains(rule)
+}
+
+test "a trial can't begin as reminded" {
+  expect broken_rule("ada", db => {
+    set_trial(edit db, "wes", "ada", :agreed)
+    mark_reminded(edit db, "wes", "ada")
+  }).contains("dated now")
 }
 
 test "nobody has two partners at once in a round" {

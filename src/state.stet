@@ -38,17 +38,29 @@ pub fn Team.key(self, round_id: Str) -> TeamKey { (round_id, @writer, @art_direc
 
 pub type Stage = offered | declined | agreed | ended
 
-// A team's latest offer, and what came of it. `since` is when it reached its stage.
-pub data Trial { proposer_id: Text, project: Project, stage: Stage, since: Moment }
+// The latest offer between two people, and what came of it. `since` is when it reached its stage.
+// `is_reminded` is set once they've been told that it's due.
+pub data Trial {
+  proposer_id: Text,
+  project: Project,
+  stage: Stage,
+  since: Moment,
+  is_reminded: Bool = false,
+}
+
+pub fn Trial.needs_reminder(self, now: Moment) -> Bool {
+  @stage is :agreed and not @is_reminded and now >= @project.due(@since)
+}
 
 // `agreed` finds the trial that someone is in, by round and person.
-pub data TrialIndexes { agreed: store.Index<(Text, Text)> }
+pub data TrialIndexes { agreed: store.Index<(Text, Text)>, reminders: store.Due }
 
 pub TrialIndexes is store.Indexes<TeamKey, Trial> {
   fn add_keys(edit self, key: TeamKey, trial: Trial) {
     if trial.stage is not :agreed { return }
     @agreed.add((key.0, key.1))
     @agreed.add((key.0, key.2))
+    if not trial.is_reminded { @reminders.add(trial.project.due(trial.since)) }
   }
 }
 

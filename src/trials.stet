@@ -14,7 +14,7 @@ pub data Terms { project: Project, since: Moment }
 pub fn terms_of(trial: Trial) -> Terms { Terms { project: trial.project, since: trial.since } }
 
 fn moved_to(trial: Trial, stage: Stage, now: Moment) -> Trial {
-  Trial { ..trial, stage, since: now }
+  Trial { ..trial, stage, since: now, is_reminded: false }
 }
 
 export mutation offer(
