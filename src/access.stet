@@ -8,8 +8,8 @@ import ../share/crafts { Craft }
 import ../share/disagreement
 import ../share/ranges { Range }
 import ./promises {
-  are_matched, are_partners, has_submitted, is_candidate, is_running, is_suggested, is_their_count,
-  ranking_of,
+  are_matched, are_partners, has_submitted, is_candidate, is_free, is_in_a_team, is_running, is_suggested, is_their_count,
+  ranking_of, teamed_at,
 }
 import ./state { Entry, Person, Ranking, Round, State, Team, TeamKey, Trial }
 
@@ -28,7 +28,7 @@ pub fn own_email(accounts: Members, user: User) -> Text {
   accounts.get(user.id)?.name else panic("whoever is signed in has an account")
 }
 
-// This is a member's only way to another person's address, apart from the mail about an offer.
+// This is a member's only way to another person's address, apart from the mail.
 pub fn colleagues_email(
   db: State,
   accounts: Members,
@@ -38,6 +38,7 @@ pub fn colleagues_email(
 ) -> Text {
   proved require is_suggested(db, round_id, user.id, other_id)
     or are_partners(db, round_id, user.id, other_id)
+    or teamed_at(db, round_id, user.id, other_id) is not none
   claim result == accounts.get(other_id)?.name
 
   accounts.get(other_id)?.name else panic("someone who has ranked keeps their account")
@@ -302,4 +303,37 @@ pub fn partners_ranking(db: State, user: User, round_id: Str, other_id: Str) -> 
   _ = agreed_trial(db, user, round_id, other_id)
   stored = db.rankings.get((round_id, other_id)) else panic("a partner has ranked")
   stored.read(private_rows.read_as(other_id)) else panic("a ranking is saved under its owner")
+}
+
+// ## Teams
+
+// A team as one of its two sees it. `round_id` is the round that it came from.
+pub data Membership { teammate_id: Text, round_id: Text, since: Moment }
+
+pub fn own_team(db: State, user: User) -> (TeamKey, Membership)? {
+  claim (result is not none) == is_in_a_team(db, user.id)
+
+  (key, since) = try db.teams.all_with_key(it => it.person, user.id).to_list().first()
+  teammate_id = if key.1 == user.id { key.2 } else { key.1 }
+  (key, Membership { teammate_id, round_id: key.0, since })
+}
+
+// Returns why the user can't say yes to this partner, or none if they can. It never says who the
+// partner's teammate is.
+pub fn yes_refusal(db: State, user: User, other_id: Str) -> Text? {
+  claim (result is none) == (is_free(db, user.id) and is_free(db, other_id))
+
+  // A call may have been on its way when its sender was disabled.
+  if db.people.get(user.id)?.has_left != false { return "You've left the agency." }
+  other = db.people.get(other_id) else return "They've left the agency."
+  if other.has_left { return "{other.name} has left the agency." }
+  if db.team_count(user.id) > 0 { return "You're in a team." }
+  if db.team_count(other_id) > 0 { return "{other.name} is in a team." }
+  none
+}
+
+pub fn has_said_yes(db: State, user: User, key: TeamKey) -> Bool {
+  claim result == db.yeses.has(key, user.id)
+
+  db.yeses.has(key, user.id)
 }

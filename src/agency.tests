@@ -11,6 +11,7 @@ import ./people { invited }
 import ./roles { Role }
 import ./rounds
 import ./suggestions { Suggestion }
+import ./teams
 import ./trials { Terms }
 
 pub data Colleague { client: TestClient, id: Text }
@@ -119,6 +120,23 @@ pub fn pair_up(round: Str, proposer: Colleague, other: Colleague) {
   proposer.offer(round, other)
   other.accept(round, proposer)
 }
+
+// Returns whether that made them a team.
+pub fn Colleague.say_yes(self, round: Str, other: Colleague) -> Bool {
+  @client.send(Server.teams.say_yes(round, other.id, @sees(round, other)))
+}
+
+pub fn Colleague.take_back_yes(self, round: Str, other: Colleague) {
+  @client.send(Server.teams.take_back_yes(round, other.id, @sees(round, other)))
+}
+
+// They have to be in a trial.
+pub fn team_up(round: Str, one: Colleague, other: Colleague) {
+  expect not one.say_yes(round, other)
+  expect other.say_yes(round, one)
+}
+
+pub fn Colleague.teammate(self) -> Text? { @client.send(Server.teams.mine())?.name }
 
 pub fn Colleague.set_left(self, has_left: Bool) {
   signed_in("admin").send(Server.people.set_disabled(@id, has_left))

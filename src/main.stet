@@ -17,6 +17,7 @@ import ./people
 import ./routes
 import ./secrecy  // so that its claim is proved
 import ./state { database }
+import ./teams
 
 // Only these can look inside a saved ranking, and each one in access.stet claims when it does.
 claim never uses private_rows.read_as except [
@@ -28,6 +29,10 @@ claim never uses private_rows.read_as except [
 
 // This is the other way into a private row.
 claim never uses private_rows.Private.read_for_index
+
+// Only these can tell whether someone has said yes. The first only tells that person, and the second
+// only by making a team of them.
+claim never uses state.Yeses.has except [access.has_said_yes, teams.say_yes]
 
 fn main() {
   system.private_file_modes()  // so that this machine's other users can't read what it saves

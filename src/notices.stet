@@ -11,7 +11,7 @@ import ./account
 import ./mail_settings { Mailer }
 import ./state { database, OfferKey, QuietHour, State, TeamKey, Trial }
 
-pub type News = offered | accepted | due | ended
+pub type News = offered | accepted | due | ended | teamed
 
 pub News is Json { is_saved = true }
 
@@ -100,6 +100,7 @@ fn send(mailer: Mailer, site_url: Href, notice: Notice) {
     :accepted => "{name} has accepted your offer of a trial"
     :due => "Your trial with {name} is due"
     :ended => "Your trial with {name} has ended"
+    :teamed => "You and {name} are a team"
   }
 
   // Unicode has more line breaks, and one in a name could give a false address a line of its own.
@@ -107,6 +108,7 @@ fn send(mailer: Mailer, site_url: Href, notice: Notice) {
   link: Href = match notice.news {
     :offered | :accepted | :ended => "{site_url}/rounds/{notice.round_id}"
     :due => "{site_url}/rounds/{notice.round_id}/with/{notice.from_id}"
+    :teamed => "{site_url}/"
   }
 
   message = smtp.Mail {

@@ -6,7 +6,7 @@ import ../share/disagreement { Pair, opposite_pairs }
 import ../share/promised_count { opposite_count }
 import ./access
 import ./account
-import ./promises { are_matched, are_partners, as_team, ranking_of, trial_between }
+import ./promises { are_matched, are_partners, as_team, is_free, ranking_of, trial_between, trial_key }
 import ./state { database, Ranking, State }
 import ./trials { Terms, terms_of }
 
@@ -18,6 +18,7 @@ pub type Outcome = open | won | conceded
 // A pair of ideas that the partners put in opposite order. It has the same number for both of them.
 pub data Argument { key number: Int, pair: Pair, outcome: Outcome }
 
+// `has_said_yes` is about the user's own yes, and `yes_refusal` is why they couldn't say it just now.
 pub data Partnership {
   me: Side,
   partner: Side,
@@ -25,6 +26,8 @@ pub data Partnership {
   arguments: List<Argument>,
   terms: Terms,
   is_overdue: Bool,
+  has_said_yes: Bool,
+  yes_refusal: Text?,
 }
 
 export query compare(user: User, now: Now, round_id: Text, other_id: Text) -> Partnership {
@@ -39,6 +42,8 @@ export query compare(user: User, now: Now, round_id: Text, other_id: Text) -> Pa
       are_partners(db, round_id, user.id, other_id)
         and is_side_of(db, round_id, user.id, result.me)
         and is_side_of(db, round_id, other_id, result.partner)
+        and result.has_said_yes == db.yeses.has(trial_key(db, round_id, user.id, other_id), user.id)
+        and (result.yes_refusal is none) == (is_free(db, user.id) and is_free(db, other_id))
         and every number, it in result.arguments {
           it.number == number and is_outcome_for(db, round_id, user.id, other_id, it)
         }
@@ -77,6 +82,8 @@ export query compare(user: User, now: Now, round_id: Text, other_id: Text) -> Pa
     arguments,
     terms: terms_of(trial),
     is_overdue: now > trial.project.due(trial.since),
+    has_said_yes: access.has_said_yes(db, user, team),
+    yes_refusal: access.yes_refusal(db, user, other_id),
   }
 }
 

@@ -63,6 +63,33 @@ pub spec fn has_one_partner_at_most(db: State, round_id: Str, person_id: Str) ->
   }
 }
 
+// This is a standing team, and the person is one of its two.
+pub spec fn is_team_of(db: State, key: TeamKey, person_id: Str) -> Bool {
+  db.teams.row(key) is not none and (key.1 == person_id or key.2 == person_id)
+}
+
+pub spec fn is_in_a_team(db: State, person_id: Str) -> Bool {
+  any key: TeamKey { is_team_of(db, key, person_id) }
+}
+
+pub spec fn has_one_team_at_most(db: State, person_id: Str) -> Bool {
+  every one: TeamKey {
+    every other: TeamKey {
+      if is_team_of(db, one, person_id) and is_team_of(db, other, person_id) { one == other }
+    }
+  }
+}
+
+// When these two became a team, if they're one that came from this round.
+pub spec fn teamed_at(db: State, round_id: Str, one_id: Str, other_id: Str) -> Moment? {
+  db.teams.row((round_id, one_id, other_id)) else db.teams.row((round_id, other_id, one_id))
+}
+
+// They're at the agency, and in no team.
+pub spec fn is_free(db: State, person_id: Str) -> Bool {
+  db.people.row(person_id)?.has_left == false and not is_in_a_team(db, person_id)
+}
+
 // The two of them, with the writer first.
 pub spec fn as_team(db: State, round_id: Str, one_id: Str, other_id: Str) -> (Str, Str) {
   if db.entries.row((round_id, one_id))?.craft == :writer {
@@ -70,6 +97,11 @@ pub spec fn as_team(db: State, round_id: Str, one_id: Str, other_id: Str) -> (St
   } else {
     (other_id, one_id)
   }
+}
+
+pub spec fn trial_key(db: State, round_id: Str, one_id: Str, other_id: Str) -> TeamKey {
+  (writer_id, art_director_id) = as_team(db, round_id, one_id, other_id)
+  (round_id, writer_id, art_director_id)
 }
 
 // The latest offer between two matched people, and what came of it.

@@ -12,6 +12,7 @@ import ./people
 import ./reset
 import ./state { database }
 import ./suggestions
+import ./teams
 import ./trials
 
 // To keep one user from filling the server, add `calls_per_tenant` (`stet doc OVERLOAD`).
@@ -31,6 +32,7 @@ pub fn add(edit router: backend.Router) {
   people.add_routes(edit router)
   reset.add_routes(edit router)
   suggestions.add_routes(edit router)
+  teams.add_routes(edit router)
   trials.add_routes(edit router)
   backend.add_sign_out(edit router, database)
   router.background(() => account_mail.send_codes(database))

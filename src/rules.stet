@@ -9,8 +9,18 @@ pub State is saved_state.Stored {
 
   fn rules(before: State, after: State, edit tx: saved_state.Tx) {
     // A new table won't compile until it's listed here.
-    State { people, rounds, entries: _, rankings: _, trials: _, concessions: _, quiet_hours: _ } =
-      after
+    State {
+      people,
+      rounds,
+      entries: _,
+      rankings: _,
+      trials: _,
+      concessions: _,
+      yeses: _,
+      teams: _,
+      quiet_hours: _,
+    } = after
+
     is_director = tx.role >= Role.director.rank()
 
     only_own_profile = people.all_changes(before.people, (id, _, _) => id == tx.user_id)
@@ -80,6 +90,27 @@ pub State is saved_state.Stored {
       concessions_are_own(before, after, tx.user_id),
     )
     proved require kept_concessions
+
+    kept_yeses = tx.keeps_rule(
+      "partners say yes only for themselves, while both are free",
+      yeses_are_own(before, after, tx.user_id),
+    )
+    proved require kept_yeses
+
+    kept_wiping = tx.keeps_rule(
+      "a yes is wiped when its trial ends, or a partner is no longer free",
+      yeses_are_wiped(before, after),
+    )
+    proved require kept_wiping
+
+    kept_both_yeses = tx.keeps_rule(
+      "a team takes a yes from both partners in one trial, which it ends",
+      teams_have_consent(before, after, tx.user_id, tx.now),
+    )
+    proved require kept_both_yeses
+
+    kept_one_team = tx.keeps_rule("nobody is in two teams", teams_are_single(before, after))
+    proved require kept_one_team
   }
 }
 
@@ -213,5 +244,55 @@ fn concessions_are_own(before: State, after: State, user_id: Str) -> Bool {
       and (user_id == key.1 or user_id == key.2)
       and (old_id is none or old_id == user_id)
       and (new_id is none or new_id == user_id)
+  })
+}
+
+// Their trial is under way, and neither of them has left or is in a team.
+fn is_open_to_a_yes(db: State, key: TeamKey) -> Bool {
+  db.trials.get(key)?.stage == :agreed
+    and db.people.get(key.1)?.has_left == false
+    and db.people.get(key.2)?.has_left == false
+    and db.team_count(key.1) == 0
+    and db.team_count(key.2) == 0
+}
+
+fn yeses_are_own(before: State, after: State, user_id: Str) -> Bool {
+  after.yeses.said_by.all_changes(before.yeses.said_by, (key, old_id, new_id) => {
+    id = new_id else return old_id == user_id or not is_open_to_a_yes(after, key)
+    old_id is none
+      and id == user_id
+      and (id == key.1 or id == key.2)
+      and is_open_to_a_yes(after, key)
+  })
+}
+
+fn yeses_are_wiped(before: State, after: State) -> Bool {
+  after.trials.all_changes(before.trials, (key, old_trial, trial) => {
+    old_trial?.stage != :agreed or trial?.stage == :agreed or not after.yeses.said_by.has(key)
+  })
+    and after.teams.all_changes(before.teams, (key, _, since) => {
+      since is none or (yes_count(after, key.1) == 0 and yes_count(after, key.2) == 0)
+    })
+}
+
+fn yes_count(db: State, person_id: Str) -> Int {
+  db.yeses.said_by.count_by(it => it.person, person_id)
+}
+
+// The second yes isn't saved. It's the user's making this change.
+fn teams_have_consent(before: State, after: State, user_id: Str, now: Moment) -> Bool {
+  after.teams.all_changes(before.teams, (key, _, since) => {
+    if since is none { return true }
+    first_yes = before.yeses.said_by.get(key)
+    ((user_id == key.1 and first_yes == key.2) or (user_id == key.2 and first_yes == key.1))
+      and is_open_to_a_yes(before, key)
+      and after.trials.get(key)?.stage == :ended
+      and since == now
+  })
+}
+
+fn teams_are_single(before: State, after: State) -> Bool {
+  after.teams.all_changes(before.teams, (key, _, since) => {
+    since is none or (after.team_count(key.1) <= 1 and after.team_count(key.2) <= 1)
   })
 }

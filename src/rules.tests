@@ -21,6 +21,10 @@ fn sample_state() -> State {
   set_trial(edit sample, "win", "ada", :offered)
   set_trial(edit sample, "win", "abe", :agreed)
   sample.concessions.put(("oats", "win", "abe", 0), "abe")
+  for id in ["wes", "win", "ada", "abe", "amy"] {
+    sample.people.put(id, Person { name: "Someone" })
+  }
+
   sample
 }
 
@@ -55,7 +59,15 @@ fn oats_round() -> Round {
 
 // Returns the name of the rule that stops this edit, or "" if it's allowed. Dee is the director.
 fn broken_rule(user_id: Str, make_edit: fn(edit State), now: Moment = Moment.epoch()) -> Text {
-  before = sample_state()
+  rule_broken_from(sample_state(), user_id, make_edit, now)
+}
+
+fn rule_broken_from(
+  before: State,
+  user_id: Str,
+  make_edit: fn(edit State),
+  now: Moment = Moment.epoch(),
+) -> Text {
   role = if user_id == "dee" { Role.director } else { Role.member }
   var after = copy before, tx = saved_state.fake_tx(user_id, now, role.rank())
   make_edit(edit after)
@@ -243,4 +255,85 @@ test "partners concede only for themselves" {
     .contains(rule)
   expect broken_rule("wes", db => db.concessions.put(("oats", "wes", "ada", 0), "wes"))
     .contains(rule)
+}
+
+// ## Teams
+
+const their_trial: TeamKey = ("oats", "win", "abe")
+const tea_trial: TeamKey = ("tea", "wes", "abe")
+
+// Win has said yes to Abe.
+fn after_a_yes() -> State {
+  var sample = sample_state()
+  sample.yeses.add(their_trial, "win")
+  sample
+}
+
+// Win or Abe is in a team with someone else.
+fn with_a_team(take sample: State) -> State {
+  sample.teams.put(each(("tea", "win", "amy"), tea_trial), Moment.epoch())
+  sample
+}
+
+fn make_team(edit db: State, since: Moment = Moment.epoch()) {
+  set_trial(edit db, "win", "abe", :ended)
+  db.yeses.wipe_trial(their_trial)
+  db.teams.put(their_trial, since)
+}
+
+test "partners say yes only for themselves, in a trial that's under way" {
+  rule = "say yes only for themselves"
+  expect broken_rule("win", db => db.yeses.add(their_trial, "win")) == ""
+  expect broken_rule(each("abe", "dee"), db => db.yeses.add(their_trial, "win")).contains(rule)
+  expect broken_rule("dee", db => db.yeses.add(their_trial, "dee")).contains(rule)
+  expect broken_rule("wes", db => db.yeses.add(("oats", "wes", "ada"), "wes")).contains(rule)
+
+  said = after_a_yes()
+  expect rule_broken_from(said, "win", db => db.yeses.wipe_trial(their_trial)) == ""
+  expect rule_broken_from(said, "abe", db => db.yeses.wipe_trial(their_trial)).contains(rule)
+  expect rule_broken_from(said, "abe", db => db.yeses.add(their_trial, "abe")).contains(rule)
+}
+
+test "nobody says yes while either partner is in a team or has left" {
+  var left = sample_state()
+  left.people.put(each("win", "abe"), Person { name: "Gone", has_left: true })
+  for before in [left, with_a_team(sample_state())] {
+    expect rule_broken_from(before, "win", db => db.yeses.add(their_trial, "win"))
+      .contains("while both are free")
+  }
+}
+
+test "a yes is wiped when its trial ends, or a partner joins a team" {
+  var said = after_a_yes()
+  expect rule_broken_from(said, "abe", db => set_trial(edit db, "win", "abe", :ended))
+    .contains("is wiped")
+
+  said.yeses.add(tea_trial, each("wes", "abe"))
+  expect rule_broken_from(said, "abe", db => make_team(edit db)).contains("is wiped")
+}
+
+test "a team takes a yes from both partners in one trial, which it ends" {
+  (rule, said) = ("a yes from both", after_a_yes())
+  expect rule_broken_from(said, "abe", db => make_team(edit db)) == ""
+  expect rule_broken_from(said, "win", db => make_team(edit db)).contains(rule)
+  expect broken_rule("abe", db => make_team(edit db)).contains(rule)
+  expect rule_broken_from(with_a_team(after_a_yes()), "abe", db => make_team(edit db))
+    .contains(rule)
+  expect rule_broken_from(said, "abe", db => make_team(edit db, Moment.epoch() + 1s)).contains(rule)
+  expect rule_broken_from(said, "abe", db => {
+    db.yeses.wipe_trial(their_trial)
+    db.teams.put(their_trial, Moment.epoch())
+  }).contains(rule)
+}
+
+test "nobody joins two teams in one change" {
+  var said = after_a_yes()
+  said.trials.put(tea_trial, said.trials.get(their_trial) else panic("it's in the sample"))
+  said.yeses.add(tea_trial, "wes")
+  expect rule_broken_from(said, "abe", db => {
+    make_team(edit db)
+    _ = db.trials.update(tea_trial, it => { it.stage = :ended })
+    db.yeses.wipe_trial(tea_trial)
+    db.teams.put(tea_trial, Moment.epoch())
+  }).contains("two teams")
 }

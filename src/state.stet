@@ -11,7 +11,7 @@ import ../share/crafts { Craft }
 import ../share/disagreement { Order }
 import ../share/projects { Project }
 import ../share/ranges { Range }
-import ./promises { has_one_partner_at_most, is_in_a_trial }
+import ./promises { has_one_partner_at_most, has_one_team_at_most, is_in_a_team, is_in_a_trial }
 import ./roles { Role }
 
 pub type UserName = Text
@@ -28,7 +28,7 @@ pub data Entry { craft: Craft, range: Range }
 // `defense` is what they have to say for their favorite.
 pub data Ranking { order: Order, defense: Paragraph = "" }
 
-// A writer and an art director, by their ids.
+// A writer and an art director, by their ids. They only are a team while `State.teams` has them.
 pub data Team { writer: Text, art_director: Text }
 
 // The round, the writer and the art director.
@@ -64,6 +64,46 @@ pub TrialIndexes is store.Indexes<TeamKey, Trial> {
   }
 }
 
+// `person` finds the team that someone is in.
+pub data TeamIndexes { person: store.Index<Text> }
+
+pub TeamIndexes is store.Indexes<TeamKey, Moment> {
+  fn add_keys(edit self, key: TeamKey, _since: Moment) {
+    @person.add(key.1)
+    @person.add(key.2)
+  }
+}
+
+// Who has said yes in each trial. That's one partner at most, since a second yes makes a team.
+// A yes is sealed, so the table is private, and main.stet lists the functions that may call `has`.
+pub type Yeses { said_by: store.Table<TeamKey, Text, store.InMemory, YesIndexes> = store.Table() }
+
+pub Yeses is store.Tables
+
+// `person` finds the yeses by or to someone.
+data YesIndexes { person: store.Index<Text> }
+
+YesIndexes is store.Indexes<TeamKey, Text> {
+  fn add_keys(edit self, key: TeamKey, _said_by: Text) {
+    @person.add(key.1)
+    @person.add(key.2)
+  }
+}
+
+pub fn Yeses.has(self, key: TeamKey, person_id: Str) -> Bool { @said_by.get(key) == person_id }
+
+pub fn Yeses.add(edit self, key: TeamKey, person_id: Str) { @said_by.put(key, person_id) }
+
+pub fn Yeses.take_back(edit self, key: TeamKey, person_id: Str) {
+  if @said_by.get(key) == person_id { @said_by.remove(key) }
+}
+
+pub fn Yeses.wipe_trial(edit self, key: TeamKey) { @said_by.remove(key) }
+
+pub fn Yeses.wipe_person(edit self, person_id: Str) {
+  for key in @said_by.all_with_key(it => it.person, person_id).keys() { @said_by.remove(key) }
+}
+
 // The round, who made an offer, and who it was made to.
 pub type OfferKey = (Text, Text, Text)
 
@@ -90,6 +130,11 @@ pub type State {
   // that would be a copy of part of a ranking.
   pub concessions: store.Table<(Text, Text, Text, Int), Text> = store.Table(),
 
+  pub yeses: Yeses = Yeses {},
+
+  // When each standing team was formed, by the key of the trial that it came from.
+  pub teams: store.Table<TeamKey, Moment, store.InMemory, TeamIndexes> = store.Table(),
+
   pub quiet_hours: store.Table<OfferKey, QuietHour, store.InMemory, QuietHourIndexes> =
     store.Table(),
 }
@@ -100,6 +145,13 @@ pub fn State.trial_count(self, round_id: Str, person_id: Str) -> Int {
   claim if result <= 1 { has_one_partner_at_most(self, round_id, person_id) }
 
   @trials.count_by(it => it.agreed, (round_id, person_id))
+}
+
+pub fn State.team_count(self, person_id: Str) -> Int {
+  claim (result > 0) == is_in_a_team(self, person_id)
+  claim if result <= 1 { has_one_team_at_most(self, person_id) }
+
+  @teams.count_by(it => it.person, person_id)
 }
 
 pub State is store.Tables

@@ -5,7 +5,7 @@ import ../share/projects { Project }
 import ./access
 import ./notices
 import ./promises { are_matched, can_start, trial_between }
-import ./state { Stage, State, Trial }
+import ./state { Stage, State, TeamKey, Trial }
 
 // An offer or a trial as someone saw it. Each decision passes this back, so that it can't land on
 // another that has taken its place.
@@ -129,8 +129,13 @@ export mutation end(
 
   (key, trial) = access.agreed_trial(db, user, round_id, other_id)
   seen.check_unchanged(terms_of(trial))
-  db.trials.put(key, moved_to(trial, :ended, tx.now))
+  finish(edit db, key, trial, tx.now)
   notices.tell(edit tx, :ended, round_id, user.id, other_id)
+}
+
+pub fn finish(edit db: State, key: TeamKey, trial: Trial, now: Moment) {
+  db.trials.put(key, moved_to(trial, :ended, now))
+  db.yeses.wipe_trial(key)
 }
 
 // ## What the claims above go by
@@ -149,7 +154,7 @@ spec fn may_offer(db: State, round_id: Str, user_id: Str, other_id: Str) -> Bool
 }
 
 // The two are a match, and what's between them is at this stage, just as the user saw it.
-spec fn stands_at(
+pub spec fn stands_at(
   db: State,
   round_id: Str,
   user_id: Str,
