@@ -7,6 +7,7 @@ import server/private_rows
 import ../share/crafts { Craft }
 import ../share/disagreement
 import ../share/ranges { Range }
+import ./account { name_of }
 import ./promises {
   are_matched, are_partners, has_submitted, is_candidate, is_free, is_in_a_team, is_running, is_suggested, is_their_count,
   ranking_of, teamed_at,
@@ -74,6 +75,10 @@ pub fn turnout(db: State, round_id: Str) -> Turnout {
   }
 }
 
+pub fn has_ranked(db: State, round_id: Str, person_id: Str) -> Bool {
+  db.entries.has((round_id, person_id)) and db.rankings.has((round_id, person_id))
+}
+
 pub fn own_entry(db: State, user: User, round_id: Str) -> Entry? {
   db.entries.get((round_id, user.id))
 }
@@ -119,8 +124,8 @@ pub fn candidates(db: State, user: User, round_id: Str) -> List<Text> {
 
   entrant_ids(db, round_id).filter(id => {
     team = team_with(db, user, round_id, id) else return false
-    person = db.people.get(id) else return false
-    not person.has_left or db.trials.get(team.key(round_id))?.stage == :agreed
+    is_partner = db.people.has(id) and db.trials.get(team.key(round_id))?.stage == :agreed
+    is_partner or pairing_refusal(db, user, id) is none
   })
 }
 
@@ -207,13 +212,24 @@ pub fn trial_with(db: State, user: User, round_id: Str, other_id: Str) -> (TeamK
   (key, try db.trials.get(key))
 }
 
-// Returns why these two can't start a trial just now, or none if they can.
-pub fn start_refusal(db: State, user: User, round_id: Str, other_id: Str) -> Text? {
+// Returns why these two can't pair up in any round, or none if they can. It never says who
+// someone's teammate is.
+pub fn pairing_refusal(db: State, user: User, other_id: Str) -> Text? {
+  claim (result is none) == (is_free(db, other_id) and not is_in_a_team(db, user.id))
+
   other = db.people.get(other_id) else return "They've left the agency."
   if other.has_left { return "{other.name} has left the agency." }
+  if db.team_count(user.id) > 0 { return "You're in a team." }
+  if db.team_count(other_id) > 0 { return "{other.name} is in a team." }
+  none
+}
+
+// Returns why these two can't start a trial just now, or none if they can.
+pub fn start_refusal(db: State, user: User, round_id: Str, other_id: Str) -> Text? {
+  if pairing_refusal(db, user, other_id) is some(reason) { return reason }
   if db.trial_count(round_id, user.id) > 0 { return "You're already in a trial from this round." }
   if db.trial_count(round_id, other_id) > 0 {
-    return "{other.name} is in a trial with someone else."
+    return "{name_of(db, other_id)} is in a trial with someone else."
   }
 
   none
@@ -290,8 +306,7 @@ pub fn agreed_trials(db: State, director: Staff, round_id: Str) -> List<(TeamKey
     }
   }
 
-  key = (round_id, director.id)
-  if not (db.entries.has(key) and db.rankings.has(key)) { return none }
+  if not has_ranked(db, round_id, director.id) { return none }
   db.trials.all().under(round_id).to_list().filter(row => row.1.stage is :agreed)
 }
 
@@ -318,18 +333,13 @@ pub fn own_team(db: State, user: User) -> (TeamKey, Membership)? {
   (key, Membership { teammate_id, round_id: key.0, since })
 }
 
-// Returns why the user can't say yes to this partner, or none if they can. It never says who the
-// partner's teammate is.
+// Returns why the user can't say yes to this partner, or none if they can.
 pub fn yes_refusal(db: State, user: User, other_id: Str) -> Text? {
   claim (result is none) == (is_free(db, user.id) and is_free(db, other_id))
 
   // A call may have been on its way when its sender was disabled.
   if db.people.get(user.id)?.has_left != false { return "You've left the agency." }
-  other = db.people.get(other_id) else return "They've left the agency."
-  if other.has_left { return "{other.name} has left the agency." }
-  if db.team_count(user.id) > 0 { return "You're in a team." }
-  if db.team_count(other_id) > 0 { return "{other.name} is in a team." }
-  none
+  pairing_refusal(db, user, other_id)
 }
 
 pub fn has_said_yes(db: State, user: User, key: TeamKey) -> Bool {

@@ -124,26 +124,32 @@ pub spec fn is_their_count(
     and told_as(count, round.brief.ideas.size) == (shown.low, shown.high)
 }
 
-// Every match is suggested, unless they've left the agency and aren't the user's partner.
+// The other person is the user's partner. Or else they're free, and the user is in no team.
+spec fn is_available(db: State, round_id: Str, user_id: Str, other_id: Str) -> Bool {
+  db.people.row(other_id) is not none
+    and (trial_between(db, round_id, user_id, other_id)?.stage == :agreed
+      or (is_free(db, other_id) and not is_in_a_team(db, user_id)))
+}
+
+// Every match who is available is suggested.
 pub spec fn is_suggested(db: State, round_id: Str, user_id: Str, other_id: Str) -> Bool {
   db.rounds.row(round_id) is not none
     and are_matched(db, round_id, user_id, other_id)
-    and db.people.row(other_id) is some(other)
-    and (not other.has_left or trial_between(db, round_id, user_id, other_id)?.stage == :agreed)
+    and is_available(db, round_id, user_id, other_id)
 }
 
-// They've ranked as the other craft, and are still at the agency or are still the user's partner.
+// They've ranked as the other craft, and are available.
 pub spec fn is_candidate(db: State, round_id: Str, user_id: Str, other_id: Str) -> Bool {
   (writer_id, art_director_id) = as_team(db, round_id, user_id, other_id)
   db.entries.row((round_id, writer_id))?.craft == :writer
     and db.entries.row((round_id, art_director_id))?.craft == :art_director
-    and db.people.row(other_id) is some(other)
-    and (not other.has_left or trial_between(db, round_id, user_id, other_id)?.stage == :agreed)
+    and is_available(db, round_id, user_id, other_id)
 }
 
-// Neither of them is in a trial from this round, and the other person is still at the agency.
+// Neither is in a team or in a trial from this round, and the other person is still at the agency.
 pub spec fn can_start(db: State, round_id: Str, user_id: Str, other_id: Str) -> Bool {
-  db.people.row(other_id)?.has_left == false
+  is_free(db, other_id)
+    and not is_in_a_team(db, user_id)
     and not is_in_a_trial(db, round_id, user_id)
     and not is_in_a_trial(db, round_id, other_id)
 }

@@ -5,7 +5,7 @@ import server/backend { Staff, Tx, User }
 import ../share/brief { Brief }
 import ./access { Turnout }
 import ./account
-import ./promises { has_submitted }
+import ./promises { has_submitted, is_in_a_team }
 import ./state { Round, State }
 import ./suggestions
 
@@ -30,7 +30,14 @@ fn shown(db: State, id: Str, round: Round) -> PostedRound {
 }
 
 // How far the user has got in a round. The counts are of people.
-pub type Progress = to_rank | missed | observing | suggested(Int) | offered(Int) | partnered(Text)
+pub type Progress =
+  | to_rank
+  | missed
+  | observing
+  | suggested(Int)
+  | offered(Int)
+  | partnered(Text)
+  | teamed(Text)
 
 pub data ListedRound { round: PostedRound, progress: Progress }
 
@@ -61,12 +68,16 @@ spec fn is_true_progress(db: State, user: User, id: Str, progress: Progress) -> 
   suggested = suggestions.for_user(db, user, id)
   offers = suggested.count(it => it.standing is :they_offered)
   is_single = every it in suggested { it.standing is not :partners }
+  is_looking = is_single and not (has_submitted(db, id, user.id) and is_in_a_team(db, user.id))
   match progress {
     :to_rank | :missed => db.entries.row((id, user.id)) is none
     :observing => db.entries.row((id, user.id))?.craft == :observer
-    :suggested(count) => is_single and offers == 0 and count == suggested.size
-    :offered(count) => is_single and count == offers > 0
+    :suggested(count) => is_looking and offers == 0 and count == suggested.size
+    :offered(count) => is_looking and count == offers > 0
     :partnered(name) => any it in suggested { it.standing is :partners and it.name == name }
+    :teamed(name) => is_single
+      and access.own_team(db, user) is some((_, team))
+      and name == (db.people.row(team.teammate_id)?.name else "")
   }
 }
 
@@ -79,6 +90,10 @@ fn progress_in(db: State, user: User, id: Str, round: Round) -> Progress {
   suggested = suggestions.for_user(db, user, id)
   if suggested.first_where(it => it.standing is :partners) is some(partner) {
     return :partnered(partner.name)
+  }
+
+  if access.has_ranked(db, id, user.id) and access.own_team(db, user) is some((_, team)) {
+    return :teamed(account.name_of(db, team.teammate_id))
   }
 
   offers = suggested.count(it => it.standing is :they_offered)

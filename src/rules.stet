@@ -111,6 +111,12 @@ pub State is saved_state.Stored {
 
     kept_one_team = tx.keeps_rule("nobody is in two teams", teams_are_single(before, after))
     proved require kept_one_team
+
+    kept_out = tx.keeps_rule(
+      "no offer is made or accepted by or to someone in a team",
+      teammates_start_no_trial(before, after),
+    )
+    proved require kept_out
   }
 }
 
@@ -294,5 +300,13 @@ fn teams_have_consent(before: State, after: State, user_id: Str, now: Moment) ->
 fn teams_are_single(before: State, after: State) -> Bool {
   after.teams.all_changes(before.teams, (key, _, since) => {
     since is none or (after.team_count(key.1) <= 1 and after.team_count(key.2) <= 1)
+  })
+}
+
+fn teammates_start_no_trial(before: State, after: State) -> Bool {
+  after.trials.all_changes(before.trials, (key, old_trial, new_trial) => {
+    is_start =
+      new_trial?.stage == :offered or (new_trial?.stage == :agreed and old_trial?.stage != :agreed)
+    not is_start or (after.team_count(key.1) == 0 and after.team_count(key.2) == 0)
   })
 }

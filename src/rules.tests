@@ -337,3 +337,14 @@ test "nobody joins two teams in one change" {
     db.teams.put(tea_trial, Moment.epoch())
   }).contains("two teams")
 }
+
+test "no offer is made or accepted by or to someone in a team" {
+  rule = "someone in a team"
+  var before = sample_state()
+  before.teams.put(each(("tea", "wes", "aya"), ("tea", "win", "ada")), Moment.epoch())
+  expect rule_broken_from(before, "ada", db => set_trial(edit db, "wes", "ada", :agreed))
+    .contains(rule)
+  before.trials.remove(("oats", "wes", "ada"))
+  expect rule_broken_from(before, "wes", db => set_trial(edit db, "wes", "ada", :offered))
+    .contains(rule)
+}

@@ -58,7 +58,7 @@ export query list(user: User, round_id: Text) -> List<ListedSuggestion> {
 }
 
 // How many people the user's suggestions are chosen from. Unlike a round's turnout, it leaves out
-// those who have left, whom no range would bring back.
+// those who have left or are in a team, whom no range would bring back.
 export query candidate_count(user: User, db: State, round_id: Text) -> Int {
   claim succeeds and result == access.candidates(db, user, round_id).size
 
@@ -115,8 +115,11 @@ fn suggest(db: State, user: User, round_id: Str, found: Match) -> Suggestion? {
     Standing.untried
   }
 
-  // A partner who has left stays on the list, or there would be no way to end the trial.
-  if person.has_left and standing is not :partners { return none }
+  // A partner always stays on the list, or there would be no way to end the trial.
+  if standing is not :partners and access.pairing_refusal(db, user, found.other_id) is not none {
+    return none
+  }
+
   Suggestion {
     person_id: found.other_id,
     name: person.name,

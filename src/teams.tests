@@ -1,7 +1,8 @@
 import tasks
+import test_tabs { css }
 import server/scenarios { kill, start, wait }
 import ./agency {
-  Colleague, after_the_mail, brief_of, hire, mail_since, oat_milk, order_of, pair_up, team_up,
+  Colleague, after_the_mail, hire, mail_since, oat_milk, order_of, pair_up, post_round, team_up,
 }
 import ./entries { Submission }
 import ./main { play }
@@ -10,6 +11,7 @@ import ./rounds
 import ../share/brief { Brief }
 import ../share/crafts { Craft }
 import ../share/ranges { Range }
+import ./suggestions
 
 with scenarios
 
@@ -155,5 +157,115 @@ test "a team is saved once, even if the server crashes or its disk fails" {
     same_call = ada.client.with_header("idempotency-key", "yes")
     _ = simulate(() => same_call.post_call(second_yes))
     expect same_call.send(second_yes) and wes.teammate() == "Ada"
+  })
+}
+
+// ## Being a team
+
+// The sentence above the suggestions, any advice, and then the name on each card.
+fn suggestions_on(colleague: Colleague, round: Str) -> List<Text> {
+  read_page(colleague, "/rounds/{round}", ".two-columns hgroup p, .empty > *, .suggestion h3")
+}
+
+// The badge on each round's card, newest first.
+fn badges(colleague: Colleague) -> List<Text> { read_page(colleague, "/", ".round-card .badge") }
+
+fn read_page(colleague: Colleague, address: Str, selector: Str) -> List<Text> {
+  tab = colleague.client.open_tab(address)
+  texts = tab.texts(css(selector))
+  tab.close()
+  texts
+}
+
+test "a team is out of the suggestions, and its offers are hidden" with test_tabs {
+  play(() => {
+    Agency { oats, tea, wes, win, ada, mal, .. } = agency()
+    win.offer(tea, ada)
+    accepting = Server.trials.accept(tea, win.id, ada.sees(tea, win))
+    team_up(oats, wes, ada)
+    expect suggestions_on(win, each(oats, tea))
+      == ["1 art director has ranked. 1 fits both your range and their own.", "Mal"]
+    expect suggestions_on(ada, tea) == ["You're in a team with Wes."]
+    expect badges(ada) == ["In a team with Wes", "In a team with Wes"]
+    expect read_page(ada, "/", ".round-card .end") == ["4 ranked", "4 ranked"]
+    expect badges(win) == ["1 suggestion", "1 suggestion"]
+
+    expect ada.client.send(accepting) fails e and e.message == "You're in a team."
+    expect wes.offer(tea, mal) fails e and e.message == "You're in a team."
+    expect wes.offer(oats, ada) fails e and e.message == "You're in a team."
+    expect mal.offer(tea, wes) fails e and e.message == "Wes is in a team."
+  })
+}
+
+test "a team holds in a round that's posted later, which its two can still rank" with test_tabs {
+  play(() => {
+    Agency { oats, dee, wes, ada, mal, .. } = agency()
+    team_up(oats, wes, ada)
+    later = post_round(dee)
+    expect badges(wes)[0] == "Waiting for your ranking"
+    rank(wes, later, :writer)
+    rank(mal, later, :art_director)
+    rank(ada, later, :observer)
+    expect badges(wes)[0] == "In a team with Ada" and badges(ada)[0] == "Ranked, not looking"
+    expect suggestions_on(wes, later) == ["You're in a team with Ada."]
+    expect suggestions_on(mal, later) == [
+      "0 writers have ranked. 0 fit both your range and their own.",
+      "Nobody fits yet",
+      "More may appear as people rank.",
+    ]
+    expect suggestions_on(ada, later)[1].starts_with("1 writer and 1 art director have ranked.")
+  })
+}
+
+test "a trial in another round carries on" with test_tabs {
+  play(() => {
+    Agency { oats, tea, wes, ada, mal, .. } = agency()
+    pair_up(tea, wes, mal)
+    expect not wes.say_yes(tea, mal)
+    team_up(oats, wes, ada)
+    expect not shows_yes(wes, tea, mal) and not shows_yes(mal, tea, wes)
+    expect badges(wes) == ["In a trial with Mal", "In a team with Ada"]
+    expect suggestions_on(wes, tea) == ["You're in a team with Ada.", "Mal"]
+    expect suggestions_on(mal, tea)
+      == ["2 writers have ranked. 2 fit both your range and their own.", "Wes", "Win"]
+    expect mal.say_yes(tea, wes) fails e and e.message == "Wes is in a team."
+    expect wes.say_yes(tea, mal) fails e and e.message == "You're in a team."
+
+    mal.end_trial(tea, wes)
+    expect suggestions_on(mal, tea)
+      == ["1 writer has ranked. 1 fits both your range and their own.", "Win"]
+  })
+}
+
+test "a held mail isn't sent about an offer that a team has hidden" {
+  play(() => {
+    Agency { oats, tea, wes, win, ada, mal, .. } = agency()
+    for (from, to) in [(win, ada), (wes, mal)] {
+      from.offer(tea, to)
+      from.take_back(tea, to)
+      from.offer(tea, to)
+    }
+
+    team_up(oats, wes, ada)
+    since = after_the_mail()
+    wait(3h)
+    expect mail_since(since) == []
+  })
+}
+
+test "if an offer is accepted just as a team forms, the trial only starts if it came first" {
+  play(() => {
+    Agency { oats, tea, wes, ada, mal, .. } = agency()
+    wes.offer(tea, mal)
+    expect not wes.say_yes(oats, ada)
+    moves = [
+      ada.client.new_call(Server.teams.say_yes(oats, wes.id, ada.sees(oats, wes))),
+      mal.client.new_call(Server.trials.accept(tea, wes.id, mal.sees(tea, wes))),
+    ]
+    simulate(only: [], () => {
+      statuses = tasks.map_index(2, i => Int(moves[i].send().status()))
+      cards = wes.client.send(Server.suggestions.list(tea)).size
+      expect (statuses, cards) == ([200, 200], 1) or (statuses, cards) == ([200, 403], 0)
+    })
   })
 }

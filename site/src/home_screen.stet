@@ -63,6 +63,7 @@ fn badge(progress: Progress) -> (Text, Literal) {
     :suggested(count) => (count.with_noun("suggestion", "suggestions"), "hue-1")
     :offered(count) => ("{count.with_noun("offer", "offers")} to answer", "warning")
     :partnered(name) => ("In a trial with {name}", "success")
+    :teamed(name) => ("In a team with {name}", "success")
   }
 }
 

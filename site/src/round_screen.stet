@@ -7,6 +7,7 @@ import ../../src/account
 import ../../src/entries
 import ../../src/rounds { PostedRound }
 import ../../src/suggestions
+import ../../src/teams
 import ./ideas { IdeaList }
 import ./layout { Shell }
 import ./own_entry { OwnEntry }
@@ -18,6 +19,7 @@ view RoundScreen(id: Text) at "/rounds/{id}" in Shell {
   live mine = await Server.entries.mine(id)
   live suggested = await Server.suggestions.list(id)
   live candidates = await Server.suggestions.candidate_count(id)
+  live team = await Server.teams.mine()
   live usual_craft = await Server.entries.usual_craft()
   live is_director = await Server.account.is_director()
 
@@ -32,7 +34,7 @@ view RoundScreen(id: Text) at "/rounds/{id}" in Shell {
   if not @round.brief.background.is_blank() { <p class="lede">{@round.brief.background}</p> }
   if @mine is some(mine) {
     <div class="two-columns">
-      <SuggestionList round={@round} mine={mine} suggested={@suggested} candidates={@candidates}/>
+      <SuggestionList round={@round} mine={mine} suggested={@suggested} candidates={@candidates} teammate={@team?.name}/>
       <OwnEntry round_id={id} brief={@round.brief} mine={mine}/>
     </div>
   } else if @round.is_open {

@@ -11,6 +11,7 @@ pub view SuggestionList(
   mine: Submission,
   suggested: List<ListedSuggestion>,
   candidates: Int,
+  teammate: Text?,
 ) {
   if mine.craft is :observer {
     <div class="empty">
@@ -26,9 +27,13 @@ pub view SuggestionList(
   <div class="stack">
     <hgroup>
       <h2>"Worth an argument"</h2>
-      <p>{summary(mine.craft, candidates, suggested.size)}</p>
+      if teammate is some(name) {
+        <p>"You're in a team with {name}."</p>
+      } else {
+        <p>{summary(mine.craft, candidates, suggested.size)}</p>
+      }
     </hgroup>
-    if suggested.is_empty() {
+    if suggested.is_empty() and teammate is none {
       <div class="empty">
         <h3>"Nobody fits yet"</h3>
         <p>{advice(round, mine.range, candidates)}</p>
