@@ -138,6 +138,14 @@ pub fn team_up(round: Str, one: Colleague, other: Colleague) {
 
 pub fn Colleague.teammate(self) -> Text? { @client.send(Server.teams.mine())?.name }
 
+// The call that this colleague's page would make now, to part.
+pub fn Colleague.parting(self) -> ExportCall<()> {
+  team = @client.send(Server.teams.mine()) else panic("they aren't in a team")
+  Server.teams.part(Seen.of(team.membership))
+}
+
+pub fn Colleague.part(self) { @client.send(@parting()) }
+
 pub fn Colleague.set_left(self, has_left: Bool) {
   signed_in("admin").send(Server.people.set_disabled(@id, has_left))
 }

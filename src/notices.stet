@@ -11,7 +11,7 @@ import ./account
 import ./mail_settings { Mailer }
 import ./state { database, OfferKey, QuietHour, State, TeamKey, Trial }
 
-pub type News = offered | accepted | due | ended | teamed
+pub type News = offered | accepted | due | ended | teamed | parted
 
 pub News is Json { is_saved = true }
 
@@ -102,6 +102,7 @@ fn send(mailer: Mailer, site_url: Href, notice: Notice) {
     :due => "Your trial with {name} is due"
     :ended => "Your trial with {name} has ended"
     :teamed => "You and {name} are a team"
+    :parted => "You and {name} are no longer a team"
   }
 
   // Unicode has more line breaks, and one in a name could give a false address a line of its own.
@@ -109,7 +110,7 @@ fn send(mailer: Mailer, site_url: Href, notice: Notice) {
   link: Href = match notice.news {
     :offered | :accepted | :ended => "{site_url}/rounds/{notice.round_id}"
     :due => "{site_url}/rounds/{notice.round_id}/with/{notice.from_id}"
-    :teamed => "{site_url}/"
+    :teamed | :parted => "{site_url}/"
   }
 
   message = smtp.Mail {

@@ -13,6 +13,7 @@ import ./account_mail
 import ./roles
 import ./roles { Role }
 import ./state { database, State }
+import ./teams
 
 // If the role went to whoever joined first, a stranger could take over a new server. If no admin
 // can sign in, a new ADMIN_EMAIL adds another, who can then disable the old ones.
@@ -81,7 +82,8 @@ export mutation set_role(staff: Staff, edit _db: State, edit tx: Tx, id: Text, r
   members.set_role(edit tx, id, role.rank(), members.as_staff(staff), database)
 }
 
-// For someone who has left. They can't sign in and are no longer suggested, and their rows stay.
+// For someone who has left. They can't sign in and are no longer suggested. Their rows stay,
+// apart from their team and any yes by or to them.
 export mutation set_disabled(
   staff: Staff,
   edit db: State,
@@ -91,6 +93,8 @@ export mutation set_disabled(
 ) {
   if is_disabled {
     members.disable(edit tx, id, members.as_staff(staff), database)
+    teams.break_up(edit db, edit tx, id)
+    db.yeses.wipe_person(id)
   } else {
     members.enable(edit tx, id, members.as_staff(staff), database)
   }

@@ -117,6 +117,12 @@ pub State is saved_state.Stored {
       teammates_start_no_trial(before, after),
     )
     proved require kept_out
+
+    kept_parting = tx.keeps_rule(
+      "a team ends only if a teammate parts or leaves, and never outlasts their leaving",
+      teams_part_properly(before, after, tx.user_id),
+    )
+    proved require kept_parting
   }
 }
 
@@ -279,6 +285,13 @@ fn yeses_are_wiped(before: State, after: State) -> Bool {
     and after.teams.all_changes(before.teams, (key, _, since) => {
       since is none or (yes_count(after, key.1) == 0 and yes_count(after, key.2) == 0)
     })
+    and after.people.all_changes(before.people, (id, old_person, person) => {
+      not is_leaving(old_person, person) or yes_count(after, id) == 0
+    })
+}
+
+fn is_leaving(old_person: Person?, new_person: Person?) -> Bool {
+  new_person?.has_left == true and old_person?.has_left != true
 }
 
 fn yes_count(db: State, person_id: Str) -> Int {
@@ -309,4 +322,17 @@ fn teammates_start_no_trial(before: State, after: State) -> Bool {
       new_trial?.stage == :offered or (new_trial?.stage == :agreed and old_trial?.stage != :agreed)
     not is_start or (after.team_count(key.1) == 0 and after.team_count(key.2) == 0)
   })
+}
+
+fn teams_part_properly(before: State, after: State, user_id: Str) -> Bool {
+  after.teams.all_changes(before.teams, (key, _, since) => {
+    since is not none
+      or user_id == key.1
+      or user_id == key.2
+      or after.people.get(key.1)?.has_left != false
+      or after.people.get(key.2)?.has_left != false
+  })
+    and after.people.all_changes(before.people, (id, old_person, person) => {
+      not is_leaving(old_person, person) or after.team_count(id) == 0
+    })
 }

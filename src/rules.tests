@@ -296,7 +296,7 @@ test "partners say yes only for themselves, in a trial that's under way" {
 
 test "nobody says yes while either partner is in a team or has left" {
   var left = sample_state()
-  left.people.put(each("win", "abe"), Person { name: "Gone", has_left: true })
+  disable(edit left, each("win", "abe"))
   for before in [left, with_a_team(sample_state())] {
     expect rule_broken_from(before, "win", db => db.yeses.add(their_trial, "win"))
       .contains("while both are free")
@@ -347,4 +347,29 @@ test "no offer is made or accepted by or to someone in a team" {
   before.trials.remove(("oats", "wes", "ada"))
   expect rule_broken_from(before, "wes", db => set_trial(edit db, "wes", "ada", :offered))
     .contains(rule)
+}
+
+fn disable(edit db: State, id: Str) { db.people.put(id, Person { name: "Gone", has_left: true }) }
+
+test "a yes is wiped when either partner leaves" {
+  leaver = each("win", "abe")
+  expect rule_broken_from(after_a_yes(), "dee", db => disable(edit db, leaver)).contains("is wiped")
+  expect rule_broken_from(after_a_yes(), "dee", db => {
+    disable(edit db, leaver)
+    db.yeses.wipe_person(leaver)
+  }) == ""
+}
+
+test "a team ends only if a teammate parts or leaves, and never outlasts their leaving" {
+  (rule, teammate) = ("parts or leaves", each("wes", "abe"))
+  var before = sample_state()
+  before.teams.put(tea_trial, Moment.epoch())
+  expect rule_broken_from(before, teammate, db => db.teams.remove(tea_trial)) == ""
+  expect rule_broken_from(before, each("dee", "win"), db => db.teams.remove(tea_trial))
+    .contains(rule)
+  expect rule_broken_from(before, "dee", db => disable(edit db, teammate)).contains(rule)
+  expect rule_broken_from(before, "dee", db => {
+    disable(edit db, teammate)
+    db.teams.remove(tea_trial)
+  }) == ""
 }

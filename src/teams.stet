@@ -1,11 +1,11 @@
-// Saying yes to a partner, and the team that comes of it if both do.
+// Saying yes to a partner, the team that comes of it if both do, and parting.
 import calls { Seen }
 import server/backend { Tx, User }
 import server/saved_state { Database }
 import ./access { Membership }
 import ./account
 import ./notices
-import ./promises { is_free, is_in_a_team, teamed_at, trial_key }
+import ./promises { is_free, is_in_a_team, trial_key }
 import ./state { database, State }
 import ./trials { Terms, stands_at, terms_of }
 
@@ -103,4 +103,25 @@ export mutation take_back_yes(
   (key, trial) = access.agreed_trial(db, user, round_id, other_id)
   seen.check_unchanged(terms_of(trial))
   db.yeses.take_back(key, user.id)
+}
+
+// Either teammate can do this alone.
+export mutation part(user: User, edit db: State, edit tx: Tx, seen: Seen<Membership>) {
+  spec team = access.own_team(old db, user)
+  claim succeeds == (team?.1 == seen.value)
+  claim if succeeds and team is some((key, _)) {
+    db.teams.row(key) is none and db.teams.differs_only_at((old db).teams, key)
+  }
+
+  (_, membership) = access.own_team(db, user) else fail calls.not_found("You aren't in a team.")
+  seen.check_unchanged(membership)
+  break_up(edit db, edit tx, user.id)
+}
+
+// Parts any team that someone is in, and tells their teammate.
+pub fn break_up(edit db: State, edit tx: Tx, person_id: Str) {
+  for key in db.teams.all_with_key(it => it.person, person_id).keys() {
+    db.teams.remove(key)
+    notices.tell(edit tx, :parted, key.0, person_id, if key.1 == person_id { key.2 } else { key.1 })
+  }
 }

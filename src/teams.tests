@@ -1,6 +1,7 @@
 import tasks
 import test_tabs { css }
 import server/scenarios { kill, start, wait }
+import ./account { signed_in }
 import ./agency {
   Colleague, after_the_mail, hire, mail_since, oat_milk, order_of, pair_up, post_round, team_up,
 }
@@ -12,6 +13,7 @@ import ../share/brief { Brief }
 import ../share/crafts { Craft }
 import ../share/ranges { Range }
 import ./suggestions
+import ./people
 
 with scenarios
 
@@ -177,7 +179,7 @@ fn read_page(colleague: Colleague, address: Str, selector: Str) -> List<Text> {
   texts
 }
 
-test "a team is out of the suggestions, and its offers are hidden" with test_tabs {
+test "a team is out of the suggestions, and its offers are hidden, until it parts" with test_tabs {
   play(() => {
     Agency { oats, tea, wes, win, ada, mal, .. } = agency()
     win.offer(tea, ada)
@@ -194,6 +196,14 @@ test "a team is out of the suggestions, and its offers are hidden" with test_tab
     expect wes.offer(tea, mal) fails e and e.message == "You're in a team."
     expect wes.offer(oats, ada) fails e and e.message == "You're in a team."
     expect mal.offer(tea, wes) fails e and e.message == "Wes is in a team."
+
+    since = after_the_mail()
+    wes.part()
+    expect mail_since(since) == ["ada: You and Wes are no longer a team"]
+    expect suggestions_on(win, tea)
+      == ["2 art directors have ranked. 2 fit both your range and their own.", "Ada", "Mal"]
+    expect badges(ada) == ["1 offer to answer", "2 suggestions"]
+    ada.client.send(accepting)
   })
 }
 
@@ -231,6 +241,18 @@ test "a trial in another round carries on" with test_tabs {
     expect mal.say_yes(tea, wes) fails e and e.message == "Wes is in a team."
     expect wes.say_yes(tea, mal) fails e and e.message == "You're in a team."
 
+    wes.part()
+    expect not mal.say_yes(tea, wes)
+    expect wes.say_yes(tea, mal)
+  })
+}
+
+test "once that other trial ends, its partner no longer has the card or counts them"
+    with test_tabs {
+  play(() => {
+    Agency { oats, tea, wes, ada, mal, .. } = agency()
+    pair_up(tea, wes, mal)
+    team_up(oats, wes, ada)
     mal.end_trial(tea, wes)
     expect suggestions_on(mal, tea)
       == ["1 writer has ranked. 1 fits both your range and their own.", "Win"]
@@ -266,6 +288,104 @@ test "if an offer is accepted just as a team forms, the trial only starts if it 
       statuses = tasks.map_index(2, i => Int(moves[i].send().status()))
       cards = wes.client.send(Server.suggestions.list(tea)).size
       expect (statuses, cards) == ([200, 200], 1) or (statuses, cards) == ([200, 403], 0)
+    })
+  })
+}
+
+// ## Parting and leaving
+
+test "teaming up again takes a new trial, and a late call to part doesn't undo it" {
+  play(() => {
+    Agency { oats, wes, ada, .. } = agency()
+    team_up(oats, wes, ada)
+    late_parting = wes.parting()
+    ada.part()
+    expect wes.teammate() is none and ada.teammate() is none
+    expect wes.client.send(late_parting) fails e and e.kind is :not_found
+    expect wes.say_yes(oats, ada) fails e and e.kind is :not_found
+
+    pair_up(oats, wes, ada)
+    team_up(oats, ada, wes)
+    expect wes.client.send(late_parting) fails e and e.code == "changed_elsewhere"
+  })
+}
+
+test "a team wipes the yeses that were said to either of them" {
+  play(() => {
+    Agency { oats, tea, wes, win, ada, mal, .. } = agency()
+    others = [(mal, wes), (win, ada)]
+    for (admirer, admired) in others {
+      pair_up(tea, admirer, admired)
+      expect not admirer.say_yes(tea, admired)
+    }
+
+    team_up(oats, wes, ada)
+    wes.part()
+    for (admirer, admired) in others {
+      expect not shows_yes(admirer, tea, admired) and not admired.say_yes(tea, admirer)
+    }
+  })
+}
+
+test "if both teammates part at once, just the slower is mailed" {
+  play(() => {
+    Agency { oats, wes, ada, .. } = agency()
+    team_up(oats, wes, ada)
+    moves = [wes, ada].map(it => it.client.new_call(it.parting()))
+    since = after_the_mail()
+    simulate(only: [], () => {
+      statuses = tasks.map_index(2, i => Int(moves[i].send().status()))
+      outcome = (statuses, mail_since(since))
+      expect outcome == ([200, 404], ["ada: You and Wes are no longer a team"])
+        or outcome == ([404, 200], ["wes: You and Ada are no longer a team"])
+    })
+  })
+}
+
+test "disabling someone parts their team, and enabling them doesn't restore it" {
+  play(() => {
+    Agency { oats, dee, wes, ada, mal, .. } = agency()
+    team_up(oats, wes, ada)
+    ada.set_left(false)
+    expect wes.teammate() == "Ada"
+
+    since = after_the_mail()
+    dee.client.send(Server.people.set_disabled(ada.id, true))
+    expect mail_since(since) == ["wes: You and Ada are no longer a team"]
+    expect since.outgoing_calls("MAIL")[0].body.contains("\nada@example.com\n")
+    expect wes.view_of(oats, mal).may_offer
+    ada.set_left(false)
+    expect wes.teammate() is none and signed_in("ada").send(Server.teams.mine()) is none
+  })
+}
+
+test "disabling someone wipes every yes by or to them" {
+  play(() => {
+    Agency { oats, tea, wes, win, ada, .. } = agency()
+    pair_up(tea, win, ada)
+    expect not ada.say_yes(oats, wes) and not win.say_yes(tea, ada)
+    ada.set_left(true)
+    expect wes.say_yes(oats, ada) fails e and e.message == "Ada has left the agency."
+
+    ada.set_left(false)
+    back = Colleague { client: signed_in("ada"), id: ada.id }
+    expect not wes.say_yes(oats, back) and not back.say_yes(tea, win)
+    expect back.say_yes(oats, wes)
+  })
+}
+
+test "someone who is disabled just as they say the second yes is left in no team" {
+  play(() => {
+    Agency { oats, dee, wes, ada, .. } = agency()
+    expect not wes.say_yes(oats, ada)
+    moves = [
+      ada.client.new_call(Server.teams.say_yes(oats, wes.id, ada.sees(oats, wes))),
+      dee.client.new_call(Server.people.set_disabled(ada.id, true)),
+    ]
+    simulate(only: [], () => {
+      statuses = tasks.map_index(2, i => Int(moves[i].send().status()))
+      expect statuses[0] is 200 | 401 | 403 and statuses[1] == 200
+      expect wes.teammate() is none
     })
   })
 }
