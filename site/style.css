@@ -39,7 +39,7 @@ main.flow > :is(.two-columns, .stats, .comparison) { margin-top: 2rem }
 .round-card h2 a::after { content: ""; position: absolute; inset: 0 }
 
 .round-card > .row { margin-top: auto }
-.round-card .badge { max-width: 100%; white-space: normal }
+.round-card .badge { max-width: 100%; white-space: normal; overflow-wrap: anywhere }
 .headlines { display: grid; gap: 0.4rem; padding: 0; list-style: none }
 .headlines > li { display: flex; align-items: center; gap: 0.6rem; margin: 0; overflow-wrap: anywhere }
 .headlines .letter { width: 1.3rem; height: 1.3rem; font-size: 0.7rem }
@@ -197,6 +197,11 @@ hgroup > .address { margin-block: 0.5rem }
   .comparison .idea, .contender, .arguments > li { gap: 0.4rem }
   .comparison .idea strong, .contender strong { font-size: 0.95rem }
 }
+
+/* Teams */
+main.flow > .own-team { margin-bottom: 2rem }
+.own-team { max-width: none; border-color: var(--foreground) }
+.own-team dd { overflow-wrap: anywhere }
 
 .email { display: block; color: var(--muted-foreground) }
 

@@ -284,6 +284,11 @@ pub fn agreed_trial(db: State, user: User, round_id: Str, other_id: Str) -> (Tea
     return (key, trial)
   }
 
+  // Whoever said yes first may still have the partners' screen open.
+  if own_team(db, user) is some((_, team)) and (team.round_id, team.teammate_id) == (round_id, other_id) {
+    fail calls.not_found("You and {name_of(db, other_id)} are a team, so your trial has ended.")
+  }
+
   fail calls.not_found("You aren't in a trial together. If you were, it has ended.")
 }
 

@@ -3,7 +3,7 @@ import test_tabs { BrowserTab, css, in_row }
 import unicode
 import server/scenarios { Checkpoint, becomes_true, checkpoint, wait }
 import ../share/ranges { Range }
-import ./agency { Colleague, entrant, hire, matched_pair, post_round }
+import ./agency { Colleague, entrant, hire, matched_pair, post_round, team_up }
 import ./entries
 import ./main { play }
 import ./partners
@@ -113,6 +113,10 @@ test "a long address under a long name can be read whole on a phone" with test_t
     expect_whole_on_a_phone(tab, css(".address"), email)
     tab.click(css(".suggestion .primary"))
     expect_whole_on_a_phone(tab, css(".statement .address"), email)
+
+    team_up(round, wes, long)
+    tab.visit("/")
+    expect_whole_on_a_phone(tab, css(".own-team .address"), email)
 
     theirs = long.client.open_tab("/account")
     theirs.resize(390, 800)

@@ -6,7 +6,9 @@ import ../share/disagreement { Pair, opposite_pairs }
 import ../share/promised_count { opposite_count }
 import ./access
 import ./account
-import ./promises { are_matched, are_partners, as_team, is_free, ranking_of, trial_between, trial_key }
+import ./promises {
+  are_matched, are_partners, as_team, is_free, ranking_of, trial_between, trial_key,
+}
 import ./state { database, Ranking, State }
 import ./trials { Terms, terms_of }
 
@@ -18,7 +20,8 @@ pub type Outcome = open | won | conceded
 // A pair of ideas that the partners put in opposite order. It has the same number for both of them.
 pub data Argument { key number: Int, pair: Pair, outcome: Outcome }
 
-// `has_said_yes` is about the user's own yes, and `yes_refusal` is why they couldn't say it just now.
+// `has_said_yes` is about the user's own yes, and `yes_refusal` is why they couldn't say it just
+// now.
 pub data Partnership {
   me: Side,
   partner: Side,

@@ -1,6 +1,6 @@
 import tasks
 import test_tabs { css }
-import server/scenarios { kill, start, wait }
+import server/scenarios { becomes_true, kill, start, wait }
 import ./account { signed_in }
 import ./agency {
   Colleague, after_the_mail, hire, mail_since, oat_milk, order_of, pair_up, post_round, team_up,
@@ -387,5 +387,71 @@ test "someone who is disabled just as they say the second yes is left in no team
       expect statuses[0] is 200 | 401 | 403 and statuses[1] == 200
       expect wes.teammate() is none
     })
+  })
+}
+
+// ## Through the page
+
+test "partners say yes on their screen, and the team is at the top of their first" with test_tabs {
+  play(() => {
+    Agency { oats, wes, ada, .. } = agency()
+    wait(48h)
+    his = wes.client.open_tab("/rounds/{oats}/with/{ada.id}")
+    hers = ada.client.open_tab("/rounds/{oats}/with/{wes.id}")
+    expect his.has_text(css(".yes"), "unless Ada says it too. Then you're a team at once")
+    his.click("I'd like to team up")
+    kill()
+    start([])
+    his.reload()
+    expect his.is_visible("You've said yes") and not his.is_visible("I'd like to team up")
+    his.click("Take it back")
+    hers.click("I'd like to team up")
+    wait(15s)
+    expect hers.is_visible("You've said yes") and not his.is_visible("You've said yes")
+
+    his.set_network(each(:ok, :lost_reply(1)))
+    his.click("I'd like to team up")
+    wait(45s)
+    expect his.address() == "/"
+    expect his.texts(css("main > :first-child :is(h2, .address, dd)"))
+      == ["You're in a team with Ada", "ada@example.com", "Oat milk", "Mar 3, 2027"]
+    expect hers.is_visible("You and Wes are a team, so your trial has ended.")
+    expect hers.count(css(".letter")) == 0
+  })
+}
+
+test "a teammate parts after confirming" with test_tabs {
+  play(() => {
+    Agency { oats, wes, ada, .. } = agency()
+    team_up(oats, wes, ada)
+    (his, hers) = (wes.client.open_tab("/"), ada.client.open_tab("/"))
+    expect hers.texts(css(".own-team .address")) == ["wes@example.com"]
+    his.click("Part ways")
+    his.click("Cancel")
+    expect wes.teammate() == "Ada"
+    his.click("Part ways")
+    his.click("Part")
+    expect his.count(css(".own-team")) == 0
+    expect becomes_true(15s, () => hers.count(css(".own-team")) == 0)
+  })
+}
+
+test "the reason takes the button's place, and doesn't name a teammate" with test_tabs {
+  play(() => {
+    Agency { oats, tea, wes, ada, mal, .. } = agency()
+    pair_up(tea, wes, mal)
+    team_up(oats, wes, ada)
+    hers = mal.client.open_tab("/")
+    for path in ["/rounds/{oats}", "/rounds/{tea}", "/rounds/{tea}/with/{wes.id}"] {
+      hers.visit(path)
+    }
+
+    expect hers.texts(css(".yes .row p")) == ["Wes is in a team."]
+      and hers.count(css(".yes button")) == 0
+    sent = hers.received_text()
+    expect not (sent.contains("Ada") or sent.contains("ada@") or sent.contains(ada.id))
+
+    wes.set_left(true)
+    expect becomes_true(15s, () => hers.texts(css(".yes .row p")) == ["Wes has left the agency."])
   })
 }

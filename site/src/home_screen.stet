@@ -1,14 +1,18 @@
-// The first screen, which lists the rounds.
+// The first screen, which has the user's team and lists the rounds.
 import widgets/relative_time { RelativeTime }
 import ../../src/account
 import ../../src/rounds { PostedRound, Progress }
+import ../../src/teams
 import ./ideas { Letter }
 import ./layout { Shell }
+import ./teaming { TeamCard }
 
 view Home() at "/" in Shell {
   live posted = await Server.rounds.list()
   live is_director = await Server.account.is_director()
+  live team = await Server.teams.mine()
 
+  if @team is some(team) { <TeamCard team={team}/> }
   <header>
     <hgroup>
       <h1>"Rounds"</h1>

@@ -15,6 +15,7 @@ import ./braid { Strands }
 import ./ideas { IdeaText }
 import ./layout { Shell }
 import ./offers { ProjectSummary }
+import ./teaming { YesCard }
 import ../../src/trials
 
 view PartnerScreen(id: Text, other_id: Text) at "/rounds/{id}/with/{other_id}" in Shell {
@@ -40,7 +41,10 @@ view PartnerScreen(id: Text, other_id: Text) at "/rounds/{id}/with/{other_id}" i
       both={@both}
       on.mark={@marked = value}
     />
-    <TrialCard round_id={id} other_id={other_id} both={@both}/>
+    <div class="stack">
+      <TrialCard round_id={id} other_id={other_id} both={@both}/>
+      <YesCard round_id={id} other_id={other_id} both={@both}/>
+    </div>
   </div>
 }
 
