@@ -338,6 +338,21 @@ pub fn own_team(db: State, user: User) -> (TeamKey, Membership)? {
   (key, Membership { teammate_id, round_id: key.0, since })
 }
 
+// This is the only way to learn who is in someone else's team. As with trials, even a director has
+// to submit a ranking first.
+pub fn standing_teams(db: State, director: Staff, round_id: Str) -> List<(TeamKey, Moment)>? {
+  claim (result is not none) == has_submitted(db, round_id, director.id)
+  claim every row in result else [] { row.0.0 == round_id and db.teams.row(row.0) == row.1 }
+  claim if result is some(rows) {
+    every key: TeamKey {
+      if key.0 == round_id and db.teams.row(key) is not none { any row in rows { row.0 == key } }
+    }
+  }
+
+  if not has_ranked(db, round_id, director.id) { return none }
+  db.teams.all().under(round_id).to_list()
+}
+
 // Returns why the user can't say yes to this partner, or none if they can.
 pub fn yes_refusal(db: State, user: User, other_id: Str) -> Text? {
   claim (result is none) == (is_free(db, user.id) and is_free(db, other_id))

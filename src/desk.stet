@@ -12,8 +12,15 @@ pub data Attendee { name: Text, craft: Craft? }
 
 pub data RunningTrial { writer: Text, art_director: Text, project: Project, since: Moment }
 
-// `trials` is none until the director has ranked the round too.
-pub data Overview { title: Text, people: List<Attendee>, trials: List<RunningTrial>? }
+pub data StandingTeam { writer: Text, art_director: Text, since: Moment }
+
+// `trials` and `teams` are none until the director has ranked the round too.
+pub data Overview {
+  title: Text,
+  people: List<Attendee>,
+  trials: List<RunningTrial>?,
+  teams: List<StandingTeam>?,
+}
 
 export query overview(director: Staff, db: State, round_id: Text) -> Overview {
   claim succeeds == (db.rounds.row(round_id) is not none)
@@ -22,6 +29,11 @@ export query overview(director: Staff, db: State, round_id: Text) -> Overview {
   }
 
   claim if succeeds and result.trials is some(shown) { are_the_running_trials(db, round_id, shown) }
+  claim if succeeds {
+    (result.teams is not none) == has_submitted(db, round_id, director.id)
+  }
+
+  claim if succeeds and result.teams is some(shown) { are_the_standing_teams(db, round_id, shown) }
 
   title = access.round_to_manage(db, director, round_id).brief.title
   var people = List<Attendee>()
@@ -31,7 +43,12 @@ export query overview(director: Staff, db: State, round_id: Text) -> Overview {
     }
   }
 
-  Overview { title, people, trials: running_trials(db, director, round_id) }
+  Overview {
+    title,
+    people,
+    trials: running_trials(db, director, round_id),
+    teams: standing_teams(db, director, round_id),
+  }
 }
 
 // Each of the round's agreed trials is shown, and no offer, refusal or ended trial is.
@@ -63,5 +80,35 @@ fn running_trials(db: State, director: Staff, round_id: Str) -> List<RunningTria
     art_director: name_of(db, key.2),
     project: trial.project,
     since: trial.since,
+  })
+}
+
+// Each standing team that came from the round is shown, and no other is.
+spec fn are_the_standing_teams(db: State, round_id: Str, shown: [StandingTeam]) -> Bool {
+  (every it in shown {
+    any key: TeamKey { key.0 == round_id and describes_team(db, key, it) }
+  })
+    and every key: TeamKey {
+      if key.0 == round_id and db.teams.row(key) is not none {
+        any it in shown { describes_team(db, key, it) }
+      }
+    }
+}
+
+spec fn describes_team(db: State, key: TeamKey, shown: StandingTeam) -> Bool {
+  shown.writer == (db.people.row(key.1)?.name else "")
+    and shown.art_director == (db.people.row(key.2)?.name else "")
+    and db.teams.row(key) == shown.since
+}
+
+fn standing_teams(db: State, director: Staff, round_id: Str) -> List<StandingTeam>? {
+  claim (result is not none) == has_submitted(db, round_id, director.id)
+  claim if result is some(shown) { are_the_standing_teams(db, round_id, shown) }
+
+  standing = try access.standing_teams(db, director, round_id)
+  standing.map(((key, since)) => StandingTeam {
+    writer: name_of(db, key.1),
+    art_director: name_of(db, key.2),
+    since,
   })
 }

@@ -14,6 +14,7 @@ import ../share/crafts { Craft }
 import ../share/ranges { Range }
 import ./suggestions
 import ./people
+import ./desk
 
 with scenarios
 
@@ -433,6 +434,27 @@ test "a teammate parts after confirming" with test_tabs {
     his.click("Part")
     expect his.count(css(".own-team")) == 0
     expect becomes_true(15s, () => hers.count(css(".own-team")) == 0)
+  })
+}
+
+test "a round's desk lists its standing teams, once the director has ranked it" with test_tabs {
+  play(() => {
+    Agency { oats, tea, dee, wes, ada, .. } = agency()
+    wait(48h)
+    team_up(oats, wes, ada)
+    listed = ".team h3, .standing-team :is(h3, p), p.empty"
+    (no_trial, no_team) =
+      ("Nobody has agreed to a trial yet.", "No standing team came from this round.")
+    rank(dee, tea, :observer)
+    expect dee.client.send(Server.desk.overview(oats)).teams is none
+    expect read_page(dee, "/rounds/{oats}/desk", listed) == []
+    expect read_page(dee, "/rounds/{tea}/desk", listed) == [no_trial, no_team]
+
+    rank(dee, oats, :observer)
+    expect read_page(dee, "/rounds/{oats}/desk", listed)
+      == [no_trial, "Wes & Ada", "Since Mar 3, 2027"]
+    dee.client.send(Server.people.set_disabled(ada.id, true))
+    expect read_page(dee, "/rounds/{oats}/desk", listed) == [no_trial, no_team]
   })
 }
 

@@ -3,7 +3,7 @@ import fields
 import icons { Icon }
 import locale
 import extra/data_table
-import ../../src/desk { Attendee, RunningTrial }
+import ../../src/desk { Attendee, RunningTrial, StandingTeam }
 import ./layout { Shell }
 import ./offers { ProjectSummary }
 
@@ -35,6 +35,7 @@ view DeskScreen(id: Text) at "/rounds/{id}/desk" in Shell {
           <a class="button" href="/rounds/{id}">"Go to the ideas"</a>
         </div>
       }
+      if @overview.teams is some(teams) { <h2>"Teams"</h2><Teams teams={teams}/> }
     </div>
     <div class="stack">
       <h2>"Who has ranked"</h2><RollCall people={@people.sorted_by(it => it.name)}/>
@@ -52,6 +53,20 @@ view Trials(trials: List<RunningTrial>) {
           <p>"Due {locale.moment_date(trial.project.due(trial.since))}"</p>
         </hgroup>
         <ProjectSummary project={trial.project}/>
+      </li>
+    }
+  </ul>
+}
+
+view Teams(teams: List<StandingTeam>) {
+  if teams.is_empty() { <p class="empty">"No standing team came from this round."</p> }
+  <ul class="suggestions">
+    for i, team in teams.sorted_by(it => it.since) key i {
+      <li class="card standing-team">
+        <hgroup>
+          <h3>"{team.writer} & {team.art_director}"</h3>
+          <p>"Since {locale.moment_date(team.since)}"</p>
+        </hgroup>
       </li>
     }
   </ul>
