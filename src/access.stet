@@ -9,8 +9,8 @@ import ../share/disagreement
 import ../share/ranges { Range }
 import ./account { name_of }
 import ./promises {
-  are_matched, are_partners, has_submitted, is_candidate, is_free, is_in_a_team, is_running, is_suggested, is_their_count,
-  ranking_of, teamed_at,
+  are_matched, are_partners, has_submitted, is_candidate, is_free, is_in_a_team, is_running,
+  is_suggested, is_their_count, ranking_of, teamed_at,
 }
 import ./state { Entry, Person, Ranking, Round, State, Team, TeamKey, Trial }
 
@@ -285,7 +285,8 @@ pub fn agreed_trial(db: State, user: User, round_id: Str, other_id: Str) -> (Tea
   }
 
   // Whoever said yes first may still have the partners' screen open.
-  if own_team(db, user) is some((_, team)) and (team.round_id, team.teammate_id) == (round_id, other_id) {
+  if own_team(db, user) is some((_, team))
+      and (team.round_id, team.teammate_id) == (round_id, other_id) {
     fail calls.not_found("You and {name_of(db, other_id)} are a team, so your trial has ended.")
   }
 
@@ -345,7 +346,9 @@ pub fn standing_teams(db: State, director: Staff, round_id: Str) -> List<(TeamKe
   claim every row in result else [] { row.0.0 == round_id and db.teams.row(row.0) == row.1 }
   claim if result is some(rows) {
     every key: TeamKey {
-      if key.0 == round_id and db.teams.row(key) is not none { any row in rows { row.0 == key } }
+      if key.0 == round_id and db.teams.row(key) is not none {
+        any row in rows { row.0 == key }
+      }
     }
   }
 

@@ -4,7 +4,7 @@ import server/scenarios { anonymous }
 import ../share/crafts { Craft }
 import ../share/ranges { Range }
 import ./account { joined, signed_in }
-import ./agency { Colleague, hire, oat_milk, order_of, pair_up, post_round }
+import ./agency { Colleague, hire, oat_milk, order_of, pair_up, post_round, team_up }
 import ./entries { Submission }
 import ./main { play }
 import ./people { invited }
@@ -65,7 +65,7 @@ fn submit_as(colleague: Colleague, round: Str, craft: Craft, name: Str) {
   colleague.client.send(Server.entries.submit(round, Seen.of(oat_milk()), submission))
 }
 
-// This leaves them in a trial.
+// This leaves them in a trial, in which the user has said yes.
 fn try_every_answer(round: Str, user: Colleague, partner: Colleague) {
   user.offer(round, partner)
   user.client.send(Server.trials.take_back(round, partner.id, user.sees(round, partner)))
@@ -74,4 +74,10 @@ fn try_every_answer(round: Str, user: Colleague, partner: Colleague) {
   pair_up(round, user, partner)
   user.end_trial(round, partner)
   pair_up(round, partner, user)
+  team_up(round, user, partner)
+  user.part()
+  pair_up(round, user, partner)
+  expect not user.say_yes(round, partner)
+  user.take_back_yes(round, partner)
+  expect not user.say_yes(round, partner)
 }

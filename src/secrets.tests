@@ -7,7 +7,7 @@ import ../share/ranges { Range }
 import ./account { signed_in }
 import ./agency {
   Colleague, entrant, hire, matched_pair, oat_milk, order_of, pair_up, post_round, posters,
-  submitting,
+  submitting, team_up,
 }
 import ./entries { Submission }
 import ./main { play }
@@ -15,6 +15,7 @@ import ./partners
 import ./rounds
 import ./trials
 import ./people
+import ./teams
 
 with scenarios
 
@@ -189,6 +190,106 @@ test "a concession is known only to the two partners" {
       outsiders: outsiders,
       () => ada.client.post_call(conceding),
     )
+    try_the_briefs(outsiders, round)
+  })
+}
+
+// Wes says yes in secret, and then `go_on` is played with the round, Wes and Ada, who is an
+// outsider. Her own yes may tell her, by making a team, so it's only sent where `go_on` sends it.
+fn keep_yes_from_ada(go_on: concurrent fn(Str, Colleague, Colleague)) {
+  two_worlds.run(
+    play,
+    worlds => {
+      (round, wes, ada) = matched_pair()
+      outsiders = onlookers(round) + [copy ada.client]
+
+      // They've been a team before, which gives the outsiders a call to part.
+      pair_up(round, wes, ada)
+      team_up(round, wes, ada)
+      parting = ada.parting()
+      ada.client.send(parting)
+
+      pair_up(round, wes, ada)
+      saying_yes = Server.teams.say_yes(round, ada.id, wes.sees(round, ada))
+      _ = worlds.secretly(
+        owner: wes.client,
+        outsiders: outsiders,
+        () => wes.client.post_call(saying_yes),
+      )
+      _ = wes.client.post_call(Server.partners.compare(round, ada.id))
+      ada.take_back_yes(round, wes)
+      go_on(round, wes, ada)
+      for outsider in outsiders { _ = outsider.post_call(parting) }
+      try_the_briefs(outsiders, round)
+    },
+    except: ["POST /_calls/teams/say_yes"],
+  )
+}
+
+test "nobody can tell that someone has said yes, even their partner" {
+  set_time_limit(5m)
+  keep_yes_from_ada((_, _, _) => {})
+}
+
+test "nobody can tell that there was a yes in a trial that has ended" {
+  set_time_limit(5m)
+  keep_yes_from_ada((round, wes, ada) => {
+    ada.end_trial(round, wes)
+    pair_up(round, wes, ada)
+    _ = ada.say_yes(round, wes)
+  })
+}
+
+test "an admin can't tell that there was a yes by disabling someone" {
+  set_time_limit(5m)
+  keep_yes_from_ada((round, wes, ada) => {
+    wes.set_left(true)
+    _ = ada.client.post_call(Server.teams.say_yes(round, wes.id, ada.sees(round, wes)))
+    wes.set_left(false)
+    _ = ada.say_yes(round, wes)
+  })
+}
+
+test "someone who teams up elsewhere can't tell that there was a yes" {
+  set_time_limit(5m)
+  keep_yes_from_ada((round, wes, ada) => {
+    later = signed_in("dee").send(Server.rounds.post(oat_milk()))
+    ada.client.send(submitting(later, :art_director, "BCAED"))
+    wyn = entrant(later, "Wyn", :writer, "ABCDE")
+    pair_up(later, wyn, ada)
+    team_up(later, wyn, ada)
+    _ = ada.client.post_call(Server.teams.say_yes(round, wes.id, ada.sees(round, wes)))
+  })
+}
+
+fn form_two_teams(round: Str, writers: [Colleague], art_directors: [Colleague]) -> Reply {
+  for i, writer in writers {
+    pair_up(round, writer, art_directors[i])
+    team_up(round, writer, art_directors[i])
+  }
+
+  writers[0].client.post_call(Server.teams.mine())
+}
+
+test "only the desk of a director who has ranked says who is in a team with whom" {
+  set_time_limit(5m)
+  two_worlds.run(play, worlds => {
+    (round, wes, ada) = matched_pair()
+    writers = [copy wes, entrant(round, "Win", :writer, "ABCDE")]
+    mal = entrant(round, "Mal", :art_director, "BCAED")
+    outsiders = [
+      entrant(round, "Abe", :art_director, "BCAED").client,
+      signed_in("dee"),
+      signed_in("admin"),
+    ]
+    signed_in("dee").send(Server.rounds.set_open(round, false))
+    _ = worlds.secretly_either(
+      owner: wes.client,
+      outsiders: outsiders,
+      () => form_two_teams(round, writers, [copy ada, copy mal]),
+      () => form_two_teams(round, writers, [copy mal, copy ada]),
+    )
+
     try_the_briefs(outsiders, round)
   })
 }

@@ -1,6 +1,6 @@
 import tasks
 import test_tabs { css }
-import server/scenarios { becomes_true, kill, start, wait }
+import server/scenarios { TestClient, becomes_true, kill, start, wait }
 import ./account { signed_in }
 import ./agency {
   Colleague, after_the_mail, hire, mail_since, oat_milk, order_of, pair_up, post_round, team_up,
@@ -418,6 +418,35 @@ test "partners say yes on their screen, and the team is at the top of their firs
       == ["You're in a team with Ada", "ada@example.com", "Oat milk", "Mar 3, 2027"]
     expect hers.is_visible("You and Wes are a team, so your trial has ended.")
     expect hers.count(css(".letter")) == 0
+  })
+}
+
+// How many bytes an open page is sent in the few seconds after `act`. Some come on a timer.
+fn bytes_pushed(client: TestClient, address: Str, act: fn()) -> Int {
+  tab = client.open_tab(address)
+  wait(1s)
+  before = tab.received_text().size
+  act()
+  wait(6s)
+  pushed = tab.received_text().size - before
+  tab.close()
+  pushed
+}
+
+// secrets.tests compares replies, but not what's pushed to a page that's open.
+test "a yes sends nothing to the pages that others have open" with test_tabs {
+  play(() => {
+    Agency { oats, dee, wes, ada, .. } = agency()
+    rank(dee, oats, :observer)
+    (client, address) = each(
+      (copy ada.client, "/rounds/{oats}/with/{wes.id}"),
+      (copy dee.client, "/rounds/{oats}/desk"),
+      (signed_in("admin"), "/rounds/{oats}"),
+    )
+
+    usual = bytes_pushed(client, address, () => {})
+    expect bytes_pushed(client, address, () => { _ = wes.say_yes(oats, ada) }) == usual
+    expect bytes_pushed(client, address, () => rank(hire("New"), oats, :writer)) > usual
   })
 }
 
