@@ -365,8 +365,7 @@ pub fn yes_refusal(db: State, user: User, other_id: Str) -> Text? {
   pairing_refusal(db, user, other_id)
 }
 
+// A user can only ask about their own yes, as `partners.compare` claims.
 pub fn has_said_yes(db: State, user: User, key: TeamKey) -> Bool {
-  claim result == db.yeses.has(key, user.id)
-
   db.yeses.has(key, user.id)
 }

@@ -30,8 +30,8 @@ claim never uses private_rows.read_as except [
 // This is the other way into a private row.
 claim never uses private_rows.Private.read_for_index
 
-// Only these can tell whether someone has said yes. The first only tells that person, and the second
-// only by making a team of them.
+// Only these can tell whether someone has said yes. The first only tells that person, and the
+// second only by making a team of them.
 claim never uses state.Yeses.has except [access.has_said_yes, teams.say_yes]
 
 fn main() {

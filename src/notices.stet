@@ -55,7 +55,9 @@ fn end_quiet_hour(edit db: State, edit tx: Tx, key: OfferKey) {
   hour = db.quiet_hours.get(key) else panic("a row that's due is there")
   db.quiet_hours.remove(key)
   is_hidden = db.team_count(key.1) > 0 or db.team_count(key.2) > 0
-  if hour.holds_mail and is_waiting(db, key) and not is_hidden { tell_of_offer(edit db, edit tx, key) }
+  if hour.holds_mail and is_waiting(db, key) and not is_hidden {
+    tell_of_offer(edit db, edit tx, key)
+  }
 }
 
 fn is_waiting(db: State, key: OfferKey) -> Bool {

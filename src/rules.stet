@@ -97,11 +97,17 @@ pub State is saved_state.Stored {
     )
     proved require kept_yeses
 
-    kept_wiping = tx.keeps_rule(
-      "a yes is wiped when its trial ends, or a partner is no longer free",
-      yeses_are_wiped(before, after),
-    )
-    proved require kept_wiping
+    wiped_by_ending =
+      tx.keeps_rule("a yes is wiped when its trial ends", endings_wipe(before, after))
+    proved require wiped_by_ending
+
+    wiped_by_team =
+      tx.keeps_rule("a yes is wiped when a partner joins a team", teams_wipe(before, after))
+    proved require wiped_by_team
+
+    wiped_by_leaving =
+      tx.keeps_rule("a yes is wiped when a partner leaves", leavers_wipe(before, after))
+    proved require wiped_by_leaving
 
     kept_both_yeses = tx.keeps_rule(
       "a team takes a yes from both partners in one trial, which it ends",
@@ -271,31 +277,34 @@ fn is_open_to_a_yes(db: State, key: TeamKey) -> Bool {
 fn yeses_are_own(before: State, after: State, user_id: Str) -> Bool {
   after.yeses.said_by.all_changes(before.yeses.said_by, (key, old_id, new_id) => {
     id = new_id else return old_id == user_id or not is_open_to_a_yes(after, key)
-    old_id is none
+    old_id != key.1
+      and old_id != key.2
       and id == user_id
       and (id == key.1 or id == key.2)
       and is_open_to_a_yes(after, key)
   })
 }
 
-fn yeses_are_wiped(before: State, after: State) -> Bool {
+fn endings_wipe(before: State, after: State) -> Bool {
   after.trials.all_changes(before.trials, (key, old_trial, trial) => {
     old_trial?.stage != :agreed or trial?.stage == :agreed or not after.yeses.said_by.has(key)
   })
-    and after.teams.all_changes(before.teams, (key, _, since) => {
-      since is none or (yes_count(after, key.1) == 0 and yes_count(after, key.2) == 0)
-    })
-    and after.people.all_changes(before.people, (id, old_person, person) => {
-      not is_leaving(old_person, person) or yes_count(after, id) == 0
-    })
+}
+
+fn teams_wipe(before: State, after: State) -> Bool {
+  after.teams.all_changes(before.teams, (key, _, since) => {
+    since is none or (after.yeses.count_for(key.1) == 0 and after.yeses.count_for(key.2) == 0)
+  })
+}
+
+fn leavers_wipe(before: State, after: State) -> Bool {
+  after.people.all_changes(before.people, (id, old_person, person) => {
+    not is_leaving(old_person, person) or after.yeses.count_for(id) == 0
+  })
 }
 
 fn is_leaving(old_person: Person?, new_person: Person?) -> Bool {
   new_person?.has_left == true and old_person?.has_left != true
-}
-
-fn yes_count(db: State, person_id: Str) -> Int {
-  db.yeses.said_by.count_by(it => it.person, person_id)
 }
 
 // The second yes isn't saved. It's the user's making this change.

@@ -92,6 +92,8 @@ YesIndexes is store.Indexes<TeamKey, Text> {
 
 pub fn Yeses.has(self, key: TeamKey, person_id: Str) -> Bool { @said_by.get(key) == person_id }
 
+fn Yeses.count_for(self, person_id: Str) -> Int { @said_by.count_by(it => it.person, person_id) }
+
 pub fn Yeses.add(edit self, key: TeamKey, person_id: Str) { @said_by.put(key, person_id) }
 
 pub fn Yeses.take_back(edit self, key: TeamKey, person_id: Str) {
@@ -100,8 +102,32 @@ pub fn Yeses.take_back(edit self, key: TeamKey, person_id: Str) {
 
 pub fn Yeses.wipe_trial(edit self, key: TeamKey) { @said_by.remove(key) }
 
+pub fn Yeses.wipe_both(edit self, key: TeamKey) {
+  claim @count_for(key.1) == 0 and @count_for(key.2) == 0
+
+  @wipe_person(key.1)
+  @wipe_person(key.2)
+}
+
 pub fn Yeses.wipe_person(edit self, person_id: Str) {
-  for key in @said_by.all_with_key(it => it.person, person_id).keys() { @said_by.remove(key) }
+  claim every key: TeamKey {
+    @said_by.row(key)
+      == if key.1 == person_id or key.2 == person_id { none } else { (old self).said_by.row(key) }
+  }
+
+  claim every id: Text {
+    if id == person_id or (old self).count_for(id) == 0 { @count_for(id) == 0 }
+  }
+
+  keys = @said_by.all_with_key(it => it.person, person_id).keys()
+  for done, key in keys {
+    invariant every other: TeamKey {
+      @said_by.row(other)
+        == if keys[..done].has(other) { none } else { (old self).said_by.row(other) }
+    }
+
+    @said_by.remove(key)
+  }
 }
 
 // The round, who made an offer, and who it was made to.

@@ -3,7 +3,7 @@ import server/backend { User }
 import server/saved_state { Database }
 import ../share/ranges { Range }
 import ./access { Match }
-import ./promises { are_matched, has_submitted, is_suggested, is_their_count, trial_between }
+import ./promises { are_matched, has_submitted, is_in_a_team, is_suggested, is_their_count, trial_between }
 import ./state { database, Stage, State }
 import ./trials { Terms, terms_of }
 
@@ -94,6 +94,11 @@ spec fn is_true_suggestion(db: State, round_id: Str, user_id: Str, shown: Sugges
 
 pub fn for_user(db: State, user: User, round_id: Str) -> List<Suggestion> {
   claim are_the_suggestions(db, round_id, user.id, result)
+
+  // Nobody in a team is shown as if they were free, or is shown anyone new.
+  claim every it in result {
+    it.standing is :partners or not (is_in_a_team(db, user.id) or is_in_a_team(db, it.person_id))
+  }
 
   mine = access.own_entry(db, user, round_id) else return []
   found = access.matches(db, user, round_id).filter_map(it => suggest(db, user, round_id, it))

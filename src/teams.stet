@@ -6,7 +6,7 @@ import ./access { Membership }
 import ./account
 import ./notices
 import ./promises { is_free, is_in_a_team, trial_key }
-import ./state { database, State }
+import ./state { database, State, TeamKey }
 import ./trials { Terms, stands_at, terms_of }
 
 // `name` and `email` are the teammate's.
@@ -80,8 +80,7 @@ export mutation say_yes(
 
   trials.finish(edit db, key, trial, tx.now)
   db.teams.insert(key, tx.now)
-  db.yeses.wipe_person(user.id)
-  db.yeses.wipe_person(other_id)
+  db.yeses.wipe_both(key)
   notices.tell_both(edit tx, :teamed, key)
   true
 }
@@ -107,10 +106,9 @@ export mutation take_back_yes(
 
 // Either teammate can do this alone.
 export mutation part(user: User, edit db: State, edit tx: Tx, seen: Seen<Membership>) {
-  spec team = access.own_team(old db, user)
-  claim succeeds == (team?.1 == seen.value)
-  claim if succeeds and team is some((key, _)) {
-    db.teams.row(key) is none and db.teams.differs_only_at((old db).teams, key)
+  claim succeeds == (access.own_team(old db, user)?.1 == seen.value)
+  claim if succeeds {
+    not is_in_a_team(db, user.id) and identical(db, State { ..old db, teams: db.teams })
   }
 
   (_, membership) = access.own_team(db, user) else fail calls.not_found("You aren't in a team.")
@@ -120,7 +118,19 @@ export mutation part(user: User, edit db: State, edit tx: Tx, seen: Seen<Members
 
 // Parts any team that someone is in, and tells their teammate.
 pub fn break_up(edit db: State, edit tx: Tx, person_id: Str) {
-  for key in db.teams.all_with_key(it => it.person, person_id).keys() {
+  claim every key: TeamKey {
+    db.teams.row(key)
+      == if key.1 == person_id or key.2 == person_id { none } else { (old db).teams.row(key) }
+  }
+
+  claim identical(db, State { ..old db, teams: db.teams })
+
+  keys = db.teams.all_with_key(it => it.person, person_id).keys()
+  for done, key in keys {
+    invariant every other: TeamKey {
+      db.teams.row(other) == if keys[..done].has(other) { none } else { (old db).teams.row(other) }
+    }
+
     db.teams.remove(key)
     notices.tell(edit tx, :parted, key.0, person_id, if key.1 == person_id { key.2 } else { key.1 })
   }

@@ -59,7 +59,9 @@ view Trials(trials: List<RunningTrial>) {
 }
 
 view Teams(teams: List<StandingTeam>) {
-  if teams.is_empty() { <p class="empty">"No standing team came from this round."</p> }
+  if teams.is_empty() {
+    <p class="empty">"No standing team came from this round."</p>
+  }
   <ul class="suggestions">
     for i, team in teams.sorted_by(it => it.since) key i {
       <li class="card standing-team">

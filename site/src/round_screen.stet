@@ -34,7 +34,13 @@ view RoundScreen(id: Text) at "/rounds/{id}" in Shell {
   if not @round.brief.background.is_blank() { <p class="lede">{@round.brief.background}</p> }
   if @mine is some(mine) {
     <div class="two-columns">
-      <SuggestionList round={@round} mine={mine} suggested={@suggested} candidates={@candidates} teammate={@team?.name}/>
+      <SuggestionList
+        round={@round}
+        mine={mine}
+        suggested={@suggested}
+        candidates={@candidates}
+        teammate={@team?.name}
+      />
       <OwnEntry round_id={id} brief={@round.brief} mine={mine}/>
     </div>
   } else if @round.is_open {

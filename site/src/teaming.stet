@@ -48,8 +48,14 @@ pub view TeamCard(team: OwnTeam) {
   action confirm_parting() {
     skip if running
 
-    detail = "They'll be told, and you'll both be suggested again. Teaming up again takes a new trial."
-    if await dialog.confirm("Part from {team.name}?", detail: detail, accept: "Part", is_destructive: true) {
+    detail =
+      "They'll be told, and you'll both be suggested again. Teaming up again takes a new trial."
+    if await dialog.confirm(
+      "Part from {team.name}?",
+      detail: detail,
+      accept: "Part",
+      is_destructive: true,
+    ) {
       await Server.teams.part(@decision.seen)
     }
   }
@@ -62,7 +68,10 @@ pub view TeamCard(team: OwnTeam) {
     </div>
     <div class="row">
       <dl class="facts">
-        <div><dt>"From"</dt><dd><a href="/rounds/{team.membership.round_id}">{team.round_title}</a></dd></div>
+        <div>
+          <dt>"From"</dt>
+          <dd><a href="/rounds/{team.membership.round_id}">{team.round_title}</a></dd>
+        </div>
         <div><dt>"Since"</dt><dd>{locale.moment_date(team.membership.since)}</dd></div>
       </dl>
       <button class="end" on.click={confirm_parting()}>"Part ways"</button>
