@@ -82,13 +82,15 @@ Teams:
   said no chose to make that offer.
 - While I'm in a trial, my other offers in that round wait, and my suggestions can see that I'm taken.
 - A trial doesn't end by itself when its weeks are up. Either partner can end it at any time.
-- Ending a trial hides the partners' rankings from each other again.
+- Ending a trial hides the partners' rankings from each other again. Its confirmation only says that
+  both will be free if neither is in a team or has left.
 - A partner can concede an argument, or take that back. Nobody can award one to themselves.
 - If the same two start another trial in that round, their concessions still stand.
 - The partners' screen has "I'd like to team up", what follows if both say it, and my own yes. If a
   yes would be refused, the reason takes the button's place, such as "Wes is in a team."
 - The second yes makes the team at once, and ends that trial. Trials in other rounds carry on, with
-  their cards and comparisons.
+  their cards and comparisons. If the first still has the partners' screen open, it says that
+  they're a team.
 - The top of my first screen has my teammate's name and address, the round that we came from, and
   the date. I can part there, alone, after confirming.
 - While I'm in a team I can still rank, but nobody is suggested to me except a partner in that round.

@@ -502,6 +502,10 @@ test "the reason takes the button's place, and doesn't name a teammate" with tes
     sent = hers.received_text()
     expect not (sent.contains("Ada") or sent.contains("ada@") or sent.contains(ada.id))
 
+    hers.click("End the trial")
+    expect hers.is_visible("You'll stop seeing each other's rankings.")
+    hers.click("Cancel")
+
     wes.set_left(true)
     expect becomes_true(15s, () => hers.texts(css(".yes .row p")) == ["Wes has left the agency."])
   })

@@ -84,7 +84,8 @@ view TrialCard(round_id: Str, other_id: Str, both: Partnership) {
   action end_trial() {
     skip if running
 
-    detail = "You'll stop seeing each other's rankings, and both be free to pair up again."
+    are_free = both.yes_refusal is none
+    detail = "You'll stop seeing each other's rankings" + if are_free { ", and both be free to pair up again." } else { "." }
     if await dialog.confirm(
       "End this trial?",
       detail: detail,
