@@ -1,6 +1,6 @@
 # Enough to Argue About
 
-An agency's matcher for writers and art directors. A creative director posts a handful of campaign ideas. Everyone ranks them, and says how much disagreement they'd like in a partner. The app counts the pairs of ideas that two people put in opposite order, and suggests those who fall within both ranges. Two who agree to a trial project see their rankings side by side, with each argument to be had.
+An agency's matcher for writers and art directors. A creative director posts a handful of campaign ideas. Everyone ranks them, and says how much disagreement they'd like in a partner. The app counts the pairs of ideas that two people put in opposite order, and suggests those who fall within both ranges. Two who agree to a trial project see their rankings side by side, with each argument to be had. Either can then say, under seal, that they'd like to team up. If both do, they're a team, and are suggested to nobody until they part.
 
 People may share a name, so each suggestion also shows the address that the person signs in with.
 
@@ -17,7 +17,10 @@ Open http://127.0.0.1:8081, sign in, and invite people from People. `stet run` p
 - People rank only for themselves, while the round is open, and rank each idea once. A ranking and its craft are then locked, and a range can only widen.
 - Two people's first offer joins one writer with one art director within both of their ranges. It stays a match because of the line above.
 - A trial starts only when one of the two accepts the other's offer, for the project that was offered. Nobody has two partners at once in a round, or concedes an argument for someone else.
-- A waiting offer can only be taken back by whoever made it, or answered by the other. A no stands until whoever said it makes an offer. A trial that's under way can be ended by either partner, and can't be changed or deleted.
+- A waiting offer can only be taken back by whoever made it, or answered by the other. A no stands until whoever said it makes an offer. A trial that's under way can be ended by either partner, and can't be changed or deleted, except that it's marked once, when it's due, as having been mailed about.
+- A team forms only when one partner acts on the other's yes in a trial that's under way, and that ends the trial. Nobody is in two teams, and no offer is made or accepted by or to someone who is in one.
+- People say yes only for themselves, in their own trial, while neither partner is in a team or has left. A yes is wiped when that trial ends, or when either partner joins a team or is marked as having left. Otherwise only its owner can take it back.
+- Only a teammate can end a team, unless one of them is marked as having left, which always ends it.
 
 **Of the count** (share/, against share/promised_count.stet, which calls none of the code):
 - It's the number of pairs that two rankings put in opposite order, for any number of ideas, and it's the same from either side.
@@ -25,14 +28,16 @@ Open http://127.0.0.1:8081, sign in, and invite people from People. `stet run` p
 
 **Of what the page is sent** (the claims on each query, against src/promises.stet):
 - Someone who hasn't submitted sees no match in their suggestions, on a round's card or on the director's desk.
-- The suggestions have each match once and nobody else, less those who have left the agency, unless that's the partner. Each has the right name, blurred count and project, and says truly whether it's the partner or an offer to answer. A round's card counts just those.
-- The number that the suggestions are chosen from counts each person of the other craft who has ranked, less those who have left, unless that's the partner. Everyone who is suggested is among them.
-- A director who has ranked gets all of the round's agreed trials, and no offer, refusal or ended trial.
-- Only partners in a trial get a comparison, and they always do. It has the user's own ranking on their side and the partner's on the other, one argument for each opposite pair, and who has conceded it.
-- Each suggestion and each comparison has the address of that person's own account. The function that looks up a colleague's address can only be called for someone who is suggested to the user, or is their partner. The compiler checks that no file but access.stet, notices.stet and people.stet looks an account up (package.stet).
+- The suggestions have each match once and nobody else, less those who have left the agency or are in a team, unless that's the partner. Someone in a team has nobody but a partner. Each has the right name, blurred count and project, and says truly whether it's the partner or an offer to answer. A round's card counts just those, or names the partner or the teammate.
+- The number that the suggestions are chosen from counts each person of the other craft who has ranked, with the same people left out. Everyone who is suggested is among them.
+- A director who has ranked gets all of the round's agreed trials, and no offer, refusal or ended trial. They get just the standing teams that came from that round, with their dates, and none before they've ranked.
+- Only partners in a trial get a comparison, and they always do. It has the user's own ranking on their side and the partner's on the other, one argument for each opposite pair, and who has conceded it. It has the user's own yes, and has a reason against one just when either partner is in a team or has left.
+- Someone who is in a team is sent their own teammate's name, their round and their date, and anyone else is sent no team of their own. That query isn't proved to succeed.
+- The compiler checks that, apart from the rules, just two functions can ask whether someone has said yes (src/main.stet). One is for the user's own yes. The other saves a yes: whether it's refused doesn't depend on the partner's, and it either makes a team or changes no rows but the yeses.
+- Each suggestion, comparison and team has the address of that person's own account. The function that looks up a colleague's address can only be called for someone who is suggested to the user, or is their partner or teammate. The compiler checks that no file but access.stet, notices.stet and people.stet looks an account up (package.stet).
 - The compiler checks that, apart from the rules, just three functions can open a saved ranking: for its owner, for a partner, and to find a match. What that last one returns depends on the other's ranking only through the blurred count (src/secrecy.stet).
 
-**Of what's accepted** (src/entries.stet and src/trials.stet). A valid ranking, widening, offer, answer, taking back or ending succeeds, and is saved as it was asked for.
+**Of what's accepted** (src/entries.stet, src/trials.stet and src/teams.stet). A valid ranking, widening, offer, answer, taking back, ending, yes or parting succeeds, and is saved as it was asked for.
 
 ### Where the proofs stop
 - They trust Stet's store, and that signing in found the right person and role. They say nothing of a call that panics, of a full disk, or of what the page does with a reply.
@@ -41,11 +46,12 @@ Open http://127.0.0.1:8081, sign in, and invite people from People. `stet run` p
 - The proof about a match takes for granted that the saved rankings and ranges are ones that the rules allow. It doesn't cover the replies that are built from a match, or the secrecy of ranges.
 
 ## What's only tested
-- That nothing else in a reply gives away a ranking, a range, an offer, a no, a trial or a concession, even to an admin (src/secrets.tests). A ranking is the secret before any offer, and while its owner has made one, has passed on one, is in a trial with someone else, or has ended one. How long a reply takes isn't compared.
-- The order of the suggestions, and the rest of what each says, such as whether an offer can be made. src/model.tests compares the server with a plain model on random moves, in rounds of 4 to 8 ideas.
+- That nothing else in a reply gives away a ranking, a range, an offer, a no, a trial, a concession, a yes, or who is in a team with whom, even to an admin (src/secrets.tests). A ranking is the secret before any offer, and while its owner has made one, has passed on one, is in a trial with someone else, or has ended one. How long a reply takes isn't compared.
+- That a yes sends no mail, and nothing to the pages that others have open (src/teams.tests).
+- The order of the suggestions, and the rest of what each says, such as whether an offer can be made. src/model.tests compares the server with a plain model on random moves, in rounds of 4 to 8 ideas, and as teams form and part across two rounds.
 - How many people have ranked a round in all and who they are, and the project and dates in a comparison.
 - That a valid round, profile or concession is accepted, and the wording of refusals.
-- The emails, whose address they give, and that repeated offers can't flood an inbox (src/notices.tests).
+- The emails, who gets each, whose address they give, that a trial's reminder goes out when it's due, and that repeated offers can't flood an inbox (src/notices.tests).
 - That the page shows each address whole and in its own place, whatever people call themselves (src/addresses.tests), and that no other reply gives a member one (src/secrets.tests).
 - Signing in, invitations, who may give out roles, that only directors get the desk, and that disabling someone marks them as having left.
 - Races, lost replies, crashes and restarts.
@@ -60,8 +66,13 @@ The app sends a ranking only to its owner and their partner. But it shows counts
 - **A partner can remember a ranking** after the trial has ended.
 - **Whoever can read the server's files** can read every ranking. One that isn't locked in yet is in its owner's browser, until they sign out.
 
+## Where the secrecy of a yes stops
+- **Someone can learn of a yes by saying yes and then parting.** If their partner had said it, they become a team, and both are mailed about it. If not, they learn that too, and can take their own yes back unseen.
+- **Whoever can read the server's files or its log** can see who has said yes.
+- **Colleagues may guess who has teamed up with whom,** since both drop out of the suggestions at the same moment.
+
 ## The code
-- src/ is the server. Start with state.stet, rules.stet and access.stet. Each of rounds, entries, suggestions, trials, partners and desk exports one feature, and has its scenes in a .tests file.
+- src/ is the server. Start with state.stet, rules.stet and access.stet. Each of rounds, entries, suggestions, trials, partners, teams and desk exports one feature, and has its scenes in a .tests file.
 - share/ has the counting and the types that both sides use.
 - site/ is the page. It uses Stet's look, sortable, data_table, range_slider, drafts, dialog, menus, toasts, avatar and icons. The crossing strands (site/src/braid.stet) are drawn by hand, since Stet has no part for charts.
 
