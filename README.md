@@ -33,7 +33,7 @@ Open http://127.0.0.1:8081, sign in, and invite people from People. `stet run` p
 - A director who has ranked gets all of the round's agreed trials, and no offer, refusal or ended trial. They get just the standing teams that came from that round, with their dates, and none before they've ranked.
 - Only partners in a trial get a comparison, and they always do. It has the user's own ranking on their side and the partner's on the other, one argument for each opposite pair, and who has conceded it. It has the user's own yes, and has a reason against one just when either partner is in a team or has left.
 - Someone who is in a team is sent their own teammate's name, their round and their date, and anyone else is sent no team of their own. That query isn't proved to succeed.
-- The compiler checks that, apart from the rules, just two functions can ask whether someone has said yes (src/main.stet). One is for the user's own yes. The other saves a yes: whether it's refused doesn't depend on the partner's, and it either makes a team or changes no rows but the yeses.
+- The compiler checks that, apart from the rules, just two functions can ask whether someone has said yes (src/main.stet). One is for the user's own yes. The other saves a yes. In a trial that's under way, whether that's refused doesn't depend on the partner's, and it either makes a team or changes no rows but the yeses.
 - Each suggestion, comparison and team has the address of that person's own account. The function that looks up a colleague's address can only be called for someone who is suggested to the user, or is their partner or teammate. The compiler checks that no file but access.stet, notices.stet and people.stet looks an account up (package.stet).
 - The compiler checks that, apart from the rules, just three functions can open a saved ranking: for its owner, for a partner, and to find a match. What that last one returns depends on the other's ranking only through the blurred count (src/secrecy.stet).
 

@@ -101,7 +101,7 @@ pub fn roll_call(db: State, _director: Staff, round_id: Str) -> List<(Person, Cr
 // `count` is blurred, so that it can't give away the other's ranking.
 pub data Match { other_id: Text, team: Team, count: Range }
 
-// The two of them as a team, if one is a writer and the other an art director.
+// The team that these two would make, if one is a writer and the other an art director.
 pub fn team_with(db: State, user: User, round_id: Str, other_id: Str) -> Team? {
   mine = try db.entries.get((round_id, user.id))
   theirs = try db.entries.get((round_id, other_id))
@@ -333,6 +333,9 @@ pub data Membership { teammate_id: Text, round_id: Text, since: Moment }
 
 pub fn own_team(db: State, user: User) -> (TeamKey, Membership)? {
   claim (result is not none) == is_in_a_team(db, user.id)
+  claim if result is some((_, team)) {
+    teamed_at(db, team.round_id, user.id, team.teammate_id) is not none
+  }
 
   (key, since) = try db.teams.all_with_key(it => it.person, user.id).to_list().first()
   teammate_id = if key.1 == user.id { key.2 } else { key.1 }
@@ -366,6 +369,4 @@ pub fn yes_refusal(db: State, user: User, other_id: Str) -> Text? {
 }
 
 // A user can only ask about their own yes, as `partners.compare` claims.
-pub fn has_said_yes(db: State, user: User, key: TeamKey) -> Bool {
-  db.yeses.has(key, user.id)
-}
+pub fn has_said_yes(db: State, user: User, key: TeamKey) -> Bool { db.yeses.has(key, user.id) }

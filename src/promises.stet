@@ -43,7 +43,7 @@ pub spec fn are_partners(db: State, round_id: Str, one_id: Str, other_id: Str) -
     or db.trials.row((round_id, other_id, one_id))?.stage == :agreed
 }
 
-// This team is in a trial from this round.
+// These two are in a trial from this round.
 pub spec fn is_running(db: State, round_id: Str, key: TeamKey) -> Bool {
   key.0 == round_id and db.trials.row(key)?.stage == :agreed
 }

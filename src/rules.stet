@@ -223,7 +223,7 @@ fn trials_go_in_steps(before: State, after: State, user_id: Str, now: Moment) ->
   })
 }
 
-// A stage is none while the team has no row. `by_proposer` is about the offer that was there.
+// A stage is none while the two have no row. `by_proposer` is about the offer that was there.
 table is_step(from: Stage?, to: Stage?, by_proposer: Bool) -> Bool {
   none            | some(:offered)  | _     => true
   some(:offered)  | none            | true  => true

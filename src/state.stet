@@ -28,7 +28,7 @@ pub data Entry { craft: Craft, range: Range }
 // `defense` is what they have to say for their favorite.
 pub data Ranking { order: Order, defense: Paragraph = "" }
 
-// A writer and an art director, by their ids. They only are a team while `State.teams` has them.
+// A writer and an art director, by their ids. They're a standing team if `State.teams` has them.
 pub data Team { writer: Text, art_director: Text }
 
 // The round, the writer and the art director.
@@ -152,7 +152,7 @@ pub type State {
 
   pub trials: store.Table<TeamKey, Trial, store.InMemory, TrialIndexes> = store.Table(),
 
-  // Who conceded, by the team's key and the argument's number. The two ideas aren't saved, since
+  // Who conceded, by the trial's key and the argument's number. The two ideas aren't saved, since
   // that would be a copy of part of a ranking.
   pub concessions: store.Table<(Text, Text, Text, Int), Text> = store.Table(),
 

@@ -3,7 +3,9 @@ import server/backend { User }
 import server/saved_state { Database }
 import ../share/ranges { Range }
 import ./access { Match }
-import ./promises { are_matched, has_submitted, is_in_a_team, is_suggested, is_their_count, trial_between }
+import ./promises {
+  are_matched, has_submitted, is_in_a_team, is_suggested, is_their_count, trial_between,
+}
 import ./state { database, Stage, State }
 import ./trials { Terms, terms_of }
 

@@ -85,7 +85,8 @@ view TrialCard(round_id: Str, other_id: Str, both: Partnership) {
     skip if running
 
     are_free = both.yes_refusal is none
-    detail = "You'll stop seeing each other's rankings" + if are_free { ", and both be free to pair up again." } else { "." }
+    detail = "You'll stop seeing each other's rankings"
+      + if are_free { ", and both be free to pair up again." } else { "." }
     if await dialog.confirm(
       "End this trial?",
       detail: detail,
