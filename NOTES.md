@@ -1,11 +1,10 @@
 # Notes
 
 ## Open questions about the spec
-- Two people may be in trials together in two rounds. If they team up in one and then part, may they
-  team up in the other, which has carried on? "Teaming up again takes a new trial" could forbid it.
-  For now they may, if both say yes there afresh.
-- If an offer's mail was being held, and a team hides the offer when the hour is up, should it be
-  mailed once the team parts? For now it isn't. The offer just comes back on the page.
+- Should People show a director the teams from a round that they haven't ranked? "Show the teams on
+  People" makes no exception, but nobody may see a match before submitting their own ranking, and a
+  team is a match. For now that rule wins: the cells stay empty, and "Disable" warns without saying
+  whether there's a team. A closed round has to be reopened before they can rank it.
 
 ## Rules that must always hold
 Who may see and do what:
@@ -15,7 +14,8 @@ Who may see and do what:
 - A **creative director** also posts, edits, closes and deletes rounds, and sees who has ranked. They
   invite, disable and enable members, even one whom an admin disabled. Once they've ranked a round
   themselves, if only as someone who isn't looking, they see its agreed trials and the standing
-  teams that came from it, and not before.
+  teams that came from it, and not before. That goes for People as well as the desk.
+- People is only for directors and admins.
 - An **admin** also gives out roles. No role is sent another person's ranking or range.
 - Everyone joins by invitation, which needs no second person. Directors and admins are trusted not
   to invite accounts of their own. README.md says what they could learn that way.
@@ -59,7 +59,8 @@ Teams:
 - A yes is wiped when its trial ends, and when either partner joins a team or is disabled. Nothing
   brings it back.
 - A team ends only when a teammate parts or is disabled. Enabling them doesn't restore it.
-- Apart from the desk, nobody else is told who is in a team with whom.
+- Apart from the desk and People, nobody else is told who is in a team with whom.
+- A teammate who is shown on People is that person's own, in a team that still stands.
 
 ## Other rules that a user would notice
 - A round has 4 to 8 ideas with different headlines. Any director can manage any round.
@@ -98,6 +99,19 @@ Teams:
   and the advice. The round's card says "In a team with Ada", unless I'm in a trial there.
 - A team hides the waiting offers by and to its two people, until it parts. A page that was already
   open can still take one back, or pass on it.
+- Two who have parted may team up, with fresh yeses, in another trial of theirs that carried on.
+- A desk with no trial says "No trial is under way."
+- People has a "Team" column after "Role", with each teammate's name and, under it, their address.
+  It's empty for someone in no team, even if they're in a trial. It sorts by the teammate's name,
+  keeps up with changes, and wraps on a phone. The search finds people by their teammate's name or
+  address too.
+- "Disable" asks "Disable Ada?", gives her address, and says that she won't be able to sign in or be
+  suggested. If she has a teammate on People, it adds "This parts their team with Wes, and enabling
+  them won't restore it." Cancelling changes nothing, and "Enable" doesn't ask.
+- If that teammate changes while the question is open, the first press is refused, and the question
+  shows how things stand now.
+- If there's a round that I haven't ranked, People says that its teams aren't shown. Where "Disable"
+  names no teammate, it then warns that any team from such a round would be parted.
 - People get an email when they're offered a trial, and when their offer is accepted. Also:
   - "Your trial with Ada is due" goes to both, once, when its weeks are up and it's still under way,
     however long ago that was.
@@ -108,4 +122,4 @@ Teams:
   left by the time that it's sent. Any line break in their name becomes a space. Nobody who has left
   is mailed.
 - One person's offers to another in a round are mailed at most once an hour. A later offer is mailed
-  when the hour is up, if it's still waiting and no team hides it.
+  when the hour is up, if it's still waiting. If a team hides it then, the mail is dropped for good.
