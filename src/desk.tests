@@ -47,6 +47,6 @@ test "the desk counts each craft, and lists just this round's agreed trials" wit
       == "Abe Art director Ada Art director Dee Not looking Wes Writer Win Writer Wyn Writer Admin Yet to rank Dan Yet to rank"
 
     wes.end_trial(round, ada)
-    expect becomes_true(15s, () => tab.is_visible("Nobody has agreed to a trial yet."))
+    expect becomes_true(15s, () => tab.is_visible("No trial is under way."))
   })
 }

@@ -260,6 +260,18 @@ test "once that other trial ends, its partner no longer has the card or counts t
   })
 }
 
+test "two who have parted can team up in their trial that carried on, with fresh yeses" {
+  play(() => {
+    Agency { oats, tea, wes, ada, .. } = agency()
+    pair_up(tea, wes, ada)
+    expect not wes.say_yes(tea, ada)
+    team_up(oats, wes, ada)
+    wes.part()
+    team_up(tea, ada, wes)
+    expect wes.teammate() == "Ada"
+  })
+}
+
 test "a held mail isn't sent about an offer that a team has hidden" {
   play(() => {
     Agency { oats, tea, wes, win, ada, mal, .. } = agency()
@@ -273,6 +285,10 @@ test "a held mail isn't sent about an offer that a team has hidden" {
     since = after_the_mail()
     wait(3h)
     expect mail_since(since) == []
+
+    wes.part()
+    wait(3h)
+    expect mail_since(since) == ["ada: You and Wes are no longer a team"]
   })
 }
 
@@ -472,8 +488,7 @@ test "a round's desk lists its standing teams, once the director has ranked it" 
     wait(48h)
     team_up(oats, wes, ada)
     listed = ".team h3, .standing-team :is(h3, p), p.empty"
-    (no_trial, no_team) =
-      ("Nobody has agreed to a trial yet.", "No standing team came from this round.")
+    (no_trial, no_team) = ("No trial is under way.", "No standing team came from this round.")
     rank(dee, tea, :observer)
     expect dee.client.send(Server.desk.overview(oats)).teams is none
     expect read_page(dee, "/rounds/{oats}/desk", listed) == []

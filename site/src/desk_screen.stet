@@ -44,7 +44,7 @@ view DeskScreen(id: Text) at "/rounds/{id}/desk" in Shell {
 }
 
 view Trials(trials: List<RunningTrial>) {
-  if trials.is_empty() { <p class="empty">"Nobody has agreed to a trial yet."</p> }
+  if trials.is_empty() { <p class="empty">"No trial is under way."</p> }
   <ul class="suggestions">
     for i, trial in trials.sorted_by(it => it.project.due(it.since)) key i {
       <li class="card stack team">
