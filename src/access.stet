@@ -9,8 +9,8 @@ import ../share/disagreement
 import ../share/ranges { Range }
 import ./account { name_of }
 import ./promises {
-  are_matched, are_partners, has_submitted, is_candidate, is_free, is_in_a_team, is_running,
-  is_suggested, is_their_count, ranking_of, teamed_at,
+  are_matched, are_partners, has_submitted, is_candidate, is_free, is_in_a_team, is_known_team,
+  is_running, is_suggested, is_their_count, ranking_of, teamed_at,
 }
 import ./state { Entry, Person, Ranking, Round, State, Team, TeamKey, Trial }
 
@@ -43,6 +43,13 @@ pub fn colleagues_email(
   claim result == accounts.get(other_id)?.name
 
   accounts.get(other_id)?.name else panic("someone who has ranked keeps their account")
+}
+
+// Directors may see everyone's address.
+pub fn teammates_email(accounts: Members, _director: Staff, teammate_id: Str) -> Text {
+  claim result == accounts.get(teammate_id)?.name
+
+  accounts.get(teammate_id)?.name else panic("someone who has ranked keeps their account")
 }
 
 // ## Rounds
@@ -342,8 +349,8 @@ pub fn own_team(db: State, user: User) -> (TeamKey, Membership)? {
   (key, Membership { teammate_id, round_id: key.0, since })
 }
 
-// This is the only way to learn who is in someone else's team. As with trials, even a director has
-// to submit a ranking first.
+// This and `teammate_of` are the only ways to learn who is in someone else's team. As with trials,
+// even a director has to submit a ranking first.
 pub fn standing_teams(db: State, director: Staff, round_id: Str) -> List<(TeamKey, Moment)>? {
   claim (result is not none) == has_submitted(db, round_id, director.id)
   claim every row in result else [] { row.0.0 == round_id and db.teams.row(row.0) == row.1 }
@@ -357,6 +364,19 @@ pub fn standing_teams(db: State, director: Staff, round_id: Str) -> List<(TeamKe
 
   if not has_ranked(db, round_id, director.id) { return none }
   db.teams.all().under(round_id).to_list()
+}
+
+// Returns the id of someone's teammate. A team from a round that the director hasn't ranked looks
+// just like no team, since two people who were merely marked as taken would give a match away.
+pub fn teammate_of(db: State, director: Staff, person_id: Str) -> Text? {
+  claim if result is some(id) { is_known_team(db, director.id, person_id, id) }
+  claim if result is none {
+    every id: Text { not is_known_team(db, director.id, person_id, id) }
+  }
+
+  keys = db.teams.all_with_key(it => it.person, person_id).keys()
+  key = try keys.first_where(it => has_ranked(db, it.0, director.id))
+  if key.1 == person_id { key.2 } else { key.1 }
 }
 
 // Returns why the user can't say yes to this partner, or none if they can.

@@ -2,7 +2,7 @@
 // compares what everyone is sent after each move. The model calls none of the app's logic.
 import calls { Seen }
 import random
-import server/scenarios { Call, kill, start }
+import server/scenarios { Call, TestClient, kill, start }
 import ../share/crafts { Craft }
 import ../share/ranges { Range }
 import ./account { signed_in }
@@ -13,6 +13,7 @@ import ./desk
 import ./entries { Submission }
 import ./main { play }
 import ./partners
+import ./people
 import ./rounds
 import ./suggestions { Standing }
 import ./teams
@@ -210,6 +211,19 @@ fn expect_desk(model: Model, agency: Agency, director: Colleague) {
   }
 }
 
+// `ranked` has the rounds that the director has ranked.
+fn expect_teammates(agency: Agency, people: [Colleague], director: TestClient, ranked: [Text]) {
+  listed = director.send(Server.people.list())
+  for person, colleague in people {
+    shown = listed.first_where(it => it.id == colleague.id) else panic("they aren't listed")
+    if agency.teams.get(person) is some((other, round)) and ranked.has(round) {
+      expect shown.teammate.map(it => (it.name, it.email)) == (names[other], email_of(other))
+    } else {
+      expect shown.teammate is none
+    }
+  }
+}
+
 fn expect_round(model: Model, agency: Agency, people: [Colleague]) {
   for person in 0..people.size {
     if not agency.leavers.has(person) { expect_replies(model, agency, people, person) }
@@ -325,6 +339,10 @@ test "the server agrees with a plain model as teams form and part, across two ro
       models.push(model)
     }
 
+    // The admin only ranks the first round.
+    (admin, rounds_posted) = (signed_in("admin"), models.map(it => it.round))
+    admin.send(submitting(rounds_posted[0], :observer, "ABCDE"))
+
     since = after_the_mail()
     for _ in 0..60 {
       (me, roll) = (rng.below(dee), rng.below(20))
@@ -343,6 +361,8 @@ test "the server agrees with a plain model as teams form and part, across two ro
 
       expect mail_since(since).filter(it => not it.contains("offer")) == agency.mail.sorted()
       for model in models { expect_round(model, agency, people) }
+      expect_teammates(agency, people, people[dee].client, rounds_posted)
+      expect_teammates(agency, people, admin, rounds_posted[..1])
     }
   })
 }

@@ -85,6 +85,13 @@ pub spec fn teamed_at(db: State, round_id: Str, one_id: Str, other_id: Str) -> M
   db.teams.row((round_id, one_id, other_id)) else db.teams.row((round_id, other_id, one_id))
 }
 
+// These two are a standing team, from a round that the director has ranked.
+pub spec fn is_known_team(db: State, director_id: Str, one_id: Str, other_id: Str) -> Bool {
+  any round_id: Text {
+    teamed_at(db, round_id, one_id, other_id) is not none and has_submitted(db, round_id, director_id)
+  }
+}
+
 // They're at the agency, and in no team.
 pub spec fn is_free(db: State, person_id: Str) -> Bool {
   db.people.row(person_id)?.has_left == false and not is_in_a_team(db, person_id)

@@ -4,6 +4,7 @@ import calls { Edit, Seen }
 import server/scenarios { Reply, TestClient, anonymous }
 import server/two_worlds
 import ../share/ranges { Range }
+import ./access { Membership }
 import ./account { signed_in }
 import ./agency {
   Colleague, entrant, hire, matched_pair, oat_milk, order_of, pair_up, post_round, posters,
@@ -271,7 +272,7 @@ fn form_two_teams(round: Str, writers: [Colleague], art_directors: [Colleague]) 
   writers[0].client.post_call(Server.teams.mine())
 }
 
-test "only the desk of a director who has ranked says who is in a team with whom" {
+test "only a director who has ranked its round is told who is in a team with whom" {
   set_time_limit(5m)
   two_worlds.run(play, worlds => {
     (round, wes, ada) = matched_pair()
@@ -283,12 +284,40 @@ test "only the desk of a director who has ranked says who is in a team with whom
       signed_in("admin"),
     ]
     signed_in("dee").send(Server.rounds.set_open(round, false))
+
+    // It doesn't help to have ranked another round.
+    _ = ranked_admin(signed_in("dee").send(Server.rounds.post(oat_milk())))
     _ = worlds.secretly_either(
       owner: wes.client,
       outsiders: outsiders,
       () => form_two_teams(round, writers, [copy ada, copy mal]),
       () => form_two_teams(round, writers, [copy mal, copy ada]),
     )
+
+    try_the_briefs(outsiders, round)
+  })
+}
+
+test "a director who hasn't ranked can't tell that there's a team at all" {
+  set_time_limit(5m)
+  two_worlds.run(play, worlds => {
+    (round, wes, ada) = matched_pair()
+    outsiders = [signed_in("dee"), signed_in("admin")]
+    signed_in("dee").send(Server.rounds.set_open(round, false))
+    pair_up(round, wes, ada)
+    expect not wes.say_yes(round, ada)
+    second_yes = Server.teams.say_yes(round, wes.id, ada.sees(round, wes))
+    _ = worlds.secretly(
+      owner: ada.client,
+      outsiders: outsiders,
+      () => ada.client.post_call(second_yes),
+    )
+
+    guess = Membership { teammate_id: ada.id, round_id: round, since: Moment.epoch() }
+    for outsider in outsiders {
+      _ = outsider.post_call(Server.teams.part(Seen.of(guess)))
+      _ = outsider.post_call(Server.people.withdraw(ada.id))
+    }
 
     try_the_briefs(outsiders, round)
   })

@@ -19,7 +19,7 @@ import ./desk
 with scenarios
 
 // Two rounds, in which each writer fits each art director. Dee is a director, and hasn't ranked.
-data Agency {
+pub data Agency {
   oats: Text,
   tea: Text,
   dee: Colleague,
@@ -30,7 +30,7 @@ data Agency {
 }
 
 // Wes and Ada have just begun a trial in Oat milk.
-fn agency() -> Agency {
+pub fn agency() -> Agency {
   dee = hire("Dee", :director)
   oats = dee.client.send(Server.rounds.post(oat_milk()))
   tea = dee.client.send(Server.rounds.post(Brief { ..oat_milk(), title: "Tea" }))
@@ -44,7 +44,7 @@ fn agency() -> Agency {
   Agency { oats, tea, dee, wes, win, ada, mal }
 }
 
-fn rank(colleague: Colleague, round: Str, craft: Craft) {
+pub fn rank(colleague: Colleague, round: Str, craft: Craft) {
   (letters, low) = if craft is :writer { ("ABCDE", 2) } else { ("BCAED", 3) }
   submission = Submission { craft, order: order_of(letters), range: Range { low, high: low + 4 } }
   seen = Seen.of(colleague.client.send(Server.rounds.one(round)).brief)
