@@ -203,6 +203,12 @@ main.flow > .own-team { margin-bottom: 2rem }
 .own-team { max-width: none; border-color: var(--foreground) }
 .own-team dd { overflow-wrap: anywhere }
 
+/* People. Its four columns need more room than most, before the form can go beside them. */
+@media (max-width: 72rem) {
+  .two-columns.people { grid-template-columns: 1fr }
+}
+.people td.wrap { overflow-wrap: anywhere }
+.teammate { display: grid; gap: 0.15rem }
 .email { display: block; color: var(--muted-foreground) }
 
 /* Signing in */

@@ -379,6 +379,11 @@ pub fn teammate_of(db: State, director: Staff, person_id: Str) -> Text? {
   if key.1 == person_id { key.2 } else { key.1 }
 }
 
+// Whether `teammate_of` may be hiding a team. This mustn't depend on whether it is.
+pub fn has_unranked_round(db: State, director: Staff) -> Bool {
+  db.rounds.all().keys().any(round_id => not has_ranked(db, round_id, director.id))
+}
+
 // Returns why the user can't say yes to this partner, or none if they can.
 pub fn yes_refusal(db: State, user: User, other_id: Str) -> Text? {
   claim (result is none) == (is_free(db, user.id) and is_free(db, other_id))

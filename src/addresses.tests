@@ -3,7 +3,8 @@ import test_tabs { BrowserTab, css, in_row }
 import unicode
 import server/scenarios { Checkpoint, becomes_true, checkpoint, wait }
 import ../share/ranges { Range }
-import ./agency { Colleague, entrant, hire, matched_pair, post_round, team_up }
+import ./account { signed_in }
+import ./agency { Colleague, entrant, hire, matched_pair, post_round, submitting, team_up }
 import ./entries
 import ./main { play }
 import ./partners
@@ -117,6 +118,12 @@ test "a long address under a long name can be read whole on a phone" with test_t
     team_up(round, wes, long)
     tab.visit("/")
     expect_whole_on_a_phone(tab, css(".own-team .address"), email)
+
+    dee = signed_in("dee")
+    dee.send(submitting(round, :observer, "ABCDE"))
+    office = dee.open_tab("/people")
+    office.resize(390, 800)
+    expect_whole_on_a_phone(office, css(".address", text: email), email)
 
     theirs = long.client.open_tab("/account")
     theirs.resize(390, 800)

@@ -8,19 +8,21 @@ import widgets/toasts
 import ../../src/account
 import ../../src/people { Person }
 import ../../src/roles { Role }
+import ./address { Address }
 import ./layout { Field, Shell }
 
 view PeopleScreen() at "/people" in Shell {
   live everyone = await Server.people.list()
   live is_admin = await Server.account.is_admin()
+  live may_hide_teams = await Server.people.may_hide_teams()
 
   <title>"People"</title>
   <hgroup>
     <h1>"People"</h1>
     <p>"Everyone joins by invitation, so that the ideas stay inside the agency."</p>
   </hgroup>
-  <div class="two-columns">
-    <PeopleTable everyone={@everyone} is_admin={@is_admin}/>
+  <div class="two-columns people">
+    <PeopleTable everyone={@everyone} is_admin={@is_admin} may_hide_teams={@may_hide_teams}/>
     <InviteForm is_admin={@is_admin}/>
   </div>
 }
@@ -31,28 +33,42 @@ table title_of(role: Role) -> Str {
   :admin    => "Admin"
 }
 
-data Line { id: Text, name: Text, email: Text, role: Text }
+data Line { id: Text, name: Text, email: Text, role: Text, teammate: Text?, teammate_email: Text? }
 
 Line is fields.Fields
 
-view PeopleTable(everyone: List<Person>, is_admin: Bool) {
-  live lines =
-    everyone.map(it => Line { id: it.id, name: it.name, email: it.email, role: title_of(it.role) })
+view PeopleTable(everyone: List<Person>, is_admin: Bool, may_hide_teams: Bool) {
+  live lines = everyone.map(it => Line {
+    id: it.id,
+    name: it.name,
+    email: it.email,
+    role: title_of(it.role),
+    teammate: it.teammate?.name,
+    teammate_email: it.teammate?.email,
+  })
+
   live columns = [
     data_table.column("name", "Name", cell_class: "wrap", also_shows: ["email"]),
     data_table.column("role", "Role"),
+    data_table.column("teammate", "Team", cell_class: "wrap", also_shows: ["teammate_email"]),
     data_table.actions_column("Manage"),
   ]
   live table = data_table.table(@lines, line => line.id, @columns, default_sort: "name")
 
   <div class="stack">
     <data_table.Search table={@table}/>
+    if may_hide_teams {
+      <p class="muted">"Teams from a round that you haven't ranked aren't shown."</p>
+    }
     <data_table.Table table={@table} label="People">
       view cell(line, field) {
         person = everyone.first_where(it => it.id == line.id) else return
         match field {
           "name" => <div>{person.name}<small class="email">{person.email}</small></div>
           "role" => <Standing person={person}/>
+          "teammate" => if person.teammate is some(teammate) {
+            <div class="teammate">{teammate.name}<Address email={teammate.email}/></div>
+          }
           else => if person.may_change { <PersonMenu person={person} is_admin={is_admin}/> }
         }
       }

@@ -1,0 +1,125 @@
+// The teams on People, and the question that comes before disabling someone.
+import test_tabs { BrowserTab, css }
+import server/scenarios { becomes_true, wait }
+import ./account { signed_in }
+import ./agency { pair_up, team_up }
+import ./main { play }
+import ./people
+import ./teams { Agency, rank }
+
+with scenarios, test_tabs
+
+// Wes and Ada are a team, from Oat milk, and Dee has ranked both rounds. The admin hasn't ranked.
+fn agency_with_a_team() -> Agency {
+  everyone = teams.agency()
+  for round in [everyone.oats, everyone.tea] { rank(everyone.dee, round, :observer) }
+  team_up(everyone.oats, everyone.wes, everyone.ada)
+  everyone
+}
+
+// Each row's address, up to the "@".
+fn logins(tab: BrowserTab) -> List<Text> {
+  tab.texts(css("tbody .email")).map(email => Text(email.cut('@').0))
+}
+
+// Each Team cell that isn't empty, after its row's login.
+fn team_cells(tab: BrowserTab) -> List<Text> {
+  cells = tab.texts(css("tbody td:nth-child(3)"))
+  var filled = List<Text>()
+  for row, login in logins(tab) {
+    if not cells[row].is_empty() { filled.push("{login}: {cells[row]}") }
+  }
+
+  filled
+}
+
+const wes_and_ada: List<Text> = ["ada: Wes wes@example.com", "wes: Ada ada@example.com"]
+
+test "People gives each person's teammate, and finds them by the teammate's name or address" {
+  play(() => {
+    Agency { dee, win, ada, .. } = agency_with_a_team()
+    tab = dee.client.open_tab("/people")
+    expect tab.texts(css("thead th"))[..3] == ["Name", "Role", "Team"]
+    expect logins(tab) == ["ada", "admin", "dee", "mal", "wes", "win"]
+    expect team_cells(tab) == wes_and_ada
+    tab.type("Search", "ada@")
+    expect becomes_true(5s, () => logins(tab) == ["ada", "wes"])
+
+    ada.set_profile("Lovelace")
+    tab.type("Search", "lovelace")
+    expect becomes_true(15s, () => tab.is_visible("Lovelace") and logins(tab) == ["ada", "wes"])
+    expect win.client.send(Server.people.list()) fails e and e.kind is :forbidden
+  })
+}
+
+test "the Team column keeps up with changes, and a trial isn't a team" {
+  play(() => {
+    Agency { tea, dee, wes, win, mal, .. } = agency_with_a_team()
+    tab = dee.client.open_tab("/people")
+    pair_up(tea, win, mal)
+    expect not win.say_yes(tea, mal)
+    wait(15s)
+    expect team_cells(tab) == wes_and_ada
+
+    expect mal.say_yes(tea, win)
+    win_and_mal: List<Text> = ["mal: Win win@example.com", "win: Mal mal@example.com"]
+    expect becomes_true(15s, () => team_cells(tab) == (wes_and_ada + win_and_mal).sorted())
+    wes.part()
+    expect becomes_true(15s, () => team_cells(tab) == win_and_mal)
+  })
+}
+
+test "the Team column sorts by the teammate's name, and tells two of one name apart" {
+  play(() => {
+    Agency { tea, dee, win, mal, .. } = agency_with_a_team()
+    pair_up(tea, win, mal)
+    team_up(tea, win, mal)
+    tab = dee.client.open_tab("/people")
+    tab.click("Team")
+    expect logins(tab)[..4] == ["wes", "win", "ada", "mal"]
+
+    mal.set_profile("Ada")
+    expect becomes_true(15s, () => team_cells(tab).has("win: Ada mal@example.com"))
+    expect team_cells(tab).has("wes: Ada ada@example.com")
+
+    // By their teammates' addresses, he would come before Ada and Mal.
+    mal.set_profile("Zoe")
+    expect becomes_true(15s, () => logins(tab)[..4] == ["wes", "ada", "mal", "win"])
+  })
+}
+
+test "a team only shows once the director has ranked its round, and People says so" {
+  play(() => {
+    Agency { oats, tea, dee, wes, ada, .. } = teams.agency()
+    team_up(oats, wes, ada)
+    rank(dee, tea, :observer)
+    tab = dee.client.open_tab("/people")
+    caveat = "Teams from a round that you haven't ranked aren't shown."
+    expect team_cells(tab) == [] and tab.is_visible(caveat)
+    tab.type("Search", "ada@")
+    expect becomes_true(5s, () => logins(tab) == ["ada"])
+
+    rank(dee, oats, :observer)
+    expect becomes_true(15s, () => team_cells(tab) == wes_and_ada and not tab.is_visible(caveat))
+  })
+}
+
+test "the longest name is whole in a Team cell, and nothing scrolls sideways" {
+  play(() => {
+    Agency { dee, ada, .. } = agency_with_a_team()
+    ada.set_profile("W".repeat(100))
+    tab = dee.client.open_tab("/people")
+    for width in [390, 920, 1280] {
+      tab.resize(width, 800)
+      expect tab.texts(css("tr:nth-child(4) :is(.email, .teammate)"))
+        == ["wes@example.com", "{"W".repeat(100)} ada@example.com"]
+      for box in tab.bounding_boxes(css(".teammate, .teammate .address")) {
+        expect 0.0 <= box.x and box.x + box.width <= F64(width)
+      }
+
+      expect not tab.overflows_horizontally(
+        css("html, :has(> table), td.wrap, .teammate, .address")
+      )
+    }
+  })
+}
