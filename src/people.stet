@@ -91,7 +91,9 @@ fn shown_teammate(db: State, accounts: Members, staff: Staff, person_id: Str) ->
   Teammate { id, name: account.name_of(db, id), email: access.teammates_email(accounts, staff, id) }
 }
 
-export query may_hide_teams(staff: Staff, db: State) -> Bool { access.has_unranked_round(db, staff) }
+export query may_hide_teams(staff: Staff, db: State) -> Bool {
+  access.has_unranked_round(db, staff)
+}
 
 // Adds a member, and mails them a link. Until they've used it, inviting them again sends a new one.
 // Checking the mail settings needs a port, which a transaction can't use. So this returns `After`,

@@ -40,6 +40,7 @@ test "an admin invites someone as a director, demotes them, and disables them"
     expect ann.send(Server.people.list()) fails e and e.kind is :forbidden
     office.click("Manage ann@example.com")
     office.click("Disable")
+    office.click(css("dialog button", text: "Disable"))
     expect ann.send(Server.people.list()) fails e and e.kind is :signed_out
   })
 }

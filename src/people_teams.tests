@@ -2,7 +2,7 @@
 import test_tabs { BrowserTab, css }
 import server/scenarios { becomes_true, wait }
 import ./account { signed_in }
-import ./agency { pair_up, team_up }
+import ./agency { after_the_mail, mail_since, pair_up, team_up }
 import ./main { play }
 import ./people
 import ./teams { Agency, rank }
@@ -121,5 +121,91 @@ test "the longest name is whole in a Team cell, and nothing scrolls sideways" {
         css("html, :has(> table), td.wrap, .teammate, .address")
       )
     }
+  })
+}
+
+// ## Asking before disabling
+
+fn choose(tab: BrowserTab, login: Str, item: Str) {
+  tab.click("Manage {login}@example.com")
+  tab.click(item)
+}
+
+fn question(tab: BrowserTab) -> List<Text> { tab.texts(css("dialog :is(h2, p)")) }
+
+fn confirm(tab: BrowserTab) { tab.click(css("dialog button", text: "Disable")) }
+
+fn disabled_logins(tab: BrowserTab) -> List<Text> {
+  tab.texts(css("tr:has(.badge.danger) .email")).map(email => Text(email.cut('@').0))
+}
+
+const what_follows = "They won't be able to sign in or be suggested."
+
+test "disabling a teammate asks first, and enabling them doesn't" {
+  play(() => {
+    Agency { dee, wes, .. } = agency_with_a_team()
+    (tab, since) = (dee.client.open_tab("/people"), after_the_mail())
+    choose(tab, "ada", "Disable")
+    expect question(tab) == [
+      "Disable Ada?",
+      "ada@example.com",
+      what_follows,
+      "This parts their team with Wes, and enabling them won't restore it.",
+    ]
+
+    // Enter cancels too, so that a second slip does no harm.
+    way_out = each("Cancel", "escape", "enter")
+    if way_out == "Cancel" { tab.click(way_out) } else { tab.press(way_out) }
+    expect question(tab) == [] and mail_since(since) == []
+    expect signed_in("ada").send(Server.teams.mine())?.name == "Wes"
+    expect team_cells(tab) == wes_and_ada and disabled_logins(tab) == []
+
+    choose(tab, "ada", "Disable")
+    confirm(tab)
+    expect question(tab) == [] and team_cells(tab) == [] and disabled_logins(tab) == ["ada"]
+    expect mail_since(since) == ["wes: You and Ada are no longer a team"]
+
+    choose(tab, "ada", "Enable")
+    expect question(tab) == [] and team_cells(tab) == [] and disabled_logins(tab) == []
+    expect wes.teammate() is none
+  })
+}
+
+test "disabling someone who is in no team names no teammate" {
+  play(() => {
+    Agency { dee, win, .. } = agency_with_a_team()
+    tab = dee.client.open_tab("/people")
+    choose(tab, "win", "Disable")
+    expect question(tab) == ["Disable Win?", "win@example.com", what_follows]
+    confirm(tab)
+    expect disabled_logins(tab) == ["win"] and team_cells(tab) == wes_and_ada
+    expect win.teammate() fails e and e.kind is :signed_out
+  })
+}
+
+test "someone who hasn't ranked is warned in the same words, whether or not there's a team" {
+  play(() => {
+    _ = agency_with_a_team()
+    tab = signed_in("admin").open_tab("/people")
+    login = each("ada", "win")
+    choose(tab, login, "Disable")
+    expect question(tab)[2..] == [
+      what_follows,
+      "If they're in a team from a round that you haven't ranked, this parts it, and enabling them won't restore it.",
+    ]
+    confirm(tab)
+    expect disabled_logins(tab) == [login]
+  })
+}
+
+test "the longest name wraps in the question on a phone" {
+  play(() => {
+    Agency { dee, ada, .. } = agency_with_a_team()
+    ada.set_profile("W".repeat(100))
+    tab = dee.client.open_tab("/people")
+    tab.resize(390, 800)
+    choose(tab, each("ada", "wes"), "Disable")
+    expect tab.has_text(css("dialog"), "W".repeat(100))
+    expect not tab.overflows_horizontally(css("html, dialog, dialog h2, dialog p"))
   })
 }

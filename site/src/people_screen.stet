@@ -3,6 +3,7 @@
 import fields
 import icons { Icon }
 import extra/data_table
+import widgets/dialog
 import widgets/menus { Menu, MenuItem }
 import widgets/toasts
 import ../../src/account
@@ -38,6 +39,7 @@ data Line { id: Text, name: Text, email: Text, role: Text, teammate: Text?, team
 Line is fields.Fields
 
 view PeopleTable(everyone: List<Person>, is_admin: Bool, may_hide_teams: Bool) {
+  var disabling_id: Text? = none
   live lines = everyone.map(it => Line {
     id: it.id,
     name: it.name,
@@ -69,12 +71,17 @@ view PeopleTable(everyone: List<Person>, is_admin: Bool, may_hide_teams: Bool) {
           "teammate" => if person.teammate is some(teammate) {
             <div class="teammate">{teammate.name}<Address email={teammate.email}/></div>
           }
-          else => if person.may_change { <PersonMenu person={person} is_admin={is_admin}/> }
+          else => if person.may_change {
+            <PersonMenu person={person} is_admin={is_admin} on.disable={@disabling_id = person.id}/>
+          }
         }
       }
     </data_table.Table>
     if @table.page_count > 1 { <data_table.Footer table={@table}/> }
   </div>
+  if everyone.first_where(it => it.id == @disabling_id) is some(person) {
+    <DisableDialog person={person} may_hide_teams={may_hide_teams} on.close={@disabling_id = none}/>
+  }
 }
 
 view Standing(person: Person) {
@@ -85,7 +92,7 @@ view Standing(person: Person) {
   </span>
 }
 
-view PersonMenu(person: Person, is_admin: Bool) {
+view PersonMenu(person: Person, is_admin: Bool, on.disable) {
   <Menu class="icon ghost" aria-label="Manage {person.email}">
     view label() { <Icon name={icons.ellipsis}/> }
     for role in Role.all.filter(it => is_admin and it != person.role) key role {
@@ -93,15 +100,47 @@ view PersonMenu(person: Person, is_admin: Bool) {
         "Make {title_of(role).lower_ascii()}"
       </MenuItem>
     }
-    <MenuItem on.click={await Server.people.set_disabled(person.id, not person.is_disabled)}>
-      if person.is_disabled { "Enable" } else { "Disable" }
-    </MenuItem>
+    if person.is_disabled {
+      <MenuItem on.click={await Server.people.set_disabled(person.id, false)}>"Enable"</MenuItem>
+    } else {
+      <MenuItem on.click={on.disable()}>"Disable"</MenuItem>
+    }
     if person.is_invited {
       <MenuItem on.click={await Server.people.withdraw(person.id)}>
         "Withdraw the invitation"
       </MenuItem>
     }
   </Menu>
+}
+
+// Unlike `dialog.confirm`, this can draw an Address, and follows a team that forms while it's open.
+view DisableDialog(person: Person, may_hide_teams: Bool, on.close) {
+  <dialog.AlertDialog aria-label="Disable {person.name}?" on.close={on.close()}>
+    <form
+      on.submit={
+        await Server.people.set_disabled(person.id, true)
+        on.close()
+      }
+    >
+      <hgroup>
+        <h2>"Disable {person.name}?"</h2>
+        <Address email={person.email}/>
+        <p>"They won't be able to sign in or be suggested."</p>
+      </hgroup>
+      if person.teammate is some(teammate) {
+        <p>"This parts their team with {teammate.name}, and enabling them won't restore it."</p>
+      } else if may_hide_teams {
+        <p>
+          "If they're in a team from a round that you haven't ranked, this parts it, "
+          "and enabling them won't restore it."
+        </p>
+      }
+      <footer>
+        <button class="danger">"Disable"</button>
+        <button type="button" autofocus on.click={on.close()}>"Cancel"</button>
+      </footer>
+    </form>
+  </dialog.AlertDialog>
 }
 
 view InviteForm(is_admin: Bool) {
