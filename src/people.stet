@@ -4,6 +4,7 @@
 //
 // Nothing here sets a password or an address, since whoever can do that can sign in as anyone, and
 // read what's private to them. People choose their own passwords, by a link that's mailed to them.
+import calls { Seen }
 import server/backend { After, Staff, Tx }
 import server/members
 import server/members { Members }
@@ -143,4 +144,13 @@ export mutation set_disabled(
   }
 
   _ = db.people.update(id, person => { person.has_left = is_disabled })
+}
+
+// What People calls once it has asked. A team can't be restored, so this is refused unless `seen`
+// has the id of the teammate that the question should have named, if any.
+export mutation disable(staff: Staff, edit db: State, edit tx: Tx, id: Text, seen: Seen<Text?>) {
+  claim if succeeds { seen.value == access.teammate_of(old db, staff, id) }
+
+  seen.check_unchanged(access.teammate_of(db, staff, id))
+  set_disabled(staff, edit db, edit tx, id, true)
 }

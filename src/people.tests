@@ -1,3 +1,4 @@
+import calls { Seen }
 import test_tabs { css, open_tab }
 import server/scenarios { TestClient, anonymous, becomes_true, checkpoint }
 import ./account { mailed_code, signed_in }
@@ -52,6 +53,8 @@ test "a director can't give a role, or change their equals or an admin" with sce
     expect ann.send(inviting) fails e and e.kind is :forbidden
     for person in ann.send(Server.people.list()) {
       expect ann.send(Server.people.set_disabled(person.id, true)) fails e and e.kind is :forbidden
+      disabling = Server.people.disable(person.id, Seen.of(none))
+      expect ann.send(disabling) fails e and e.kind is :forbidden
     }
   })
 }

@@ -1,4 +1,6 @@
 // The teams on People, and the question that comes before disabling someone.
+import calls { Seen }
+import tasks
 import test_tabs { BrowserTab, css }
 import server/scenarios { becomes_true, wait }
 import ./account { signed_in }
@@ -180,6 +182,44 @@ test "disabling someone who is in no team names no teammate" {
     confirm(tab)
     expect disabled_logins(tab) == ["win"] and team_cells(tab) == wes_and_ada
     expect win.teammate() fails e and e.kind is :signed_out
+  })
+}
+
+test "a team that forms while the question is open isn't parted until it has been read" {
+  play(() => {
+    Agency { tea, dee, win, mal, .. } = agency_with_a_team()
+    pair_up(tea, win, mal)
+    tab = dee.client.open_tab("/people")
+    choose(tab, "win", "Disable")
+    team_up(tea, win, mal)
+
+    // The page has heard of the team by then, or else only the server knows.
+    wait(each(15s, 0s))
+    confirm(tab)
+    expect win.teammate() == "Mal"
+    warning = "This parts their team with Mal, and enabling them won't restore it."
+    expect becomes_true(15s, () => question(tab).has(warning))
+
+    wait(5s)
+    confirm(tab)
+    expect disabled_logins(tab) == ["win"] and mal.teammate() is none
+  })
+}
+
+test "if a team forms just as one of its two is disabled, only the first of those happens" {
+  play(() => {
+    Agency { tea, dee, win, mal, .. } = agency_with_a_team()
+    pair_up(tea, win, mal)
+    expect not win.say_yes(tea, mal)
+    moves = [
+      mal.client.new_call(Server.teams.say_yes(tea, win.id, mal.sees(tea, win))),
+      dee.client.new_call(Server.people.disable(win.id, Seen.of(none))),
+    ]
+    simulate(only: [], () => {
+      statuses = tasks.map_index(2, i => Int(moves[i].send().status()))
+      outcome = (statuses, mal.teammate())
+      expect outcome == ([200, 400], "Win") or outcome == ([403, 200], none)
+    })
   })
 }
 

@@ -317,6 +317,7 @@ test "a director who hasn't ranked can't tell that there's a team at all" {
     for outsider in outsiders {
       _ = outsider.post_call(Server.teams.part(Seen.of(guess)))
       _ = outsider.post_call(Server.people.withdraw(ada.id))
+      _ = outsider.post_call(Server.people.disable(ada.id, Seen.of(some(wes.id))))
     }
 
     try_the_briefs(outsiders, round)

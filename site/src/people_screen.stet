@@ -1,5 +1,6 @@
 // The directors' list of accounts. For anyone else the query is refused, and they get the error
 // page.
+import calls
 import fields
 import icons { Icon }
 import extra/data_table
@@ -115,10 +116,12 @@ view PersonMenu(person: Person, is_admin: Bool, on.disable) {
 
 // Unlike `dialog.confirm`, this can draw an Address, and follows a team that forms while it's open.
 view DisableDialog(person: Person, may_hide_teams: Bool, on.close) {
+  live decision = calls.deciding_on(person.teammate?.id)
+
   <dialog.AlertDialog aria-label="Disable {person.name}?" on.close={on.close()}>
     <form
       on.submit={
-        await Server.people.set_disabled(person.id, true)
+        await Server.people.disable(person.id, @decision.seen)
         on.close()
       }
     >
