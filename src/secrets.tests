@@ -27,6 +27,7 @@ fn try_the_briefs(outsiders: [TestClient], round: Str) {
     _ = outsider.post_call(Server.rounds.reword(round, Edit.of(oat_milk(), oat_milk())))
     _ = outsider.post_call(Server.rounds.delete(round, Seen.of(oat_milk())))
     _ = outsider.post_call(submitting(round, :writer, "ABCDE"))
+    _ = outsider.post_call(Server.people.disable("nobody", Seen.of(none)))
   }
 }
 
@@ -318,6 +319,7 @@ test "a director who hasn't ranked can't tell that there's a team at all" {
       _ = outsider.post_call(Server.teams.part(Seen.of(guess)))
       _ = outsider.post_call(Server.people.withdraw(ada.id))
       _ = outsider.post_call(Server.people.disable(ada.id, Seen.of(some(wes.id))))
+      _ = outsider.post_call(Server.people.disable(wes.id, Seen.of(none)))
     }
 
     try_the_briefs(outsiders, round)

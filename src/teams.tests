@@ -458,6 +458,7 @@ test "a yes sends nothing to the pages that others have open" with test_tabs {
       (copy ada.client, "/rounds/{oats}/with/{wes.id}"),
       (copy dee.client, "/rounds/{oats}/desk"),
       (signed_in("admin"), "/rounds/{oats}"),
+      (copy dee.client, "/people"),
     )
 
     usual = bytes_pushed(client, address, () => {})
