@@ -2,7 +2,7 @@
 
 An agency's matcher for writers and art directors. A creative director posts a handful of campaign ideas. Everyone ranks them, and says how much disagreement they'd like in a partner. The app counts the pairs of ideas that two people put in opposite order, and suggests those who fall within both ranges. Two who agree to a trial project see their rankings side by side, with each argument to be had. Either can then say, under seal, that they'd like to team up. If both do, they're a team, and are suggested to nobody until they part.
 
-People may share a name, so each suggestion also shows the address that the person signs in with.
+People may share a name, so each suggestion also shows the address that the person signs in with. Directors see who is in a team with whom on People, for the rounds that they've ranked themselves.
 
 NOTES.md has the rules.
 
@@ -32,16 +32,17 @@ Open http://127.0.0.1:8081, sign in, and invite people from People. `stet run` p
 - The number that the suggestions are chosen from counts each person of the other craft who has ranked, with the same people left out. Everyone who is suggested is among them.
 - A director who has ranked gets all of the round's agreed trials, and no offer, refusal or ended trial. They get just the standing teams that came from that round, with their dates, and none before they've ranked.
 - Only partners in a trial get a comparison, and they always do. It has the user's own ranking on their side and the partner's on the other, one argument for each opposite pair, and who has conceded it. It has the user's own yes, and has a reason against one just when either partner is in a team or has left.
+- A teammate who is listed on People is that person's own, with the right name and address, in a standing team from a round that the director has ranked. Everyone listed who has such a teammate is listed with one.
 - Someone who is in a team is sent their own teammate's name, their round and their date, and anyone else is sent no team of their own. That query isn't proved to succeed.
 - The compiler checks that, apart from the rules, just two functions can ask whether someone has said yes (src/main.stet). One is for the user's own yes. The other saves a yes. In a trial that's under way, whether that's refused doesn't depend on the partner's, and it either makes a team or changes no rows but the yeses.
-- Each suggestion, comparison and team has the address of that person's own account. The function that looks up a colleague's address can only be called for someone who is suggested to the user, or is their partner or teammate. The compiler checks that no file but access.stet, notices.stet and people.stet looks an account up (package.stet).
+- Each suggestion, comparison and team has the address of that person's own account. The function that looks up a colleague's address for a member can only be called for someone who is suggested to the user, or is their partner or teammate. The compiler checks that no file but access.stet, notices.stet and people.stet looks an account up (package.stet).
 - The compiler checks that, apart from the rules, just three functions can open a saved ranking: for its owner, for a partner, and to find a match. What that last one returns depends on the other's ranking only through the blurred count (src/secrecy.stet).
 
-**Of what's accepted** (src/entries.stet, src/trials.stet and src/teams.stet). A valid ranking, widening, offer, answer, taking back, ending, yes or parting succeeds, and is saved as it was asked for.
+**Of what's accepted** (src/entries.stet, src/trials.stet and src/teams.stet). A valid ranking, widening, offer, answer, taking back, ending, yes or parting succeeds, and is saved as it was asked for. Confirming "Disable" is refused if the teammate that it was asked with is no longer the one that People would list (src/people.stet).
 
 ### Where the proofs stop
 - They trust Stet's store, and that signing in found the right person and role. They say nothing of a call that panics, of a full disk, or of what the page does with a reply.
-- The proof about addresses doesn't cover the mail or the directors' list of people, which look them up for themselves.
+- The proof about addresses doesn't cover the mail, or each person's own address on People, which are looked up separately.
 - The rules are about changes. Rows that another release saved aren't checked again.
 - The proof about a match takes for granted that the saved rankings and ranges are ones that the rules allow. It doesn't cover the replies that are built from a match, or the secrecy of ranges.
 
@@ -53,7 +54,8 @@ Open http://127.0.0.1:8081, sign in, and invite people from People. `stet run` p
 - That a valid round, profile or concession is accepted, and the wording of refusals.
 - The emails, who gets each, whose address they give, that a trial's reminder goes out when it's due, and that repeated offers can't flood an inbox (src/notices.tests).
 - That the page shows each address whole and in its own place, whatever people call themselves (src/addresses.tests), and that no other reply gives a member one (src/secrets.tests).
-- Signing in, invitations, who may give out roles, that only directors get the desk, and that disabling someone marks them as having left.
+- Signing in, invitations, who may give out roles, that only directors get the desk and People, that People lists everyone, and that disabling someone marks them as having left.
+- The Team column's search, order and wrapping, the question before disabling, and the warnings for a director who hasn't ranked every round (src/people_teams.tests).
 - Races, lost replies, crashes and restarts.
 - The whole page, including its figures, advice and drawings, and that unsent work survives a reload (src/unsent.tests).
 
@@ -74,7 +76,7 @@ The app sends a ranking only to its owner and their partner. But it shows counts
 ## The code
 - src/ is the server. Start with state.stet, rules.stet and access.stet. Each of rounds, entries, suggestions, trials, partners, teams and desk exports one feature, and has its scenes in a .tests file.
 - share/ has the counting and the types that both sides use.
-- site/ is the page. It uses Stet's look, sortable, data_table, range_slider, drafts, dialog, menus, toasts, avatar and icons. The crossing strands (site/src/braid.stet) are drawn by hand, since Stet has no part for charts.
+- site/ is the page. It uses Stet's look, sortable, data_table, range_slider, drafts, dialog, menus, toasts, avatar and icons. The crossing strands (site/src/braid.stet) are drawn by hand, since Stet has no part for charts. The question before disabling is an `AlertDialog`, since `dialog.confirm` can't draw an address or follow a change.
 
 ## Putting it online
 Stet's pages are experimental, and `stet doc KNOWN.pages` lists their known bugs.
