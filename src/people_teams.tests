@@ -84,7 +84,7 @@ test "the Team column sorts by the teammate's name, and tells two of one name ap
     expect becomes_true(15s, () => team_cells(tab).has("win: Ada mal@example.com"))
     expect team_cells(tab).has("wes: Ada ada@example.com")
 
-    // By their teammates' addresses, he would come before Ada and Mal.
+    // By their teammates' addresses, Win would come before Ada and Mal.
     mal.set_profile("Zoe")
     expect becomes_true(15s, () => logins(tab)[..4] == ["wes", "ada", "mal", "win"])
   })

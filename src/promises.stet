@@ -88,7 +88,8 @@ pub spec fn teamed_at(db: State, round_id: Str, one_id: Str, other_id: Str) -> M
 // These two are a standing team, from a round that the director has ranked.
 pub spec fn is_known_team(db: State, director_id: Str, one_id: Str, other_id: Str) -> Bool {
   any round_id: Text {
-    teamed_at(db, round_id, one_id, other_id) is not none and has_submitted(db, round_id, director_id)
+    teamed_at(db, round_id, one_id, other_id) is not none
+      and has_submitted(db, round_id, director_id)
   }
 }
 
