@@ -12,39 +12,44 @@ NOTES.md has the rules.
 Open http://127.0.0.1:8081, sign in, and invite people from People. `stet run` prints each invitation's link instead of mailing it. The server also starts with no settings, but then nobody can sign in. An admin can do all that a creative director can, and can demote or disable any other admin. `stet test` runs the tests, which need Node 22.15 or later and Chromium.
 
 ## What's proved
-**Of every mutation,** including any that's added later (src/rules.stet). None may skip the proof, and each rule is also checked as a change is saved.
+Here a *yes* is someone's wish to team up with their partner, and someone has *left* while "Disable" has them marked as gone from the agency.
+
+**Of every change that's saved,** even by code that's added later (src/rules.stet). Each rule is also checked as the change is saved.
 - Only a director or an admin can change someone else's profile, or post or change a round. A round that has been ranked isn't reworded or deleted.
 - People rank only for themselves, while the round is open, and rank each idea once. A ranking and its craft are then locked, and a range can only widen.
-- Two people's first offer joins one writer with one art director within both of their ranges. It stays a match because of the line above.
+- Two people's first offer in a round joins one writer with one art director, within both of their ranges. They stay a match, since rankings are locked and ranges only widen.
 - A trial starts only when one of the two accepts the other's offer, for the project that was offered. Nobody has two partners at once in a round, or concedes an argument for someone else.
-- A waiting offer can only be taken back by whoever made it, or answered by the other. A no stands until whoever said it makes an offer. A trial that's under way can be ended by either partner, and can't be changed or deleted, except that it's marked once, when it's due, as having been mailed about.
+- A waiting offer can only be taken back by whoever made it, or answered by the other. After a no, only whoever said it can make the next offer between them in that round.
+- A trial that's under way can only be ended by one of its partners. It can't be reworded, redated or deleted.
 - A team forms only when one partner acts on the other's yes in a trial that's under way, and that ends the trial. Nobody is in two teams, and no offer is made or accepted by or to someone who is in one.
-- People say yes only for themselves, in their own trial, while neither partner is in a team or has left. A yes is wiped when that trial ends, or when either partner joins a team or is marked as having left. Otherwise only its owner can take it back.
-- Only a teammate can end a team, unless one of them is marked as having left, which always ends it.
+- People say yes only for themselves, in their own trial, while neither partner is in a team or has left. A yes is wiped when that trial ends, or when either partner joins a team or leaves. Otherwise only its owner can take it back.
+- Only a teammate can end a team, unless one of them leaves, which always ends it.
 
 **Of the count** (share/, against share/promised_count.stet, which calls none of the code):
 - It's the number of pairs that two rankings put in opposite order, for any number of ideas, and it's the same from either side.
-- Just the two lowest counts are blurred together, and the two highest. No range that can be chosen tells those apart.
+- In a suggestion, the two lowest counts are blurred into one ("0–1"), and so are the two highest. Every other count is exact. No range that can be chosen tells blurred counts apart.
 
 **Of what the page is sent** (the claims on each query, against src/promises.stet):
 - Someone who hasn't submitted sees no match in their suggestions, on a round's card or on the director's desk.
-- The suggestions have each match once and nobody else, less those who have left the agency or are in a team, unless that's the partner. Someone in a team has nobody but a partner. Each has the right name, blurred count and project, and says truly whether it's the partner or an offer to answer. A round's card counts just those, or names the partner or the teammate.
-- The number that the suggestions are chosen from counts each person of the other craft who has ranked, with the same people left out. Everyone who is suggested is among them.
-- A director who has ranked gets all of the round's agreed trials, and no offer, refusal or ended trial. They get just the standing teams that came from that round, with their dates, and none before they've ranked.
-- Only partners in a trial get a comparison, and they always do. It has the user's own ranking on their side and the partner's on the other, one argument for each opposite pair, and who has conceded it. It has the user's own yes, and has a reason against one just when either partner is in a team or has left.
-- A teammate who is listed on People is that person's own, with the right name and address, in a standing team from a round that the director has ranked. Everyone listed who has such a teammate is listed with one.
-- Someone who is in a team is sent their own teammate's name, their round and their date, and anyone else is sent no team of their own. That query isn't proved to succeed.
-- The compiler checks that, apart from the rules, just two functions can ask whether someone has said yes (src/main.stet). One is for the user's own yes. The other saves a yes. In a trial that's under way, whether that's refused doesn't depend on the partner's, and it either makes a team or changes no rows but the yeses.
+- The suggestions list each match once, and nobody else. Apart from the user's partner, they leave out anyone who has left or is in a team, and everyone if the user is in a team.
+- Each suggestion has the right name, blurred count and project, and says truly whether it's the partner or an offer to answer. A round's card counts those suggestions or offers, or names the partner or the teammate.
+- The number in "3 art directors have ranked" counts everyone of the other craft who has, with the same people left out. Everyone who is suggested is among them.
+- Once a director has ranked a round, its desk has all of its trials that are under way, and no offer, refusal or ended trial. It also has just the standing teams that came from that round, with their dates.
+- Only partners in a trial get a comparison, and they always do. It has the user's own ranking on their side and the partner's on the other, one argument for each opposite pair, and who has conceded it. It shows the user's own yes. It gives a reason that they can't say one if either partner is in a team or has left, and not otherwise.
+- A teammate who is listed on People is that person's own, with the right name and address, in a standing team from a round that the director has ranked. No such teammate is missing from a row.
+- Someone who is in a team is sent their own teammate's name, their round and their date, and anyone else is sent no team of their own. That the request is always answered is only tested.
+- In a trial that's under way, whether a yes is refused doesn't depend on whether the partner has said one. A first yes changes nothing but the saved yeses.
+- That a yes stays secret is only partly proved. The compiler checks that just two functions use `Yeses.has` to ask about one: to show the user their own, and to make a team (src/main.stet). It doesn't check the code in src/state.stet, which holds the yeses and could give one away. The rest is tested.
 - Each suggestion, comparison and team has the address of that person's own account. The function that looks up a colleague's address for a member can only be called for someone who is suggested to the user, or is their partner or teammate. The compiler checks that no file but access.stet, notices.stet and people.stet looks an account up (package.stet).
-- The compiler checks that, apart from the rules, just three functions can open a saved ranking: for its owner, for a partner, and to find a match. What that last one returns depends on the other's ranking only through the blurred count (src/secrecy.stet).
+- The compiler checks that, apart from the rules, just three functions can open a saved ranking: for its owner, for a partner, and to find a match. A match tells no more of the other's ranking than the blurred count does (src/secrecy.stet).
 
-**Of what's accepted** (src/entries.stet, src/trials.stet and src/teams.stet). A valid ranking, widening, offer, answer, taking back, ending, yes or parting succeeds, and is saved as it was asked for. Confirming "Disable" is refused if the teammate that it was asked with is no longer the one that People would list (src/people.stet).
+**Of what's accepted** (src/entries.stet, src/trials.stet and src/teams.stet). A valid ranking, widening, offer, answer, taking back, ending, yes or parting succeeds, and is saved as it was asked for. Confirming "Disable" is refused if the person's teammate on People has changed since the question was asked (src/people.stet). That doesn't protect a team from a round that the director hasn't ranked.
 
 ### Where the proofs stop
 - They trust Stet's store, and that signing in found the right person and role. They say nothing of a call that panics, of a full disk, or of what the page does with a reply.
 - The proof about addresses doesn't cover the mail, or each person's own address on People, which are looked up separately.
 - The rules are about changes. Rows that another release saved aren't checked again.
-- The proof about a match takes for granted that the saved rankings and ranges are ones that the rules allow. It doesn't cover the replies that are built from a match, or the secrecy of ranges.
+- The proof about a match takes for granted that the saved rankings and ranges are ones that the rules allow. That the rest of a reply keeps a ranking secret is only tested, and so is the secrecy of ranges.
 
 ## What's only tested
 - That nothing else in a reply gives away a ranking, a range, an offer, a no, a trial, a concession, a yes, or who is in a team with whom, even to an admin (src/secrets.tests). A ranking is the secret before any offer, and while its owner has made one, has passed on one, is in a trial with someone else, or has ended one. How long a reply takes isn't compared.
