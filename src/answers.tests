@@ -5,6 +5,7 @@ import ../share/projects { Project }
 import ./agency { Colleague, entrant, hire, post_round, posters }
 import ./main { play }
 import ./partners
+import ./suggestions { Standing }
 import ./trials
 
 with scenarios, test_tabs
@@ -121,5 +122,72 @@ test "an offer that's replaced while the question is open has to be asked about 
     expect question(tab).has("A radio spot, for 2 weeks")
     confirm(tab)
     expect wes.view_of(round, mal).standing is :partners
+  })
+}
+
+// ## Whatever happens between the press and the answer
+
+// `reoffer` takes back any offer that's waiting, and makes another.
+type Move = reoffer | take_back | swap_names | leave | hear_of_it
+type Turn { is_ada: Bool, move: Move }
+type Turns = List<Turn> where it.size <= 4
+
+// Each offer's title is new, so that no two can be mistaken for each other.
+fn take_turns(turns: Turns, round: Str, wes: Colleague, others: [Colleague], label: Str) {
+  for at, turn in turns {
+    other = others[if turn.is_ada { 0 } else { 1 }]
+    shown = offer_from(other, round, wes) else continue
+    match turn.move {
+      :reoffer | :take_back => {
+        if shown.0 is :they_offered { other.take_back(round, wes) }
+        if turn.move is :reoffer { other.offer_project(round, wes, "{label} {at}") }
+      }
+      :swap_names => other.set_profile(if turn.is_ada { "Mal" } else { "Ada" })
+      :leave => other.set_left(true)
+      :hear_of_it => wait(15s)
+    }
+  }
+}
+
+// How things stand between them, and the project's title. It's none if they've left.
+fn offer_from(other: Colleague, round: Str, wes: Colleague) -> (Standing, Text?)? {
+  listed = wes.client.send(Server.suggestions.list(round)).map(it => it.suggestion)
+  found = try listed.first_where(it => it.person_id == other.id)
+  (found.standing, found.terms?.project.title)
+}
+
+test "only the offer in the question is answered, and only if it's confirmed and still waits" (
+  before: Turns,
+  on_top_card: Bool,
+  accepts: Bool,
+  meanwhile: Turns,
+  confirms: Bool,
+) {
+  set_time_limit(5m)
+  play(() => {
+    (round, wes, ada, mal) = wes_and_two_matches()
+    (others, emails) = ([ada, mal], ["ada@example.com", "mal@example.com"])
+    for at, other in others { other.offer_project(round, wes, "First {at}") }
+    tab = wes.client.open_tab("/rounds/{round}")
+    take_turns(before, round, wes, others, "Before")
+    wait(15s)
+    card = if on_top_card { ".suggestion:first-child" } else { ".suggestion:last-child" }
+    if not tab.has_text(css(card), "Offer for you") { return }
+
+    pressed = tab.texts(css("{card} :is(.address, .project strong)"))
+    tab.click(css("{card} button:nth-child({if accepts { 1 } else { 2 }})"))
+    asked_about = css("dialog :is(.address, .project strong)")
+    expect tab.texts(asked_about) == pressed
+    take_turns(meanwhile, round, wes, others, "Meanwhile")
+    expect tab.texts(asked_about) == pressed
+
+    var expected = others.map(other => offer_from(other, round, wes))
+    asked = emails.find(pressed[0]) else panic("it's one of their cards")
+    if confirms and expected[asked] == some((:they_offered, some(pressed[1]))) {
+      expected[asked] = (if accepts { :partners } else { :you_declined }, pressed[1])
+    }
+
+    if confirms { confirm(tab) } else { tab.click("Cancel") }
+    expect others.map(other => offer_from(other, round, wes)) == expected
   })
 }

@@ -4,7 +4,7 @@ import server/backend { Tx, User }
 import ../share/projects { Project }
 import ./access
 import ./notices
-import ./promises { are_matched, can_start, trial_between }
+import ./promises { are_matched, can_start, trial_between, trial_key }
 import ./state { Stage, State, TeamKey, Trial }
 
 // An offer or a trial as someone saw it. Each decision passes this back, so that it can't land on
@@ -82,6 +82,10 @@ export mutation accept(
       and agreed.project == seen.value.project
   }
 
+  claim if succeeds {
+    answers_only(old db, db, trial_key(old db, round_id, user.id, other_id), seen.value)
+  }
+
   (key, trial) = access.waiting_offer(db, user, round_id, other_id, is_mine: false)
   seen.check_unchanged(terms_of(trial))
   if access.start_refusal(db, user, round_id, other_id) is some(reason) {
@@ -106,6 +110,10 @@ export mutation decline(
 
   claim if succeeds {
     trial_between(db, round_id, user.id, other_id)?.stage == :declined
+  }
+
+  claim if succeeds {
+    answers_only(old db, db, trial_key(old db, round_id, user.id, other_id), seen.value)
   }
 
   (key, trial) = access.waiting_offer(db, user, round_id, other_id, is_mine: false)
@@ -151,6 +159,17 @@ spec fn may_offer(db: State, round_id: Str, user_id: Str, other_id: Str) -> Bool
     and are_matched(db, round_id, user_id, other_id)
     and can_start(db, round_id, user_id, other_id)
     and is_users_move
+}
+
+// This offer was still waiting, just as the user saw it, and no other offer or trial has changed.
+spec fn answers_only(before: State, after: State, key: TeamKey, seen: Terms) -> Bool {
+  before.trials.row(key) is some(waiting)
+    and waiting.stage is :offered
+    and waiting.project == seen.project
+    and waiting.since == seen.since
+    and every other: TeamKey {
+      other == key or after.trials.row(other) == before.trials.row(other)
+    }
 }
 
 // The two are a match, and what's between them is at this stage, just as the user saw it.
