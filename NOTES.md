@@ -44,6 +44,7 @@ Matching:
   So does every offer and every trial.
 - Nobody sees a match before submitting their own ranking.
 - Nobody is put in a trial without agreeing: one of us offers, and only the other can accept.
+- I only accept or pass on the offer that I was asked about.
 - Only the person who made an offer can take it back, and only until it's answered.
 - After a no, only the person who said it can make the next offer between the two.
 - A trial that's under way can be ended, but not reworded, redated or deleted.
@@ -68,8 +69,9 @@ Teams:
 - People choose their craft afresh in each round.
 - A ranking or a round that hasn't been sent is kept on that device, until its owner signs out.
 - My partner is listed first, then offers to me, then those nearest the middle of my range.
-- The address is under the name on every suggestion's card, in the form for an offer, and on the
-  partners' screen. It has a look that nothing typed can have, and wraps rather than being cut short.
+- The address is under the name on every suggestion's card, in the form for an offer, in the question
+  before answering one, and on the partners' screen. It has a look that nothing typed can have, and
+  wraps rather than being cut short.
 - The Account screen shows me my address, and says that those I'm suggested to see it.
 - Someone who has left or is in a team isn't suggested, or counted in the sentence above my
   suggestions, unless they're still my partner in that round. They count again once they're enabled,
@@ -79,6 +81,11 @@ Teams:
   round has closed." The Widen button stays.
 - Closing a round stops new rankings. Those who have ranked can still widen, offer and accept.
 - An offer names a project and 1 to 12 weeks.
+- Accepting asks "Start a trial with Ada?", and passing asks "Pass on Ada's offer?", each with her
+  address and the project. Accepting adds that each will see the other's full ranking. Cancelling
+  changes nothing.
+- That question stays as it was asked, however the list moves. If its offer has been taken back or
+  replaced, confirming is refused each time, and says why.
 - Taking an offer back leaves a clean slate, even after an ended trial, or after a no, since whoever
   said no chose to make that offer.
 - While I'm in a trial, my other offers in that round wait, and my suggestions can see that I'm taken.

@@ -135,6 +135,8 @@ hgroup > .address { margin-block: 0.5rem }
 .who h3, .team h3, .standing-team h3 { font-size: 1.3rem; line-height: 1.2 }
 .suggestion.current { border-color: var(--foreground) }
 .project { padding: 0.75rem 1rem; border-radius: var(--radius); background: var(--muted); white-space: pre-line }
+/* A long plan would otherwise scroll the name and the address out of the question. */
+dialog .project { max-height: 30dvh; overflow-y: auto }
 .gauge { display: grid; gap: 0.4rem }
 .gauge .row { justify-content: space-between; row-gap: 0 }
 .gauge strong { color: var(--primary-text) }

@@ -41,6 +41,8 @@ test "two offers under one name are told apart by their addresses" with test_tab
       == ["Ada has offered you a trial", "Ada has offered you a trial"]
 
     tab.click(in_row("ada@example.com", "Accept Ada's offer"))
+    expect tab.texts(css("dialog .address")) == ["ada@example.com"]
+    tab.click("Start the trial")
     expect tab.address() == "/rounds/{round}/with/{ada.id}"
     expect tab.texts(css(".address")) == ["ada@example.com"]
     expect addresses_mailed_to("ada", since) == [["wes@example.com"]]
@@ -113,6 +115,8 @@ test "a long address under a long name can be read whole on a phone" with test_t
     tab.reload()
     expect_whole_on_a_phone(tab, css(".address"), email)
     tab.click(css(".suggestion .primary"))
+    expect_whole_on_a_phone(tab, css("dialog .address"), email)
+    tab.click("Start the trial")
     expect_whole_on_a_phone(tab, css(".statement .address"), email)
 
     team_up(round, wes, long)

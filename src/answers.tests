@@ -125,6 +125,23 @@ test "an offer that's replaced while the question is open has to be asked about 
   })
 }
 
+test "the longest offer doesn't push the name or the address out of the question on a phone" {
+  play(() => {
+    (round, wes, _, mal) = wes_and_two_matches()
+    mal.set_profile("W".repeat(100))
+    longest = Project { title: "W".repeat(80), plan: "W\n".repeat(200), weeks: 12 }
+    mal.client.send(Server.trials.offer(round, wes.id, longest))
+    tab = wes.client.open_tab("/rounds/{round}")
+    tab.resize(390, 800)
+    tab.click(css(".suggestion .primary"))
+    for box in tab.bounding_boxes(css("dialog :is(h2, .address, button)")) {
+      expect 0.0 <= box.y and box.y + box.height <= 800.0
+    }
+
+    expect not tab.overflows_horizontally(css("html, dialog, dialog .project"))
+  })
+}
+
 // ## Whatever happens between the press and the answer
 
 // `reoffer` takes back any offer that's waiting, and makes another.
@@ -172,7 +189,7 @@ test "only the offer in the question is answered, and only if it's confirmed and
     take_turns(before, round, wes, others, "Before")
     wait(15s)
     card = if on_top_card { ".suggestion:first-child" } else { ".suggestion:last-child" }
-    if not tab.has_text(css(card), "Offer for you") { return }
+    if tab.count(css(card), showing: "Offer for you") == 0 { return }
 
     pressed = tab.texts(css("{card} :is(.address, .project strong)"))
     tab.click(css("{card} button:nth-child({if accepts { 1 } else { 2 }})"))

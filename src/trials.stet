@@ -13,6 +13,8 @@ pub data Terms { project: Project, since: Moment }
 
 pub fn terms_of(trial: Trial) -> Terms { Terms { project: trial.project, since: trial.since } }
 
+const replaced = "That offer has been replaced. Cancel, and read the new one."
+
 fn moved_to(trial: Trial, stage: Stage, now: Moment) -> Trial {
   Trial { ..trial, stage, since: now, is_reminded: false }
 }
@@ -87,7 +89,7 @@ export mutation accept(
   }
 
   (key, trial) = access.waiting_offer(db, user, round_id, other_id, is_mine: false)
-  seen.check_unchanged(terms_of(trial))
+  seen.check_unchanged(terms_of(trial), message: replaced)
   if access.start_refusal(db, user, round_id, other_id) is some(reason) {
     fail calls.forbidden("{reason}")
   }
@@ -117,7 +119,7 @@ export mutation decline(
   }
 
   (key, trial) = access.waiting_offer(db, user, round_id, other_id, is_mine: false)
-  seen.check_unchanged(terms_of(trial))
+  seen.check_unchanged(terms_of(trial), message: replaced)
   db.trials.put(key, moved_to(trial, :declined, tx.now))
 }
 

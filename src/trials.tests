@@ -208,6 +208,7 @@ test "a writer offers a trial, and an art director reads it and accepts" with te
     expect hers.texts(css(".suggestion h3")) == ["Wes", "Bea"]
     expect hers.texts(css(".project p")) == ["Radio spot, for 3 weeks", "Thirty seconds of mooing."]
     hers.click("Accept Wes's offer")
+    hers.click("Start the trial")
     expect hers.address() == "/rounds/{round}/with/{wes.id}"
     expect becomes_true(15s, () => his.is_visible("Your partner"))
     hers.visit("/rounds/{round}")
@@ -227,6 +228,7 @@ test "an offer is taken back, or passed on" with test_tabs {
     wes.offer(round, ada)
     hers = ada.client.open_tab("/rounds/{round}")
     hers.click("Pass on Wes's offer")
+    hers.click(css("dialog button", text: "Pass"))
     expect hers.is_visible("You passed") and hers.is_visible("Offer Wes a trial")
     expect becomes_true(15s, () => his.is_visible("They passed"))
       and not his.is_visible("Offer Ada a trial")
@@ -240,8 +242,9 @@ test "of two who accept the same writer, the slower is told why not" with test_t
     wes.offer(round, ada)
     wes.offer(round, abe)
     slow = abe.client.open_tab("/rounds/{round}")
-    slow.set_network(:late_request(2s))
     slow.click("Accept Wes's offer")
+    slow.set_network(:late_request(2s))
+    slow.click("Start the trial")
     ada.accept(round, wes)
     expect becomes_true(15s, () => slow.is_visible("On hold. Wes is in a trial with someone else."))
     expect not slow.is_visible("Accept Wes's offer") and not slow.is_visible("Your partner")

@@ -65,16 +65,7 @@ pub view MyOffer(round_id: Str, to: Suggestion, terms: Terms) {
   </div>
 }
 
-pub view TheirOffer(round_id: Str, from: Suggestion, terms: Terms) {
-  live decision = calls.deciding_on(terms)
-
-  action accept() {
-    skip if running
-
-    await Server.trials.accept(round_id, from.person_id, @decision.seen)
-    router.push("/rounds/{round_id}/with/{from.person_id}")
-  }
-
+pub view TheirOffer(from: Suggestion, terms: Terms, on.ask: Answer) {
   <ProjectSummary project={terms.project}/>
   <div class="row">
     if from.hindrance is none {
@@ -82,7 +73,7 @@ pub view TheirOffer(round_id: Str, from: Suggestion, terms: Terms) {
         class="primary"
         aria-label="Accept {from.name}'s offer"
         aria-describedby={address_id(from.person_id)}
-        on.click={accept()}
+        on.click={on.ask(:accept)}
       >
         "Accept and share rankings"
       </button>
@@ -90,10 +81,54 @@ pub view TheirOffer(round_id: Str, from: Suggestion, terms: Terms) {
     <button
       aria-label="Pass on {from.name}'s offer"
       aria-describedby={address_id(from.person_id)}
-      on.click={await Server.trials.decline(round_id, from.person_id, @decision.seen)}
+      on.click={on.ask(:pass)}
     >
       "Pass"
     </button>
     if from.hindrance is some(reason) { <p class="muted">"On hold. {reason}"</p> }
   </div>
+}
+
+pub type Answer = accept | pass
+
+// An offer as it was when its button was pressed. Its card may move, change or go after that.
+pub data Question { answer: Answer, person_id: Text, name: Text, email: Text, terms: Terms }
+
+pub view AnswerDialog(round_id: Str, question: Question, on.close) {
+  live title = match question.answer {
+    :accept => "Start a trial with {question.name}?"
+    :pass => "Pass on {question.name}'s offer?"
+  }
+
+  fn send_answer() {
+    // allow(unchecked-edit): the question is a copy, which no refresh changes.
+    seen = calls.Seen.of(question.terms)
+    match question.answer {
+      :accept => {
+        await Server.trials.accept(round_id, question.person_id, seen)
+        router.push("/rounds/{round_id}/with/{question.person_id}")
+      }
+      :pass => {
+        await Server.trials.decline(round_id, question.person_id, seen)
+        on.close()
+      }
+    }
+  }
+
+  <dialog.AlertDialog aria-label={@title} on.close={on.close()}>
+    <form on.submit={await send_answer()}>
+      <hgroup>
+        <h2>{@title}</h2>
+        <Address email={question.email}/>
+        if question.answer is :accept { <p>"You'll each see the other's full ranking."</p> }
+      </hgroup>
+      <ProjectSummary project={question.terms.project}/>
+      <footer>
+        <button class="primary">
+          if question.answer is :accept { "Start the trial" } else { "Pass" }
+        </button>
+        <button type="button" autofocus on.click={on.close()}>"Cancel"</button>
+      </footer>
+    </form>
+  </dialog.AlertDialog>
 }

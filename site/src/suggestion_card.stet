@@ -3,7 +3,7 @@ import avatar { Avatar }
 import ../../share/ranges { Range }
 import ../../src/suggestions { Standing, Suggestion }
 import ./address { Address, address_id }
-import ./offers { MyOffer, OfferDialog, ProjectSummary, TheirOffer }
+import ./offers { MyOffer, OfferDialog, ProjectSummary, Question, TheirOffer }
 
 pub view SuggestionCard(
   round_id: Str,
@@ -11,6 +11,7 @@ pub view SuggestionCard(
   email: Str,
   range: Range,
   pairs: Int,
+  on.ask: Question,
 ) {
   var is_offering = false
 
@@ -31,9 +32,15 @@ pub view SuggestionCard(
     match (suggestion.standing, suggestion.terms) {
       (:you_offered, some(terms)) => <MyOffer round_id={round_id} to={suggestion} terms={terms}/>
       (:they_offered, some(terms)) => <TheirOffer
-        round_id={round_id}
         from={suggestion}
         terms={terms}
+        on.ask={on.ask(Question {
+          answer: value,
+          person_id: suggestion.person_id,
+          name: suggestion.name,
+          email,
+          terms,
+        })}
       />
       (:partners, some(terms)) => {
         <ProjectSummary project={terms.project}/>

@@ -4,6 +4,7 @@ import ../../share/ranges { Range }
 import ../../src/entries { Submission }
 import ../../src/rounds { PostedRound }
 import ../../src/suggestions { ListedSuggestion }
+import ./offers { AnswerDialog, Question }
 import ./suggestion_card { SuggestionCard }
 
 pub view SuggestionList(
@@ -13,6 +14,8 @@ pub view SuggestionList(
   candidates: Int,
   teammate: Text?,
 ) {
+  var question: Question? = none
+
   if mine.craft is :observer {
     <div class="empty">
       <h2>"You're watching this one"</h2>
@@ -47,10 +50,14 @@ pub view SuggestionList(
           email={listed.email}
           range={mine.range}
           pairs={round.brief.pair_count()}
+          on.ask={@question = value}
         />
       }
     </ul>
   </div>
+  if @question is some(question) {
+    <AnswerDialog round_id={round.id} question={question} on.close={@question = none}/>
+  }
 }
 
 fn summary(craft: Craft, candidates: Int, fitting: Int) -> Text {
