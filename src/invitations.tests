@@ -1,4 +1,7 @@
 // An invitation that's still waiting only works while whoever sent it keeps their standing.
+import calls { ExportCall, Seen }
+import random
+import tasks
 import test_tabs { css }
 import server/scenarios { TestClient, anonymous, checkpoint, kill, start }
 import ./account { mailed_code, signed_in }
@@ -83,5 +86,116 @@ test "a promotion keeps someone's invitations, and a demotion withdraws them" {
     dee.set_role(:director)
     expect listed("Eve") is none and not accept(link)
     expect accept(invite(dee.client, "Eve"))
+  })
+}
+
+// Each of the ways in which someone loses their standing.
+fn removals(sender: Colleague) -> List<ExportCall<()>> {
+  [
+    Server.people.set_disabled(sender.id, true),
+    Server.people.disable(sender.id, Seen.of(none)),
+    Server.people.set_role(sender.id, :director),
+  ]
+}
+
+test "an invitation that's sent just as its sender is disabled or demoted doesn't outlast that" {
+  way = each(0..3)
+  play(() => {
+    (al, admin) = (hire("Al", :admin), signed_in("admin"))
+    moves = [
+      al.client.new_call(Server.people.invite("Hal", "hal@example.com", :admin)),
+      admin.new_call(removals(al)[way]),
+    ]
+    simulate(only: [], () => {
+      statuses = tasks.map_index(2, i => Int(moves[i].send().status()))
+      expect statuses[1] == 200 and listed("Hal") is none
+    })
+  })
+}
+
+test "a link that's used just as its sender is disabled makes a whole member, or none" {
+  play(() => {
+    (al, admin) = (hire("Al", :admin), signed_in("admin"))
+    moves = [
+      anonymous().new_call(Server.reset.set_password(invite(al.client, "Hal"), "a-password")),
+      admin.new_call(Server.people.set_disabled(al.id, true)),
+    ]
+    simulate(only: [], () => {
+      statuses = tasks.map_index(2, i => Int(moves[i].send().status()))
+      expect statuses[1] == 200
+      expect listed("Hal")?.is_invited == if statuses[0] == 200 { some(false) } else { none }
+    })
+  })
+}
+
+// ## Whatever directors and admins do
+
+// What the ticket says, kept beside the server. `sender` is a position among the senders.
+type Invitee = unknown | waiting(sender: Int, link: Text) | joined
+type Sender { name: Text, colleague: Colleague, role: Role, is_disabled: Bool = false }
+
+const invitee_names: List<Text> = ["Bo", "Cy", "Eve"]
+
+fn expect_listed_as(invitees: [Invitee]) {
+  everyone = signed_in("admin").send(Server.people.list())
+  for at, invitee in invitees {
+    is_invited = everyone.first_where(it => it.name == invitee_names[at])?.is_invited
+    expect is_invited == if invitee is :unknown { none } else { some(invitee is :waiting(..)) }
+  }
+}
+
+test "a link works only if it's the latest, and its sender has lost no standing since" (seed: u64) {
+  set_time_limit(5m)
+  play(() => {
+    var senders = [("Al", Role.admin), ("Dee", Role.director)].map(((name, role)) => Sender {
+      name,
+      colleague: hire(name, role),
+      role,
+    })
+
+    var invitees = invitee_names.map(_ => Invitee.unknown), links = List<Text>()
+    var rng = random.new(seed)
+    for _ in 0..16 {
+      (from, to) = (rng.below(senders.size), rng.below(invitees.size))
+      edit sender = senders[from]
+      var has_lost_standing = false
+      match rng.below(12) {
+        0..=5
+            if not sender.is_disabled
+              and sender.role is not :member
+              and invitees[to] is not :joined => {
+          links.push(invite(signed_in(sender.name), invitee_names[to]))
+          invitees[to] = :waiting(from, links[links.size - 1])
+        }
+        6 if invitees[to] is :waiting(_, link) => {
+          expect accept(link)
+          invitees[to] = :joined
+        }
+        7..=9 => {
+          role = Role.all[rng.below(3)]
+          sender.colleague.set_role(role)
+          has_lost_standing = role.rank() < sender.role.rank()
+          sender.role = role
+        }
+        10 => {
+          signed_in("admin").send(removals(sender.colleague)[rng.below(2)])
+          (sender.is_disabled, has_lost_standing) = (true, true)
+        }
+        else => {
+          sender.colleague.set_left(false)
+          sender.is_disabled = false
+        }
+      }
+
+      for edit invitee in invitees {
+        if has_lost_standing and invitee is :waiting(by, _) and by == from { invitee = :unknown }
+      }
+
+      expect_listed_as(invitees)
+    }
+
+    for link in links {
+      expect accept(link) == invitees.any(it => it is :waiting(_, latest) and latest == link)
+    }
   })
 }
