@@ -19,6 +19,8 @@ Who may see and do what:
 - An **admin** also gives out roles. No role is sent another person's ranking or range.
 - Everyone joins by invitation, which needs no second person. Directors and admins are trusted not
   to invite accounts of their own. README.md says what they could learn that way.
+- An invitation stops working for good once its sender is disabled or demoted. It belongs to whoever
+  sent it last. Accepted ones are left alone, and so are those from before senders were saved.
 
 Addresses:
 - Names needn't be unique, and anyone can change theirs. The address that people sign in with tells
@@ -114,7 +116,10 @@ Teams:
   address too.
 - "Disable" asks "Disable Ada?", gives her address, and says that she won't be able to sign in or be
   suggested. If she has a teammate on People, it adds "This parts their team with Wes, and enabling
-  them won't restore it." Cancelling changes nothing, and "Enable" doesn't ask.
+  them won't restore it." For a director or an admin, it adds "Any invitations of theirs that are
+  still waiting are withdrawn." Cancelling changes nothing, and "Enable" doesn't ask.
+- Someone whose invitation is withdrawn is gone from People, and can be invited afresh. Nobody is
+  mailed about it. Any lowering of a role withdraws invitations, even one that undoes a promotion.
 - If that teammate changes while the question is open, the first press is refused, and the question
   shows how things stand now.
 - If there's a round that I haven't ranked, People says that its teams aren't shown. Where "Disable"

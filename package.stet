@@ -10,8 +10,10 @@ limits src/main.stet
   // Otherwise a mutation could leave itself out of the proofs of src/rules.stet.
   nobody may use saved_state.Tx.skip_proof
   // An account has its owner's address, so the rest of the code has to ask src/access.stet for one.
-  only src/access, src/notices, deps/server may use members.Members.get
+  only src/access, src/notices, src/people, deps/server may use members.Members.get
   only src/people, deps/server may use members.Members.list, members.Members.by_name
+  // Whoever loses their standing loses their waiting invitations too, which src/people.stet sees to.
+  only src/people, deps/server may use members.disable, members.set_role, password_reset.invite
 
 // The sites that the page may load from or send to. It checks each address against this as it runs (stet doc NEEDS, Pages).
 limits site

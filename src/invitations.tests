@@ -89,6 +89,18 @@ test "a promotion keeps someone's invitations, and a demotion withdraws them" {
   })
 }
 
+test "an invitee who was disabled can't be enabled to revive a withdrawn invitation" {
+  play(() => {
+    (al, admin) = (hire("Al", :admin), signed_in("admin"))
+    link = invite(al.client, "Hal", :admin)
+    hal = listed("Hal") else panic("he has been invited")
+    admin.send(Server.people.set_disabled(hal.id, true))
+    al.set_role(:member)
+    expect admin.send(Server.people.set_disabled(hal.id, false)) fails e and e.kind is :not_found
+    expect listed("Hal") is none and not accept(link)
+  })
+}
+
 // Each of the ways in which someone loses their standing.
 fn removals(sender: Colleague) -> List<ExportCall<()>> {
   [

@@ -112,6 +112,7 @@ Invitation is backend.Change {
     member = password_reset.invite(edit tx, @email, members.as_staff(staff), database)
     members.set_role(edit tx, member.id, @role.rank(), members.as_staff(staff), database)
     db.people.put(member.id, state.Person { name: @name })
+    db.invitations.put(member.id, tx.user_id)
   }
 }
 
@@ -119,15 +120,50 @@ Invitation is backend.Change {
 export mutation withdraw(staff: Staff, edit db: State, edit tx: Tx, id: Text) {
   members.withdraw_invitation(edit tx, id, members.as_staff(staff), database)
   db.people.remove(id)
+  db.invitations.remove(id)
 }
 
-export mutation set_role(staff: Staff, edit _db: State, edit tx: Tx, id: Text, role: Role) {
+// Otherwise someone could invite an address of their own, and come back with their old role.
+fn withdraw_all_from(staff: Staff, edit db: State, edit tx: Tx, sender_id: Str) {
+  claim if succeeds { db.invitation_count(sender_id) == 0 }
+  claim removes_only_invitees(old db, db, sender_id)
+
+  ids = db.invitations.all_with_key(it => it.sender, sender_id).keys()
+  for done, id in ids {
+    invariant removes_only_invitees(old db, db, sender_id)
+    invariant every earlier in ids[..done] { db.invitations.row(earlier) is none }
+
+    if tx.members.get(id)?.invited == true {
+      withdraw(staff, edit db, edit tx, id)
+    } else {
+      db.invitations.remove(id)
+    }
+  }
+}
+
+// Every profile and invitation is as it was, or else has gone and was one of this sender's.
+spec fn removes_only_invitees(before: State, after: State, sender_id: Str) -> Bool {
+  every id: Text {
+    is_theirs = before.invitations.row(id) == sender_id
+    (after.people.row(id) == before.people.row(id) or (is_theirs and after.people.row(id) is none))
+      and (after.invitations.row(id) == before.invitations.row(id)
+        or (is_theirs and after.invitations.row(id) is none))
+  }
+}
+
+export mutation set_role(staff: Staff, edit db: State, edit tx: Tx, id: Text, role: Role) {
+  claim if succeeds and (old tx).members.get(id) is some(was) and role.rank() < was.role {
+    db.invitation_count(id) == 0
+  }
+
   roles.check_at_least(staff.role, :admin)
+  is_demotion = tx.members.get(id) is some(member) and role.rank() < member.role
   members.set_role(edit tx, id, role.rank(), members.as_staff(staff), database)
+  if is_demotion { withdraw_all_from(staff, edit db, edit tx, id) }
 }
 
 // For someone who has left. They can't sign in and are no longer suggested. Their rows stay,
-// apart from their team and any yes by or to them.
+// apart from their team, their waiting invitations and any yes by or to them.
 export mutation set_disabled(
   staff: Staff,
   edit db: State,
@@ -139,6 +175,7 @@ export mutation set_disabled(
     members.disable(edit tx, id, members.as_staff(staff), database)
     teams.break_up(edit db, edit tx, id)
     db.yeses.wipe_person(id)
+    withdraw_all_from(staff, edit db, edit tx, id)
   } else {
     members.enable(edit tx, id, members.as_staff(staff), database)
   }

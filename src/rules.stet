@@ -19,6 +19,7 @@ pub State is saved_state.Stored {
       yeses: _,
       teams: _,
       quiet_hours: _,
+      invitations: _,
     } = after
 
     is_director = tx.role >= Role.director.rank()
@@ -129,6 +130,12 @@ pub State is saved_state.Stored {
       teams_part_properly(before, after, tx.user_id),
     )
     proved require kept_parting
+
+    kept_invitations = tx.keeps_rule(
+      "an invitation belongs to whoever sent it, and never outlasts their leaving",
+      invitations_follow_senders(before, after, tx.user_id),
+    )
+    proved require kept_invitations
   }
 }
 
@@ -343,5 +350,15 @@ fn teams_part_properly(before: State, after: State, user_id: Str) -> Bool {
   })
     and after.people.all_changes(before.people, (id, old_person, person) => {
       not is_leaving(old_person, person) or after.team_count(id) == 0
+    })
+}
+
+fn invitations_follow_senders(before: State, after: State, user_id: Str) -> Bool {
+  after.invitations.all_changes(
+    before.invitations,
+    (_, _, sender_id) => sender_id is none or sender_id == user_id,
+  )
+    and after.people.all_changes(before.people, (id, old_person, person) => {
+      not is_leaving(old_person, person) or after.invitation_count(id) == 0
     })
 }

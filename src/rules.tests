@@ -373,3 +373,17 @@ test "a team ends only if a teammate parts or leaves, and never outlasts their l
     db.teams.remove(tea_trial)
   }) == ""
 }
+
+test "an invitation belongs to whoever sent it, and never outlasts their leaving" {
+  rule = "an invitation belongs"
+  expect broken_rule("dee", db => db.invitations.put("new", "dee")) == ""
+  expect broken_rule("dee", db => db.invitations.put("new", "amy")).contains(rule)
+
+  var before = sample_state()
+  before.invitations.put("new", "amy")
+  expect rule_broken_from(before, "dee", db => disable(edit db, "amy")).contains(rule)
+  expect rule_broken_from(before, "dee", db => {
+    disable(edit db, "amy")
+    db.invitations.remove("new")
+  }) == ""
+}

@@ -142,6 +142,13 @@ pub QuietHourIndexes is store.Indexes<OfferKey, QuietHour> {
   fn add_keys(edit self, _key: OfferKey, hour: QuietHour) { @ends.add(hour.until) }
 }
 
+// `sender` finds those whom someone has invited.
+pub data InvitationIndexes { sender: store.Index<Text> }
+
+pub InvitationIndexes is store.Indexes<Text, Text> {
+  fn add_keys(edit self, _invitee_id: Text, sender_id: Text) { @sender.add(sender_id) }
+}
+
 pub type State {
   pub people: store.Table<Text, Person> = store.Table(),  // by user id
   pub rounds: store.Table<Text, Round> = store.Table(),   // by id, oldest first
@@ -163,6 +170,14 @@ pub type State {
 
   pub quiet_hours: store.Table<OfferKey, QuietHour, store.InMemory, QuietHourIndexes> =
     store.Table(),
+
+  // Who sent the latest invitation, by the invitee's id. Only their account says whether they've
+  // accepted it. Those sent before this table was added have no row.
+  pub invitations: store.Table<Text, Text, store.InMemory, InvitationIndexes> = store.Table(),
+}
+
+pub fn State.invitation_count(self, sender_id: Str) -> Int {
+  @invitations.count_by(it => it.sender, sender_id)
 }
 
 pub fn State.trial_count(self, round_id: Str, person_id: Str) -> Int {

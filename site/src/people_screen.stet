@@ -138,6 +138,9 @@ view DisableDialog(person: Person, may_hide_teams: Bool, on.close) {
           "and enabling them won't restore it."
         </p>
       }
+      if person.role is not :member {
+        <p>"Any invitations of theirs that are still waiting are withdrawn."</p>
+      }
       <footer>
         <button class="danger">"Disable"</button>
         <button type="button" autofocus on.click={on.close()}>"Cancel"</button>
