@@ -1,7 +1,7 @@
 // Unsent work outlasts a session that merely ends. It doesn't outlast signing out, and nobody else
 // at the device is shown it.
 import test_tabs { BrowserTab, TabStorageArea, css, open_tab }
-import server/scenarios { anonymous, as_user, checkpoint, wait }
+import server/scenarios { anonymous, as_user, checkpoint, move_clock, wait }
 import ./account { mailed_code, sign_in_by_form }
 import ./agency { Colleague, hire, post_round }
 import ./main { play }
@@ -50,8 +50,7 @@ fn has_trace_of(tab: BrowserTab, round: Str, words: Str) -> Bool {
 
 type Ending = new_password_elsewhere | runs_out | disabled_for_a_while | reset_at_the_device
 
-// Ends all of their sessions while no tab is open. Returns what their password
-// is afterward.
+// Ends all of their sessions, and returns what their password is afterward.
 fn end_sessions(colleague: Colleague, name: Str, old_password: Str, how: Ending) -> Text {
   password = "{old_password}!"
   match how {
@@ -120,5 +119,87 @@ test "whoever signs in next is shown none of it, and their signing out doesn't e
     tab.click("Sign out")
     sign_in_by_form(tab, "dee", password)
     expect work_in(tab, round) == ("Tea", "It sings.")
+  })
+}
+
+// ## However two people share a device
+
+type SignOut = from_the_form | from_the_list | from_another_tab | offline
+type Leaving = signs_out(SignOut) | closes_the_tab(Ending) | leaves_the_tab_open(Ending)
+type Visit { is_dee: Bool, types: Bool, leaving: Leaving }
+type Visits = List<Visit> where it.size <= 4
+
+fn sign_out(tab: BrowserTab, how: SignOut) {
+  match how {
+    :from_the_form => tab.click("Sign out")
+    :from_the_list => {
+      tab.click("Rounds")
+      tab.click("Sign out")
+    }
+    :from_another_tab => {
+      other = open_tab("/")
+      other.click("Sign out")
+      other.close()
+    }
+    :offline => {
+      tab.set_network(:offline, optional: true)
+      tab.click("Sign out")
+      wait(1m)
+      tab.set_network(:ok)
+    }
+  }
+
+  wait(2s)
+}
+
+// `kept` is what should be in both of their forms.
+type Sharer { name: Text, colleague: Colleague, password: Text = "a-password", kept: Text = "" }
+
+test "each person finds just what they've typed since they last signed out" (visits: Visits) {
+  set_time_limit(5m)
+  play(() => {
+    var sharers = ["dee", "dan"].map(name => Sharer { name, colleague: hire(name, :director) })
+    round = post_round(sharers[0].colleague)
+    last_looks = [true, false].map(is_dee => Visit {
+      is_dee,
+      types: false,
+      leaving: :signs_out(:from_the_list),
+    })
+
+    var ever_typed = List<Text>()
+    for at, visit in visits + last_looks {
+      edit me = sharers[if visit.is_dee { 0 } else { 1 }]
+      tab = sign_in_at_the_device(me.name, me.password)
+      for words in ever_typed { expect has_trace_of(tab, round, words) == (words == me.kept) }
+      expect work_in(tab, round) == (me.kept, me.kept)
+      if visit.types {
+        me.kept = "Thought {at}"
+        ever_typed.push(me.kept)
+        type_work(tab, round, me.kept, me.kept)
+      }
+
+      match visit.leaving {
+        :signs_out(how) => {
+          sign_out(tab, how)
+          tab.close()
+          me.kept = ""
+        }
+        :closes_the_tab(how) => {
+          tab.close()
+          me.password = end_sessions(me.colleague, me.name, me.password, how)
+        }
+        :leaves_the_tab_open(how) => {
+          // An open page makes too many requests for a test to wait out a month.
+          if how is :runs_out {
+            move_clock(24h * 31)
+          } else {
+            me.password = end_sessions(me.colleague, me.name, me.password, how)
+          }
+
+          tab.reload()
+          tab.close()
+        }
+      }
+    }
   })
 }
