@@ -36,6 +36,7 @@ Ranking:
 - Once I've submitted, my ranking and my craft are locked. My range can only get wider, since an
   offer may rest on it.
 - Once anyone has ranked a round's ideas, the round can't be reworded or deleted, even if they leave.
+- My unsent ranking is shown to nobody else, and is gone from the device once I sign out there.
 
 Matching:
 - Our disagreement is the number of pairs of ideas that we put in opposite order.
@@ -69,7 +70,11 @@ Teams:
 - A round has 4 to 8 ideas with different headlines. Any director can manage any round.
 - Each person's ideas start in a shuffled order, which nobody else can work out.
 - People choose their craft afresh in each round.
-- A ranking or a round that hasn't been sent is kept on that device, until its owner signs out.
+- A ranking or a round that hasn't been sent is kept on that device, even if the session ends or
+  someone else signs in. Unless its owner sends or discards it, it's only lost when they sign out
+  there, when it hasn't been opened for six months, or when the browser's storage is cleared.
+- "Sign in with it", after choosing a password by a link, signs out anyone else who is still signed
+  in on that browser, and so erases their unsent work. It keeps that of the password's owner.
 - My partner is listed first, then offers to me, then those nearest the middle of my range.
 - The address is under the name on every suggestion's card, in the form for an offer, in the question
   before answering one, and on the partners' screen. It has a look that nothing typed can have, and

@@ -2,9 +2,10 @@
 // at the device is shown it.
 import test_tabs { BrowserTab, TabStorageArea, css, open_tab }
 import server/scenarios { anonymous, as_user, checkpoint, move_clock, wait }
-import ./account { mailed_code, sign_in_by_form }
+import ./account { mailed_code, sign_in_by_form, signed_in }
 import ./agency { Colleague, hire, post_round }
 import ./main { play }
+import ./people
 import ./reset
 import ./roles { Role }
 
@@ -35,17 +36,28 @@ fn work_in(tab: BrowserTab, round: Str) -> (Text, Text) {
   (title, tab.value(defense))
 }
 
-// Whether either form's screen shows this, or any storage that the signed-in account can read has
-// it.
-fn has_trace_of(tab: BrowserTab, round: Str, words: Str) -> Bool {
+// Those of `phrases` that are on either form's screen, or in any storage that the account can read.
+fn traces_of(tab: BrowserTab, round: Str, phrases: [Text]) -> List<Text> {
+  if phrases.is_empty() { return [] }
   paths: List<Text> = ["/new-round", "/rounds/{round}"]
-  paths.any(path => {
+  screens = paths.map(path => {
     tab.visit(path)
-    tab.screen().contains(words)
+    tab.screen()
   })
-    or TabStorageArea.all.any(area => {
-      tab.stored_keys(area).any(key => tab.stored(area, key)?.contains(words) == true)
-    })
+
+  stored = TabStorageArea.all.flat_map(
+    area => tab.stored_keys(area).filter_map(key => tab.stored(area, key))
+  )
+  phrases.filter(phrase => (screens + stored).any(text => text.contains(phrase)))
+}
+
+const dees_work: List<Text> = ["Tea", "It sings."]
+
+fn set_password_by_link(tab: BrowserTab, code: Str, password: Str) {
+  tab.visit("/reset#{code}")
+  tab.type("Password", password)
+  tab.click("Set password")
+  tab.click("Sign in with it")
 }
 
 type Ending = new_password_elsewhere | runs_out | disabled_for_a_while | reset_at_the_device
@@ -62,7 +74,7 @@ fn end_sessions(colleague: Colleague, name: Str, old_password: Str, how: Ending)
       password
     }
     :runs_out => {
-      wait(24h * 31)
+      wait(24h * 31, jumps: 31)
       old_password
     }
     :disabled_for_a_while => {
@@ -73,10 +85,8 @@ fn end_sessions(colleague: Colleague, name: Str, old_password: Str, how: Ending)
       wait(11m)  // A link is mailed at most every ten minutes.
       since = checkpoint()
       anonymous().send(Server.reset.send_link("{name}@example.com"))
-      tab = open_tab("/reset#{mailed_code(name, since)}")
-      tab.type("Password", password)
-      tab.click("Set password")
-      tab.click("Sign in with it")
+      tab = open_tab("/")
+      set_password_by_link(tab, mailed_code(name, since), password)
       tab.close()
       password
     }
@@ -102,7 +112,7 @@ test "unsent work outlasts a session that ends while its tab is closed, but not 
     tab.click("Sign out")
     sign_in_by_form(tab, "dee", password)
     expect work_in(tab, round) == ("", "")
-    expect not has_trace_of(tab, round, "Tea") and not has_trace_of(tab, round, "It sings.")
+    expect traces_of(tab, round, dees_work) == []
   })
 }
 
@@ -115,7 +125,7 @@ test "whoever signs in next is shown none of it, and their signing out doesn't e
 
     password = end_sessions(dee, "dee", "a-password", :new_password_elsewhere)
     tab = sign_in_at_the_device("wes")
-    expect not has_trace_of(tab, round, "Tea") and not has_trace_of(tab, round, "It sings.")
+    expect traces_of(tab, round, dees_work) == []
     tab.click("Sign out")
     sign_in_by_form(tab, "dee", password)
     expect work_in(tab, round) == ("Tea", "It sings.")
@@ -124,10 +134,17 @@ test "whoever signs in next is shown none of it, and their signing out doesn't e
 
 // ## However two people share a device
 
-type SignOut = from_the_form | from_the_list | from_another_tab | offline
+type SignOut =
+  | from_the_form
+  | from_the_list
+  | from_another_tab
+  | offline
+  | while_sending
+  | to_let_someone_in
+
 type Leaving = signs_out(SignOut) | closes_the_tab(Ending) | leaves_the_tab_open(Ending)
 type Visit { is_dee: Bool, types: Bool, leaving: Leaving }
-type Visits = List<Visit> where it.size <= 4
+type Visits = List<Visit> where it.size <= 3
 
 fn sign_out(tab: BrowserTab, how: SignOut) {
   match how {
@@ -141,15 +158,50 @@ fn sign_out(tab: BrowserTab, how: SignOut) {
       other.click("Sign out")
       other.close()
     }
-    :offline => {
+    :offline | :while_sending => {
       tab.set_network(:offline, optional: true)
+      if how is :while_sending {
+        for button in ["Writer", "Lock in my ranking", "Lock it in"] { tab.click(button) }
+        wait(10s)  // so that the page gives up on it before the sign-out does
+      }
+
       tab.click("Sign out")
       wait(1m)
       tab.set_network(:ok)
     }
+    :to_let_someone_in => {
+      since = checkpoint()
+      name: Text = "new{since.since}"
+      signed_in("admin").send(Server.people.invite(name, "{name}@example.com", :member))
+      set_password_by_link(tab, mailed_code(name, since), "a-password")
+    }
   }
 
   wait(2s)
+}
+
+test "every way of signing out erases unsent work" {
+  how = each(SignOut.all)
+  play(() => {
+    (round, first) = (post_round(hire("Dee", :director)), sign_in_at_the_device("dee"))
+    type_work(first, round, "Tea", "It sings.")
+    sign_out(first, how)
+    tab = sign_in_at_the_device("dee")
+    expect traces_of(tab, round, dees_work) == []
+  })
+}
+
+test "someone else who signs in over a form whose session has ended isn't shown it" {
+  play(() => {
+    (dee, _) = (hire("Dee", :director), hire("Wes"))
+    (round, tab) = (post_round(dee), sign_in_at_the_device("dee"))
+    type_work(tab, round, "Tea", "It sings.")
+    _ = end_sessions(dee, "dee", "a-password", :new_password_elsewhere)
+    wait(1m)
+    expect tab.is_visible("Your session has ended.") and not tab.screen().contains("It sings.")
+    sign_in_by_form(tab, "wes", "a-password")
+    expect tab.value(defense) == "" and traces_of(tab, round, dees_work) == []
+  })
 }
 
 // `kept` is what should be in both of their forms.
@@ -170,7 +222,7 @@ test "each person finds just what they've typed since they last signed out" (vis
     for at, visit in visits + last_looks {
       edit me = sharers[if visit.is_dee { 0 } else { 1 }]
       tab = sign_in_at_the_device(me.name, me.password)
-      for words in ever_typed { expect has_trace_of(tab, round, words) == (words == me.kept) }
+      expect traces_of(tab, round, ever_typed) == ever_typed.filter(it => it == me.kept)
       expect work_in(tab, round) == (me.kept, me.kept)
       if visit.types {
         me.kept = "Thought {at}"

@@ -1,7 +1,6 @@
 // The page. Each screen is a view with an address. To add one, write it in a file of its own and
 // import that file here.
 import calls { CallError }
-import site
 import ./layout { Layout }
 import ./account_screen
 import ./brief_screens
@@ -12,9 +11,6 @@ import ./people_screen
 import ./reset_screens
 import ./round_screen
 import ./welcome { Welcome }
-
-// A draft of a ranking is secret, so it mustn't stay on a shared device.
-const config = site.Config { erase_unsent_at_sign_out: true }
 
 // This takes a screen's place if there's no such address, or if a query that the screen awaits is
 // refused.

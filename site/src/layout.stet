@@ -7,6 +7,7 @@ import widgets/dialog
 import widgets/toasts
 import ../../src/account
 import ./sign_in { SignInAgain }
+import ./signing_out
 
 // Goes around every screen.
 pub view Layout(children: view()) {
@@ -50,7 +51,7 @@ pub view Shell(children: view()) in Layout {
       </nav>
       <div class="row">
         <Avatar name={@name} class="wide-only" title={@name}/>
-        <button class="ghost" on.click={Server.sign_out("/")}>"Sign out"</button>
+        <button class="ghost" on.click={signing_out.erase_and_sign_out()}>"Sign out"</button>
       </div>
     </header>
     <main class="flow">children() <drafts.UnsavedDrafts/></main>

@@ -152,11 +152,12 @@ view CraftChoice(edit chosen: Draft<Craft>) {
 }
 
 // A ranking keeps much of the order that it started in, so nobody else may know its seed. If the
-// browser won't store this, the ideas are just dealt afresh each time.
+// browser won't store this, the ideas are just dealt afresh each time. It's kept with the drafts,
+// since one only goes back into a form that starts as it did. Older releases kept it in `:local`.
 fn device_secret() -> Text {
-  if Storage.get(:local, "shuffle") is some(saved) { return saved }
-  secret = "{Random.below(1 << 50)}"
-  _ = Storage.set(:local, "shuffle", secret)
+  if Storage.get(:unsent, "shuffle") is some(saved) { return saved }
+  secret = Storage.get(:local, "shuffle") else "{Random.below(1 << 50)}"
+  _ = Storage.set(:unsent, "shuffle", secret)
   secret
 }
 

@@ -1,7 +1,9 @@
 // A form that asks for a link by email, and the form that a reset link or an invitation opens.
 import router
+import ../../src/account
 import ../../src/reset
 import ./layout { Doorstep, Field }
+import ./signing_out
 
 view ForgotPassword() at "/forgot-password" in Doorstep {
   var is_sent = false
@@ -35,8 +37,7 @@ view ChoosePassword() at "/reset" in Doorstep {
   <h1>"Choose a password"</h1>
   if @is_set and router.fragment().is_empty() {
     <p role="status">"Your password has been set."</p>
-    // Someone else may be signed in on this browser.
-    <button class="primary" autofocus on.click={Server.sign_out("/")}>"Sign in with it"</button>
+    <button class="primary" autofocus on.click={await go_to_sign_in()}>"Sign in with it"</button>
   } else {
     <form
       class="card"
@@ -51,4 +52,15 @@ view ChoosePassword() at "/reset" in Doorstep {
       <a href="/forgot-password">"Get a new link"</a>
     </form>
   }
+}
+
+// The new password has ended its owner's sessions, and their unsent work should wait for them.
+// Anyone who is still signed in on this browser is someone else, and is signed out in full.
+fn go_to_sign_in() {
+  _ = await Server.account.my_name() catch error {
+    if error.kind is not :signed_out { fail error }
+    return Server.sign_out("/")
+  }
+
+  signing_out.erase_and_sign_out()
 }
