@@ -30,6 +30,9 @@ Addresses:
 - A member is never sent the address of a colleague who hasn't been suggested to them. Directors and
   admins see everyone's.
 
+Typed text:
+- The app's own words read properly, on the page and in mail, whatever anyone has typed or saved.
+
 Ranking:
 - A ranking has each of the round's ideas exactly once.
 - Only I can submit my ranking, once, and only while the round is open.
@@ -79,6 +82,9 @@ Teams:
 - The address is under the name on every suggestion's card, in the form for an offer, in the question
   before answering one, and on the partners' screen. It has a look that nothing typed can have, and
   wraps rather than being cut short.
+- Text is saved as it was typed, and Hebrew and Arabic are welcome. In one of the app's sentences or a
+  mail's subject, it loses the invisible characters that override direction, and anything that runs
+  from the right is set apart by invisible isolates.
 - The Account screen shows me my address, and says that those I'm suggested to see it.
 - Someone who has left or is in a team isn't suggested, or counted in the sentence above my
   suggestions, unless they're still my partner in that round. They count again once they're enabled,

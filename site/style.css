@@ -75,6 +75,10 @@ main.flow > :is(.two-columns, .stats, .comparison) { margin-top: 2rem }
 .idea-list > li { margin: 0 }
 .idea-list { display: grid; gap: 1rem; padding: 0; list-style: none }
 
+/* Stet's question about two edits quotes what was typed, which could reverse whatever follows it.
+   So catalogs/en.json puts the quotation last, and this keeps it apart from the buttons. */
+:is(.field-error, .form-error):has(button) { display: flex; flex-wrap: wrap; align-items: center; gap: 0.25rem 0.5rem }
+
 .brief-form { max-width: 44rem }
 .idea-fields { display: flex; align-items: start; gap: 0.75rem; padding: 1rem }
 .idea-fields > .stack { --gap: 0.5rem; flex: 1; min-width: 0 }

@@ -7,6 +7,7 @@ import server/private_rows
 import ../share/crafts { Craft }
 import ../share/disagreement
 import ../share/ranges { Range }
+import ../share/typed { in_sentence }
 import ./account { name_of }
 import ./promises {
   are_matched, are_partners, has_submitted, is_candidate, is_free, is_in_a_team, is_known_team,
@@ -225,9 +226,9 @@ pub fn pairing_refusal(db: State, user: User, other_id: Str) -> Text? {
   claim (result is none) == (is_free(db, other_id) and not is_in_a_team(db, user.id))
 
   other = db.people.get(other_id) else return "They've left the agency."
-  if other.has_left { return "{other.name} has left the agency." }
+  if other.has_left { return "{in_sentence(other.name)} has left the agency." }
   if db.team_count(user.id) > 0 { return "You're in a team." }
-  if db.team_count(other_id) > 0 { return "{other.name} is in a team." }
+  if db.team_count(other_id) > 0 { return "{in_sentence(other.name)} is in a team." }
   none
 }
 
@@ -236,7 +237,7 @@ pub fn start_refusal(db: State, user: User, round_id: Str, other_id: Str) -> Tex
   if pairing_refusal(db, user, other_id) is some(reason) { return reason }
   if db.trial_count(round_id, user.id) > 0 { return "You're already in a trial from this round." }
   if db.trial_count(round_id, other_id) > 0 {
-    return "{name_of(db, other_id)} is in a trial with someone else."
+    return "{in_sentence(name_of(db, other_id))} is in a trial with someone else."
   }
 
   none
@@ -294,7 +295,9 @@ pub fn agreed_trial(db: State, user: User, round_id: Str, other_id: Str) -> (Tea
   // Whoever said yes first may still have the partners' screen open.
   if own_team(db, user) is some((_, team))
       and (team.round_id, team.teammate_id) == (round_id, other_id) {
-    fail calls.not_found("You and {name_of(db, other_id)} are a team, so your trial has ended.")
+    fail calls.not_found(
+      "You and {in_sentence(name_of(db, other_id))} are a team, so your trial has ended."
+    )
   }
 
   fail calls.not_found("You aren't in a trial together. If you were, it has ended.")

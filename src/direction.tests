@@ -7,6 +7,7 @@ import ../share/brief { Brief, Idea }
 import ../share/crafts { Craft }
 import ../share/projects { Project }
 import ../share/ranges { Range }
+import ../share/typed { in_sentence }
 import ./agency {
   Colleague, after_the_mail, entrant, hire, mail_since, order_of, pair_up, post_round, team_up,
 }
@@ -55,6 +56,28 @@ test "a Hebrew or an Arabic name is shown as it was typed, and is set apart in a
   })
 }
 
+test "when two directors' edits clash, no word or button comes after what the other typed" {
+  play(() => {
+    (dee, dan) = (hire("Dee", :director), hire("Dan", :director))
+    path = "/rounds/{post_round(dee)}/edit"
+    (mine, theirs) = (dee.client.open_tab(path), dan.client.open_tab(path))
+    for (tab, field, removed) in [(mine, "Headline A", "C"), (theirs, "Headline C", "A")] {
+      tab.type("Title", "{removed}\u{202e}")
+      tab.type(field, "{removed}\u{202e}")
+      tab.click("Remove idea {removed}")
+    }
+
+    theirs.click("Save")
+    wait(15s)
+    mine.click("Save")
+    questions = mine.texts(css(":is(.field-error, .form-error):has(button)"))
+    expect questions.size == 3
+      and questions.all(it => it.ends_with("\u{202e}” Keep mine Use theirs"))
+    buttons = mine.bounding_boxes(css(":is(.field-error, .form-error) button"))
+    expect buttons.chunks(2).all(pair => pair[0].x < pair[1].x or pair[0].y < pair[1].y)
+  })
+}
+
 // ## Whatever anyone types
 
 // Every character that steers the direction of text, letters and digits that run from the right,
@@ -62,17 +85,18 @@ test "a Hebrew or an Arabic name is shown as it was typed, and is set apart in a
 const awkward: Str = "\u{202a}\u{202b}\u{202c}\u{202d}\u{202e}\u{2066}\u{2067}\u{2068}\u{2069}"
   + "\u{200f}\u{61c}\u{5de}\u{644}\u{663}\u{fefb}\u{1e900}\n\u{85}\u{2029}"
 
-pub type Awkward = u8 where it < 19
-pub type Typing = List<Awkward> where it.size <= 5
+type Awkward = u8 where it < 19
+type Word = wes | ada
+type Typing = List<Awkward> where it.size <= 5
 
-pub fn typed_from(typing: Typing) -> Text {
+fn typed_from(typing: Typing) -> Text {
   chars = awkward.chars.list()
   typing.map(at => "{chars[at]}").join("")
 }
 
 // By Unicode's rules for direction, this text's left-to-right words stay in order if anything that
 // could disturb them is inside an isolate, which nothing there overrides, closes or cuts short.
-pub fn reads_in_order(text: Str) -> Bool {
+fn reads_in_order(text: Str) -> Bool {
   var is_inside = false
   for c in text.chars {
     match c {
@@ -85,6 +109,16 @@ pub fn reads_in_order(text: Str) -> Bool {
   }
 
   not is_inside
+}
+
+test "any text reads in order in a sentence, and loses only what overrides direction" (
+  parts: List<(Typing, Word)>,
+) {
+  text = parts.map(((typing, word)) => typed_from(typing) + word.name).join("")
+  expect reads_in_order("Ask {in_sentence(text)}, 3 times.")
+  overrides = awkward.chars.list()[..9]
+  expect in_sentence(text).chars.list().filter(c => not overrides.has(c))
+    == text.chars.list().filter(c => not overrides.has(c))
 }
 
 // Apart from the awkward characters, all that's typed here is X. What has no word of the app's in

@@ -7,6 +7,7 @@ import unicode
 import server/backend { Tx }
 import server/jobs
 import server/mail
+import ../share/typed { in_sentence }
 import ./account
 import ./mail_settings { Mailer }
 import ./state { database, OfferKey, QuietHour, State, TeamKey, Trial }
@@ -97,7 +98,7 @@ fn send(mailer: Mailer, site_url: Href, notice: Notice) {
     database.members().get(notice.from_id) else panic("someone who has ranked keeps their account")
 
   // A name may have a line break in it, which a subject can't.
-  name = account.name_of(database.state(), notice.from_id).words().list().join(" ")
+  name = in_sentence(account.name_of(database.state(), notice.from_id).words().list().join(" "))
   subject = match notice.news {
     :offered => "{name} has offered you a trial"
     :accepted => "{name} has accepted your offer of a trial"

@@ -3,6 +3,7 @@ import fields
 import icons { Icon }
 import locale
 import extra/data_table
+import ../../share/typed { in_sentence }
 import ../../src/desk { Attendee, RunningTrial, StandingTeam }
 import ./layout { Shell }
 import ./offers { ProjectSummary }
@@ -49,7 +50,7 @@ view Trials(trials: List<RunningTrial>) {
     for i, trial in trials.sorted_by(it => it.project.due(it.since)) key i {
       <li class="card stack team">
         <hgroup>
-          <h3>"{trial.writer} & {trial.art_director}"</h3>
+          <h3>"{in_sentence(trial.writer)} & {in_sentence(trial.art_director)}"</h3>
           <p>"Due {locale.moment_date(trial.project.due(trial.since))}"</p>
         </hgroup>
         <ProjectSummary project={trial.project}/>
@@ -66,7 +67,7 @@ view Teams(teams: List<StandingTeam>) {
     for i, team in teams.sorted_by(it => it.since) key i {
       <li class="card standing-team">
         <hgroup>
-          <h3>"{team.writer} & {team.art_director}"</h3>
+          <h3>"{in_sentence(team.writer)} & {in_sentence(team.art_director)}"</h3>
           <p>"Since {locale.moment_date(team.since)}"</p>
         </hgroup>
       </li>

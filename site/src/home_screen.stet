@@ -1,5 +1,6 @@
 // The first screen, which has the user's team and lists the rounds.
 import widgets/relative_time { RelativeTime }
+import ../../share/typed { in_sentence }
 import ../../src/account
 import ../../src/rounds { PostedRound, Progress }
 import ../../src/teams
@@ -42,7 +43,7 @@ view RoundCard(round: PostedRound, progress: Progress) {
   <li class="card stack round-card">
     <hgroup>
       <h2><a href="/rounds/{round.id}">{round.brief.title}</a></h2>
-      <p>"{round.author}, " <RelativeTime at={round.posted_at} is_past={true}/></p>
+      <p>"{in_sentence(round.author)}, " <RelativeTime at={round.posted_at} is_past={true}/></p>
     </hgroup>
     <ul class="headlines">
       for position, idea in round.brief.ideas key idea.id {
@@ -66,8 +67,8 @@ fn badge(progress: Progress) -> (Text, Literal) {
     :suggested(0) => ("No suggestions yet", "")
     :suggested(count) => (count.with_noun("suggestion", "suggestions"), "hue-1")
     :offered(count) => ("{count.with_noun("offer", "offers")} to answer", "warning")
-    :partnered(name) => ("In a trial with {name}", "success")
-    :teamed(name) => ("In a team with {name}", "success")
+    :partnered(name) => ("In a trial with {in_sentence(name)}", "success")
+    :teamed(name) => ("In a team with {in_sentence(name)}", "success")
   }
 }
 

@@ -3,6 +3,7 @@ import calls
 import router
 import widgets/dialog
 import ../../share/projects { Project }
+import ../../share/typed { in_sentence }
 import ../../src/suggestions { Suggestion }
 import ../../src/trials { Terms }
 import ./address { Address, address_id }
@@ -11,7 +12,7 @@ import ./layout { Field }
 pub view ProjectSummary(project: Project) {
   <div class="project">
     <p>
-      <strong>{project.title}</strong> <span class="muted">
+      <strong>{in_sentence(project.title)}</strong> <span class="muted">
         ", for {project.weeks.with_noun("week", "weeks")}"
       </span>
     </p>
@@ -28,7 +29,7 @@ pub view OfferDialog(round_id: Str, to: Suggestion, email: Str, on.close) {
       }
     >
       <hgroup>
-        <h2>"Offer {to.name} a trial"</h2>
+        <h2>"Offer {in_sentence(to.name)} a trial"</h2>
         <Address email={email}/>
         <p>"If they accept, you'll each see the other's full ranking."</p>
       </hgroup>
@@ -55,7 +56,7 @@ pub view MyOffer(round_id: Str, to: Suggestion, terms: Terms) {
   <ProjectSummary project={terms.project}/>
   <div class="row">
     <button
-      aria-label="Take back your offer to {to.name}"
+      aria-label="Take back your offer to {in_sentence(to.name)}"
       aria-describedby={address_id(to.person_id)}
       on.click={await Server.trials.take_back(round_id, to.person_id, @decision.seen)}
     >
@@ -71,7 +72,7 @@ pub view TheirOffer(from: Suggestion, terms: Terms, on.ask: Answer) {
     if from.hindrance is none {
       <button
         class="primary"
-        aria-label="Accept {from.name}'s offer"
+        aria-label="Accept {in_sentence(from.name)}'s offer"
         aria-describedby={address_id(from.person_id)}
         on.click={on.ask(:accept)}
       >
@@ -79,7 +80,7 @@ pub view TheirOffer(from: Suggestion, terms: Terms, on.ask: Answer) {
       </button>
     }
     <button
-      aria-label="Pass on {from.name}'s offer"
+      aria-label="Pass on {in_sentence(from.name)}'s offer"
       aria-describedby={address_id(from.person_id)}
       on.click={on.ask(:pass)}
     >
@@ -96,8 +97,8 @@ pub data Question { answer: Answer, person_id: Text, name: Text, email: Text, te
 
 pub view AnswerDialog(round_id: Str, question: Question, on.close) {
   live title = match question.answer {
-    :accept => "Start a trial with {question.name}?"
-    :pass => "Pass on {question.name}'s offer?"
+    :accept => "Start a trial with {in_sentence(question.name)}?"
+    :pass => "Pass on {in_sentence(question.name)}'s offer?"
   }
 
   fn send_answer() {

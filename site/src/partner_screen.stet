@@ -7,6 +7,7 @@ import router
 import widgets/dialog
 import ../../share/brief { Idea }
 import ../../share/disagreement { Pair }
+import ../../share/typed { in_sentence }
 import ../../src/partners { Partnership, Side }
 import ../../src/rounds
 import ./address { Address }
@@ -24,10 +25,10 @@ view PartnerScreen(id: Text, other_id: Text) at "/rounds/{id}/with/{other_id}" i
   live count = @both.arguments.size
   var marked: Pair? = none
 
-  <title>"You and {@both.partner.name}"</title>
+  <title>"You and {in_sentence(@both.partner.name)}"</title>
   <a class="back" href="/rounds/{id}"><Icon name={icons.arrow_left}/>{@round.brief.title}</a>
   <hgroup>
-    <h1>"You and {@both.partner.name}"</h1>
+    <h1>"You and {in_sentence(@both.partner.name)}"</h1>
     <p>
       "You differ on {@count} of {@round.brief.pair_count()} pairs. Only the two of you can see this."
     </p>
@@ -59,7 +60,7 @@ view Comparison(ideas: List<Idea>, both: Partnership, marked: Pair?) {
         for position in both.me.order { <li><IdeaText ideas={ideas} position={position}/></li> }
       </ol>
       <div><Strands left={both.me.order} right={both.partner.order} marked={marked}/></div>
-      <ol class="ends theirs" aria-label="{both.partner.name}'s ranking">
+      <ol class="ends theirs" aria-label="{in_sentence(both.partner.name)}'s ranking">
         for position in both.partner.order {
           <li><IdeaText ideas={ideas} position={position}/></li>
         }
@@ -72,7 +73,7 @@ view Statement(side: Side, label: Str, email: Str? = none) {
   <div class="statement">
     <div class="row"><Avatar name={side.name}/><h3>{label}</h3></div>
     if email is some(theirs) { <Address email={theirs}/> }
-    if not side.defense.is_blank() { <p>"“{side.defense}”"</p> }
+    if not side.defense.is_blank() { <p>"“{in_sentence(side.defense)}”"</p> }
   </div>
 }
 

@@ -7,6 +7,7 @@ import extra/data_table
 import widgets/dialog
 import widgets/menus { Menu, MenuItem }
 import widgets/toasts
+import ../../share/typed { in_sentence }
 import ../../src/account
 import ../../src/people { Person }
 import ../../src/roles { Role }
@@ -118,7 +119,7 @@ view PersonMenu(person: Person, is_admin: Bool, on.disable) {
 view DisableDialog(person: Person, may_hide_teams: Bool, on.close) {
   live decision = calls.deciding_on(person.teammate?.id)
 
-  <dialog.AlertDialog aria-label="Disable {person.name}?" on.close={on.close()}>
+  <dialog.AlertDialog aria-label="Disable {in_sentence(person.name)}?" on.close={on.close()}>
     <form
       on.submit={
         await Server.people.disable(person.id, @decision.seen)
@@ -126,12 +127,14 @@ view DisableDialog(person: Person, may_hide_teams: Bool, on.close) {
       }
     >
       <hgroup>
-        <h2>"Disable {person.name}?"</h2>
+        <h2>"Disable {in_sentence(person.name)}?"</h2>
         <Address email={person.email}/>
         <p>"They won't be able to sign in or be suggested."</p>
       </hgroup>
       if person.teammate is some(teammate) {
-        <p>"This parts their team with {teammate.name}, and enabling them won't restore it."</p>
+        <p>
+          "This parts their team with {in_sentence(teammate.name)}, and enabling them won't restore it."
+        </p>
       } else if may_hide_teams {
         <p>
           "If they're in a team from a round that you haven't ranked, this parts it, "

@@ -10,6 +10,7 @@ import widgets/dialog
 import ../../share/brief { Idea, Paragraph }
 import ../../share/crafts { Craft }
 import ../../share/disagreement { Order }
+import ../../share/typed { in_sentence }
 import ../../src/entries { Submission }
 import ../../src/rounds { PostedRound }
 import ./ideas { IdeaText, letter }
@@ -94,7 +95,7 @@ view ShuffledForm(round: PostedRound, seed: Str, usual_craft: Craft?) {
         label="Your ranking"
         items={@order}
         id={position => position}
-        name={position => @ideas.get(position)?.headline else ""}
+        name={position => in_sentence(@ideas.get(position)?.headline else "")}
         on.move={rearrange(value)}
       >
         view row(position) { <IdeaText ideas={@ideas} position={position}/> }

@@ -3,6 +3,7 @@ import calls
 import router
 import widgets/dialog
 import widgets/relative_time { RelativeTime }
+import ../../share/typed { in_sentence }
 import ../../src/account
 import ../../src/entries
 import ../../src/rounds { PostedRound }
@@ -27,7 +28,10 @@ view RoundScreen(id: Text) at "/rounds/{id}" in Shell {
   <header>
     <hgroup>
       <h1>{@round.brief.title}</h1>
-      <p>"Posted by {@round.author}, " <RelativeTime at={@round.posted_at} is_past={true}/></p>
+      <p>
+        "Posted by {in_sentence(@round.author)}, "
+        <RelativeTime at={@round.posted_at} is_past={true}/>
+      </p>
     </hgroup>
     if @is_director { <DirectorButtons round={@round}/> }
   </header>

@@ -1,6 +1,7 @@
 // One suggested partner, and how things stand with them.
 import avatar { Avatar }
 import ../../share/ranges { Range }
+import ../../share/typed { in_sentence }
 import ../../src/suggestions { Standing, Suggestion }
 import ./address { Address, address_id }
 import ./offers { MyOffer, OfferDialog, ProjectSummary, Question, TheirOffer }
@@ -56,7 +57,7 @@ pub view SuggestionCard(
       else => if suggestion.may_offer {
         <div class="row">
           <button
-            aria-label="Offer {suggestion.name} a trial"
+            aria-label="Offer {in_sentence(suggestion.name)} a trial"
             aria-describedby={address_id(suggestion.person_id)}
             on.click={@is_offering = true}
           >

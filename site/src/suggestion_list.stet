@@ -1,6 +1,7 @@
 // The people who are suggested as partners in a round.
 import ../../share/crafts { Craft }
 import ../../share/ranges { Range }
+import ../../share/typed { in_sentence }
 import ../../src/entries { Submission }
 import ../../src/rounds { PostedRound }
 import ../../src/suggestions { ListedSuggestion }
@@ -31,7 +32,7 @@ pub view SuggestionList(
     <hgroup>
       <h2>"Worth an argument"</h2>
       if teammate is some(name) {
-        <p>"You're in a team with {name}."</p>
+        <p>"You're in a team with {in_sentence(name)}."</p>
       } else {
         <p>{summary(mine.craft, candidates, suggested.size)}</p>
       }

@@ -5,6 +5,7 @@ import icons { Icon }
 import locale
 import router
 import widgets/dialog
+import ../../share/typed { in_sentence }
 import ../../src/partners { Partnership }
 import ../../src/teams { OwnTeam }
 import ./address { Address }
@@ -23,7 +24,7 @@ pub view YesCard(round_id: Str, other_id: Str, both: Partnership) {
       <h2>"Stay together?"</h2><span class="badge end"><Icon name={icons.lock}/>"Sealed"</span>
     </div>
     <p class="muted">
-      "Nobody is told of your yes unless {both.partner.name} says it too. Then you're a team at once: "
+      "Nobody is told of your yes unless {in_sentence(both.partner.name)} says it too. Then you're a team at once: "
       "this trial ends, your rankings are hidden again, and neither of you is suggested to anyone, "
       "in any round. Either of you can part later."
     </p>
@@ -51,7 +52,7 @@ pub view TeamCard(team: OwnTeam) {
     detail =
       "They'll be told, and you'll both be suggested again. Teaming up again takes a new trial."
     if await dialog.confirm(
-      "Part from {team.name}?",
+      "Part from {in_sentence(team.name)}?",
       detail: detail,
       accept: "Part",
       is_destructive: true,
@@ -63,7 +64,7 @@ pub view TeamCard(team: OwnTeam) {
   <aside class="card stack own-team" aria-label="Your team">
     <div class="who">
       <Avatar name={team.name}/>
-      <h2>"You're in a team with {team.name}"</h2>
+      <h2>"You're in a team with {in_sentence(team.name)}"</h2>
       <Address email={team.email}/>
     </div>
     <div class="row">
