@@ -35,6 +35,31 @@ test "two ideas can't have the same headline" {
   })
 }
 
+const same_headlines = "Two of the ideas are the same. Give each its own headline."
+
+fn with_headlines(one: Str, other: Str) -> Brief { brief_of("Tea", [one, "Stir", "Sip", other]) }
+
+// Posts a round with these two headlines, and rewords another to have them. Returns each refusal.
+fn refusals_of(one: Str, other: Str) -> List<Text> {
+  (dee, brief) = (hire("Dee", :director), with_headlines(one, other))
+  var refusals = List<Text>()
+  _ = dee.client.send(Server.rounds.post(brief)) catch e { refusals.push(e.message) }
+  rewording = Server.rounds.reword(post_round(dee), Edit.of(oat_milk(), brief))
+  _ = dee.client.send(rewording) catch e { refusals.push(e.message) }
+  refusals
+}
+
+test "headlines that differ only in white space or an invisible character are the same" {
+  twin = each("Ask  a cow", "Ask\ta cow", "Ask\u{a0}a cow", "Ask a\u{200b} cow")
+  play(() => {
+    expect refusals_of("Ask a cow", twin) == [same_headlines, same_headlines]
+  })
+}
+
+test "a space between two letters still tells headlines apart" {
+  play(() => { expect refusals_of("Now here", "Nowhere") == [] })
+}
+
 test "a member can't reword or delete a round" {
   play(() => {
     (id, wes) = (post_round(hire("Dee", :director)), hire("Wes").client)
