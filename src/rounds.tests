@@ -1,3 +1,4 @@
+import random
 import test_tabs { BrowserTab, css }
 import server/scenarios { anonymous, becomes_true, kill, start }
 import ./agency { brief_of, entrant, hire, oat_milk, post_round, submitting }
@@ -58,6 +59,59 @@ test "headlines that differ only in white space or an invisible character are th
 
 test "a space between two letters still tells headlines apart" {
   play(() => { expect refusals_of("Now here", "Nowhere") == [] })
+}
+
+const spaces: List<Text> = [
+  " ",
+  "\t",
+  "\n",
+  "\u{a0}",
+  "\u{2003}",
+  "\u{202f}",
+  "\u{2028}",
+  "\u{3000}",
+]
+
+const invisibles: List<Text> = [
+  "\u{1}",
+  "\u{ad}",
+  "\u{34f}",
+  "\u{200b}",
+  "\u{200d}",
+  "\u{200e}",
+  "\u{202e}",
+  "\u{2060}",
+  "\u{fe0f}",
+  "\u{feff}",
+  "\u{e0020}",
+]
+
+// Writes the words with any white space between and around them, and invisible characters anywhere.
+fn spelling_of(edit rng: random.Rng, words: Str) -> Text {
+  var spelled = ""
+  for c in " {words} ".chars {
+    for _ in 0..if c == ' ' { 1 + rng.below(2) } else { 1 } {
+      spelled.add(if c == ' ' { spaces[rng.below(spaces.size)] } else { "{c}" })
+      if rng.below(3) == 0 { spelled.add(invisibles[rng.below(invisibles.size)]) }
+    }
+  }
+
+  spelled
+}
+
+test "two headlines are refused just when they read the same, however they're spelled" (seed: u64) {
+  readings: List<Text> = ["Now here", "Nowhere", "No where", "Now he\u{301}re"]
+  var rng = random.new(seed)
+  for one in readings {
+    for other in readings {
+      brief = with_headlines(spelling_of(edit rng, one), spelling_of(edit rng, other))
+      if one == other {
+        expect check_ideas_differ(brief) fails e and e.message == same_headlines
+      } else {
+        check_ideas_differ(brief)
+      }
+    }
+  }
 }
 
 test "a member can't reword or delete a round" {
