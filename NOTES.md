@@ -71,6 +71,9 @@ Teams:
 
 ## Other rules that a user would notice
 - A round has 4 to 8 ideas with different headlines. Any director can manage any round.
+- When a round is posted or edited, headlines are compared ignoring case and invisible characters,
+  with any run of white space as one space. A round that was saved with two alike can still be
+  ranked and closed, but an edit has to tell them apart.
 - Each person's ideas start in a shuffled order, which nobody else can work out.
 - People choose their craft afresh in each round.
 - A ranking or a round that hasn't been sent is kept on that device, even if the session ends or

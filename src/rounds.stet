@@ -130,6 +130,11 @@ export mutation delete(director: Staff, edit db: State, id: Text, seen: Seen<Bri
 
 // A closed round takes no more rankings. Those who have ranked can still pair up.
 export mutation set_open(director: Staff, edit db: State, id: Text, is_open: Bool) {
+  // Any saved round can be closed or reopened, even one whose headlines would be refused today.
+  claim if (old db).rounds.row(id) is some(saved) {
+    succeeds and db.rounds.row(id) == Round { ..saved, is_open }
+  }
+
   round = access.round_to_manage(db, director, id)
   db.rounds.put(id, Round { ..round, is_open })
 }
@@ -142,9 +147,24 @@ fn check_unranked(db: State, id: Str) {
 
 // People tell the ideas apart by their headlines, and a form by their ids.
 fn check_ideas_differ(brief: Brief) {
-  headlines = Set.of(brief.ideas.map(idea => unicode.name_key(idea.headline)))
+  headlines = Set.of(brief.ideas.map(idea => as_read(idea.headline)))
   ids = Set.of(brief.ideas.map(idea => idea.id))
   if min(headlines.size, ids.size) < brief.ideas.size {
     fail calls.invalid("Two of the ideas are the same. Give each its own headline.")
   }
+}
+
+// Two headlines that a reader couldn't tell apart give the same text, and so do two that differ
+// only in case. It doesn't catch letters from another alphabet that look alike.
+fn as_read(headline: Str) -> Text {
+  var visible = ""
+  for c in headline.chars {
+    if not is_invisible(c) { visible.push_char(c) }
+  }
+
+  unicode.name_key(unicode.words(visible).join(" "))
+}
+
+fn is_invisible(c: Char) -> Bool {
+  unicode.is_default_ignorable(c) or (unicode.category(c) is :control and not c.is_space())
 }

@@ -1,6 +1,9 @@
 // These tests break each rule on purpose. The mutations never do, so nothing else would notice if a
 // rule were weakened or removed.
-import ./agency { oat_milk, order_of, posters }
+import calls { Seen }
+import server/backend { fake_user }
+import ./agency { brief_of, oat_milk, order_of, posters }
+import ./entries { Submission }
 
 // The round "shut" is closed. In "oats", Win and Abe are in a trial. Wes has made offers to Ada and
 // Abe, and Win has made one to Ada. Ari has passed on Wes's offer, and Aya has ended their trial.
@@ -92,6 +95,18 @@ test "a round that has been ranked isn't reworded or deleted" {
   expect broken_rule("dee", db => db.rounds.put("shut", soy)) == ""
   expect broken_rule("dee", db => db.rounds.put("oats", soy)).contains("isn't reworded")
   expect broken_rule("dee", db => db.rounds.remove("oats")).contains("or deleted")
+}
+
+test "a round that was saved with two headlines alike can still be ranked and closed" {
+  brief = brief_of("Tea", ["Ask a cow", "Ask  a cow", "Stir", "Sip"])
+  var before = sample_state()
+  before.rounds.put("tea", Round { ..oats_round(), brief })
+  sent = Submission { craft: :writer, order: order_of("BADC"), range: Range { low: 0, high: 6 } }
+  var ranked = copy before
+  entries.submit(fake_user("wes"), edit ranked, "tea", Seen.of(brief), sent)
+  expect rule_broken_from(before, "wes", db => { db = copy ranked }) == ""
+  closed = Round { ..oats_round(), brief, is_open: false }
+  expect rule_broken_from(ranked, "dee", db => db.rounds.put("tea", closed)) == ""
 }
 
 test "people rank for themselves, every idea, while the round is open" {
