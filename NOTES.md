@@ -1,10 +1,7 @@
 # Notes
 
 ## Open questions about the spec
-- Should People show a director the teams from a round that they haven't ranked? "Show the teams on
-  People" makes no exception, but nobody may see a match before submitting their own ranking, and a
-  team is a match. For now that rule wins: the cells stay empty, and "Disable" warns without saying
-  whether there's a team. A closed round has to be reopened before they can rank it.
+None.
 
 ## Rules that must always hold
 Who may see and do what:
@@ -14,7 +11,8 @@ Who may see and do what:
 - A **creative director** also posts, edits, closes and deletes rounds, and sees who has ranked. They
   invite, disable and enable members, even one whom an admin disabled. Once they've ranked a round
   themselves, if only as someone who isn't looking, they see its agreed trials and the standing
-  teams that came from it, and not before. That goes for People as well as the desk.
+  teams that came from it, and not before. That goes for People as well as the desk, even for an
+  admin, and even once the round has closed.
 - People is only for directors and admins.
 - An **admin** also gives out roles. No role is sent another person's ranking or range.
 - Everyone joins by invitation, which needs no second person. Directors and admins are trusted not
@@ -52,7 +50,8 @@ Matching:
 - Nobody is put in a trial without agreeing: one of us offers, and only the other can accept.
 - I only accept or pass on the offer that I was asked about.
 - Only the person who made an offer can take it back, and only until it's answered.
-- After a no, only the person who said it can make the next offer between the two.
+- After a no, only the person who said it can make the next offer between the two. A no holds only in
+  its own round.
 - A trial that's under way can be ended, but not reworded, redated or deleted.
 - Nobody has two partners at once in a round.
 - Full rankings are shared only between agreed partners, and only while their trial lasts.
@@ -88,6 +87,7 @@ Teams:
 - Text is saved as it was typed, and Hebrew and Arabic are welcome. In one of the app's sentences or a
   mail's subject, it loses the invisible characters that override direction, and anything that runs
   from the right is set apart by invisible isolates.
+- When two edits of a form clash, the question ends with the text that it quotes.
 - The Account screen shows me my address, and says that those I'm suggested to see it.
 - Someone who has left or is in a team isn't suggested, or counted in the sentence above my
   suggestions, unless they're still my partner in that round. They count again once they're enabled,
@@ -106,6 +106,7 @@ Teams:
   said no chose to make that offer.
 - While I'm in a trial, my other offers in that round wait, and my suggestions can see that I'm taken.
 - A trial doesn't end by itself when its weeks are up. Either partner can end it at any time.
+- Disabling someone doesn't end their trial. Their partner still sees their ranking, and can end it.
 - Ending a trial hides the partners' rankings from each other again. Its confirmation only says that
   both will be free if neither is in a team or has left.
 - A partner can concede an argument, or take that back. Nobody can award one to themselves.

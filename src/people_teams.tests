@@ -7,6 +7,7 @@ import ./account { signed_in }
 import ./agency { after_the_mail, mail_since, pair_up, team_up }
 import ./main { play }
 import ./people
+import ./rounds
 import ./teams { Agency, rank }
 
 with scenarios, test_tabs
@@ -103,6 +104,15 @@ test "a team only shows once the director has ranked its round, and People says 
 
     rank(dee, oats, :observer)
     expect becomes_true(15s, () => team_cells(tab) == wes_and_ada and not tab.is_visible(caveat))
+  })
+}
+
+test "even an admin isn't shown a team from a closed round that they haven't ranked" {
+  play(() => {
+    Agency { oats, dee, .. } = agency_with_a_team()
+    dee.client.send(Server.rounds.set_open(oats, false))
+    expect team_cells(signed_in("admin").open_tab("/people")) == []
+    expect team_cells(dee.client.open_tab("/people")) == wes_and_ada
   })
 }
 

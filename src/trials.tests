@@ -6,6 +6,7 @@ import ./agency { entrant, hire, matched_pair, pair_up, posters }
 import ./main { play }
 import ./people
 import ./suggestions { Standing }
+import ./teams { Agency }
 
 with scenarios
 
@@ -62,6 +63,16 @@ test "after a no, only the person who said it can make the next offer" {
     expect wes.offer(round, ada) fails e and e.message.contains("the next move is theirs")
     expect not wes.view_of(round, ada).may_offer and ada.view_of(round, wes).may_offer
     pair_up(round, ada, wes)
+  })
+}
+
+test "a no holds only in its own round" {
+  play(() => {
+    Agency { oats, tea, win, mal, .. } = teams.agency()
+    win.offer(oats, mal)
+    mal.decline(oats, win)
+    expect not win.view_of(oats, mal).may_offer
+    pair_up(tea, win, mal)
   })
 }
 
