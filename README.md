@@ -24,6 +24,7 @@ Here a *yes* is someone's wish to team up with their partner, and someone has *l
 - A team forms only when one partner acts on the other's yes in a trial that's under way, and that ends the trial. Nobody is in two teams, and no offer is made or accepted by or to someone who is in one.
 - People say yes only for themselves, in their own trial, while neither partner is in a team or has left. A yes is wiped when that trial ends, or when either partner joins a team or leaves. Otherwise only its owner can take it back.
 - Only a teammate can end a team, unless one of them leaves, which always ends it.
+- An invitation is only recorded under the person who makes that change, and none is still recorded under someone once they leave. That it's recorded at all, and that its link then stops working, are only tested.
 
 **Of the count** (share/, against share/promised_count.stet, which calls none of the code):
 - It's the number of pairs that two rankings put in opposite order, for any number of ideas, and it's the same from either side.
@@ -43,7 +44,7 @@ Here a *yes* is someone's wish to team up with their partner, and someone has *l
 - Each suggestion, comparison and team has the address of that person's own account. The function that looks up a colleague's address for a member can only be called for someone who is suggested to the user, or is their partner or teammate. The compiler checks that no file but access.stet, notices.stet and people.stet looks an account up (package.stet).
 - The compiler checks that, apart from the rules, just three functions can open a saved ranking: for its owner, for a partner, and to find a match. A match tells no more of the other's ranking than the blurred count does (src/secrecy.stet).
 
-**Of what's accepted** (src/entries.stet, src/trials.stet and src/teams.stet). A valid ranking, widening, offer, answer, taking back, ending, yes or parting succeeds, and is saved as it was asked for. Confirming "Disable" is refused if the person's teammate on People has changed since the question was asked (src/people.stet). That doesn't protect a team from a round that the director hasn't ranked.
+**Of what's accepted** (src/entries.stet, src/trials.stet and src/teams.stet). A valid ranking, widening, offer, answer, taking back, ending, yes or parting succeeds, and is saved as it was asked for. Accepting or passing only succeeds if the offer that the call names still waits, with the same project and date, and it changes no other offer. Any saved round can be closed or reopened (src/rounds.stet). Changing someone's role to a lower one leaves no invitation recorded under them (src/people.stet). Confirming "Disable" is refused if the person's teammate on People has changed since the question was asked (src/people.stet). That doesn't protect a team from a round that the director hasn't ranked.
 
 ### Where the proofs stop
 - They trust Stet's store, and that signing in found the right person and role. They say nothing of a call that panics, of a full disk, or of what the page does with a reply.
@@ -60,9 +61,18 @@ Here a *yes* is someone's wish to team up with their partner, and someone has *l
 - The emails, who gets each, whose address they give, that a trial's reminder goes out when it's due, and that repeated offers can't flood an inbox (src/notices.tests).
 - That the page shows each address whole and in its own place, whatever people call themselves (src/addresses.tests), and that no other reply gives a member one (src/secrets.tests).
 - Signing in, invitations, who may give out roles, that only directors get the desk and People, that People lists everyone, and that disabling someone marks them as having left.
+- That a disabled or demoted sender's waiting invitations go from People, that their links are refused for good, and that no others are touched (src/invitations.tests).
+- That accepting and passing ask first, and that the page answers only the offer in the question (src/answers.tests).
+- That the app's own words stay in order whatever is typed (src/direction.tests), and that two headlines which read the same are refused (src/rounds.tests).
 - The Team column's search, order and wrapping, the question before disabling, and the warnings for a director who hasn't ranked every round (src/people_teams.tests).
 - Races, lost replies, crashes and restarts.
 - The whole page, including its figures, advice and drawings, and that unsent work survives a reload (src/unsent.tests).
+- That unsent work outlasts a session, is shown to nobody else, and is erased by signing out (src/sessions.tests).
+
+## Limits
+- **Invitations.** Disabling or demoting someone withdraws their invitations that nobody has accepted. Accepted ones are left alone. So are those sent before the app saved who sent each, unless they're sent again, so look for "Invited" on People and withdraw those by hand.
+- **Headlines** are compared ignoring case, control characters and those that Unicode calls ignorable, with any run of white space as one space. Look-alike letters from other alphabets aren't caught, and nor is a headline that's typed backwards after a right-to-left override.
+- **An unsent ranking or round** stays on its device when a session ends, or someone else signs in. Unless its owner sends or discards it, it's only lost when they sign out there, when it hasn't been opened for six months, or when the browser's storage is cleared. "Sign in with it", after choosing a password by a link, counts as signing out for anyone else who is still signed in on that browser.
 
 ## Where the secrecy of rankings stops
 The app sends a ranking only to its owner and their partner. But it shows counts, and counts add up.
@@ -71,7 +81,8 @@ The app sends a ranking only to its owner and their partner. But it shows counts
 - **A suggestion says something of a range,** since the count is within it. Pooled suggestions say more.
 - **Someone can take a colleague's name,** but not their address, which is beside every offer. Whoever accepts without reading it may share their ranking with the wrong person.
 - **A partner can remember a ranking** after the trial has ended.
-- **Whoever can read the server's files** can read every ranking. One that isn't locked in yet is in its owner's browser, until they sign out.
+- **Whoever can read the server's files** can read every ranking.
+- **Whoever can open a browser's storage** can read a ranking that wasn't locked in there, until its owner signs out on that device. A session's ending doesn't erase it, and nor does being disabled. The app shows it to nobody else.
 
 ## Where the secrecy of a yes stops
 - **Someone can learn of a yes by saying yes and then parting.** If their partner had said it, they become a team, and both are mailed about it. If not, they learn that too, and can take their own yes back unseen.
@@ -80,8 +91,8 @@ The app sends a ranking only to its owner and their partner. But it shows counts
 
 ## The code
 - src/ is the server. Start with state.stet, rules.stet and access.stet. Each of rounds, entries, suggestions, trials, partners, teams and desk exports one feature, and has its scenes in a .tests file.
-- share/ has the counting and the types that both sides use.
-- site/ is the page. It uses Stet's look, sortable, data_table, range_slider, drafts, dialog, menus, toasts, avatar and icons. The crossing strands (site/src/braid.stet) are drawn by hand, since Stet has no part for charts. The question before disabling is an `AlertDialog`, since `dialog.confirm` can't draw an address or follow a change.
+- share/ has the counting and the types that both sides use, and typed.stet, which fits typed text into a sentence.
+- site/ is the page. It uses Stet's look, sortable, data_table, range_slider, drafts, dialog, menus, toasts, avatar and icons. The crossing strands (site/src/braid.stet) are drawn by hand, since Stet has no part for charts. The questions before disabling and before answering an offer are `AlertDialog`s, since `dialog.confirm` can't draw an address or follow a change. site/catalogs/en.json rewords three of Stet's messages, so that the text they quote comes last.
 
 ## Putting it online
 Stet's pages are experimental, and `stet doc KNOWN.pages` lists their known bugs.
