@@ -24,7 +24,7 @@ Here a *yes* is someone's wish to team up with their partner, and someone has *l
 - A team forms only when one partner acts on the other's yes in a trial that's under way, and that ends the trial. Nobody is in two teams, and no offer is made or accepted by or to someone who is in one.
 - People say yes only for themselves, in their own trial, while neither partner is in a team or has left. A yes is wiped when that trial ends, or when either partner joins a team or leaves. Otherwise only its owner can take it back.
 - Only a teammate can end a team, unless one of them leaves, which always ends it.
-- An invitation is only recorded under the person who makes that change, and none is still recorded under someone once they leave. That it's recorded at all, and that its link then stops working, are only tested.
+- An invitation is only recorded under the person who makes that change, and the change in which someone leaves removes all that are recorded under them. That it's recorded at all, and that its link then stops working, are only tested.
 
 **Of the count** (share/, against share/promised_count.stet, which calls none of the code):
 - It's the number of pairs that two rankings put in opposite order, for any number of ideas, and it's the same from either side.
