@@ -70,14 +70,21 @@ Here a *yes* is someone's wish to team up with their partner, and someone has *l
 - That unsent work outlasts a session, is shown to nobody else, and is erased by signing out (src/sessions.tests).
 
 ## Limits
-- **Invitations.** Disabling or demoting someone withdraws their invitations that nobody has accepted. Accepted ones are left alone. So are those sent before the app saved who sent each, unless they're sent again, so look for "Invited" on People and withdraw those by hand.
-- **Headlines** are compared ignoring case, control characters and those that Unicode calls ignorable, with any run of white space as one space. Look-alike letters from other alphabets aren't caught, and nor is a headline that's typed backwards after a right-to-left override.
-- **An unsent ranking or round** stays on its device when a session ends, or someone else signs in. Unless its owner sends or discards it, it's only lost when they sign out there, when it hasn't been opened for six months, or when the browser's storage is cleared. "Sign in with it", after choosing a password by a link, counts as signing out for anyone else who is still signed in on that browser.
+- **Invitations** that someone has accepted are left alone when their sender is disabled or demoted. So are those sent before the app saved who sent each, unless they're sent again, so look for "Invited" on People and withdraw those by hand.
+- **Headlines** have to differ when a round is posted or edited. They're compared ignoring case, control characters and those that Unicode calls ignorable, with any run of white space as one space. Look-alike letters from other alphabets aren't caught, and nor is a headline that's typed backwards after a right-to-left override. A round that was saved with two alike can still be ranked and closed, but an edit has to tell them apart.
+- **An unsent ranking or round** stays on its device when a session ends, or someone else signs in. Unless its owner sends or discards it, it's only lost when they sign out there, when it hasn't been opened for six months, or when the browser's storage is cleared. "Sign in with it", after choosing a password by a link, keeps the work of the password's owner, but counts as signing out for anyone else who is still signed in on that browser.
+
+## Known flaws
+- "Part ways" says that teaming up again takes a new trial, even if another trial of theirs carried on.
+- A click outside the form for an offer discards what was typed.
+- "Take it back" is one press, on a card that can move.
+- The desk gives no addresses, and doesn't say that a trial's partners have left.
+- On a phone, a long title with no spaces makes the desk and the partners' screen scroll sideways.
 
 ## Where the secrecy of rankings stops
 The app sends a ranking only to its owner and their partner. But it shows counts, and counts add up.
 - **Colleagues can pool their counts.** Say that someone is suggested to three colleagues, who ranked at random. Their three counts fix that person's ranking exactly 65% of the time for four ideas, and 28% for five (share/ranges.tests). More ideas take more colleagues.
-- **A director or an admin can do that alone,** by inviting accounts of their own and ranking with each. Up to nine were enough in each of 20 tries, with 4 to 8 ideas. That also shows them matches before they rank as themselves. Nothing stops it, though each such account is listed on People.
+- **A director or an admin can do that alone,** by inviting accounts of their own and ranking with each. Up to nine were enough in each of 20 tries, with 4 to 8 ideas. That also shows them matches before they rank as themselves. An invitation needs no second person, so they're trusted not to do this. Each such account is listed on People.
 - **A suggestion says something of a range,** since the count is within it. Pooled suggestions say more.
 - **Someone can take a colleague's name,** but not their address, which is beside every offer. Whoever accepts without reading it may share their ranking with the wrong person.
 - **A partner can remember a ranking** after the trial has ended.
