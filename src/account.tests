@@ -1,8 +1,9 @@
 // Scenes get their users from `joined`, `signed_in` and `join_by_form`, and from people.tests.
-import test_tabs { BrowserTab, open_tab }
+import test_tabs { BrowserTab, css, open_tab }
 import server/scenarios {
   Checkpoint, Reply, TestClient, anonymous, as_user, becomes_true, checkpoint, last_as_reply,
 }
+import ./agency { mail_since }
 import ./main { play }
 import ./people { invited }
 
@@ -78,6 +79,20 @@ test "nobody joins without the code that was mailed to their address" with scena
     refusal = if anyone_may_join { "That code is wrong" } else { "You need an invitation" }
     expect post_join("bo", code).contains(refusal)
     expect anonymous().send(Server.account.sign_in("bo@example.com", "a-password")) fails _
+  })
+}
+
+test "a visitor can only sign in, and a call to join is refused" with scenarios, test_tabs {
+  play(() => {
+    (tab, since) = (open_tab("/"), checkpoint())
+    expect tab.texts(css("button, a")) == ["Sign in", "Forgot your password?"]
+    expect tab.is_visible("New here? Ask a creative director to invite you.")
+
+    by_hand = `{"name":"Zed","email":"zed@example.com","password":"a-password","code":null}`
+    expect anonymous().post("/_calls/account/join", by_hand).status() == 403
+    expect mail_since(since) == []
+    expect signed_in("admin").send(Server.people.list()).map(it => it.name) == ["Admin"]
+    expect anonymous().send(Server.account.sign_in("zed@example.com", "a-password")) fails _
   })
 }
 

@@ -40,6 +40,18 @@ fn Colleague.set_role(self, role: Role) {
 
 const warning = "Any invitations of theirs that are still waiting are withdrawn."
 
+test "a director withdraws an invitation on People" with test_tabs {
+  play(() => {
+    dee = hire("Dee", :director)
+    link = invite(dee.client, "Eve")
+    tab = dee.client.open_tab("/people")
+    tab.click("Manage eve@example.com")
+    tab.click("Withdraw the invitation")
+    expect tab.texts(css("tbody .email")) == ["admin@example.com", "dee@example.com"]
+    expect not accept(link)
+  })
+}
+
 test "disabling an admin withdraws their waiting invitations for good, and no others"
     with test_tabs {
   play(() => {
@@ -86,6 +98,19 @@ test "a promotion keeps someone's invitations, and a demotion withdraws them" {
     dee.set_role(:director)
     expect listed("Eve") is none and not accept(link)
     expect accept(invite(dee.client, "Eve"))
+  })
+}
+
+test "an invitation stays its sender's when someone else promotes the invitee" {
+  play(() => {
+    (al, dee) = (hire("Al", :admin), hire("Dee", :director))
+    link = invite(dee.client, "Eve")
+    eve = listed("Eve") else panic("she has been invited")
+    al.client.send(Server.people.set_role(eve.id, :director))
+    al.set_left(true)
+    expect listed("Eve")?.is_invited == true
+    dee.set_left(true)
+    expect listed("Eve") is none and not accept(link)
   })
 }
 

@@ -1,5 +1,5 @@
 import tasks
-import test_tabs { css }
+import test_tabs { css, in_row }
 import server/scenarios { becomes_true, wait }
 import ./account { signed_in }
 import ./agency { Colleague, entrant, hire, matched_pair, order_of, pair_up, post_round }
@@ -165,6 +165,41 @@ test "each partner's score follows what has been conceded" with test_tabs {
       and his.texts(css(".lost strong")) == ["Barista tears"]
     his.click("Reopen B against C")
     expect his.texts(css(".score dd")) == ["0", "0", "5"]
+  })
+}
+
+test "a concession still stands in the same two people's next trial" with test_tabs {
+  play(() => {
+    (round, wes, ada) = matched_pair()
+    pair_up(round, wes, ada)
+    his = wes.client.open_tab("/rounds/{round}/with/{ada.id}")
+    his.click("Concede A against B")
+    wes.end_trial(round, ada)
+    pair_up(round, ada, wes)
+
+    his.reload()
+    hers = ada.client.open_tab("/rounds/{round}/with/{wes.id}")
+    expect his.texts(css(".score > div")) == ["Won 0", "Conceded 1", "Still open 2"]
+    expect hers.texts(css(".score dd")) == ["1", "0", "2"] and hers.is_visible("You won")
+    his.click("Reopen A against B")
+    expect his.texts(css(".score dd")) == ["0", "0", "3"]
+  })
+}
+
+test "two who ranked alike are only told so once they're partners" with test_tabs {
+  play(() => {
+    (round, _, _) = matched_pair()
+    (win, mal) =
+      (entrant(round, "Win", :writer, "ABCDE"), entrant(round, "Mal", :art_director, "ABCDE"))
+    tab = win.client.open_tab("/rounds/{round}")
+    expect tab.texts(in_row("mal@example.com", css(".gauge p")))
+      == ["You differ on 0–1 of 10 pairs"]
+
+    pair_up(round, win, mal)
+    tab.visit("/rounds/{round}/with/{mal.id}")
+    expect tab.is_visible("You differ on 0 of 10 pairs. Only the two of you can see this.")
+    expect tab.is_visible("You agree on everything. You'll have to find something else.")
+    expect tab.count(css(".strand")) == 5 and tab.count(css(".crossing")) == 0
   })
 }
 

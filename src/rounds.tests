@@ -1,7 +1,8 @@
 import random
 import test_tabs { BrowserTab, css }
 import server/scenarios { anonymous, becomes_true, kill, start }
-import ./agency { brief_of, entrant, hire, oat_milk, post_round, submitting }
+import ./account { signed_in }
+import ./agency { brief_of, entrant, hire, matched_pair, oat_milk, post_round, submitting }
 import ./main { play }
 
 with scenarios
@@ -210,6 +211,37 @@ test "a member isn't offered a director's buttons or forms" with test_tabs {
     expect tab.is_visible("Only a creative director can post a round.")
     tab.visit("/rounds/{id}/edit")
     expect tab.is_visible("Only a creative director can edit a round.")
+  })
+}
+
+test "a round that closed before someone ranked it shows them its ideas, and no form"
+    with test_tabs {
+  play(() => {
+    (round, _, _) = matched_pair()
+    bo = hire("Bo")
+    signed_in("dee").send(Server.rounds.set_open(round, false))
+    tab = bo.client.open_tab("/")
+    expect_card(tab, "You didn't rank this one", "2 ranked, closed")
+    tab.click("Oat milk")
+    expect tab.is_visible("This round closed before you ranked it, so it has no matches for you.")
+    expect tab.texts(css(".alert + .idea-list strong")) == oat_milk().ideas.map(it => it.headline)
+    expect tab.count(css("form")) == 0
+  })
+}
+
+test "someone who has a round open is told when it's deleted" with test_tabs {
+  play(() => {
+    dee = hire("Dee", :director).client
+    brief = Brief { ..oat_milk(), title: "Tea" }
+    round = dee.send(Server.rounds.post(brief))
+    tab = hire("Bo").client.open_tab("/rounds/{round}")
+    dee.send(Server.rounds.delete(round, Seen.of(brief)))
+    expect becomes_true(
+      5s,
+      () => tab.is_visible("There's no such round. It may have been deleted."),
+    )
+    tab.click("Go to the rounds")
+    expect tab.address() == "/"
   })
 }
 

@@ -68,6 +68,21 @@ test "someone who has left isn't suggested" {
   })
 }
 
+test "a director enables someone whom an admin disabled, and they're suggested again"
+    with test_tabs {
+  play(() => {
+    (round, wes, ada) = matched_pair()
+    ada.set_left(true)
+    expect suggested_to(wes, round) == []
+    tab = signed_in("dee").open_tab("/people")
+    tab.click("Manage ada@example.com")
+    tab.click("Enable")
+    expect tab.count(css("dialog")) == 0
+    expect signed_in("ada").send(Server.account.my_name()) == "Ada"
+    expect suggested_to(wes, round) == ["Ada 3"]
+  })
+}
+
 test "suggestions appear as people rank, with the extremes blurred" with test_tabs {
   play(() => {
     round = post_round(hire("Dee", :director))

@@ -246,6 +246,20 @@ test "an offer is taken back, or passed on" with test_tabs {
   })
 }
 
+test "taking an offer back clears an earlier no" with test_tabs {
+  play(() => {
+    (round, wes, ada) = matched_pair()
+    wes.offer(round, ada)
+    ada.decline(round, wes)
+    expect wes.offer(round, ada) fails e and e.kind is :forbidden
+    ada.offer(round, wes)
+    ada.take_back(round, wes)
+    his = wes.client.open_tab("/rounds/{round}")
+    expect his.count(css(".suggestion .badge")) == 0 and his.is_visible("Offer Ada a trial")
+    wes.offer(round, ada)
+  })
+}
+
 test "of two who accept the same writer, the slower is told why not" with test_tabs {
   play(() => {
     (round, wes, ada) = matched_pair()
