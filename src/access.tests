@@ -16,7 +16,6 @@ import ./partners
 test "each route keeps users apart" with scenarios {
   set_time_limit(5m)
   access_test.run(play, set_up_users, [
-    :shared("/_calls/account/join"),
     :shared("/_calls/reset/*"),
     :shared("/_calls/rounds/list"),
     :shared("/_calls/rounds/one"),
