@@ -3,11 +3,10 @@ import server/access_test { Customer }
 import server/scenarios { anonymous }
 import ../share/crafts { Craft }
 import ../share/ranges { Range }
-import ./account { joined, signed_in }
-import ./agency { Colleague, hire, oat_milk, order_of, pair_up, post_round, team_up }
+import ./agency { Colleague, hire, oat_milk, order_of, pair_up, post_round, signed_in, team_up }
 import ./entries { Submission }
 import ./main { play }
-import ./people { invited }
+import ./people
 import ./trials
 import ./partners
 
@@ -32,7 +31,7 @@ const only_for_admins = """
 // This is called for each of two users, on one server. If the test can't make an export work, it
 // prints a line to add here, and a release waits for that.
 fn set_up_users(name: Str) -> Customer {
-  (user, signed_out, admin) = (hire(name), joined("old-{name}"), signed_in("admin"))
+  (user, signed_out, admin) = (hire(name), hire("old-{name}").client, signed_in("admin"))
   expect signed_out.post("/_calls/sign_out", "").status() == 204
   (director, leaver) = (hire("director-{name}", :director), hire("left-{name}", :director))
   round = post_round(director)

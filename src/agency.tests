@@ -1,30 +1,67 @@
-// The people and the round that most scenes start from.
+// The helpers that scenes share: the people, the rounds that they start from, and what each can do.
+//
+// `Server.FILE.NAME(…)` makes the call that the page would. A client's `send` sends it and returns
+// the result, or fails as it would on the page. `post_call` returns the whole reply.
 import calls { Edit, ExportCall, Seen }
-import server/scenarios { Checkpoint, TestClient, wait }
+import test_tabs { BrowserTab, css }
+import server/scenarios {
+  Checkpoint, TestClient, anonymous, as_user, becomes_true, checkpoint, last_as_reply, wait,
+}
 import ../share/brief { Brief, Idea }
 import ../share/crafts { Craft }
 import ../share/projects { Project }
 import ../share/ranges { Range }
-import ./account { Profile, signed_in }
+import ./account { Profile }
 import ./entries { Submission }
-import ./people { invited }
+import ./people
+import ./reset
 import ./roles { Role }
 import ./rounds
 import ./suggestions { Suggestion }
 import ./teams
 import ./trials { Terms }
 
+// ## People
+// Someone called Wes signs in as wes@example.com.
+
 pub data Colleague { client: TestClient, id: Text }
 
+// Returns someone whom the admin has invited, and who has chosen a password and signed in.
 pub fn hire(name: Str, role: Role = :member) -> Colleague {
-  (client, id) = invited(name, role)
-  Colleague { client, id }
+  code = invite(signed_in("admin"), name, role)
+  anonymous().send(Server.reset.set_password(code, "a-password"))
+  Colleague { client: signed_in(name), id: listed(name)?.id else panic("they aren't on People") }
+}
+
+// Returns the code in the link that's mailed.
+pub fn invite(sender: TestClient, name: Str, role: Role = :member) -> Text {
+  since = checkpoint()
+  sender.send(Server.people.invite(name, "{name.lower_ascii()}@example.com", role))
+  mailed_code(name, since)
+}
+
+// The settings in `play` add an admin, who is `signed_in("admin")`.
+pub fn signed_in(name: Str) -> TestClient {
+  signing_in = Server.account.sign_in("{name}@example.com", "a-password")
+  as_user(name).with_login(anonymous().post_call(signing_in))
+}
+
+// Their row on the admin's People.
+pub fn listed(name: Str) -> people.Person? {
+  everyone = signed_in("admin").send(Server.people.list())
+  everyone.first_where(it => it.email == "{name.lower_ascii()}@example.com")
 }
 
 pub fn Colleague.set_profile(self, name: Str, about: Str = "") {
   change = Edit.of(@client.send(Server.account.my_profile()), Profile { name, about })
   _ = @client.send(Server.account.edit_profile(change))
 }
+
+pub fn Colleague.set_left(self, has_left: Bool) {
+  signed_in("admin").send(Server.people.set_disabled(@id, has_left))
+}
+
+// ## Rounds and rankings
 
 // Returns the id of a new round of `oat_milk`.
 pub fn post_round(director: Colleague) -> Text {
@@ -82,6 +119,8 @@ pub fn matched_pair() -> (Text, Colleague, Colleague) {
   )
 }
 
+// ## Trials
+
 pub fn posters() -> Project {
   Project { title: "Three posters", plan: "Bus stops first.", weeks: 2 }
 }
@@ -121,6 +160,8 @@ pub fn pair_up(round: Str, proposer: Colleague, other: Colleague) {
   other.accept(round, proposer)
 }
 
+// ## Teams
+
 // Returns whether that made them a team.
 pub fn Colleague.say_yes(self, round: Str, other: Colleague) -> Bool {
   @client.send(Server.teams.say_yes(round, other.id, @sees(round, other)))
@@ -146,9 +187,7 @@ pub fn Colleague.parting(self) -> ExportCall<()> {
 
 pub fn Colleague.part(self) { @client.send(@parting()) }
 
-pub fn Colleague.set_left(self, has_left: Bool) {
-  signed_in("admin").send(Server.people.set_disabled(@id, has_left))
-}
+// ## Mail
 
 // Lets the mail that's on its way arrive, so that it isn't counted.
 pub fn after_the_mail() -> Checkpoint {
@@ -165,3 +204,25 @@ pub fn mail_since(since: Checkpoint) -> List<Text> {
 
   lines.sorted()
 }
+
+// Returns the code at the end of the link in the newest mail to them.
+pub fn mailed_code(name: Str, since: Checkpoint) -> Text {
+  to_them: Text = "MAIL {name.lower_ascii()}@example.com"
+  expect becomes_true(20s, () => not since.outgoing_calls(to_them).is_empty())
+  line = copy last_as_reply(since.outgoing_calls(to_them)).body.lines()[0]
+  Text(line.cut('#').1 else panic("the mail starts with a link"))
+}
+
+// ## The page
+
+pub fn sign_in_by_form(tab: BrowserTab, name: Str, password: Str) {
+  tab.type("Email", "{name}@example.com")
+  tab.type("Password", password)
+  tab.click("Sign in")
+}
+
+// The heading and the sentences of the dialog that's open, if any.
+pub fn question(tab: BrowserTab) -> List<Text> { tab.texts(css("dialog :is(h2, p)")) }
+
+// The label of the ranking form's text area.
+pub const defense_field = "Why is your favorite the best? (optional)"

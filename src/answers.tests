@@ -2,7 +2,7 @@
 import test_tabs { BrowserTab, css }
 import server/scenarios { becomes_true, wait }
 import ../share/projects { Project }
-import ./agency { Colleague, entrant, hire, post_round, posters }
+import ./agency { Colleague, entrant, hire, post_round, posters, question }
 import ./main { play }
 import ./partners
 import ./suggestions { Standing }
@@ -26,8 +26,6 @@ fn Colleague.offer_project(self, round: Str, other: Colleague, title: Str) {
 }
 
 fn cards(tab: BrowserTab) -> List<Text> { tab.texts(css(".suggestion h3")) }
-
-fn question(tab: BrowserTab) -> List<Text> { tab.texts(css("dialog :is(h2, p)")) }
 
 fn confirm(tab: BrowserTab) { tab.click(css("dialog button:first-child")) }
 

@@ -1,7 +1,6 @@
 import test_tabs { css }
 import server/scenarios { becomes_true }
-import ./account { signed_in }
-import ./agency { entrant, hire, matched_pair, pair_up, post_round, submitting }
+import ./agency { entrant, hire, matched_pair, pair_up, post_round, signed_in, submitting }
 import ./main { play }
 import ./people
 import ./rounds

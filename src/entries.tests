@@ -3,7 +3,9 @@ import tasks
 import test_tabs { BrowserTab, css }
 import server/scenarios { becomes_true, kill, start, wait }
 import ./account { Profile }
-import ./agency { brief_of, entrant, hire, oat_milk, order_of, pair_up, post_round, submitting }
+import ./agency {
+  brief_of, defense_field, entrant, hire, oat_milk, order_of, pair_up, post_round, submitting,
+}
 import ./main { play }
 import ./rounds
 
@@ -122,7 +124,7 @@ test "a writer ranks the ideas, locks them in, and later widens their range" wit
     expect tab.texts(css("figcaption")) == ["At least: 3 crossings", "At most: 10 crossings"]
     expect letters_in(tab, ".example") == "CAEBD" + "ABCED" + "CAEBD" + "DBEAC"
     expect tab.count(css(".crossing")) == 13
-    tab.type("Why is your favorite the best? (optional)", "It has a body count.")
+    tab.type(defense_field, "It has a body count.")
     tab.click("Writer")
     tab.click("Lock in my ranking")
     expect tab.is_visible("C, A, E, B, D, best first. Writer. You can't change either afterward.")
@@ -151,7 +153,7 @@ test "a ranking that isn't locked in yet survives a reload" with test_tabs {
     tab = wes.open_tab("/rounds/{round}")
     arrange(tab, "CAEBD")
     tab.type("Least disagreement", "4")
-    tab.type("Why is your favorite the best? (optional)", "It has a body count.")
+    tab.type(defense_field, "It has a body count.")
     tab.click("Writer")
     tab.reload()
     expect letters_in(tab, ".ranking") == "CAEBD"

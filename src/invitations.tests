@@ -3,22 +3,15 @@ import calls { ExportCall, Seen }
 import random
 import tasks
 import test_tabs { css }
-import server/scenarios { TestClient, anonymous, checkpoint, kill, start }
-import ./account { mailed_code, signed_in }
-import ./agency { Colleague, hire }
+import server/scenarios { anonymous, kill, start }
+import ./agency { Colleague, hire, invite, listed, signed_in }
 import ./main { play }
 import ./people
 import ./reset
 import ./roles { Role }
+import ./account
 
 with scenarios
-
-// Returns the code in the link that's mailed.
-fn invite(sender: TestClient, name: Str, role: Role = :member) -> Text {
-  since = checkpoint()
-  sender.send(Server.people.invite(name, "{name.lower_ascii()}@example.com", role))
-  mailed_code(name, since)
-}
 
 // Returns false if the link is refused.
 fn accept(code: Str) -> Bool {
@@ -28,10 +21,6 @@ fn accept(code: Str) -> Bool {
   }
 
   true
-}
-
-fn listed(name: Str) -> people.Person? {
-  signed_in("admin").send(Server.people.list()).first_where(it => it.name == name)
 }
 
 fn Colleague.set_role(self, role: Role) {

@@ -5,9 +5,8 @@ import random
 import server/scenarios { Call, TestClient, kill, start }
 import ../share/crafts { Craft }
 import ../share/ranges { Range }
-import ./account { signed_in }
 import ./agency {
-  Colleague, after_the_mail, brief_of, hire, mail_since, post_round, posters, submitting,
+  Colleague, after_the_mail, brief_of, hire, mail_since, post_round, posters, signed_in, submitting,
 }
 import ./desk
 import ./entries { Submission }

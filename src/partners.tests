@@ -1,8 +1,7 @@
 import tasks
 import test_tabs { css, in_row }
 import server/scenarios { becomes_true, wait }
-import ./account { signed_in }
-import ./agency { Colleague, entrant, hire, matched_pair, order_of, pair_up, post_round }
+import ./agency { Colleague, entrant, hire, matched_pair, order_of, pair_up, post_round, signed_in }
 import ./main { play }
 
 with scenarios

@@ -1,25 +1,9 @@
 import calls { Seen }
 import test_tabs { css, open_tab }
-import server/scenarios { TestClient, anonymous, becomes_true, checkpoint }
-import ./account { mailed_code, signed_in }
+import server/scenarios { anonymous, becomes_true, checkpoint }
+import ./agency { hire, listed, mailed_code, signed_in }
 import ./main { play }
-import ./people
 import ./reset
-import ./roles { Role }
-
-// Returns someone whom the admin has invited, and their account's id.
-pub fn invited(name: Str, role: Role = :member) -> (TestClient, Text) {
-  (admin, since) = (signed_in("admin"), checkpoint())
-  admin.send(Server.people.invite(name, "{name.lower_ascii()}@example.com", role))
-  anonymous().send(Server.reset.set_password(mailed_code(name, since), "a-password"))
-  (signed_in(name), id_of(admin, name))
-}
-
-fn id_of(staff: TestClient, name: Str) -> Text {
-  everyone = staff.send(Server.people.list())
-  copy (everyone.first_where(it => it.email == "{name.lower_ascii()}@example.com")
-    else panic("not listed")).id
-}
 
 test "an admin invites someone as a director, demotes them, and disables them"
     with scenarios, test_tabs {
@@ -48,7 +32,7 @@ test "an admin invites someone as a director, demotes them, and disables them"
 
 test "a director can't give a role, or change their equals or an admin" with scenarios {
   play(() => {
-    ((ann, _), _) = (invited("ann", :director), invited("bo", :director))
+    (ann, _) = (hire("ann", :director).client, hire("bo", :director))
     inviting = Server.people.invite("cy", "cy@example.com", :director)
     expect ann.send(inviting) fails e and e.kind is :forbidden
     for person in ann.send(Server.people.list()) {
@@ -61,9 +45,11 @@ test "a director can't give a role, or change their equals or an admin" with sce
 
 test "an admin can disable another, even the first, but not themselves" with scenarios {
   play(() => {
-    ((ann, ann_id), first) = (invited("ann", :admin), signed_in("admin"))
-    ann.send(Server.people.set_disabled(id_of(ann, "admin"), true))
+    (ann, first) = (hire("ann", :admin), signed_in("admin"))
+    first_id = listed("admin")?.id else panic("the settings add an admin")
+    ann.client.send(Server.people.set_disabled(first_id, true))
     expect first.send(Server.people.list()) fails e and e.kind is :signed_out
-    expect ann.send(Server.people.set_disabled(ann_id, true)) fails e and e.kind is :forbidden
+    expect ann.client.send(Server.people.set_disabled(ann.id, true)) fails e
+      and e.kind is :forbidden
   })
 }

@@ -3,8 +3,7 @@ import calls { Seen }
 import tasks
 import test_tabs { BrowserTab, css }
 import server/scenarios { becomes_true, wait }
-import ./account { signed_in }
-import ./agency { after_the_mail, mail_since, pair_up, team_up }
+import ./agency { after_the_mail, mail_since, pair_up, question, signed_in, team_up }
 import ./main { play }
 import ./people
 import ./rounds
@@ -142,8 +141,6 @@ fn choose(tab: BrowserTab, login: Str, item: Str) {
   tab.click("Manage {login}@example.com")
   tab.click(item)
 }
-
-fn question(tab: BrowserTab) -> List<Text> { tab.texts(css("dialog :is(h2, p)")) }
 
 fn confirm(tab: BrowserTab) { tab.click(css("dialog button", text: "Disable")) }
 

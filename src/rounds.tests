@@ -1,8 +1,9 @@
 import random
 import test_tabs { BrowserTab, css }
 import server/scenarios { anonymous, becomes_true, kill, start }
-import ./account { signed_in }
-import ./agency { brief_of, entrant, hire, matched_pair, oat_milk, post_round, submitting }
+import ./agency {
+  brief_of, entrant, hire, matched_pair, oat_milk, post_round, signed_in, submitting,
+}
 import ./main { play }
 
 with scenarios

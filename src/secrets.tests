@@ -5,10 +5,9 @@ import server/scenarios { Reply, TestClient, anonymous }
 import server/two_worlds
 import ../share/ranges { Range }
 import ./access { Membership }
-import ./account { signed_in }
 import ./agency {
   Colleague, entrant, hire, matched_pair, oat_milk, order_of, pair_up, post_round, posters,
-  submitting, team_up,
+  signed_in, submitting, team_up,
 }
 import ./entries { Submission }
 import ./main { play }
@@ -17,6 +16,7 @@ import ./rounds
 import ./trials
 import ./people
 import ./teams
+import ./account
 
 with scenarios
 

@@ -2,16 +2,15 @@
 // at the device is shown it.
 import test_tabs { BrowserTab, TabStorageArea, css, open_tab }
 import server/scenarios { anonymous, as_user, checkpoint, move_clock, wait }
-import ./account { mailed_code, sign_in_by_form, signed_in }
-import ./agency { Colleague, hire, post_round }
+import ./agency {
+  Colleague, defense_field, hire, invite, mailed_code, post_round, sign_in_by_form, signed_in,
+}
 import ./main { play }
-import ./people
 import ./reset
 import ./roles { Role }
+import ./account
 
 with scenarios, test_tabs
-
-const defense = "Why is your favorite the best? (optional)"
 
 // Every tab that this opens is on the same device.
 fn sign_in_at_the_device(name: Str, password: Str = "a-password") -> BrowserTab {
@@ -25,7 +24,7 @@ fn type_work(tab: BrowserTab, round: Str, title: Str, statement: Str) {
   tab.visit("/new-round")
   tab.type("Title", title)
   tab.visit("/rounds/{round}")
-  tab.type(defense, statement)
+  tab.type(defense_field, statement)
   wait(2s)
 }
 
@@ -33,7 +32,7 @@ fn work_in(tab: BrowserTab, round: Str) -> (Text, Text) {
   tab.visit("/new-round")
   title = tab.value("Title")
   tab.visit("/rounds/{round}")
-  (title, tab.value(defense))
+  (title, tab.value(defense_field))
 }
 
 // Those of `phrases` that are on either form's screen, or in any storage that the account can read.
@@ -170,10 +169,8 @@ fn sign_out(tab: BrowserTab, how: SignOut) {
       tab.set_network(:ok)
     }
     :to_let_someone_in => {
-      since = checkpoint()
-      name: Text = "new{since.since}"
-      signed_in("admin").send(Server.people.invite(name, "{name}@example.com", :member))
-      set_password_by_link(tab, mailed_code(name, since), "a-password")
+      code = invite(signed_in("admin"), "new{checkpoint().since}")
+      set_password_by_link(tab, code, "a-password")
     }
   }
 
@@ -200,7 +197,7 @@ test "someone else who signs in over a form whose session has ended isn't shown 
     wait(1m)
     expect tab.is_visible("Your session has ended.") and not tab.screen().contains("It sings.")
     sign_in_by_form(tab, "wes", "a-password")
-    expect tab.value(defense) == "" and traces_of(tab, round, dees_work) == []
+    expect tab.value(defense_field) == "" and traces_of(tab, round, dees_work) == []
   })
 }
 

@@ -2,14 +2,14 @@ import calls { Edit, Seen }
 import test_tabs { BrowserTab, css }
 import server/scenarios { becomes_true, wait }
 import ../share/crafts { Craft }
-import ./account { signed_in }
 import ./agency {
-  Colleague, entrant, hire, matched_pair, oat_milk, pair_up, post_round, submitting,
+  Colleague, entrant, hire, matched_pair, oat_milk, pair_up, post_round, signed_in, submitting,
 }
 import ./entries
 import ./main { play }
 import ./people
 import ./rounds
+import ./account
 
 with scenarios
 

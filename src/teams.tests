@@ -1,9 +1,9 @@
 import tasks
 import test_tabs { css }
 import server/scenarios { TestClient, becomes_true, kill, start, wait }
-import ./account { signed_in }
 import ./agency {
-  Colleague, after_the_mail, hire, mail_since, oat_milk, order_of, pair_up, post_round, team_up,
+  Colleague, after_the_mail, hire, mail_since, oat_milk, order_of, pair_up, post_round, signed_in,
+  team_up,
 }
 import ./entries { Submission }
 import ./main { play }

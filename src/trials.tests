@@ -1,8 +1,7 @@
 import tasks
 import test_tabs { css }
 import server/scenarios { becomes_true, wait }
-import ./account { signed_in }
-import ./agency { entrant, hire, matched_pair, pair_up, posters }
+import ./agency { entrant, hire, matched_pair, pair_up, posters, signed_in }
 import ./main { play }
 import ./people
 import ./suggestions { Standing }

@@ -4,8 +4,7 @@ import random
 import test_tabs { BrowserTab, css }
 import server/scenarios { TestClient, wait }
 import ../share/brief { Brief }
-import ./account { sign_in_by_form }
-import ./agency { hire, oat_milk, post_round }
+import ./agency { defense_field, hire, oat_milk, post_round, sign_in_by_form }
 import ./main { play }
 import ./rounds
 
@@ -35,7 +34,6 @@ fn come_back(person: TestClient, tab: BrowserTab, how: Interruption) -> BrowserT
   tab
 }
 
-const defense = "Why is your favorite the best? (optional)"
 const crafts: List<Text> = ["Writer", "Art director", "Not looking"]
 
 fn change_the_ranking(edit rng: random.Rng, tab: BrowserTab) {
@@ -48,14 +46,14 @@ fn change_the_ranking(edit rng: random.Rng, tab: BrowserTab) {
     1 => tab.type("Least disagreement", "{1 + rng.below(5)}")
     2 => tab.type("Most disagreement", "{5 + rng.below(5)}")
     3 => tab.click(crafts[rng.below(3)])
-    else => tab.type(defense, "Reason {rng.below(100)}")
+    else => tab.type(defense_field, "Reason {rng.below(100)}")
   }
 }
 
 fn ranking_in(tab: BrowserTab) -> List<Text> {
   tab.texts(css(".ranking strong, .range-picker output"))
     + crafts.filter(craft => tab.is_checked(craft))
-    + [tab.value(defense)]
+    + [tab.value(defense_field)]
 }
 
 // Moving an idea needs Chromium, where each run takes seconds.
@@ -112,7 +110,7 @@ test "a ranking waits while the round is closed, and is erased by a sign-out or 
     round = post_round(dee)
     tab = wes.open_tab("/rounds/{round}")
     tab.type("Least disagreement", "4")
-    tab.type(defense, "It sings.")
+    tab.type(defense_field, "It sings.")
     tab.click("Writer")
     left = ranking_in(tab)
     for is_open in [false, true] {
@@ -126,7 +124,7 @@ test "a ranking waits while the round is closed, and is erased by a sign-out or 
       tab.click("Sign out")
       sign_in_by_form(tab, "wes", "a-password")
       tab.visit("/rounds/{round}")
-      expect tab.value(defense) == "" and not tab.screen().contains("It sings.")
+      expect tab.value(defense_field) == "" and not tab.screen().contains("It sings.")
     } else {
       tab.click("Lock in my ranking")
       tab.click("Lock it in")
@@ -142,7 +140,7 @@ test "a ranking can be carried on with if an idea was removed meanwhile, or disc
     round = post_round(dee)
     tab = wes.open_tab("/rounds/{round}")
     tab.type("Least disagreement", "4")
-    tab.type(defense, "It sings.")
+    tab.type(defense_field, "It sings.")
     order = tab.texts(css(".ranking strong")).filter(it => it != "Ask a cow")
     tab.click("Account")
     fewer = Brief { ..oat_milk(), ideas: oat_milk().ideas[1..] }
@@ -154,7 +152,7 @@ test "a ranking can be carried on with if an idea was removed meanwhile, or disc
     wait(1s)
     tab.click("Discard")
     tab.click("Discard them all")
-    expect tab.is_visible("2–3 of 6 pairs") and tab.value(defense) == ""
+    expect tab.is_visible("2–3 of 6 pairs") and tab.value(defense_field) == ""
   })
 }
 
