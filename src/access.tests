@@ -1,13 +1,11 @@
 import calls { Seen }
 import server/access_test { Customer }
 import server/scenarios { anonymous }
-import ../share/crafts { Craft }
 import ../share/ranges { Range }
-import ./agency { Colleague, hire, oat_milk, order_of, pair_up, post_round, signed_in, team_up }
-import ./entries { Submission }
+import ./agency { Colleague, hire, pair_up, post_round, signed_in, team_up }
+import ./entries
 import ./main { play }
 import ./people
-import ./trials
 import ./partners
 
 // This fails if a user can see or change what's another's, or use what's only for staff. It finds
@@ -35,12 +33,13 @@ fn set_up_users(name: Str) -> Customer {
   expect signed_out.post("/_calls/sign_out", "").status() == 204
   (director, leaver) = (hire("director-{name}", :director), hire("left-{name}", :director))
   round = post_round(director)
-  submit_as(user, round, :writer, name)
-  submit_as(leaver, round, :art_director, name)
+  defense = "Ask {name}"  // The test knows a leak by the user's name.
+  user.rank(round, :writer, "ABCDE", 0, 5, defense)
+  leaver.rank(round, :art_director, "BCAED", 0, 5, defense)
   user.client.send(Server.entries.widen(round, Range { low: 0, high: 6 }))
 
   partner = hire("partner-{name}")
-  submit_as(partner, round, :art_director, name)
+  partner.rank(round, :art_director, "BCAED", 0, 5, defense)
   try_every_answer(round, user, partner)
   user.client.send(Server.partners.set_conceded(round, partner.id, 0, true))
   Customer {
@@ -55,20 +54,12 @@ fn set_up_users(name: Str) -> Customer {
   }
 }
 
-// The test knows a leak by the user's name, so that goes in the defense.
-fn submit_as(colleague: Colleague, round: Str, craft: Craft, name: Str) {
-  range = Range { low: 0, high: 5 }
-  order = order_of(if craft is :writer { "ABCDE" } else { "BCAED" })
-  submission = Submission { craft, order, range, defense: "Ask {name}" }
-  colleague.client.send(Server.entries.submit(round, Seen.of(oat_milk()), submission))
-}
-
 // This leaves them in a trial, in which the user has said yes.
 fn try_every_answer(round: Str, user: Colleague, partner: Colleague) {
   user.offer(round, partner)
-  user.client.send(Server.trials.take_back(round, partner.id, user.sees(round, partner)))
+  user.take_back(round, partner)
   partner.offer(round, user)
-  user.client.send(Server.trials.decline(round, partner.id, user.sees(round, partner)))
+  user.decline(round, partner)
   pair_up(round, user, partner)
   user.end_trial(round, partner)
   pair_up(round, partner, user)

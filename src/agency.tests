@@ -83,15 +83,32 @@ pub fn brief_of(title: Str, headlines: [Str]) -> Brief {
 // Reads a ranking that's written as letters, such as "BACDE".
 pub fn order_of(letters: Str) -> List<Int> { letters.bytes.map(letter => Int(letter) - 65) }
 
+// The call to lock in a ranking, from a page that shows `seen`.
 pub fn submitting(
   round: Str,
   craft: Craft,
   letters: Str,
   low: Int = 0,
   high: Int = 10,
+  defense: Str = "",
+  seen: Brief = oat_milk(),
 ) -> ExportCall<()> {
-  submission = Submission { craft, order: order_of(letters), range: Range { low, high } }
-  Server.entries.submit(round, Seen.of(oat_milk()), submission)
+  submission = Submission { craft, order: order_of(letters), range: Range { low, high }, defense }
+  Server.entries.submit(round, Seen.of(seen), submission)
+}
+
+// Sends that call, about the round as it is now.
+pub fn Colleague.rank(
+  self,
+  round: Str,
+  craft: Craft,
+  letters: Str,
+  low: Int = 0,
+  high: Int = 10,
+  defense: Str = "",
+) {
+  seen = @client.send(Server.rounds.one(round)).brief
+  @client.send(submitting(round, craft, letters, low, high, defense, seen))
 }
 
 // Returns a new colleague who has ranked the round.
@@ -104,7 +121,7 @@ pub fn entrant(
   high: Int = 10,
 ) -> Colleague {
   colleague = hire(name)
-  colleague.client.send(submitting(round, craft, letters, low, high))
+  colleague.rank(round, craft, letters, low, high)
   colleague
 }
 
@@ -117,6 +134,32 @@ pub fn matched_pair() -> (Text, Colleague, Colleague) {
     entrant(round, "Wes", :writer, "ABCDE", 2, 6),
     entrant(round, "Ada", :art_director, "BCAED", 3, 7),
   )
+}
+
+// Two rounds, in which each writer fits each art director. Dee is a director, and hasn't ranked.
+pub data TwoRounds {
+  oats: Text,
+  tea: Text,
+  dee: Colleague,
+  wes: Colleague,
+  win: Colleague,
+  ada: Colleague,
+  mal: Colleague,
+}
+
+// Wes and Ada have just begun a trial in Oat milk.
+pub fn two_rounds() -> TwoRounds {
+  dee = hire("Dee", :director)
+  oats = post_round(dee)
+  tea = dee.client.send(Server.rounds.post(Brief { ..oat_milk(), title: "Tea" }))
+  (wes, win, ada, mal) = (hire("Wes"), hire("Win"), hire("Ada"), hire("Mal"))
+  for round in [oats, tea] {
+    for writer in [wes, win] { writer.rank(round, :writer, "ABCDE", 2, 6) }
+    for art_director in [ada, mal] { art_director.rank(round, :art_director, "BCAED", 3, 7) }
+  }
+
+  pair_up(oats, wes, ada)
+  TwoRounds { oats, tea, dee, wes, win, ada, mal }
 }
 
 // ## Trials

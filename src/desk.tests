@@ -2,7 +2,6 @@ import test_tabs { css }
 import server/scenarios { becomes_true }
 import ./agency { entrant, hire, matched_pair, pair_up, post_round, signed_in, submitting }
 import ./main { play }
-import ./people
 import ./rounds
 
 with scenarios
@@ -24,12 +23,12 @@ test "the desk counts each craft, and lists just this round's agreed trials" wit
     (win, abe) =
       (entrant(round, "Win", :writer, "ABCDE"), entrant(round, "Abe", :art_director, "BCAED"))
     _ = entrant(round, "Wyn", :writer, "ABCDE")
-    signed_in("admin").send(Server.people.set_disabled(hire("Gone").id, true))
+    hire("Gone").set_left(true)
     pair_up(round, ada, wes)
     win.offer(round, abe)
     other_round = post_round(hire("Dan", :director))
-    win.client.send(submitting(other_round, :writer, "ABCDE"))
-    abe.client.send(submitting(other_round, :art_director, "ABCDE"))
+    win.rank(other_round, :writer, "ABCDE")
+    abe.rank(other_round, :art_director, "ABCDE")
     pair_up(other_round, win, abe)
 
     dee = signed_in("dee")

@@ -1,17 +1,15 @@
 // Nothing that people type may turn the app's own words round, on the page or in mail.
-import calls { CallError, Seen }
+import calls { CallError }
 import random
 import test_tabs { BrowserTab, css }
 import server/scenarios { wait }
 import ../share/brief { Brief, Idea }
 import ../share/crafts { Craft }
 import ../share/projects { Project }
-import ../share/ranges { Range }
 import ../share/typed { in_sentence }
 import ./agency {
-  Colleague, after_the_mail, entrant, hire, mail_since, order_of, pair_up, post_round, team_up,
+  Colleague, after_the_mail, entrant, hire, mail_since, pair_up, post_round, team_up,
 }
-import ./entries { Submission }
 import ./main { play }
 import ./rounds
 import ./trials
@@ -173,14 +171,7 @@ test "every screen, refusal and mail reads in order, from a first offer to a par
       (ada, Craft.art_director),
       (dee, Craft.observer),
     ] {
-      submission = Submission {
-        craft,
-        order: order_of(if craft is :writer { "ABCDE" } else { "BCAED" }),
-        range: Range { low: 0, high: 10 },
-        defense: typed,
-      }
-
-      person.client.send(Server.entries.submit(round, Seen.of(brief), submission))
+      person.rank(round, craft, if craft is :writer { "ABCDE" } else { "BCAED" }, defense: typed)
     }
 
     since = after_the_mail()

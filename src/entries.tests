@@ -2,7 +2,6 @@ import calls { Edit }
 import tasks
 import test_tabs { BrowserTab, css }
 import server/scenarios { becomes_true, kill, start, wait }
-import ./account { Profile }
 import ./agency {
   brief_of, defense_field, entrant, hire, oat_milk, order_of, pair_up, post_round, submitting,
 }
@@ -177,11 +176,10 @@ fn post_eight_ideas() -> Text {
 
 test "taking a colleague's name doesn't show the order that their ideas started in" with test_tabs {
   play(() => {
-    (round, wes, ada) = (post_eight_ideas(), hire("Wes").client, hire("Ada").client)
+    (round, wes, ada) = (post_eight_ideas(), hire("Wes"), hire("Ada").client)
     hers = letters_in(ada.open_tab("/rounds/{round}"), ".ranking")
-    renaming = Edit.of(Profile { name: "Wes", about: "" }, Profile { name: "Ada", about: "" })
-    _ = wes.send(Server.account.edit_profile(renaming))
-    expect letters_in(wes.open_tab("/rounds/{round}"), ".ranking") != hers
+    wes.set_profile("Ada")
+    expect letters_in(wes.client.open_tab("/rounds/{round}"), ".ranking") != hers
   })
 }
 
@@ -216,13 +214,7 @@ test "the smallest and the largest round go from the form to the partners' scree
     tab.click("Lock in my ranking")
     tab.click("Lock it in")
 
-    reverse_of_his = Submission {
-      craft: :art_director,
-      order: order_of(letters).reversed(),
-      range: Range { low: 0, high: pairs },
-    }
-
-    ada.client.send(Server.entries.submit(round, Seen.of(brief), reverse_of_his))
+    ada.rank(round, :art_director, letters.bytes.reversed().utf8_lossy(), high: pairs)
     pair_up(round, ada, wes)
     tab.reload()
     expect tab.texts(css(".gauge p")) == ["You differ on {blurred} of {pairs} pairs"]

@@ -327,7 +327,7 @@ test "the server agrees with a plain model as teams form and part, across two ro
     for _ in 0..2 {
       var model = Model { round: post_round(people[dee]), pairs: 10 }
       for person, craft in their_crafts {
-        people[person].client.send(submitting(model.round, craft, "ABCDE"))
+        people[person].rank(model.round, craft, "ABCDE")
         model.entries[person] = Submission {
           craft,
           order: positions(5),

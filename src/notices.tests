@@ -1,7 +1,5 @@
-import calls { Edit }
 import random
 import server/scenarios { Checkpoint, checkpoint, kill, last_as_reply, start, wait }
-import ./account { Profile }
 import ./agency { Colleague, after_the_mail, entrant, mail_since, matched_pair, pair_up }
 import ./main { play }
 
@@ -67,9 +65,7 @@ test "a partner who has left isn't mailed that the trial has ended" {
 test "a line break in a name doesn't stop the mail" {
   play(() => {
     (round, wes, ada) = matched_pair()
-    renaming =
-      Edit.of(Profile { name: "Wes", about: "" }, Profile { name: "Wes\r\nLee", about: "" })
-    _ = wes.client.send(Server.account.edit_profile(renaming))
+    wes.set_profile("Wes\r\nLee")
     since = checkpoint()
     wes.offer(round, ada)
     expect only_mail_to("ada@example.com", since).starts_with("Wes Lee has offered")

@@ -35,8 +35,8 @@ test "nobody else sees partners' rankings, and partners don't see another round'
   play(() => {
     (round, wes, ada) = matched_pair()
     later = post_round(hire("Dan", :director))
-    wes.client.send(agency.submitting(later, :writer, "ABCDE"))
-    ada.client.send(agency.submitting(later, :art_director, "BCAED"))
+    wes.rank(later, :writer, "ABCDE")
+    ada.rank(later, :art_director, "BCAED")
     pair_up(round, wes, ada)
     expect not can_compare(wes, later, ada)
 

@@ -3,18 +3,20 @@ import calls { Seen }
 import tasks
 import test_tabs { BrowserTab, css }
 import server/scenarios { becomes_true, wait }
-import ./agency { after_the_mail, mail_since, pair_up, question, signed_in, team_up }
+import ./agency {
+  TwoRounds, after_the_mail, mail_since, pair_up, question, signed_in, team_up, two_rounds,
+}
 import ./main { play }
 import ./people
 import ./rounds
-import ./teams { Agency, rank }
+import ./teams
 
 with scenarios, test_tabs
 
 // Wes and Ada are a team, from Oat milk, and Dee has ranked both rounds. The admin hasn't ranked.
-fn agency_with_a_team() -> Agency {
-  everyone = teams.agency()
-  for round in [everyone.oats, everyone.tea] { rank(everyone.dee, round, :observer) }
+fn two_rounds_and_a_team() -> TwoRounds {
+  everyone = two_rounds()
+  for round in [everyone.oats, everyone.tea] { everyone.dee.rank(round, :observer, "BCAED", 3, 7) }
   team_up(everyone.oats, everyone.wes, everyone.ada)
   everyone
 }
@@ -39,7 +41,7 @@ const wes_and_ada: List<Text> = ["ada: Wes wes@example.com", "wes: Ada ada@examp
 
 test "People gives each person's teammate, and finds them by the teammate's name or address" {
   play(() => {
-    Agency { dee, win, ada, .. } = agency_with_a_team()
+    TwoRounds { dee, win, ada, .. } = two_rounds_and_a_team()
     tab = dee.client.open_tab("/people")
     expect tab.texts(css("thead th"))[..3] == ["Name", "Role", "Team"]
     expect logins(tab) == ["ada", "admin", "dee", "mal", "wes", "win"]
@@ -56,7 +58,7 @@ test "People gives each person's teammate, and finds them by the teammate's name
 
 test "the Team column keeps up with changes, and a trial isn't a team" {
   play(() => {
-    Agency { tea, dee, wes, win, mal, .. } = agency_with_a_team()
+    TwoRounds { tea, dee, wes, win, mal, .. } = two_rounds_and_a_team()
     tab = dee.client.open_tab("/people")
     pair_up(tea, win, mal)
     expect not win.say_yes(tea, mal)
@@ -73,7 +75,7 @@ test "the Team column keeps up with changes, and a trial isn't a team" {
 
 test "the Team column sorts by the teammate's name, and tells two of one name apart" {
   play(() => {
-    Agency { tea, dee, win, mal, .. } = agency_with_a_team()
+    TwoRounds { tea, dee, win, mal, .. } = two_rounds_and_a_team()
     pair_up(tea, win, mal)
     team_up(tea, win, mal)
     tab = dee.client.open_tab("/people")
@@ -92,23 +94,23 @@ test "the Team column sorts by the teammate's name, and tells two of one name ap
 
 test "a team only shows once the director has ranked its round, and People says so" {
   play(() => {
-    Agency { oats, tea, dee, wes, ada, .. } = teams.agency()
+    TwoRounds { oats, tea, dee, wes, ada, .. } = two_rounds()
     team_up(oats, wes, ada)
-    rank(dee, tea, :observer)
+    dee.rank(tea, :observer, "BCAED", 3, 7)
     tab = dee.client.open_tab("/people")
     caveat = "Teams from a round that you haven't ranked aren't shown."
     expect team_cells(tab) == [] and tab.is_visible(caveat)
     tab.type("Search", "ada@")
     expect becomes_true(5s, () => logins(tab) == ["ada"])
 
-    rank(dee, oats, :observer)
+    dee.rank(oats, :observer, "BCAED", 3, 7)
     expect becomes_true(15s, () => team_cells(tab) == wes_and_ada and not tab.is_visible(caveat))
   })
 }
 
 test "even an admin isn't shown a team from a closed round that they haven't ranked" {
   play(() => {
-    Agency { oats, dee, .. } = agency_with_a_team()
+    TwoRounds { oats, dee, .. } = two_rounds_and_a_team()
     dee.client.send(Server.rounds.set_open(oats, false))
     expect team_cells(signed_in("admin").open_tab("/people")) == []
     expect team_cells(dee.client.open_tab("/people")) == wes_and_ada
@@ -117,7 +119,7 @@ test "even an admin isn't shown a team from a closed round that they haven't ran
 
 test "the longest name is whole in a Team cell, and nothing scrolls sideways" {
   play(() => {
-    Agency { dee, ada, .. } = agency_with_a_team()
+    TwoRounds { dee, ada, .. } = two_rounds_and_a_team()
     ada.set_profile("W".repeat(100))
     tab = dee.client.open_tab("/people")
     for width in [390, 920, 1280] {
@@ -152,7 +154,7 @@ const what_follows = "They won't be able to sign in or be suggested."
 
 test "disabling a teammate asks first, and enabling them doesn't" {
   play(() => {
-    Agency { dee, wes, .. } = agency_with_a_team()
+    TwoRounds { dee, wes, .. } = two_rounds_and_a_team()
     (tab, since) = (dee.client.open_tab("/people"), after_the_mail())
     choose(tab, "ada", "Disable")
     expect question(tab) == [
@@ -182,7 +184,7 @@ test "disabling a teammate asks first, and enabling them doesn't" {
 
 test "disabling someone who is in no team names no teammate" {
   play(() => {
-    Agency { dee, win, .. } = agency_with_a_team()
+    TwoRounds { dee, win, .. } = two_rounds_and_a_team()
     tab = dee.client.open_tab("/people")
     choose(tab, "win", "Disable")
     expect question(tab) == ["Disable Win?", "win@example.com", what_follows]
@@ -194,7 +196,7 @@ test "disabling someone who is in no team names no teammate" {
 
 test "a team that forms while the question is open isn't parted until it has been read" {
   play(() => {
-    Agency { tea, dee, win, mal, .. } = agency_with_a_team()
+    TwoRounds { tea, dee, win, mal, .. } = two_rounds_and_a_team()
     pair_up(tea, win, mal)
     tab = dee.client.open_tab("/people")
     choose(tab, "win", "Disable")
@@ -215,7 +217,7 @@ test "a team that forms while the question is open isn't parted until it has bee
 
 test "if a team forms just as one of its two is disabled, only the first of those happens" {
   play(() => {
-    Agency { tea, dee, win, mal, .. } = agency_with_a_team()
+    TwoRounds { tea, dee, win, mal, .. } = two_rounds_and_a_team()
     pair_up(tea, win, mal)
     expect not win.say_yes(tea, mal)
     moves = [
@@ -232,7 +234,7 @@ test "if a team forms just as one of its two is disabled, only the first of thos
 
 test "someone who hasn't ranked is warned in the same words, whether or not there's a team" {
   play(() => {
-    _ = agency_with_a_team()
+    _ = two_rounds_and_a_team()
     tab = signed_in("admin").open_tab("/people")
     login = each("ada", "win")
     choose(tab, login, "Disable")
@@ -247,7 +249,7 @@ test "someone who hasn't ranked is warned in the same words, whether or not ther
 
 test "the longest name wraps in the question on a phone" {
   play(() => {
-    Agency { dee, ada, .. } = agency_with_a_team()
+    TwoRounds { dee, ada, .. } = two_rounds_and_a_team()
     ada.set_profile("W".repeat(100))
     tab = dee.client.open_tab("/people")
     tab.resize(390, 800)

@@ -1,9 +1,7 @@
 import random
 import test_tabs { BrowserTab, css }
 import server/scenarios { anonymous, becomes_true, kill, start }
-import ./agency {
-  brief_of, entrant, hire, matched_pair, oat_milk, post_round, signed_in, submitting,
-}
+import ./agency { brief_of, entrant, hire, matched_pair, oat_milk, post_round, signed_in }
 import ./main { play }
 
 with scenarios
@@ -255,7 +253,7 @@ test "a round's card says how far the person has got" with test_tabs {
     dee.client.send(Server.rounds.set_open(round, false))
     expect_card(tab, "You didn't rank this one", "0 ranked, closed")
     dee.client.send(Server.rounds.set_open(round, true))
-    wes.client.send(submitting(round, :writer, "ABCDE", 2, 5))
+    wes.rank(round, :writer, "ABCDE", 2, 5)
     expect_card(tab, "No suggestions yet", "1 ranked")
 
     (ada, abe) =
@@ -268,7 +266,7 @@ test "a round's card says how far the person has got" with test_tabs {
     abe.accept(round, wes)
     expect_card(tab, "In a trial with Abe", "4 ranked")
 
-    dee.client.send(submitting(round, :observer, "ABCDE"))
+    dee.rank(round, :observer, "ABCDE")
     expect_card(dee.client.open_tab("/"), "Ranked, not looking", "5 ranked")
   })
 }

@@ -3,13 +3,11 @@
 import calls { Edit, Seen }
 import server/scenarios { Reply, TestClient, anonymous }
 import server/two_worlds
-import ../share/ranges { Range }
 import ./access { Membership }
 import ./agency {
-  Colleague, entrant, hire, matched_pair, oat_milk, order_of, pair_up, post_round, posters,
-  signed_in, submitting, team_up,
+  Colleague, entrant, hire, matched_pair, oat_milk, pair_up, post_round, posters, signed_in,
+  submitting, team_up,
 }
-import ./entries { Submission }
 import ./main { play }
 import ./partners
 import ./rounds
@@ -31,11 +29,6 @@ fn try_the_briefs(outsiders: [TestClient], round: Str) {
   }
 }
 
-fn submit_art(ada: Colleague, round: Str, letters: Str, range: Range, defense: Str) -> Reply {
-  submission = Submission { craft: :art_director, order: order_of(letters), range, defense }
-  ada.client.post_call(Server.entries.submit(round, Seen.of(oat_milk()), submission))
-}
-
 // The admin ranks as a writer, so that they have the most that a role and a match can give.
 fn ranked_admin(round: Str) -> TestClient {
   admin = signed_in("admin")
@@ -46,18 +39,19 @@ fn ranked_admin(round: Str) -> TestClient {
 // Each two rankings give Wes the same count, once it's blurred.
 test "nobody but a partner can tell someone's ranking, range or defense" {
   set_time_limit(5m)
-  (one, another) = each(("ABCDE", "BACDE"), ("CBADE", "ABEDC"), ("EDCBA", "EDCAB"))
+  (one, another, low, high) =
+    each(("ABCDE", "BACDE", 0, 3), ("CBADE", "ABEDC", 0, 3), ("EDCBA", "EDCAB", 9, 10))
   two_worlds.run(play, worlds => {
     (dee, ada) = (hire("Dee", :director), hire("Ada"))
     round = post_round(dee)
-    dee.client.send(submitting(round, :observer, "ABCDE"))
+    dee.rank(round, :observer, "ABCDE")
     wes = entrant(round, "Wes", :writer, "ABCDE")
     outsiders = [copy wes.client, copy dee.client, ranked_admin(round), anonymous()]
     _ = worlds.secretly_either(
       owner: ada.client,
       outsiders: outsiders,
-      () => submit_art(ada, round, one, Range { low: 0, high: 10 }, "It sings."),
-      () => submit_art(ada, round, another, range_around(another), "It sells."),
+      () => ada.client.post_call(submitting(round, :art_director, one, 0, 10, "It sings.")),
+      () => ada.client.post_call(submitting(round, :art_director, another, low, high, "It sells.")),
     )
 
     wes.offer(round, ada)
@@ -66,10 +60,6 @@ test "nobody but a partner can tell someone's ranking, range or defense" {
     wes.offer(round, ada)
     try_the_briefs(outsiders, round)
   })
-}
-
-fn range_around(letters: Str) -> Range {
-  if letters.starts_with("E") { Range { low: 9, high: 10 } } else { Range { low: 0, high: 3 } }
 }
 
 // Ada ranks in secret, and then `go_on` is played with the round, Ada and Wes, who is an outsider.
@@ -81,8 +71,8 @@ fn keep_ranking_from_wes(go_on: concurrent fn(Str, Colleague, Colleague)) {
     _ = worlds.secretly_either(
       owner: ada.client,
       outsiders: outsiders,
-      () => submit_art(ada, round, "ABCDE", Range { low: 0, high: 10 }, "It sings."),
-      () => submit_art(ada, round, "BACDE", Range { low: 0, high: 3 }, "It sells."),
+      () => ada.client.post_call(submitting(round, :art_director, "ABCDE", 0, 10, "It sings.")),
+      () => ada.client.post_call(submitting(round, :art_director, "BACDE", 0, 3, "It sells.")),
     )
 
     go_on(round, ada, wes)
@@ -256,7 +246,7 @@ test "someone who teams up elsewhere can't tell that there was a yes" {
   set_time_limit(5m)
   keep_yes_from_ada((round, wes, ada) => {
     later = signed_in("dee").send(Server.rounds.post(oat_milk()))
-    ada.client.send(submitting(later, :art_director, "BCAED"))
+    ada.rank(later, :art_director, "BCAED")
     wyn = entrant(later, "Wyn", :writer, "ABCDE")
     pair_up(later, wyn, ada)
     team_up(later, wyn, ada)

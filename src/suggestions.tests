@@ -2,12 +2,9 @@ import calls { Edit, Seen }
 import test_tabs { BrowserTab, css }
 import server/scenarios { becomes_true, wait }
 import ../share/crafts { Craft }
-import ./agency {
-  Colleague, entrant, hire, matched_pair, oat_milk, pair_up, post_round, signed_in, submitting,
-}
+import ./agency { Colleague, entrant, hire, matched_pair, oat_milk, pair_up, post_round, signed_in }
 import ./entries
 import ./main { play }
-import ./people
 import ./rounds
 import ./account
 
@@ -51,7 +48,7 @@ test "nobody sees a match before submitting, even if they've ranked another roun
     _ = entrant(round, "Ada", :art_director, "CBADE")
     wes = entrant(earlier, "Wes", :writer, "ABCDE")
     expect suggested_to(wes, round) == [] and suggested_to(dee, round) == []
-    wes.client.send(submitting(round, :writer, "ABCDE"))
+    wes.rank(round, :writer, "ABCDE")
     expect suggested_to(wes, round) == ["Ada 3"] and suggested_to(wes, earlier) == []
   })
 }
@@ -61,9 +58,9 @@ test "someone who has left isn't suggested" {
     round = post_round(hire("Dee", :director))
     (wes, ada) =
       (entrant(round, "Wes", :writer, "ABCDE"), entrant(round, "Ada", :art_director, "CBADE"))
-    signed_in("admin").send(Server.people.set_disabled(ada.id, true))
+    ada.set_left(true)
     expect suggested_to(wes, round) == []
-    signed_in("admin").send(Server.people.set_disabled(ada.id, false))
+    ada.set_left(false)
     expect suggested_to(wes, round) == ["Ada 3"]
   })
 }
@@ -186,8 +183,8 @@ fn add_other(round: Str, reader: Reader, name: Str, other: Other) -> Colleague {
     }
     :partner_in_another_round => {
       later = signed_in("dee").send(Server.rounds.post(oat_milk()))
-      reader.colleague.client.send(submitting(later, reader.craft, "ABCDE"))
-      them.client.send(submitting(later, craft, "ABCDE"))
+      reader.colleague.rank(later, reader.craft, "ABCDE")
+      them.rank(later, craft, "ABCDE")
       pair_up(later, them, reader.colleague)
     }
     :someone_elses_partner =>
@@ -264,7 +261,7 @@ test "every other count still has those who have left" with test_tabs {
     expect tab.texts(css(".stats dd"))[..2] == ["0", "1"]
     tab.visit("/rounds/{round}")
     expect not tab.is_visible("Edit") and not tab.is_visible("Delete")
-    dee.client.send(submitting(round, :observer, "ABCDE"))
+    dee.rank(round, :observer, "ABCDE")
     tab.reload()
     expect tab.has_text(css(".empty"), "0 writers and 1 art director have ranked.")
   })

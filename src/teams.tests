@@ -2,54 +2,16 @@ import tasks
 import test_tabs { css }
 import server/scenarios { TestClient, becomes_true, kill, start, wait }
 import ./agency {
-  Colleague, after_the_mail, hire, mail_since, oat_milk, order_of, pair_up, post_round, signed_in,
-  team_up,
+  Colleague, TwoRounds, after_the_mail, hire, mail_since, pair_up, post_round, signed_in, team_up,
+  two_rounds,
 }
-import ./entries { Submission }
 import ./main { play }
 import ./partners
-import ./rounds
-import ../share/brief { Brief }
-import ../share/crafts { Craft }
-import ../share/ranges { Range }
 import ./suggestions
 import ./people
 import ./desk
 
 with scenarios
-
-// Two rounds, in which each writer fits each art director. Dee is a director, and hasn't ranked.
-pub data Agency {
-  oats: Text,
-  tea: Text,
-  dee: Colleague,
-  wes: Colleague,
-  win: Colleague,
-  ada: Colleague,
-  mal: Colleague,
-}
-
-// Wes and Ada have just begun a trial in Oat milk.
-pub fn agency() -> Agency {
-  dee = hire("Dee", :director)
-  oats = dee.client.send(Server.rounds.post(oat_milk()))
-  tea = dee.client.send(Server.rounds.post(Brief { ..oat_milk(), title: "Tea" }))
-  (wes, win, ada, mal) = (hire("Wes"), hire("Win"), hire("Ada"), hire("Mal"))
-  for round in [oats, tea] {
-    for writer in [wes, win] { rank(writer, round, :writer) }
-    for art_director in [ada, mal] { rank(art_director, round, :art_director) }
-  }
-
-  pair_up(oats, wes, ada)
-  Agency { oats, tea, dee, wes, win, ada, mal }
-}
-
-pub fn rank(colleague: Colleague, round: Str, craft: Craft) {
-  (letters, low) = if craft is :writer { ("ABCDE", 2) } else { ("BCAED", 3) }
-  submission = Submission { craft, order: order_of(letters), range: Range { low, high: low + 4 } }
-  seen = Seen.of(colleague.client.send(Server.rounds.one(round)).brief)
-  colleague.client.send(Server.entries.submit(round, seen, submission))
-}
 
 fn shows_yes(colleague: Colleague, round: Str, other: Colleague) -> Bool {
   colleague.client.send(Server.partners.compare(round, other.id)).has_said_yes
@@ -57,7 +19,7 @@ fn shows_yes(colleague: Colleague, round: Str, other: Colleague) -> Bool {
 
 test "two yeses at one time make a team, and end the trial" {
   play(() => {
-    Agency { oats, wes, ada, .. } = agency()
+    TwoRounds { oats, wes, ada, .. } = two_rounds()
     since = after_the_mail()
     expect not wes.say_yes(oats, ada)
     expect not wes.say_yes(oats, ada)
@@ -85,7 +47,7 @@ test "two yeses at one time make a team, and end the trial" {
 
 test "a yes belongs to one trial" {
   play(() => {
-    Agency { oats, tea, wes, ada, .. } = agency()
+    TwoRounds { oats, tea, wes, ada, .. } = two_rounds()
     late_yes = Server.teams.say_yes(oats, ada.id, wes.sees(oats, ada))
     expect not wes.client.send(late_yes)
     since = after_the_mail()
@@ -106,7 +68,7 @@ test "a yes belongs to one trial" {
 
 test "only a partner can say yes, and not before the offer is accepted" {
   play(() => {
-    Agency { oats, tea, wes, win, ada, .. } = agency()
+    TwoRounds { oats, tea, wes, win, ada, .. } = two_rounds()
     expect not ada.say_yes(oats, wes)
     expect win.client.send(Server.teams.say_yes(oats, ada.id, wes.sees(oats, ada))) fails e
       and e.kind is :not_found
@@ -117,7 +79,7 @@ test "only a partner can say yes, and not before the offer is accepted" {
 
 test "if two partners answer one writer's yeses at once, just one is in a team with him" {
   play(() => {
-    Agency { oats, tea, wes, ada, mal, .. } = agency()
+    TwoRounds { oats, tea, wes, ada, mal, .. } = two_rounds()
     pair_up(tea, wes, mal)
     rivals = [(oats, ada, "Ada"), (tea, mal, "Mal")]
     for (round, rival, _) in rivals { expect not wes.say_yes(round, rival) }
@@ -140,7 +102,7 @@ test "if two partners answer one writer's yeses at once, just one is in a team w
 
 test "if both partners say yes at once, they're a team" {
   play(() => {
-    Agency { oats, wes, ada, .. } = agency()
+    TwoRounds { oats, wes, ada, .. } = two_rounds()
     (both, seen) = ([wes, ada], wes.sees(oats, ada))
     simulate(only: [], () => {
       made = tasks.map_index(
@@ -154,7 +116,7 @@ test "if both partners say yes at once, they're a team" {
 
 test "a team is saved once, even if the server crashes or its disk fails" {
   play(() => {
-    Agency { oats, wes, ada, .. } = agency()
+    TwoRounds { oats, wes, ada, .. } = two_rounds()
     expect not wes.say_yes(oats, ada)
     second_yes = Server.teams.say_yes(oats, wes.id, ada.sees(oats, wes))
     same_call = ada.client.with_header("idempotency-key", "yes")
@@ -182,7 +144,7 @@ fn read_page(colleague: Colleague, address: Str, selector: Str) -> List<Text> {
 
 test "a team is out of the suggestions, and its offers are hidden, until it parts" with test_tabs {
   play(() => {
-    Agency { oats, tea, wes, win, ada, mal, .. } = agency()
+    TwoRounds { oats, tea, wes, win, ada, mal, .. } = two_rounds()
     win.offer(tea, ada)
     accepting = Server.trials.accept(tea, win.id, ada.sees(tea, win))
     team_up(oats, wes, ada)
@@ -210,13 +172,13 @@ test "a team is out of the suggestions, and its offers are hidden, until it part
 
 test "a team holds in a round that's posted later, which its two can still rank" with test_tabs {
   play(() => {
-    Agency { oats, dee, wes, ada, mal, .. } = agency()
+    TwoRounds { oats, dee, wes, ada, mal, .. } = two_rounds()
     team_up(oats, wes, ada)
     later = post_round(dee)
     expect badges(wes)[0] == "Waiting for your ranking"
-    rank(wes, later, :writer)
-    rank(mal, later, :art_director)
-    rank(ada, later, :observer)
+    wes.rank(later, :writer, "ABCDE", 2, 6)
+    mal.rank(later, :art_director, "BCAED", 3, 7)
+    ada.rank(later, :observer, "BCAED", 3, 7)
     expect badges(wes)[0] == "In a team with Ada" and badges(ada)[0] == "Ranked, not looking"
     expect suggestions_on(wes, later) == ["You're in a team with Ada."]
     expect suggestions_on(mal, later) == [
@@ -230,7 +192,7 @@ test "a team holds in a round that's posted later, which its two can still rank"
 
 test "a trial in another round carries on" with test_tabs {
   play(() => {
-    Agency { oats, tea, wes, ada, mal, .. } = agency()
+    TwoRounds { oats, tea, wes, ada, mal, .. } = two_rounds()
     pair_up(tea, wes, mal)
     expect not wes.say_yes(tea, mal)
     team_up(oats, wes, ada)
@@ -251,7 +213,7 @@ test "a trial in another round carries on" with test_tabs {
 test "once that other trial ends, its partner no longer has the card or counts them"
     with test_tabs {
   play(() => {
-    Agency { oats, tea, wes, ada, mal, .. } = agency()
+    TwoRounds { oats, tea, wes, ada, mal, .. } = two_rounds()
     pair_up(tea, wes, mal)
     team_up(oats, wes, ada)
     mal.end_trial(tea, wes)
@@ -262,7 +224,7 @@ test "once that other trial ends, its partner no longer has the card or counts t
 
 test "two who have parted can team up in their trial that carried on, with fresh yeses" {
   play(() => {
-    Agency { oats, tea, wes, ada, .. } = agency()
+    TwoRounds { oats, tea, wes, ada, .. } = two_rounds()
     pair_up(tea, wes, ada)
     expect not wes.say_yes(tea, ada)
     team_up(oats, wes, ada)
@@ -274,7 +236,7 @@ test "two who have parted can team up in their trial that carried on, with fresh
 
 test "a held mail isn't sent about an offer that a team has hidden" {
   play(() => {
-    Agency { oats, tea, wes, win, ada, mal, .. } = agency()
+    TwoRounds { oats, tea, wes, win, ada, mal, .. } = two_rounds()
     for (from, to) in [(win, ada), (wes, mal)] {
       from.offer(tea, to)
       from.take_back(tea, to)
@@ -294,7 +256,7 @@ test "a held mail isn't sent about an offer that a team has hidden" {
 
 test "if an offer is accepted just as a team forms, the trial only starts if it came first" {
   play(() => {
-    Agency { oats, tea, wes, ada, mal, .. } = agency()
+    TwoRounds { oats, tea, wes, ada, mal, .. } = two_rounds()
     wes.offer(tea, mal)
     expect not wes.say_yes(oats, ada)
     moves = [
@@ -313,7 +275,7 @@ test "if an offer is accepted just as a team forms, the trial only starts if it 
 
 test "teaming up again takes a new trial, and a late call to part doesn't undo it" {
   play(() => {
-    Agency { oats, wes, ada, .. } = agency()
+    TwoRounds { oats, wes, ada, .. } = two_rounds()
     team_up(oats, wes, ada)
     late_parting = wes.parting()
     ada.part()
@@ -329,7 +291,7 @@ test "teaming up again takes a new trial, and a late call to part doesn't undo i
 
 test "a team wipes the yeses that were said to either of them" {
   play(() => {
-    Agency { oats, tea, wes, win, ada, mal, .. } = agency()
+    TwoRounds { oats, tea, wes, win, ada, mal, .. } = two_rounds()
     others = [(mal, wes), (win, ada)]
     for (admirer, admired) in others {
       pair_up(tea, admirer, admired)
@@ -346,7 +308,7 @@ test "a team wipes the yeses that were said to either of them" {
 
 test "if both teammates part at once, just the slower is mailed" {
   play(() => {
-    Agency { oats, wes, ada, .. } = agency()
+    TwoRounds { oats, wes, ada, .. } = two_rounds()
     team_up(oats, wes, ada)
     moves = [wes, ada].map(it => it.client.new_call(it.parting()))
     since = after_the_mail()
@@ -361,7 +323,7 @@ test "if both teammates part at once, just the slower is mailed" {
 
 test "disabling someone parts their team, and enabling them doesn't restore it" {
   play(() => {
-    Agency { oats, dee, wes, ada, mal, .. } = agency()
+    TwoRounds { oats, dee, wes, ada, mal, .. } = two_rounds()
     team_up(oats, wes, ada)
     ada.set_left(false)
     expect wes.teammate() == "Ada"
@@ -378,7 +340,7 @@ test "disabling someone parts their team, and enabling them doesn't restore it" 
 
 test "disabling someone wipes every yes by or to them" {
   play(() => {
-    Agency { oats, tea, wes, win, ada, .. } = agency()
+    TwoRounds { oats, tea, wes, win, ada, .. } = two_rounds()
     pair_up(tea, win, ada)
     expect not ada.say_yes(oats, wes) and not win.say_yes(tea, ada)
     ada.set_left(true)
@@ -393,7 +355,7 @@ test "disabling someone wipes every yes by or to them" {
 
 test "someone who is disabled just as they say the second yes is left in no team" {
   play(() => {
-    Agency { oats, dee, wes, ada, .. } = agency()
+    TwoRounds { oats, dee, wes, ada, .. } = two_rounds()
     expect not wes.say_yes(oats, ada)
     moves = [
       ada.client.new_call(Server.teams.say_yes(oats, wes.id, ada.sees(oats, wes))),
@@ -411,7 +373,7 @@ test "someone who is disabled just as they say the second yes is left in no team
 
 test "partners say yes on their screen, and the team is at the top of their first" with test_tabs {
   play(() => {
-    Agency { oats, wes, ada, .. } = agency()
+    TwoRounds { oats, wes, ada, .. } = two_rounds()
     wait(48h)
     his = wes.client.open_tab("/rounds/{oats}/with/{ada.id}")
     hers = ada.client.open_tab("/rounds/{oats}/with/{wes.id}")
@@ -452,8 +414,8 @@ fn bytes_pushed(client: TestClient, address: Str, act: fn()) -> Int {
 // secrets.tests compares replies, but not what's pushed to a page that's open.
 test "a yes sends nothing to the pages that others have open" with test_tabs {
   play(() => {
-    Agency { oats, dee, wes, ada, .. } = agency()
-    rank(dee, oats, :observer)
+    TwoRounds { oats, dee, wes, ada, .. } = two_rounds()
+    dee.rank(oats, :observer, "BCAED", 3, 7)
     (client, address) = each(
       (copy ada.client, "/rounds/{oats}/with/{wes.id}"),
       (copy dee.client, "/rounds/{oats}/desk"),
@@ -463,13 +425,14 @@ test "a yes sends nothing to the pages that others have open" with test_tabs {
 
     usual = bytes_pushed(client, address, () => {})
     expect bytes_pushed(client, address, () => { _ = wes.say_yes(oats, ada) }) == usual
-    expect bytes_pushed(client, address, () => rank(hire("New"), oats, :writer)) > usual
+    expect bytes_pushed(client, address, () => hire("New").rank(oats, :writer, "ABCDE", 2, 6))
+      > usual
   })
 }
 
 test "a teammate parts after confirming" with test_tabs {
   play(() => {
-    Agency { oats, wes, ada, .. } = agency()
+    TwoRounds { oats, wes, ada, .. } = two_rounds()
     team_up(oats, wes, ada)
     (his, hers) = (wes.client.open_tab("/"), ada.client.open_tab("/"))
     expect hers.texts(css(".own-team .address")) == ["wes@example.com"]
@@ -485,17 +448,17 @@ test "a teammate parts after confirming" with test_tabs {
 
 test "a round's desk lists its standing teams, once the director has ranked it" with test_tabs {
   play(() => {
-    Agency { oats, tea, dee, wes, ada, .. } = agency()
+    TwoRounds { oats, tea, dee, wes, ada, .. } = two_rounds()
     wait(48h)
     team_up(oats, wes, ada)
     listed = ".team h3, .standing-team :is(h3, p), p.empty"
     (no_trial, no_team) = ("No trial is under way.", "No standing team came from this round.")
-    rank(dee, tea, :observer)
+    dee.rank(tea, :observer, "BCAED", 3, 7)
     expect dee.client.send(Server.desk.overview(oats)).teams is none
     expect read_page(dee, "/rounds/{oats}/desk", listed) == []
     expect read_page(dee, "/rounds/{tea}/desk", listed) == [no_trial, no_team]
 
-    rank(dee, oats, :observer)
+    dee.rank(oats, :observer, "BCAED", 3, 7)
     expect read_page(dee, "/rounds/{oats}/desk", listed)
       == [no_trial, "Wes & Ada", "Since Mar 3, 2027"]
     dee.client.send(Server.people.set_disabled(ada.id, true))
@@ -505,7 +468,7 @@ test "a round's desk lists its standing teams, once the director has ranked it" 
 
 test "the reason takes the button's place, and doesn't name a teammate" with test_tabs {
   play(() => {
-    Agency { oats, tea, wes, ada, mal, .. } = agency()
+    TwoRounds { oats, tea, wes, ada, mal, .. } = two_rounds()
     pair_up(tea, wes, mal)
     team_up(oats, wes, ada)
     hers = mal.client.open_tab("/")

@@ -1,11 +1,9 @@
 import tasks
 import test_tabs { css }
 import server/scenarios { becomes_true, wait }
-import ./agency { entrant, hire, matched_pair, pair_up, posters, signed_in }
+import ./agency { TwoRounds, entrant, hire, matched_pair, pair_up, posters, two_rounds }
 import ./main { play }
-import ./people
 import ./suggestions { Standing }
-import ./teams { Agency }
 
 with scenarios
 
@@ -56,9 +54,9 @@ test "after a no, only the person who said it can make the next offer" {
   play(() => {
     (round, wes, ada) = matched_pair()
     wes.offer(round, ada)
-    ada.client.send(Server.trials.decline(round, wes.id, ada.sees(round, wes)))
+    ada.decline(round, wes)
     expect ada.accept(round, wes) fails e and e.kind is :forbidden
-    expect wes.client.send(Server.trials.take_back(round, ada.id, wes.sees(round, ada))) fails _
+    expect wes.take_back(round, ada) fails _
     expect wes.offer(round, ada) fails e and e.message.contains("the next move is theirs")
     expect not wes.view_of(round, ada).may_offer and ada.view_of(round, wes).may_offer
     pair_up(round, ada, wes)
@@ -67,7 +65,7 @@ test "after a no, only the person who said it can make the next offer" {
 
 test "a no holds only in its own round" {
   play(() => {
-    Agency { oats, tea, win, mal, .. } = teams.agency()
+    TwoRounds { oats, tea, win, mal, .. } = two_rounds()
     win.offer(oats, mal)
     mal.decline(oats, win)
     expect not win.view_of(oats, mal).may_offer
@@ -80,7 +78,7 @@ test "an offer that has been swapped for another isn't accepted unread" {
     (round, wes, ada) = matched_pair()
     wes.offer(round, ada)
     seen = ada.sees(round, wes)
-    wes.client.send(Server.trials.take_back(round, ada.id, seen))
+    wes.take_back(round, ada)
     expect ada.client.send(Server.trials.accept(round, wes.id, seen)) fails e
       and e.message.contains("taken back")
     wes.client.send(Server.trials.offer(round, ada.id, Project { ..posters(), weeks: 12 }))
@@ -184,10 +182,7 @@ test "a leaver's offer can't be accepted, but a trial with them can be ended" {
     abe.offer(round, wes)
     seen = wes.sees(round, abe)
     pair_up(round, wes, ada)
-    for id in [ada.id, abe.id] {
-      signed_in("admin").send(Server.people.set_disabled(id, true))
-    }
-
+    for leaver in [ada, abe] { leaver.set_left(true) }
     wes.end_trial(round, ada)
     expect wes.client.send(Server.trials.accept(round, abe.id, seen)) fails e
       and e.message == "Abe has left the agency."
