@@ -67,7 +67,7 @@ Here a *yes* is someone's wish to team up with their partner, and someone has *l
 - The Team column's search, order and wrapping, the question before disabling, and the warnings for a director who hasn't ranked every round (src/people_teams.tests).
 - Races, lost replies, crashes and restarts.
 - The whole page, including its figures, advice and drawings, and that unsent work survives a reload (src/unsent.tests).
-- That unsent work outlasts a session, is shown to nobody else, and is erased by signing out (src/sessions.tests).
+- That unsent work outlasts a session, is shown to nobody else, and is erased by signing out (src/unsent.tests).
 
 ## Limits
 - **Invitations** that someone has accepted are left alone when their sender is disabled or demoted. So are those sent before the app saved who sent each, unless they're sent again, so look for "Invited" on People and withdraw those by hand.

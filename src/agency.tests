@@ -269,3 +269,18 @@ pub fn question(tab: BrowserTab) -> List<Text> { tab.texts(css("dialog :is(h2, p
 
 // The label of the ranking form's text area.
 pub const defense_field = "Why is your favorite the best? (optional)"
+
+// The letters of the ideas in the list that this selector finds, as in "BACDE".
+pub fn letters_in(tab: BrowserTab, list: Str) -> Text { tab.texts(css("{list} .letter")).join("") }
+
+// Puts the ideas in this order, by dragging each in turn onto the one that's in its place.
+pub fn arrange(tab: BrowserTab, letters: Str) {
+  for place in 0..letters.size {
+    (wanted, there) = (letters[place..=place], letters_in(tab, ".ranking")[place..=place])
+    if wanted != there {
+      tab.drag(css(".ranking .letter", text: wanted), css(".ranking .letter", text: there))
+    }
+  }
+
+  expect letters_in(tab, ".ranking") == letters
+}

@@ -1,9 +1,10 @@
 import calls { Edit }
 import tasks
-import test_tabs { BrowserTab, css }
+import test_tabs { css }
 import server/scenarios { becomes_true, kill, start, wait }
 import ./agency {
-  brief_of, defense_field, entrant, hire, oat_milk, order_of, pair_up, post_round, submitting,
+  arrange, brief_of, defense_field, entrant, hire, letters_in, oat_milk, order_of, pair_up,
+  post_round, submitting,
 }
 import ./main { play }
 import ./rounds
@@ -98,20 +99,6 @@ test "ideas can't be reworded under someone who is ranking them, or who has" {
 
 // ## Through the page
 
-fn letters_in(tab: BrowserTab, list: Str) -> Text { tab.texts(css("{list} .letter")).join("") }
-
-// Puts the ideas in this order, by dragging each in turn onto the one that's in its place.
-fn arrange(tab: BrowserTab, letters: Str) {
-  for place in 0..letters.size {
-    (wanted, there) = (letters[place..=place], letters_in(tab, ".ranking")[place..=place])
-    if wanted != there {
-      tab.drag(css(".ranking .letter", text: wanted), css(".ranking .letter", text: there))
-    }
-  }
-
-  expect letters_in(tab, ".ranking") == letters
-}
-
 test "a writer ranks the ideas, locks them in, and later widens their range" with test_tabs {
   play(() => {
     (round, wes) = (post_round(hire("Dee", :director)), hire("Wes").client)
@@ -143,28 +130,6 @@ test "a writer ranks the ideas, locks them in, and later widens their range" wit
     tab.type("Least disagreement", "1")
     tab.click("Widen my range")
     expect tab.is_visible("0–10 of 10 pairs") and not tab.is_visible("Widen")
-  })
-}
-
-test "a ranking that isn't locked in yet survives a reload" with test_tabs {
-  play(() => {
-    (round, wes) = (post_round(hire("Dee", :director)), hire("Wes").client)
-    tab = wes.open_tab("/rounds/{round}")
-    arrange(tab, "CAEBD")
-    tab.type("Least disagreement", "4")
-    tab.type(defense_field, "It has a body count.")
-    tab.click("Writer")
-    tab.reload()
-    expect letters_in(tab, ".ranking") == "CAEBD"
-
-    tab.click("Lock in my ranking")
-    tab.click("Lock it in")
-    expect wes.send(Server.entries.mine(round)) == Submission {
-      craft: :writer,
-      order: order_of("CAEBD"),
-      range: Range { low: 4, high: 6 },
-      defense: "It has a body count.",
-    }
   })
 }
 

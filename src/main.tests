@@ -1,4 +1,4 @@
-// Scenes run the real main on a simulated network, disk and clock. rounds.tests has examples.
+// Scenes run the real main on a simulated network, disk and clock. agency.tests has their helpers.
 import server/scenarios
 import ./agency { entrant, hire, post_round }  // so that stet eval has them
 

@@ -3,9 +3,7 @@ import calls { Seen }
 import tasks
 import test_tabs { BrowserTab, css }
 import server/scenarios { becomes_true, wait }
-import ./agency {
-  TwoRounds, after_the_mail, mail_since, pair_up, question, signed_in, team_up, two_rounds,
-}
+import ./agency { TwoRounds, after_the_mail, mail_since, pair_up, question, signed_in, team_up, two_rounds }
 import ./main { play }
 import ./people
 import ./rounds

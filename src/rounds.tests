@@ -182,23 +182,6 @@ test "a director posts a round, rewords it and deletes it" with test_tabs {
   })
 }
 
-test "a round of five ideas that isn't posted yet survives a reload" with test_tabs {
-  play(() => {
-    dee = hire("Dee", :director).client
-    tab = dee.open_tab("/new-round")
-    headlines = ["Steep", "Stir", "Sip", "Spill", "Sigh"]
-    tab.type("Title", "Tea")
-    tab.click("Add an idea")
-    for at, headline in headlines { tab.type("Headline {"ABCDE"[at..=at]}", headline) }
-    tab.reload()
-    expect tab.value("Title") == "Tea"
-
-    tab.click("Post these ideas")
-    expect dee.send(Server.rounds.list())[0].round.brief.ideas.map(it => it.headline).join(" ")
-      == headlines.join(" ")
-  })
-}
-
 test "a member isn't offered a director's buttons or forms" with test_tabs {
   play(() => {
     id = post_round(hire("Dee", :director))

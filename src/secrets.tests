@@ -4,10 +4,7 @@ import calls { Edit, Seen }
 import server/scenarios { Reply, TestClient, anonymous }
 import server/two_worlds
 import ./access { Membership }
-import ./agency {
-  Colleague, entrant, hire, matched_pair, oat_milk, pair_up, post_round, posters, signed_in,
-  submitting, team_up,
-}
+import ./agency { Colleague, entrant, hire, matched_pair, oat_milk, pair_up, post_round, posters, signed_in, submitting, team_up }
 import ./main { play }
 import ./partners
 import ./rounds

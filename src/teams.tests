@@ -1,10 +1,7 @@
 import tasks
 import test_tabs { css }
 import server/scenarios { TestClient, becomes_true, kill, start, wait }
-import ./agency {
-  Colleague, TwoRounds, after_the_mail, hire, mail_since, pair_up, post_round, signed_in, team_up,
-  two_rounds,
-}
+import ./agency { Colleague, TwoRounds, after_the_mail, hire, mail_since, pair_up, post_round, signed_in, team_up, two_rounds }
 import ./main { play }
 import ./partners
 import ./suggestions
