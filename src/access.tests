@@ -2,7 +2,7 @@ import calls { Seen }
 import server/access_test { Customer }
 import server/scenarios { anonymous }
 import ../share/ranges { Range }
-import ./agency { Colleague, hire, pair_up, post_round, signed_in, team_up }
+import ./agency { Colleague, disabling, hire, pair_up, post_round, signed_in, team_up }
 import ./entries
 import ./main { play }
 import ./people
@@ -23,7 +23,7 @@ test "each route keeps users apart" with scenarios {
 // List what a lower role may use after `except`, so that a route that's added later is refused too.
 const only_for_admins = """
   /_calls/people/* except /_calls/people/list /_calls/people/invite /_calls/people/withdraw
-  /_calls/people/set_disabled /_calls/people/disable /_calls/people/may_hide_teams
+  /_calls/people/disable /_calls/people/enable /_calls/people/may_hide_teams
   """
 
 // This is called for each of two users, on one server. If the test can't make an export work, it
@@ -50,7 +50,7 @@ fn set_up_users(name: Str) -> Customer {
       "/_calls/rounds/delete", "/_calls/rounds/set_open",
     ],
     refused: [(signed_out, "/_calls/account/my_name"), (director.client, only_for_admins)],
-    leavers: [(leaver.client, admin.new_call(Server.people.set_disabled(leaver.id, true)))],
+    leavers: [(leaver.client, admin.new_call(disabling(admin, leaver.id)))],
   }
 }
 

@@ -57,8 +57,16 @@ pub fn Colleague.set_profile(self, name: Str, about: Str = "") {
   _ = @client.send(Server.account.edit_profile(change))
 }
 
+// The call that this director's or admin's People would make now, once they've confirmed.
+pub fn disabling(staff: TestClient, id: Str) -> ExportCall<()> {
+  shown = staff.send(Server.people.list()).first_where(it => it.id == id)
+  Server.people.disable(id, Seen.of(shown?.teammate?.id))
+}
+
+// The admin disables or enables them.
 pub fn Colleague.set_left(self, has_left: Bool) {
-  signed_in("admin").send(Server.people.set_disabled(@id, has_left))
+  admin = signed_in("admin")
+  admin.send(if has_left { disabling(admin, @id) } else { Server.people.enable(@id) })
 }
 
 // ## Rounds and rankings

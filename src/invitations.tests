@@ -1,10 +1,9 @@
 // An invitation that's still waiting only works while whoever sent it keeps their standing.
-import calls { ExportCall, Seen }
 import random
 import tasks
 import test_tabs { css }
 import server/scenarios { anonymous, kill, start }
-import ./agency { Colleague, hire, invite, listed, signed_in }
+import ./agency { Colleague, disabling, hire, invite, listed, signed_in }
 import ./main { play }
 import ./people
 import ./reset
@@ -108,29 +107,22 @@ test "an invitee who was disabled can't be enabled to revive a withdrawn invitat
     (al, admin) = (hire("Al", :admin), signed_in("admin"))
     link = invite(al.client, "Hal", :admin)
     hal = listed("Hal") else panic("he has been invited")
-    admin.send(Server.people.set_disabled(hal.id, true))
+    admin.send(disabling(admin, hal.id))
     al.set_role(:member)
-    expect admin.send(Server.people.set_disabled(hal.id, false)) fails e and e.kind is :not_found
+    expect admin.send(Server.people.enable(hal.id)) fails e and e.kind is :not_found
     expect listed("Hal") is none and not accept(link)
   })
 }
 
-// Each of the ways in which someone loses their standing.
-fn removals(sender: Colleague) -> List<ExportCall<()>> {
-  [
-    Server.people.set_disabled(sender.id, true),
-    Server.people.disable(sender.id, Seen.of(none)),
-    Server.people.set_role(sender.id, :director),
-  ]
-}
-
 test "an invitation that's sent just as its sender is disabled or demoted doesn't outlast that" {
-  way = each(0..3)
+  is_disabled = each(true, false)
   play(() => {
     (al, admin) = (hire("Al", :admin), signed_in("admin"))
     moves = [
       al.client.new_call(Server.people.invite("Hal", "hal@example.com", :admin)),
-      admin.new_call(removals(al)[way]),
+      admin.new_call(
+        if is_disabled { disabling(admin, al.id) } else { Server.people.set_role(al.id, :director) }
+      ),
     ]
     simulate(only: [], () => {
       statuses = tasks.map_index(2, i => Int(moves[i].send().status()))
@@ -144,7 +136,7 @@ test "a link that's used just as its sender is disabled makes a whole member, or
     (al, admin) = (hire("Al", :admin), signed_in("admin"))
     moves = [
       anonymous().new_call(Server.reset.set_password(invite(al.client, "Hal"), "a-password")),
-      admin.new_call(Server.people.set_disabled(al.id, true)),
+      admin.new_call(disabling(admin, al.id)),
     ]
     simulate(only: [], () => {
       statuses = tasks.map_index(2, i => Int(moves[i].send().status()))
@@ -204,7 +196,7 @@ test "a link works only if it's the latest, and its sender has lost no standing 
           sender.role = role
         }
         10 => {
-          signed_in("admin").send(removals(sender.colleague)[rng.below(2)])
+          sender.colleague.set_left(true)
           (sender.is_disabled, has_lost_standing) = (true, true)
         }
         else => {

@@ -1,7 +1,6 @@
-import calls { Seen }
 import test_tabs { css, open_tab }
 import server/scenarios { anonymous, becomes_true, checkpoint }
-import ./agency { hire, listed, mailed_code, signed_in }
+import ./agency { disabling, hire, listed, mailed_code, signed_in }
 import ./main { play }
 import ./reset
 
@@ -36,9 +35,8 @@ test "a director can't give a role, or change their equals or an admin" with sce
     inviting = Server.people.invite("cy", "cy@example.com", :director)
     expect ann.send(inviting) fails e and e.kind is :forbidden
     for person in ann.send(Server.people.list()) {
-      expect ann.send(Server.people.set_disabled(person.id, true)) fails e and e.kind is :forbidden
-      disabling = Server.people.disable(person.id, Seen.of(none))
-      expect ann.send(disabling) fails e and e.kind is :forbidden
+      expect ann.send(disabling(ann, person.id)) fails e and e.kind is :forbidden
+      expect ann.send(Server.people.enable(person.id)) fails e and e.kind is :forbidden
     }
   })
 }
@@ -47,9 +45,8 @@ test "an admin can disable another, even the first, but not themselves" with sce
   play(() => {
     (ann, first) = (hire("ann", :admin), signed_in("admin"))
     first_id = listed("admin")?.id else panic("the settings add an admin")
-    ann.client.send(Server.people.set_disabled(first_id, true))
+    ann.client.send(disabling(ann.client, first_id))
     expect first.send(Server.people.list()) fails e and e.kind is :signed_out
-    expect ann.client.send(Server.people.set_disabled(ann.id, true)) fails e
-      and e.kind is :forbidden
+    expect ann.client.send(disabling(ann.client, ann.id)) fails e and e.kind is :forbidden
   })
 }

@@ -1,9 +1,11 @@
 // The teams on People, and the question that comes before disabling someone.
-import calls { Seen }
 import tasks
 import test_tabs { BrowserTab, css }
 import server/scenarios { becomes_true, wait }
-import ./agency { TwoRounds, after_the_mail, mail_since, pair_up, question, signed_in, team_up, two_rounds }
+import ./agency {
+  TwoRounds, after_the_mail, disabling, mail_since, pair_up, question, signed_in, team_up,
+  two_rounds,
+}
 import ./main { play }
 import ./people
 import ./rounds
@@ -220,7 +222,7 @@ test "if a team forms just as one of its two is disabled, only the first of thos
     expect not win.say_yes(tea, mal)
     moves = [
       mal.client.new_call(Server.teams.say_yes(tea, win.id, mal.sees(tea, win))),
-      dee.client.new_call(Server.people.disable(win.id, Seen.of(none))),
+      dee.client.new_call(disabling(dee.client, win.id)),
     ]
     simulate(only: [], () => {
       statuses = tasks.map_index(2, i => Int(moves[i].send().status()))

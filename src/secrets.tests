@@ -4,7 +4,10 @@ import calls { Edit, Seen }
 import server/scenarios { Reply, TestClient, anonymous }
 import server/two_worlds
 import ./access { Membership }
-import ./agency { Colleague, entrant, hire, matched_pair, oat_milk, pair_up, post_round, posters, signed_in, submitting, team_up }
+import ./agency {
+  Colleague, disabling, entrant, hire, matched_pair, oat_milk, pair_up, post_round, posters,
+  signed_in, submitting, team_up,
+}
 import ./main { play }
 import ./partners
 import ./rounds
@@ -16,13 +19,14 @@ import ./account
 with scenarios
 
 // two_worlds can't make up the arguments for these, so each outsider sends them in the scene.
-fn try_the_briefs(outsiders: [TestClient], round: Str) {
+fn send_sample_calls(outsiders: [TestClient], round: Str) {
+  spare = hire("Spare")  // It only tries to disable the others if it has seen that call work.
   for outsider in outsiders {
     _ = outsider.post_call(Server.rounds.post(oat_milk()))
     _ = outsider.post_call(Server.rounds.reword(round, Edit.of(oat_milk(), oat_milk())))
     _ = outsider.post_call(Server.rounds.delete(round, Seen.of(oat_milk())))
     _ = outsider.post_call(submitting(round, :writer, "ABCDE"))
-    _ = outsider.post_call(Server.people.disable("nobody", Seen.of(none)))
+    _ = outsider.post_call(Server.people.disable(spare.id, Seen.of(none)))
   }
 }
 
@@ -55,7 +59,7 @@ test "nobody but a partner can tell someone's ranking, range or defense" {
     taking_back = Server.trials.take_back(round, ada.id, wes.sees(round, ada))
     for outsider in outsiders { _ = outsider.post_call(taking_back) }
     wes.offer(round, ada)
-    try_the_briefs(outsiders, round)
+    send_sample_calls(outsiders, round)
   })
 }
 
@@ -78,7 +82,7 @@ fn keep_ranking_from_wes(go_on: concurrent fn(Str, Colleague, Colleague)) {
 
     // There's an argument to concede in just one of the worlds.
     _ = wes.client.post_call(Server.partners.set_conceded(round, ada.id, 0, true))
-    try_the_briefs(outsiders, round)
+    send_sample_calls(outsiders, round)
   })
 }
 
@@ -132,7 +136,7 @@ test "someone who hasn't ranked can't tell that there's a trial, even as a direc
       outsiders: outsiders,
       () => ada.client.post_call(accepting),
     )
-    try_the_briefs(outsiders, round)
+    send_sample_calls(outsiders, round)
   })
 }
 
@@ -147,7 +151,7 @@ test "an offer is known only to the two people that it's between" {
       outsiders: outsiders,
       () => wes.client.post_call(offering),
     )
-    try_the_briefs(outsiders, round)
+    send_sample_calls(outsiders, round)
   })
 }
 
@@ -163,7 +167,7 @@ test "a no is known only to the two people that it's between" {
       outsiders: outsiders,
       () => ada.client.post_call(declining),
     )
-    try_the_briefs(outsiders, round)
+    send_sample_calls(outsiders, round)
   })
 }
 
@@ -179,7 +183,7 @@ test "a concession is known only to the two partners" {
       outsiders: outsiders,
       () => ada.client.post_call(conceding),
     )
-    try_the_briefs(outsiders, round)
+    send_sample_calls(outsiders, round)
   })
 }
 
@@ -209,7 +213,7 @@ fn keep_yes_from_ada(go_on: concurrent fn(Str, Colleague, Colleague)) {
       ada.take_back_yes(round, wes)
       go_on(round, wes, ada)
       for outsider in outsiders { _ = outsider.post_call(parting) }
-      try_the_briefs(outsiders, round)
+      send_sample_calls(outsiders, round)
     },
     except: ["POST /_calls/teams/say_yes"],
   )
@@ -282,7 +286,7 @@ test "only a director who has ranked its round is told who is in a team with who
       () => form_two_teams(round, writers, [copy mal, copy ada]),
     )
 
-    try_the_briefs(outsiders, round)
+    send_sample_calls(outsiders, round)
   })
 }
 
@@ -309,7 +313,7 @@ test "a director who hasn't ranked can't tell that there's a team at all" {
       _ = outsider.post_call(Server.people.disable(wes.id, Seen.of(none)))
     }
 
-    try_the_briefs(outsiders, round)
+    send_sample_calls(outsiders, round)
   })
 }
 
@@ -325,7 +329,7 @@ test "only directors can tell the address of someone who hasn't ranked" {
       () => admin.post_call(Server.people.invite("Ann", "amy@example.com", :member)),
     )
 
-    try_the_briefs(outsiders, round)
+    send_sample_calls(outsiders, round)
   })
 }
 
@@ -336,7 +340,8 @@ fn rank_as_ann(round: Str, login: Str, has_left: Bool) -> Reply {
 
   // Outsiders repeat the scene's calls, so they would otherwise sign in as her.
   ann.client.send(Server.account.change_password("a-password", "her-own-password"))
-  signed_in("admin").post_call(Server.people.set_disabled(ann.id, has_left))
+  admin = signed_in("admin")
+  admin.post_call(if has_left { disabling(admin, ann.id) } else { Server.people.enable(ann.id) })
 }
 
 test "a member can't tell the address of someone who has ranked, but isn't suggested to them" {
@@ -355,6 +360,6 @@ test "a member can't tell the address of someone who has ranked, but isn't sugge
       () => rank_as_ann(round, "amy", has_left),
     )
 
-    try_the_briefs(outsiders, round)
+    send_sample_calls(outsiders, round)
   })
 }

@@ -1,7 +1,10 @@
 import tasks
 import test_tabs { css }
 import server/scenarios { TestClient, becomes_true, kill, start, wait }
-import ./agency { Colleague, TwoRounds, after_the_mail, hire, mail_since, pair_up, post_round, signed_in, team_up, two_rounds }
+import ./agency {
+  Colleague, TwoRounds, after_the_mail, disabling, hire, mail_since, pair_up, post_round, signed_in,
+  team_up, two_rounds,
+}
 import ./main { play }
 import ./partners
 import ./suggestions
@@ -326,7 +329,7 @@ test "disabling someone parts their team, and enabling them doesn't restore it" 
     expect wes.teammate() == "Ada"
 
     since = after_the_mail()
-    dee.client.send(Server.people.set_disabled(ada.id, true))
+    dee.client.send(disabling(dee.client, ada.id))
     expect mail_since(since) == ["wes: You and Ada are no longer a team"]
     expect since.outgoing_calls("MAIL")[0].body.contains("\nada@example.com\n")
     expect wes.view_of(oats, mal).may_offer
@@ -356,7 +359,7 @@ test "someone who is disabled just as they say the second yes is left in no team
     expect not wes.say_yes(oats, ada)
     moves = [
       ada.client.new_call(Server.teams.say_yes(oats, wes.id, ada.sees(oats, wes))),
-      dee.client.new_call(Server.people.set_disabled(ada.id, true)),
+      dee.client.new_call(disabling(dee.client, ada.id)),
     ]
     simulate(only: [], () => {
       statuses = tasks.map_index(2, i => Int(moves[i].send().status()))
@@ -458,7 +461,7 @@ test "a round's desk lists its standing teams, once the director has ranked it" 
     dee.rank(oats, :observer, "BCAED", 3, 7)
     expect read_page(dee, "/rounds/{oats}/desk", listed)
       == [no_trial, "Wes & Ada", "Since Mar 3, 2027"]
-    dee.client.send(Server.people.set_disabled(ada.id, true))
+    dee.client.send(disabling(dee.client, ada.id))
     expect read_page(dee, "/rounds/{oats}/desk", listed) == [no_trial, no_team]
   })
 }

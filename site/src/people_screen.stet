@@ -103,7 +103,7 @@ view PersonMenu(person: Person, is_admin: Bool, on.disable) {
       </MenuItem>
     }
     if person.is_disabled {
-      <MenuItem on.click={await Server.people.set_disabled(person.id, false)}>"Enable"</MenuItem>
+      <MenuItem on.click={await Server.people.enable(person.id)}>"Enable"</MenuItem>
     } else {
       <MenuItem on.click={on.disable()}>"Disable"</MenuItem>
     }
