@@ -1,4 +1,4 @@
-// Signing in, and a user's own account. Everyone gets theirs by invitation, in people.stet.
+// Signing in, and a user's own account. Everyone gets theirs by invitation, in invitations.stet.
 import calls { Edit }
 import server/backend { Password, Session, User }
 import ../share/brief { Paragraph }
