@@ -136,7 +136,7 @@ hgroup > .address { margin-block: 0.5rem }
 .who .address { grid-column: 2 / -1 }
 .suggestion { --gap: 0.75rem }
 :is(.who, .project, .gauge) > * { margin: 0 }
-.who h3, .team h3, .standing-team h3 { font-size: 1.3rem; line-height: 1.2 }
+.who h3, .trial h3, .standing-team h3 { font-size: 1.3rem; line-height: 1.2 }
 .suggestion.current { border-color: var(--foreground) }
 .project { padding: 0.75rem 1rem; border-radius: var(--radius); background: var(--muted); white-space: pre-line }
 /* A long plan would otherwise scroll the name and the address out of the question. */

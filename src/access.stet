@@ -10,10 +10,10 @@ import ../share/ranges { Range }
 import ../share/typed { in_sentence }
 import ./account { name_of }
 import ./promises {
-  are_matched, are_partners, has_submitted, is_candidate, is_free, is_in_a_team, is_known_team,
-  is_running, is_suggested, is_their_count, ranking_of, teamed_at,
+  are_matched, are_partners, has_submitted, is_candidate, is_free, is_from, is_in_a_team,
+  is_known_team, is_running, is_suggested, is_their_count, ranking_of, teamed_at,
 }
-import ./state { Entry, Person, Ranking, Round, State, Team, TeamKey, Trial }
+import ./state { Duo, DuoKey, Entry, Person, Ranking, Round, State, Trial, other_in }
 
 // ## People
 
@@ -107,15 +107,15 @@ pub fn roll_call(db: State, _director: Staff, round_id: Str) -> List<(Person, Cr
 // ## Matches
 
 // `count` is blurred, so that it can't give away the other's ranking.
-pub data Match { other_id: Text, team: Team, count: Range }
+pub data Match { other_id: Text, duo: Duo, count: Range }
 
-// The team that these two would make, if one is a writer and the other an art director.
-pub fn team_with(db: State, user: User, round_id: Str, other_id: Str) -> Team? {
+// The duo that these two would make, if one is a writer and the other an art director.
+pub fn duo_with(db: State, user: User, round_id: Str, other_id: Str) -> Duo? {
   mine = try db.entries.get((round_id, user.id))
   theirs = try db.entries.get((round_id, other_id))
   match (mine.craft, theirs.craft) {
-    (:writer, :art_director) => Team { writer: user.id, art_director: other_id }
-    (:art_director, :writer) => Team { writer: other_id, art_director: user.id }
+    (:writer, :art_director) => Duo { writer_id: user.id, art_director_id: other_id }
+    (:art_director, :writer) => Duo { writer_id: other_id, art_director_id: user.id }
     else => none
   }
 }
@@ -131,8 +131,8 @@ pub fn candidates(db: State, user: User, round_id: Str) -> List<Text> {
   }
 
   entrant_ids(db, round_id).filter(id => {
-    team = team_with(db, user, round_id, id) else return false
-    is_partner = db.people.has(id) and db.trials.get(team.key(round_id))?.stage == :agreed
+    duo = duo_with(db, user, round_id, id) else return false
+    is_partner = db.people.has(id) and db.trials.get(duo.key(round_id))?.stage == :agreed
     is_partner or pairing_refusal(db, user, id) is none
   })
 }
@@ -152,21 +152,21 @@ pub fn match_with(db: State, user: User, round_id: Str, other_id: Str) -> Match?
     == (db.rounds.row(round_id) is not none and are_matched(db, round_id, user.id, other_id))
   claim if result is some(found) {
     found.other_id == other_id
-      and found.team == team_with(db, user, round_id, other_id)
+      and found.duo == duo_with(db, user, round_id, other_id)
       and is_their_count(db, round_id, user.id, other_id, found.count)
   }
 
   pairs = (try db.rounds.get(round_id)).brief.pair_count()
-  team = try team_with(db, user, round_id, other_id)
+  duo = try duo_with(db, user, round_id, other_id)
   count = disagreement.count(
-    try saved_order(db, round_id, team.writer),
-    try saved_order(db, round_id, team.art_director),
+    try saved_order(db, round_id, duo.writer_id),
+    try saved_order(db, round_id, duo.art_director_id),
   )
 
   mine = try db.entries.get((round_id, user.id))
   theirs = try db.entries.get((round_id, other_id))
   if not (mine.range.has(count) and theirs.range.has(count)) { return none }
-  Match { other_id, team, count: ranges.blurred(count, pairs) }
+  Match { other_id, duo, count: ranges.blurred(count, pairs) }
 }
 
 fn saved_order(db: State, round_id: Str, person_id: Str) -> disagreement.Order? {
@@ -215,8 +215,8 @@ pub fn matches(db: State, user: User, round_id: Str) -> List<Match> {
 // A trial is always found by who the caller is and who the other person is, so there's no way to
 // ask for someone else's.
 
-pub fn trial_with(db: State, user: User, round_id: Str, other_id: Str) -> (TeamKey, Trial)? {
-  key = (try team_with(db, user, round_id, other_id)).key(round_id)
+pub fn trial_with(db: State, user: User, round_id: Str, other_id: Str) -> (DuoKey, Trial)? {
+  key = (try duo_with(db, user, round_id, other_id)).key(round_id)
   (key, try db.trials.get(key))
 }
 
@@ -246,7 +246,7 @@ pub fn start_refusal(db: State, user: User, round_id: Str, other_id: Str) -> Tex
 // Returns why the user can't offer this match a trial, or none if they can. The list of suggestions
 // asks this too, so the page offers only what the server would allow.
 pub fn offer_refusal(db: State, user: User, round_id: Str, found: Match) -> Text? {
-  if db.trials.get(found.team.key(round_id)) is some(trial)
+  if db.trials.get(found.duo.key(round_id)) is some(trial)
       and reoffer_rules(trial.stage, is_mine: trial.proposer_id == user.id) is some(reason) {
     return "{reason}"
   }
@@ -271,7 +271,7 @@ pub fn waiting_offer(
   round_id: Str,
   other_id: Str,
   is_mine: Bool,
-) -> (TeamKey, Trial) {
+) -> (DuoKey, Trial) {
   (key, trial) = trial_with(db, user, round_id, other_id)
     else fail calls.not_found("There's no offer. It may have been taken back.")
   if trial.stage is not :offered {
@@ -287,7 +287,7 @@ pub fn waiting_offer(
   (key, trial)
 }
 
-pub fn agreed_trial(db: State, user: User, round_id: Str, other_id: Str) -> (TeamKey, Trial) {
+pub fn agreed_trial(db: State, user: User, round_id: Str, other_id: Str) -> (DuoKey, Trial) {
   if trial_with(db, user, round_id, other_id) is some((key, trial)) and trial.stage is :agreed {
     return (key, trial)
   }
@@ -305,7 +305,7 @@ pub fn agreed_trial(db: State, user: User, round_id: Str, other_id: Str) -> (Tea
 
 // A trial is a match too, so even a director sees none before submitting a ranking. Offers and
 // refusals stay between the two people.
-pub fn agreed_trials(db: State, director: Staff, round_id: Str) -> List<(TeamKey, Trial)>? {
+pub fn agreed_trials(db: State, director: Staff, round_id: Str) -> List<(DuoKey, Trial)>? {
   claim (result is not none) == has_submitted(db, round_id, director.id)
   claim every row in result else [] { row.1.stage is :agreed }
   claim if result is some(rows) {
@@ -315,9 +315,9 @@ pub fn agreed_trials(db: State, director: Staff, round_id: Str) -> List<(TeamKey
   }
 
   claim if result is some(rows) {
-    every team: TeamKey {
-      if is_running(db, round_id, team) {
-        any row in rows { row.0 == team }
+    every key: DuoKey {
+      if is_running(db, round_id, key) {
+        any row in rows { row.0 == key }
       }
     }
   }
@@ -341,25 +341,25 @@ pub fn partners_ranking(db: State, user: User, round_id: Str, other_id: Str) -> 
 // A team as one of its two sees it. `round_id` is the round that it came from.
 pub data Membership { teammate_id: Text, round_id: Text, since: Moment }
 
-pub fn own_team(db: State, user: User) -> (TeamKey, Membership)? {
+pub fn own_team(db: State, user: User) -> (DuoKey, Membership)? {
   claim (result is not none) == is_in_a_team(db, user.id)
   claim if result is some((_, team)) {
     teamed_at(db, team.round_id, user.id, team.teammate_id) is not none
   }
 
   (key, since) = try db.teams.all_with_key(it => it.person, user.id).to_list().first()
-  teammate_id = if key.1 == user.id { key.2 } else { key.1 }
-  (key, Membership { teammate_id, round_id: key.0, since })
+  (round_id, _, _) = key
+  (key, Membership { teammate_id: other_in(key, user.id), round_id, since })
 }
 
 // This and `teammate_of` are the only ways to learn who is in someone else's team. As with trials,
 // even a director has to submit a ranking first.
-pub fn standing_teams(db: State, director: Staff, round_id: Str) -> List<(TeamKey, Moment)>? {
+pub fn standing_teams(db: State, director: Staff, round_id: Str) -> List<(DuoKey, Moment)>? {
   claim (result is not none) == has_submitted(db, round_id, director.id)
-  claim every row in result else [] { row.0.0 == round_id and db.teams.row(row.0) == row.1 }
+  claim every row in result else [] { is_from(row.0, round_id) and db.teams.row(row.0) == row.1 }
   claim if result is some(rows) {
-    every key: TeamKey {
-      if key.0 == round_id and db.teams.row(key) is not none {
+    every key: DuoKey {
+      if is_from(key, round_id) and db.teams.row(key) is not none {
         any row in rows { row.0 == key }
       }
     }
@@ -378,8 +378,8 @@ pub fn teammate_of(db: State, director: Staff, person_id: Str) -> Text? {
   }
 
   keys = db.teams.all_with_key(it => it.person, person_id).keys()
-  key = try keys.first_where(it => has_ranked(db, it.0, director.id))
-  if key.1 == person_id { key.2 } else { key.1 }
+  key = try keys.first_where(((round_id, _, _)) => has_ranked(db, round_id, director.id))
+  other_in(key, person_id)
 }
 
 // Whether `teammate_of` may be hiding a team. This mustn't depend on whether it is.
@@ -397,4 +397,4 @@ pub fn yes_refusal(db: State, user: User, other_id: Str) -> Text? {
 }
 
 // A user can only ask about their own yes, as `partners.compare` claims.
-pub fn has_said_yes(db: State, user: User, key: TeamKey) -> Bool { db.yeses.has(key, user.id) }
+pub fn has_said_yes(db: State, user: User, key: DuoKey) -> Bool { db.yeses.has(key, user.id) }

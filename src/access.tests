@@ -5,7 +5,6 @@ import ../share/ranges { Range }
 import ./agency { Colleague, disabling, hire, pair_up, post_round, signed_in, team_up }
 import ./entries
 import ./main { play }
-import ./people
 import ./partners
 
 // This fails if a user can see or change what's another's, or use what's only for staff. It finds

@@ -3,7 +3,9 @@ import test_tabs { BrowserTab, css, in_row }
 import unicode
 import server/scenarios { Checkpoint, becomes_true, checkpoint, wait }
 import ../share/ranges { Range }
-import ./agency { Colleague, entrant, hire, matched_pair, post_round, signed_in, submitting, team_up }
+import ./agency {
+  Colleague, entrant, hire, matched_pair, post_round, signed_in, submitting, team_up,
+}
 import ./entries
 import ./main { play }
 import ./partners

@@ -4,8 +4,8 @@ import ../share/crafts { Craft }
 import ../share/projects { Project }
 import ./access
 import ./account { name_of }
-import ./promises { has_submitted, is_running }
-import ./state { State, TeamKey }
+import ./promises { has_submitted, is_from, is_running }
+import ./state { DuoKey, State }
 
 // `craft` is none for someone who hasn't ranked.
 pub data Attendee { name: Text, craft: Craft? }
@@ -54,18 +54,19 @@ export query overview(director: Staff, db: State, round_id: Text) -> Overview {
 // Each of the round's agreed trials is shown, and no offer, refusal or ended trial is.
 spec fn are_the_running_trials(db: State, round_id: Str, shown: [RunningTrial]) -> Bool {
   (every it in shown {
-    any key: TeamKey { is_running(db, round_id, key) and describes(db, key, it) }
+    any key: DuoKey { is_running(db, round_id, key) and describes(db, key, it) }
   })
-    and every key: TeamKey {
+    and every key: DuoKey {
       if is_running(db, round_id, key) {
         any it in shown { describes(db, key, it) }
       }
     }
 }
 
-spec fn describes(db: State, key: TeamKey, shown: RunningTrial) -> Bool {
-  shown.writer == (db.people.row(key.1)?.name else "")
-    and shown.art_director == (db.people.row(key.2)?.name else "")
+spec fn describes(db: State, key: DuoKey, shown: RunningTrial) -> Bool {
+  (_, writer_id, art_director_id) = key
+  shown.writer == (db.people.row(writer_id)?.name else "")
+    and shown.art_director == (db.people.row(art_director_id)?.name else "")
     and db.trials.row(key)?.project == shown.project
     and db.trials.row(key)?.since == shown.since
 }
@@ -75,9 +76,9 @@ fn running_trials(db: State, director: Staff, round_id: Str) -> List<RunningTria
   claim if result is some(shown) { are_the_running_trials(db, round_id, shown) }
 
   agreed = try access.agreed_trials(db, director, round_id)
-  agreed.map(((key, trial)) => RunningTrial {
-    writer: name_of(db, key.1),
-    art_director: name_of(db, key.2),
+  agreed.map((((_, writer_id, art_director_id), trial)) => RunningTrial {
+    writer: name_of(db, writer_id),
+    art_director: name_of(db, art_director_id),
     project: trial.project,
     since: trial.since,
   })
@@ -86,18 +87,19 @@ fn running_trials(db: State, director: Staff, round_id: Str) -> List<RunningTria
 // Each standing team that came from the round is shown, and no other is.
 spec fn are_the_standing_teams(db: State, round_id: Str, shown: [StandingTeam]) -> Bool {
   (every it in shown {
-    any key: TeamKey { key.0 == round_id and describes_team(db, key, it) }
+    any key: DuoKey { is_from(key, round_id) and describes_team(db, key, it) }
   })
-    and every key: TeamKey {
-      if key.0 == round_id and db.teams.row(key) is not none {
+    and every key: DuoKey {
+      if is_from(key, round_id) and db.teams.row(key) is not none {
         any it in shown { describes_team(db, key, it) }
       }
     }
 }
 
-spec fn describes_team(db: State, key: TeamKey, shown: StandingTeam) -> Bool {
-  shown.writer == (db.people.row(key.1)?.name else "")
-    and shown.art_director == (db.people.row(key.2)?.name else "")
+spec fn describes_team(db: State, key: DuoKey, shown: StandingTeam) -> Bool {
+  (_, writer_id, art_director_id) = key
+  shown.writer == (db.people.row(writer_id)?.name else "")
+    and shown.art_director == (db.people.row(art_director_id)?.name else "")
     and db.teams.row(key) == shown.since
 }
 
@@ -106,9 +108,9 @@ fn standing_teams(db: State, director: Staff, round_id: Str) -> List<StandingTea
   claim if result is some(shown) { are_the_standing_teams(db, round_id, shown) }
 
   standing = try access.standing_teams(db, director, round_id)
-  standing.map(((key, since)) => StandingTeam {
-    writer: name_of(db, key.1),
-    art_director: name_of(db, key.2),
+  standing.map((((_, writer_id, art_director_id), since)) => StandingTeam {
+    writer: name_of(db, writer_id),
+    art_director: name_of(db, art_director_id),
     since,
   })
 }

@@ -34,11 +34,11 @@ test "the desk counts each craft, and lists just this round's agreed trials" wit
     dee = signed_in("dee")
     tab = dee.open_tab("/rounds/{round}")
     tab.click("Director's desk")
-    expect tab.is_visible("Rank the ideas first") and tab.count(css(".team")) == 0
+    expect tab.is_visible("Rank the ideas first") and tab.count(css(".trial")) == 0
     expect tab.texts(css(".stats dd")) == ["3", "2", "0", "3"]
 
     dee.send(submitting(round, :observer, "ABCDE"))
-    expect becomes_true(15s, () => tab.texts(css(".team h3")) == ["Wes & Ada"])
+    expect becomes_true(15s, () => tab.texts(css(".trial h3")) == ["Wes & Ada"])
     expect tab.is_visible("Due Mar 15, 2027") and tab.is_visible("Three posters, for 2 weeks")
     expect tab.texts(css(".stats dd")) == ["3", "2", "1", "2"]
     expect tab.texts(css("tbody td")).join(" ")

@@ -7,7 +7,9 @@ import ../share/brief { Brief, Idea }
 import ../share/crafts { Craft }
 import ../share/projects { Project }
 import ../share/typed { in_sentence }
-import ./agency { Colleague, after_the_mail, entrant, hire, mail_since, pair_up, post_round, team_up }
+import ./agency {
+  Colleague, after_the_mail, entrant, hire, mail_since, pair_up, post_round, team_up,
+}
 import ./main { play }
 import ./rounds
 import ./trials

@@ -2,7 +2,10 @@ import calls { Edit }
 import tasks
 import test_tabs { css }
 import server/scenarios { becomes_true, kill, start, wait }
-import ./agency { arrange, brief_of, defense_field, entrant, hire, letters_in, oat_milk, order_of, pair_up, post_round, submitting }
+import ./agency {
+  arrange, brief_of, defense_field, entrant, hire, letters_in, oat_milk, order_of, pair_up,
+  post_round, submitting,
+}
 import ./main { play }
 import ./rounds
 

@@ -5,7 +5,9 @@ import random
 import server/scenarios { Call, TestClient, kill, start }
 import ../share/crafts { Craft }
 import ../share/ranges { Range }
-import ./agency { Colleague, after_the_mail, brief_of, hire, mail_since, post_round, posters, signed_in, submitting }
+import ./agency {
+  Colleague, after_the_mail, brief_of, hire, mail_since, post_round, posters, signed_in, submitting,
+}
 import ./desk
 import ./entries { Submission }
 import ./main { play }

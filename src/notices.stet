@@ -10,7 +10,7 @@ import server/mail
 import ../share/typed { in_sentence }
 import ./account
 import ./mail_settings { Mailer }
-import ./state { database, OfferKey, QuietHour, State, TeamKey, Trial }
+import ./state { database, DuoKey, QuietHour, QuietHourKey, State, Trial }
 
 pub type News = offered | accepted | due | ended | teamed | parted
 
@@ -31,18 +31,18 @@ pub fn tell(edit tx: Tx, news: News, round_id: Str, from_id: Str, to_id: Str) {
   Notices {}.add(edit tx, to_id, Notice { news, round_id, from_id, to_id })
 }
 
-pub fn tell_both(edit tx: Tx, news: News, key: TeamKey) {
+pub fn tell_both(edit tx: Tx, news: News, key: DuoKey) {
   (round_id, writer_id, art_director_id) = key
   tell(edit tx, news, round_id, writer_id, art_director_id)
   tell(edit tx, news, round_id, art_director_id, writer_id)
 }
 
 // An offer can be taken back and made again at will, so mailing each at once could flood an inbox.
-pub fn tell_of_offer(edit db: State, edit tx: Tx, key: OfferKey) {
+pub fn tell_of_offer(edit db: State, edit tx: Tx, round_id: Str, from_id: Str, to_id: Str) {
+  key: QuietHourKey = (round_id, from_id, to_id)
   is_quiet = db.quiet_hours.update(key, hour => { hour.holds_mail = true })
   if is_quiet { return }
 
-  (round_id, from_id, to_id) = key
   tell(edit tx, :offered, round_id, from_id, to_id)
   db.quiet_hours.put(key, QuietHour { until: tx.now + 1h })
 }
@@ -52,17 +52,18 @@ pub fn end_quiet_hours() {
   jobs.when_due(database, db => db.quiet_hours.times(it => it.ends), end_quiet_hour)
 }
 
-fn end_quiet_hour(edit db: State, edit tx: Tx, key: OfferKey) {
+fn end_quiet_hour(edit db: State, edit tx: Tx, key: QuietHourKey) {
   hour = db.quiet_hours.get(key) else panic("a row that's due is there")
   db.quiet_hours.remove(key)
-  is_hidden = db.team_count(key.1) > 0 or db.team_count(key.2) > 0
-  if hour.holds_mail and is_waiting(db, key) and not is_hidden {
-    tell_of_offer(edit db, edit tx, key)
+  (round_id, from_id, to_id) = key
+  is_hidden = db.team_count(from_id) > 0 or db.team_count(to_id) > 0
+  if hour.holds_mail and is_waiting(db, round_id, from_id, to_id) and not is_hidden {
+    tell_of_offer(edit db, edit tx, round_id, from_id, to_id)
   }
 }
 
-fn is_waiting(db: State, key: OfferKey) -> Bool {
-  (round_id, from_id, to_id) = key
+// The trial's key has the writer first, who may be either of them.
+fn is_waiting(db: State, round_id: Str, from_id: Str, to_id: Str) -> Bool {
   trial = db.trials.get((round_id, from_id, to_id))
     else db.trials.get((round_id, to_id, from_id))
     else return false
@@ -74,7 +75,7 @@ pub fn remind_of_due_trials() {
   jobs.when_due(database, db => db.trials.times(it => it.reminders), remind)
 }
 
-fn remind(edit db: State, edit tx: Tx, key: TeamKey) {
+fn remind(edit db: State, edit tx: Tx, key: DuoKey) {
   trial = db.trials.get(key) else panic("a row that's due is there")
   if not trial.needs_reminder(tx.now) { return }  // The clock was put back, so it's tried again.
   db.trials.put(key, Trial { ..trial, is_reminded: true })

@@ -7,9 +7,9 @@ import ../share/promised_count { opposite_count }
 import ./access
 import ./account
 import ./promises {
-  are_matched, are_partners, as_team, is_free, ranking_of, trial_between, trial_key,
+  are_matched, are_partners, as_duo, is_free, ranking_of, trial_between, trial_key,
 }
-import ./state { database, Ranking, State }
+import ./state { database, DuoKey, Ranking, State }
 import ./trials { Terms, terms_of }
 
 pub data Side { name: Text, order: List<Int>, defense: Text }
@@ -66,11 +66,11 @@ export query compare(user: User, now: Now, round_id: Text, other_id: Text) -> Pa
   }
 
   db = database.state()
-  (team, trial) = access.agreed_trial(db, user, round_id, other_id)
+  (key, trial) = access.agreed_trial(db, user, round_id, other_id)
   (mine, theirs) = both_rankings(db, user, round_id, other_id)
   var arguments = List<Argument>()
   for number, pair in opposite_pairs(mine.order, theirs.order) {
-    outcome = match db.concessions.get((team.0, team.1, team.2, number)) {
+    outcome = match db.concessions.get(argument_key(key, number)) {
       none => Outcome.open
       some(id) => if id == user.id { :conceded } else { :won }
     }
@@ -85,7 +85,7 @@ export query compare(user: User, now: Now, round_id: Text, other_id: Text) -> Pa
     arguments,
     terms: terms_of(trial),
     is_overdue: now > trial.project.due(trial.since),
-    has_said_yes: access.has_said_yes(db, user, team),
+    has_said_yes: access.has_said_yes(db, user, key),
     yes_refusal: access.yes_refusal(db, user, other_id),
   }
 }
@@ -104,10 +104,15 @@ spec fn is_outcome_for(
   other_id: Str,
   shown: Argument,
 ) -> Bool {
-  (writer_id, art_director_id) = as_team(db, round_id, user_id, other_id)
+  (writer_id, art_director_id) = as_duo(db, round_id, user_id, other_id)
   loser_id = db.concessions.row((round_id, writer_id, art_director_id, shown.number))
   (shown.outcome is :open) == (loser_id is none)
     and (shown.outcome is :conceded) == (loser_id == user_id)
+}
+
+fn argument_key(key: DuoKey, number: Int) -> (Text, Text, Text, Int) {
+  (round_id, writer_id, art_director_id) = key
+  (round_id, writer_id, art_director_id, number)
 }
 
 fn both_rankings(db: State, user: User, round_id: Str, other_id: Str) -> (Ranking, Ranking) {
@@ -132,8 +137,8 @@ export mutation set_conceded(
     fail calls.invalid("You don't have that argument.")
   }
 
-  (team, _) = access.agreed_trial(db, user, round_id, other_id)
-  key = (team.0, team.1, team.2, number)
+  (duo_key, _) = access.agreed_trial(db, user, round_id, other_id)
+  key = argument_key(duo_key, number)
   if db.concessions.get(key) is some(id) and id != user.id {
     fail calls.forbidden("They've already conceded that one. Take the win.")
   }

@@ -2,7 +2,7 @@
 import server/private_rows
 import ../share/promised_count { opposite_count, told_as }
 import ../share/ranges { Range }
-import ./state { Ranking, State, TeamKey, Trial }
+import ./state { DuoKey, Ranking, State, Trial }
 
 pub spec fn has_submitted(db: State, round_id: Str, person_id: Str) -> Bool {
   db.entries.row((round_id, person_id)) is not none
@@ -43,9 +43,19 @@ pub spec fn are_partners(db: State, round_id: Str, one_id: Str, other_id: Str) -
     or db.trials.row((round_id, other_id, one_id))?.stage == :agreed
 }
 
+pub spec fn is_from(key: DuoKey, round_id: Str) -> Bool {
+  (its_round_id, _, _) = key
+  its_round_id == round_id
+}
+
+pub spec fn is_one_of(key: DuoKey, person_id: Str) -> Bool {
+  (_, writer_id, art_director_id) = key
+  writer_id == person_id or art_director_id == person_id
+}
+
 // These two are in a trial from this round.
-pub spec fn is_running(db: State, round_id: Str, key: TeamKey) -> Bool {
-  key.0 == round_id and db.trials.row(key)?.stage == :agreed
+pub spec fn is_running(db: State, round_id: Str, key: DuoKey) -> Bool {
+  is_from(key, round_id) and db.trials.row(key)?.stage == :agreed
 }
 
 pub spec fn is_in_a_trial(db: State, round_id: Str, person_id: Str) -> Bool {
@@ -64,17 +74,17 @@ pub spec fn has_one_partner_at_most(db: State, round_id: Str, person_id: Str) ->
 }
 
 // This is a standing team, and the person is one of its two.
-pub spec fn is_team_of(db: State, key: TeamKey, person_id: Str) -> Bool {
-  db.teams.row(key) is not none and (key.1 == person_id or key.2 == person_id)
+pub spec fn is_team_of(db: State, key: DuoKey, person_id: Str) -> Bool {
+  db.teams.row(key) is not none and is_one_of(key, person_id)
 }
 
 pub spec fn is_in_a_team(db: State, person_id: Str) -> Bool {
-  any key: TeamKey { is_team_of(db, key, person_id) }
+  any key: DuoKey { is_team_of(db, key, person_id) }
 }
 
 pub spec fn has_one_team_at_most(db: State, person_id: Str) -> Bool {
-  every one: TeamKey {
-    every other: TeamKey {
+  every one: DuoKey {
+    every other: DuoKey {
       if is_team_of(db, one, person_id) and is_team_of(db, other, person_id) { one == other }
     }
   }
@@ -99,7 +109,7 @@ pub spec fn is_free(db: State, person_id: Str) -> Bool {
 }
 
 // The two of them, with the writer first.
-pub spec fn as_team(db: State, round_id: Str, one_id: Str, other_id: Str) -> (Str, Str) {
+pub spec fn as_duo(db: State, round_id: Str, one_id: Str, other_id: Str) -> (Str, Str) {
   if db.entries.row((round_id, one_id))?.craft == :writer {
     (one_id, other_id)
   } else {
@@ -107,14 +117,14 @@ pub spec fn as_team(db: State, round_id: Str, one_id: Str, other_id: Str) -> (St
   }
 }
 
-pub spec fn trial_key(db: State, round_id: Str, one_id: Str, other_id: Str) -> TeamKey {
-  (writer_id, art_director_id) = as_team(db, round_id, one_id, other_id)
+pub spec fn trial_key(db: State, round_id: Str, one_id: Str, other_id: Str) -> DuoKey {
+  (writer_id, art_director_id) = as_duo(db, round_id, one_id, other_id)
   (round_id, writer_id, art_director_id)
 }
 
 // The latest offer between two matched people, and what came of it.
 pub spec fn trial_between(db: State, round_id: Str, one_id: Str, other_id: Str) -> Trial? {
-  (writer_id, art_director_id) = as_team(db, round_id, one_id, other_id)
+  (writer_id, art_director_id) = as_duo(db, round_id, one_id, other_id)
   db.trials.row((round_id, writer_id, art_director_id))
 }
 
@@ -126,7 +136,7 @@ pub spec fn is_their_count(
   other_id: Str,
   shown: Range,
 ) -> Bool {
-  (writer_id, art_director_id) = as_team(db, round_id, one_id, other_id)
+  (writer_id, art_director_id) = as_duo(db, round_id, one_id, other_id)
   db.rounds.row(round_id) is some(round)
     and count_between(db, round_id, writer_id, art_director_id) is some(count)
     and told_as(count, round.brief.ideas.size) == (shown.low, shown.high)
@@ -148,7 +158,7 @@ pub spec fn is_suggested(db: State, round_id: Str, user_id: Str, other_id: Str) 
 
 // They've ranked as the other craft, and are available.
 pub spec fn is_candidate(db: State, round_id: Str, user_id: Str, other_id: Str) -> Bool {
-  (writer_id, art_director_id) = as_team(db, round_id, user_id, other_id)
+  (writer_id, art_director_id) = as_duo(db, round_id, user_id, other_id)
   db.entries.row((round_id, writer_id))?.craft == :writer
     and db.entries.row((round_id, art_director_id))?.craft == :art_director
     and is_available(db, round_id, user_id, other_id)

@@ -210,7 +210,8 @@ fn is_reminder(old_trial: Trial?, new_trial: Trial?, now: Moment) -> Bool {
 fn trials_have_consent(before: State, after: State, user_id: Str, now: Moment) -> Bool {
   after.trials.all_changes(before.trials, (key, old_trial, new_trial) => {
     if is_reminder(old_trial, new_trial, now) { return true }
-    if user_id != key.1 and user_id != key.2 { return false }
+    (_, writer_id, art_director_id) = key
+    if user_id != writer_id and user_id != art_director_id { return false }
     trial = new_trial else return true
     match trial.stage {
       :offered => trial.proposer_id == user_id
@@ -257,37 +258,42 @@ fn terms_stand(before: State, after: State, now: Moment) -> Bool {
 
 fn partners_are_single(before: State, after: State) -> Bool {
   after.trials.all_changes(before.trials, (key, old_trial, trial) => {
+    (round_id, writer_id, art_director_id) = key
     trial?.stage != :agreed
       or old_trial?.stage == :agreed
-      or (after.trial_count(key.0, key.1) <= 1 and after.trial_count(key.0, key.2) <= 1)
+      or (after.trial_count(round_id, writer_id) <= 1
+        and after.trial_count(round_id, art_director_id) <= 1)
   })
 }
 
 fn concessions_are_own(before: State, after: State, user_id: Str) -> Bool {
   after.concessions.all_changes(before.concessions, (key, old_id, new_id) => {
-    after.trials.get((key.0, key.1, key.2))?.stage == :agreed
-      and (user_id == key.1 or user_id == key.2)
+    (round_id, writer_id, art_director_id, _) = key
+    after.trials.get((round_id, writer_id, art_director_id))?.stage == :agreed
+      and (user_id == writer_id or user_id == art_director_id)
       and (old_id is none or old_id == user_id)
       and (new_id is none or new_id == user_id)
   })
 }
 
 // Their trial is under way, and neither of them has left or is in a team.
-fn is_open_to_a_yes(db: State, key: TeamKey) -> Bool {
+fn is_open_to_a_yes(db: State, key: DuoKey) -> Bool {
+  (_, writer_id, art_director_id) = key
   db.trials.get(key)?.stage == :agreed
-    and db.people.get(key.1)?.has_left == false
-    and db.people.get(key.2)?.has_left == false
-    and db.team_count(key.1) == 0
-    and db.team_count(key.2) == 0
+    and db.people.get(writer_id)?.has_left == false
+    and db.people.get(art_director_id)?.has_left == false
+    and db.team_count(writer_id) == 0
+    and db.team_count(art_director_id) == 0
 }
 
 fn yeses_are_own(before: State, after: State, user_id: Str) -> Bool {
   after.yeses.said_by.all_changes(before.yeses.said_by, (key, old_id, new_id) => {
     id = new_id else return old_id == user_id or not is_open_to_a_yes(after, key)
-    old_id != key.1
-      and old_id != key.2
+    (_, writer_id, art_director_id) = key
+    old_id != writer_id
+      and old_id != art_director_id
       and id == user_id
-      and (id == key.1 or id == key.2)
+      and (id == writer_id or id == art_director_id)
       and is_open_to_a_yes(after, key)
   })
 }
@@ -300,7 +306,9 @@ fn endings_wipe(before: State, after: State) -> Bool {
 
 fn teams_wipe(before: State, after: State) -> Bool {
   after.teams.all_changes(before.teams, (key, _, since) => {
-    since is none or (after.yeses.count_for(key.1) == 0 and after.yeses.count_for(key.2) == 0)
+    (_, writer_id, art_director_id) = key
+    since is none
+      or (after.yeses.count_for(writer_id) == 0 and after.yeses.count_for(art_director_id) == 0)
   })
 }
 
@@ -318,8 +326,10 @@ fn is_leaving(old_person: Person?, new_person: Person?) -> Bool {
 fn teams_have_consent(before: State, after: State, user_id: Str, now: Moment) -> Bool {
   after.teams.all_changes(before.teams, (key, _, since) => {
     if since is none { return true }
+    (_, writer_id, art_director_id) = key
     first_yes = before.yeses.said_by.get(key)
-    ((user_id == key.1 and first_yes == key.2) or (user_id == key.2 and first_yes == key.1))
+    ((user_id == writer_id and first_yes == art_director_id)
+        or (user_id == art_director_id and first_yes == writer_id))
       and is_open_to_a_yes(before, key)
       and after.trials.get(key)?.stage == :ended
       and since == now
@@ -328,25 +338,28 @@ fn teams_have_consent(before: State, after: State, user_id: Str, now: Moment) ->
 
 fn teams_are_single(before: State, after: State) -> Bool {
   after.teams.all_changes(before.teams, (key, _, since) => {
-    since is none or (after.team_count(key.1) <= 1 and after.team_count(key.2) <= 1)
+    (_, writer_id, art_director_id) = key
+    since is none or (after.team_count(writer_id) <= 1 and after.team_count(art_director_id) <= 1)
   })
 }
 
 fn teammates_start_no_trial(before: State, after: State) -> Bool {
   after.trials.all_changes(before.trials, (key, old_trial, new_trial) => {
+    (_, writer_id, art_director_id) = key
     is_start =
       new_trial?.stage == :offered or (new_trial?.stage == :agreed and old_trial?.stage != :agreed)
-    not is_start or (after.team_count(key.1) == 0 and after.team_count(key.2) == 0)
+    not is_start or (after.team_count(writer_id) == 0 and after.team_count(art_director_id) == 0)
   })
 }
 
 fn teams_part_properly(before: State, after: State, user_id: Str) -> Bool {
   after.teams.all_changes(before.teams, (key, _, since) => {
+    (_, writer_id, art_director_id) = key
     since is not none
-      or user_id == key.1
-      or user_id == key.2
-      or after.people.get(key.1)?.has_left != false
-      or after.people.get(key.2)?.has_left != false
+      or user_id == writer_id
+      or user_id == art_director_id
+      or after.people.get(writer_id)?.has_left != false
+      or after.people.get(art_director_id)?.has_left != false
   })
     and after.people.all_changes(before.people, (id, old_person, person) => {
       not is_leaving(old_person, person) or after.team_count(id) == 0

@@ -165,10 +165,10 @@ test "one of the two offers a trial, and only the other accepts it" {
   expect broken_rule("dee", db => db.trials.remove(("oats", "win", "abe"))).contains(rule)
 }
 
-// Tries every row that one of the two could save for their team, and no row at all, which is
+// Tries every row that one of the two could save for their trial, and no row at all, which is
 // "gone". Returns those that the rules allow. "Longer" ones are for another project.
 fn moves_open_to(user_id: Str, writer: Str, art_director: Str) -> List<Text> {
-  key: TeamKey = ("oats", writer, art_director)
+  key: DuoKey = ("oats", writer, art_director)
   saved = sample_state().trials.get(key)
   var moves = List<Text>()
   if saved is not none and broken_rule(user_id, db => db.trials.remove(key)) == "" {
@@ -211,7 +211,7 @@ test moves_open_to {
   "aya", "wes", "aya" => ["aya's offered", "aya's offered, longer"]
 }
 
-test "nobody else can touch a team's row, at any stage" {
+test "nobody else can touch two people's trial, at any stage" {
   (writer, art_director) =
     each(("wes", "amy"), ("wes", "ada"), ("wes", "ari"), ("win", "abe"), ("wes", "aya"))
   expect moves_open_to(each("dee", "obi"), writer, art_director) == []
@@ -274,8 +274,8 @@ test "partners concede only for themselves" {
 
 // ## Teams
 
-const their_trial: TeamKey = ("oats", "win", "abe")
-const tea_trial: TeamKey = ("tea", "wes", "abe")
+const their_trial: DuoKey = ("oats", "win", "abe")
+const tea_trial: DuoKey = ("tea", "wes", "abe")
 
 // Win has said yes to Abe.
 fn after_a_yes() -> State {

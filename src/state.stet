@@ -11,7 +11,9 @@ import ../share/crafts { Craft }
 import ../share/disagreement { Order }
 import ../share/projects { Project }
 import ../share/ranges { Range }
-import ./promises { has_one_partner_at_most, has_one_team_at_most, is_in_a_team, is_in_a_trial }
+import ./promises {
+  has_one_partner_at_most, has_one_team_at_most, is_in_a_team, is_in_a_trial, is_one_of,
+}
 import ./roles { Role }
 
 pub type UserName = Text
@@ -28,13 +30,20 @@ pub data Entry { craft: Craft, range: Range }
 // `defense` is what they have to say for their favorite.
 pub data Ranking { order: Order, defense: Paragraph = "" }
 
-// A writer and an art director, by their ids. They're a standing team if `State.teams` has them.
-pub data Team { writer: Text, art_director: Text }
+// Any writer and any art director. They're only a team if `State.teams` has them.
+pub data Duo { writer_id: Text, art_director_id: Text }
 
-// The round, the writer and the art director.
-pub type TeamKey = (Text, Text, Text)
+// A duo in a round, as (round_id, writer_id, art_director_id), whichever of them acted first. It's
+// a tuple so that `under` can find a round's rows. To read one, take it apart by those names.
+pub type DuoKey = (Text, Text, Text)
 
-pub fn Team.key(self, round_id: Str) -> TeamKey { (round_id, @writer, @art_director) }
+pub fn Duo.key(self, round_id: Str) -> DuoKey { (round_id, @writer_id, @art_director_id) }
+
+// The other of the two, given one of them.
+pub fn other_in(key: DuoKey, person_id: Str) -> Text {
+  (_, writer_id, art_director_id) = key
+  if writer_id == person_id { art_director_id } else { writer_id }
+}
 
 pub type Stage = offered | declined | agreed | ended
 
@@ -55,11 +64,12 @@ pub fn Trial.needs_reminder(self, now: Moment) -> Bool {
 // `agreed` finds the trial that someone is in, by round and person.
 pub data TrialIndexes { agreed: store.Index<(Text, Text)>, reminders: store.Due }
 
-pub TrialIndexes is store.Indexes<TeamKey, Trial> {
-  fn add_keys(edit self, key: TeamKey, trial: Trial) {
+pub TrialIndexes is store.Indexes<DuoKey, Trial> {
+  fn add_keys(edit self, key: DuoKey, trial: Trial) {
     if trial.stage is not :agreed { return }
-    @agreed.add((key.0, key.1))
-    @agreed.add((key.0, key.2))
+    (round_id, writer_id, art_director_id) = key
+    @agreed.add((round_id, writer_id))
+    @agreed.add((round_id, art_director_id))
     if not trial.is_reminded { @reminders.add(trial.project.due(trial.since)) }
   }
 }
@@ -67,52 +77,53 @@ pub TrialIndexes is store.Indexes<TeamKey, Trial> {
 // `person` finds the team that someone is in.
 pub data TeamIndexes { person: store.Index<Text> }
 
-pub TeamIndexes is store.Indexes<TeamKey, Moment> {
-  fn add_keys(edit self, key: TeamKey, _since: Moment) {
-    @person.add(key.1)
-    @person.add(key.2)
+pub TeamIndexes is store.Indexes<DuoKey, Moment> {
+  fn add_keys(edit self, key: DuoKey, _since: Moment) {
+    (_, writer_id, art_director_id) = key
+    @person.add(writer_id)
+    @person.add(art_director_id)
   }
 }
 
 // Who has said yes in each trial. That's one partner at most, since a second yes makes a team.
 // A yes is sealed, so the table is private, and main.stet lists the functions that may call `has`.
-pub type Yeses { said_by: store.Table<TeamKey, Text, store.InMemory, YesIndexes> = store.Table() }
+pub type Yeses { said_by: store.Table<DuoKey, Text, store.InMemory, YesIndexes> = store.Table() }
 
 pub Yeses is store.Tables
 
 // `person` finds the yeses by or to someone.
 data YesIndexes { person: store.Index<Text> }
 
-YesIndexes is store.Indexes<TeamKey, Text> {
-  fn add_keys(edit self, key: TeamKey, _said_by: Text) {
-    @person.add(key.1)
-    @person.add(key.2)
+YesIndexes is store.Indexes<DuoKey, Text> {
+  fn add_keys(edit self, key: DuoKey, _said_by: Text) {
+    (_, writer_id, art_director_id) = key
+    @person.add(writer_id)
+    @person.add(art_director_id)
   }
 }
 
-pub fn Yeses.has(self, key: TeamKey, person_id: Str) -> Bool { @said_by.get(key) == person_id }
+pub fn Yeses.has(self, key: DuoKey, person_id: Str) -> Bool { @said_by.get(key) == person_id }
 
 fn Yeses.count_for(self, person_id: Str) -> Int { @said_by.count_by(it => it.person, person_id) }
 
-pub fn Yeses.add(edit self, key: TeamKey, person_id: Str) { @said_by.put(key, person_id) }
+pub fn Yeses.add(edit self, key: DuoKey, person_id: Str) { @said_by.put(key, person_id) }
 
-pub fn Yeses.take_back(edit self, key: TeamKey, person_id: Str) {
+pub fn Yeses.take_back(edit self, key: DuoKey, person_id: Str) {
   if @said_by.get(key) == person_id { @said_by.remove(key) }
 }
 
-pub fn Yeses.wipe_trial(edit self, key: TeamKey) { @said_by.remove(key) }
+pub fn Yeses.wipe_trial(edit self, key: DuoKey) { @said_by.remove(key) }
 
-pub fn Yeses.wipe_both(edit self, key: TeamKey) {
-  claim @count_for(key.1) == 0 and @count_for(key.2) == 0
+pub fn Yeses.wipe_both(edit self, one_id: Str, other_id: Str) {
+  claim @count_for(one_id) == 0 and @count_for(other_id) == 0
 
-  @wipe_person(key.1)
-  @wipe_person(key.2)
+  @wipe_person(one_id)
+  @wipe_person(other_id)
 }
 
 pub fn Yeses.wipe_person(edit self, person_id: Str) {
-  claim every key: TeamKey {
-    @said_by.row(key)
-      == if key.1 == person_id or key.2 == person_id { none } else { (old self).said_by.row(key) }
+  claim every key: DuoKey {
+    @said_by.row(key) == if is_one_of(key, person_id) { none } else { (old self).said_by.row(key) }
   }
 
   claim every id: Text {
@@ -121,7 +132,7 @@ pub fn Yeses.wipe_person(edit self, person_id: Str) {
 
   keys = @said_by.all_with_key(it => it.person, person_id).keys()
   for done, key in keys {
-    invariant every other: TeamKey {
+    invariant every other: DuoKey {
       @said_by.row(other)
         == if keys[..done].has(other) { none } else { (old self).said_by.row(other) }
     }
@@ -130,16 +141,16 @@ pub fn Yeses.wipe_person(edit self, person_id: Str) {
   }
 }
 
-// The round, who made an offer, and who it was made to.
-pub type OfferKey = (Text, Text, Text)
-
 // The hour after an offer is mailed. If another is made in that time, its mail is held.
 pub data QuietHour { until: Moment, holds_mail: Bool = false }
 
+// (round_id, from_id, to_id). Unlike a DuoKey, this goes by who made the offer, and not by craft.
+pub type QuietHourKey = (Text, Text, Text)
+
 pub data QuietHourIndexes { ends: store.Due }
 
-pub QuietHourIndexes is store.Indexes<OfferKey, QuietHour> {
-  fn add_keys(edit self, _key: OfferKey, hour: QuietHour) { @ends.add(hour.until) }
+pub QuietHourIndexes is store.Indexes<QuietHourKey, QuietHour> {
+  fn add_keys(edit self, _key: QuietHourKey, hour: QuietHour) { @ends.add(hour.until) }
 }
 
 // `sender` finds those whom someone has invited.
@@ -157,7 +168,7 @@ pub type State {
   pub entries: store.Table<(Text, Text), Entry> = store.Table(),
   pub rankings: store.Table<(Text, Text), Private<Ranking>> = store.Table(),
 
-  pub trials: store.Table<TeamKey, Trial, store.InMemory, TrialIndexes> = store.Table(),
+  pub trials: store.Table<DuoKey, Trial, store.InMemory, TrialIndexes> = store.Table(),
 
   // Who conceded, by the trial's key and the argument's number. The two ideas aren't saved, since
   // that would be a copy of part of a ranking.
@@ -166,9 +177,9 @@ pub type State {
   pub yeses: Yeses = Yeses {},
 
   // When each standing team was formed, by the key of the trial that it came from.
-  pub teams: store.Table<TeamKey, Moment, store.InMemory, TeamIndexes> = store.Table(),
+  pub teams: store.Table<DuoKey, Moment, store.InMemory, TeamIndexes> = store.Table(),
 
-  pub quiet_hours: store.Table<OfferKey, QuietHour, store.InMemory, QuietHourIndexes> =
+  pub quiet_hours: store.Table<QuietHourKey, QuietHour, store.InMemory, QuietHourIndexes> =
     store.Table(),
 
   // Who sent the latest invitation, by the invitee's id. Only their account says whether they've

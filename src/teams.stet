@@ -5,8 +5,8 @@ import server/saved_state { Database }
 import ./access { Membership }
 import ./account
 import ./notices
-import ./promises { is_free, is_in_a_team, trial_key }
-import ./state { database, State, TeamKey }
+import ./promises { is_free, is_in_a_team, is_one_of, trial_key }
+import ./state { database, DuoKey, State, other_in }
 import ./trials { Terms, stands_at, terms_of }
 
 // `name` and `email` are the teammate's.
@@ -80,7 +80,7 @@ export mutation say_yes(
 
   trials.finish(edit db, key, trial, tx.now)
   db.teams.insert(key, tx.now)
-  db.yeses.wipe_both(key)
+  db.yeses.wipe_both(user.id, other_id)
   notices.tell_both(edit tx, :teamed, key)
   true
 }
@@ -118,20 +118,20 @@ export mutation part(user: User, edit db: State, edit tx: Tx, seen: Seen<Members
 
 // Parts any team that someone is in, and tells their teammate.
 pub fn break_up(edit db: State, edit tx: Tx, person_id: Str) {
-  claim every key: TeamKey {
-    db.teams.row(key)
-      == if key.1 == person_id or key.2 == person_id { none } else { (old db).teams.row(key) }
+  claim every key: DuoKey {
+    db.teams.row(key) == if is_one_of(key, person_id) { none } else { (old db).teams.row(key) }
   }
 
   claim identical(db, State { ..old db, teams: db.teams })
 
   keys = db.teams.all_with_key(it => it.person, person_id).keys()
   for done, key in keys {
-    invariant every other: TeamKey {
+    invariant every other: DuoKey {
       db.teams.row(other) == if keys[..done].has(other) { none } else { (old db).teams.row(other) }
     }
 
     db.teams.remove(key)
-    notices.tell(edit tx, :parted, key.0, person_id, if key.1 == person_id { key.2 } else { key.1 })
+    (round_id, _, _) = key
+    notices.tell(edit tx, :parted, round_id, person_id, other_in(key, person_id))
   }
 }

@@ -8,7 +8,6 @@ import ./agency {
 import ./main { play }
 import ./partners
 import ./suggestions
-import ./people
 import ./desk
 
 with scenarios
@@ -451,7 +450,7 @@ test "a round's desk lists its standing teams, once the director has ranked it" 
     TwoRounds { oats, tea, dee, wes, ada, .. } = two_rounds()
     wait(48h)
     team_up(oats, wes, ada)
-    listed = ".team h3, .standing-team :is(h3, p), p.empty"
+    listed = ".trial h3, .standing-team :is(h3, p), p.empty"
     (no_trial, no_team) = ("No trial is under way.", "No standing team came from this round.")
     dee.rank(tea, :observer, "BCAED", 3, 7)
     expect dee.client.send(Server.desk.overview(oats)).teams is none

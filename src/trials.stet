@@ -5,7 +5,7 @@ import ../share/projects { Project }
 import ./access
 import ./notices
 import ./promises { are_matched, can_start, trial_between, trial_key }
-import ./state { Stage, State, TeamKey, Trial }
+import ./state { DuoKey, Stage, State, Trial }
 
 // An offer or a trial as someone saw it. Each decision passes this back, so that it can't land on
 // another that has taken its place.
@@ -42,8 +42,8 @@ export mutation offer(
   }
 
   trial = Trial { proposer_id: user.id, project, stage: :offered, since: tx.now }
-  db.trials.put(found.team.key(round_id), trial)
-  notices.tell_of_offer(edit db, edit tx, (round_id, user.id, other_id))
+  db.trials.put(found.duo.key(round_id), trial)
+  notices.tell_of_offer(edit db, edit tx, round_id, user.id, other_id)
 }
 
 export mutation take_back(
@@ -143,7 +143,7 @@ export mutation end(
   notices.tell(edit tx, :ended, round_id, user.id, other_id)
 }
 
-pub fn finish(edit db: State, key: TeamKey, trial: Trial, now: Moment) {
+pub fn finish(edit db: State, key: DuoKey, trial: Trial, now: Moment) {
   db.trials.put(key, moved_to(trial, :ended, now))
   db.yeses.wipe_trial(key)
 }
@@ -164,12 +164,12 @@ spec fn may_offer(db: State, round_id: Str, user_id: Str, other_id: Str) -> Bool
 }
 
 // This offer was still waiting, just as the user saw it, and no other offer or trial has changed.
-spec fn answers_only(before: State, after: State, key: TeamKey, seen: Terms) -> Bool {
+spec fn answers_only(before: State, after: State, key: DuoKey, seen: Terms) -> Bool {
   before.trials.row(key) is some(waiting)
     and waiting.stage is :offered
     and waiting.project == seen.project
     and waiting.since == seen.since
-    and every other: TeamKey {
+    and every other: DuoKey {
       other == key or after.trials.row(other) == before.trials.row(other)
     }
 }

@@ -7,7 +7,10 @@ import server/scenarios { TestClient, anonymous, as_user, checkpoint, move_clock
 import ../share/brief { Brief }
 import ../share/ranges { Range }
 import ./account
-import ./agency { Colleague, arrange, defense_field, hire, invite, letters_in, mailed_code, oat_milk, order_of, post_round, sign_in_by_form, signed_in }
+import ./agency {
+  Colleague, arrange, defense_field, hire, invite, letters_in, mailed_code, oat_milk, order_of,
+  post_round, sign_in_by_form, signed_in,
+}
 import ./entries { Submission }
 import ./main { play }
 import ./reset

@@ -48,7 +48,7 @@ view Trials(trials: List<RunningTrial>) {
   if trials.is_empty() { <p class="empty">"No trial is under way."</p> }
   <ul class="suggestions">
     for i, trial in trials.sorted_by(it => it.project.due(it.since)) key i {
-      <li class="card stack team">
+      <li class="card stack trial">
         <hgroup>
           <h3>"{in_sentence(trial.writer)} & {in_sentence(trial.art_director)}"</h3>
           <p>"Due {locale.moment_date(trial.project.due(trial.since))}"</p>
