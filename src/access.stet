@@ -5,13 +5,11 @@ import server/backend { Staff, User }
 import server/members { Members }
 import server/private_rows
 import ../share/crafts { Craft }
-import ../share/disagreement
-import ../share/ranges { Range }
 import ../share/typed { in_sentence }
 import ./account { name_of }
 import ./promises {
-  are_matched, are_partners, has_submitted, is_candidate, is_free, is_from, is_in_a_team,
-  is_known_team, is_running, is_suggested, is_their_count, ranking_of, teamed_at,
+  are_partners, has_submitted, is_from, is_in_a_team, is_known_team, is_running, is_suggested,
+  ranking_of, teamed_at,
 }
 import ./state { Duo, DuoKey, Entry, Person, Ranking, Round, State, Trial, other_in }
 
@@ -71,18 +69,6 @@ fn find_round(db: State, id: Str) -> Round {
 
 // ## Rankings
 
-// How many people have ranked a round, which every member may know.
-pub data Turnout { writers: Int, art_directors: Int, total: Int }
-
-pub fn turnout(db: State, round_id: Str) -> Turnout {
-  entries = db.entries.all().under(round_id).values()
-  Turnout {
-    writers: entries.count(entry => entry.craft is :writer),
-    art_directors: entries.count(entry => entry.craft is :art_director),
-    total: entries.size,
-  }
-}
-
 pub fn has_ranked(db: State, round_id: Str, person_id: Str) -> Bool {
   db.entries.has((round_id, person_id)) and db.rankings.has((round_id, person_id))
 }
@@ -104,10 +90,9 @@ pub fn roll_call(db: State, _director: Staff, round_id: Str) -> List<(Person, Cr
   db.people.all().to_list().map(((id, person)) => (person, db.entries.get((round_id, id))?.craft))
 }
 
-// ## Matches
-
-// `count` is blurred, so that it can't give away the other's ranking.
-pub data Match { other_id: Text, duo: Duo, count: Range }
+// ## Trials
+// A trial is always found by who the caller is and who the other person is, so there's no way to
+// ask for someone else's.
 
 // The duo that these two would make, if one is a writer and the other an art director.
 pub fn duo_with(db: State, user: User, round_id: Str, other_id: Str) -> Duo? {
@@ -120,147 +105,9 @@ pub fn duo_with(db: State, user: User, round_id: Str, other_id: Str) -> Duo? {
   }
 }
 
-// The ids of those who would be suggested to the user if the ranges allowed it.
-pub fn candidates(db: State, user: User, round_id: Str) -> List<Text> {
-  claim result.all_distinct(id => id)
-  claim every id: Text { result.has(id) == is_candidate(db, round_id, user.id, id) }
-
-  // Nobody is suggested without being counted.
-  claim every id: Text {
-    if is_suggested(db, round_id, user.id, id) { result.has(id) }
-  }
-
-  entrant_ids(db, round_id).filter(id => {
-    duo = duo_with(db, user, round_id, id) else return false
-    is_partner = db.people.has(id) and db.trials.get(duo.key(round_id))?.stage == :agreed
-    is_partner or pairing_refusal(db, user, id) is none
-  })
-}
-
-fn entrant_ids(db: State, round_id: Str) -> List<Text> {
-  claim result.all_distinct(id => id)
-  claim every id: Text {
-    result.has(id) == (db.entries.row((round_id, id)) is not none)
-  }
-
-  db.entries.all().under(round_id).keys().map(key => key.1)
-}
-
-// This reads the other person's ranking, and lets out only the blurred count.
-pub fn match_with(db: State, user: User, round_id: Str, other_id: Str) -> Match? {
-  claim (result is not none)
-    == (db.rounds.row(round_id) is not none and are_matched(db, round_id, user.id, other_id))
-  claim if result is some(found) {
-    found.other_id == other_id
-      and found.duo == duo_with(db, user, round_id, other_id)
-      and is_their_count(db, round_id, user.id, other_id, found.count)
-  }
-
-  pairs = (try db.rounds.get(round_id)).brief.pair_count()
-  duo = try duo_with(db, user, round_id, other_id)
-  count = disagreement.count(
-    try saved_order(db, round_id, duo.writer_id),
-    try saved_order(db, round_id, duo.art_director_id),
-  )
-
-  mine = try db.entries.get((round_id, user.id))
-  theirs = try db.entries.get((round_id, other_id))
-  if not (mine.range.has(count) and theirs.range.has(count)) { return none }
-  Match { other_id, duo, count: ranges.blurred(count, pairs) }
-}
-
-fn saved_order(db: State, round_id: Str, person_id: Str) -> disagreement.Order? {
-  stored = try db.rankings.get((round_id, person_id))
-  stored.read(private_rows.read_as(person_id))?.order
-}
-
-pub fn matches(db: State, user: User, round_id: Str) -> List<Match> {
-  claim every found in result {
-    are_matched(db, round_id, user.id, found.other_id)
-      and is_their_count(db, round_id, user.id, found.other_id, found.count)
-  }
-
-  claim every j in 0..result.size {
-    every i in 0..j { result[i].other_id != result[j].other_id }
-  }
-
-  claim every other_id: Text {
-    if db.rounds.row(round_id) is not none and are_matched(db, round_id, user.id, other_id) {
-      any found in result { found.other_id == other_id }
-    }
-  }
-
-  // Nobody sees a match before submitting their own ranking, and nobody is matched with themselves.
-  claim has_submitted(db, round_id, user.id) or result.is_empty()
-  claim every found in result { found.other_id != user.id }
-
-  keys = db.entries.all().under(round_id).keys()
-  prove every other_id: Text {
-    if db.entries.row((round_id, other_id)) is not none {
-      any key in keys { key.1 == other_id }
-    }
-  }
-
-  prove every key in keys { key.0 == round_id }
-  prove keys.all_distinct(key => key)
-  prove keys.all_distinct(key => key.1)
-  prove every j in 0..keys.size {
-    every i in 0..j { keys[i].1 != keys[j].1 }
-  }
-
-  keys.filter_map(key => match_with(db, user, round_id, key.1))
-}
-
-// ## Trials
-// A trial is always found by who the caller is and who the other person is, so there's no way to
-// ask for someone else's.
-
 pub fn trial_with(db: State, user: User, round_id: Str, other_id: Str) -> (DuoKey, Trial)? {
   key = (try duo_with(db, user, round_id, other_id)).key(round_id)
   (key, try db.trials.get(key))
-}
-
-// Returns why these two can't pair up in any round, or none if they can. It never says who
-// someone's teammate is.
-pub fn pairing_refusal(db: State, user: User, other_id: Str) -> Text? {
-  claim (result is none) == (is_free(db, other_id) and not is_in_a_team(db, user.id))
-
-  other = db.people.get(other_id) else return "They've left the agency."
-  if other.has_left { return "{in_sentence(other.name)} has left the agency." }
-  if db.team_count(user.id) > 0 { return "You're in a team." }
-  if db.team_count(other_id) > 0 { return "{in_sentence(other.name)} is in a team." }
-  none
-}
-
-// Returns why these two can't start a trial just now, or none if they can.
-pub fn start_refusal(db: State, user: User, round_id: Str, other_id: Str) -> Text? {
-  if pairing_refusal(db, user, other_id) is some(reason) { return reason }
-  if db.trial_count(round_id, user.id) > 0 { return "You're already in a trial from this round." }
-  if db.trial_count(round_id, other_id) > 0 {
-    return "{in_sentence(name_of(db, other_id))} is in a trial with someone else."
-  }
-
-  none
-}
-
-// Returns why the user can't offer this match a trial, or none if they can. The list of suggestions
-// asks this too, so the page offers only what the server would allow.
-pub fn offer_refusal(db: State, user: User, round_id: Str, found: Match) -> Text? {
-  if db.trials.get(found.duo.key(round_id)) is some(trial)
-      and reoffer_rules(trial.stage, is_mine: trial.proposer_id == user.id) is some(reason) {
-    return "{reason}"
-  }
-
-  start_refusal(db, user, round_id, found.other_id)
-}
-
-table reoffer_rules(stage: state.Stage, is_mine: Bool) -> Str? {
-  :offered  | true  => "You've already made them an offer."
-  :offered  | false => "They've just made you an offer. Answer that one."
-  :declined | true  => "They passed on your offer, so the next move is theirs."
-  :declined | false => none
-  :agreed   | _     => "You're already partners."
-  :ended    | _     => none
 }
 
 // Returns an offer that's still waiting, which the user made if `is_mine`, or else was made to
@@ -326,7 +173,8 @@ pub fn agreed_trials(db: State, director: Staff, round_id: Str) -> List<(DuoKey,
   db.trials.all().under(round_id).to_list().filter(row => row.1.stage is :agreed)
 }
 
-// This is the only way to another person's ranking.
+// This is the only function that returns another person's ranking. `matching.match_with` opens one
+// too, but only to count.
 pub fn partners_ranking(db: State, user: User, round_id: Str, other_id: Str) -> Ranking {
   claim if succeeds { are_partners(db, round_id, user.id, other_id) }
   claim if succeeds { ranking_of(db, round_id, other_id) == result }
@@ -383,17 +231,8 @@ pub fn teammate_of(db: State, director: Staff, person_id: Str) -> Text? {
 }
 
 // Whether `teammate_of` may be hiding a team. This mustn't depend on whether it is.
-pub fn has_unranked_round(db: State, director: Staff) -> Bool {
+pub fn may_hide_teams(db: State, director: Staff) -> Bool {
   db.rounds.all().keys().any(round_id => not has_ranked(db, round_id, director.id))
-}
-
-// Returns why the user can't say yes to this partner, or none if they can.
-pub fn yes_refusal(db: State, user: User, other_id: Str) -> Text? {
-  claim (result is none) == (is_free(db, user.id) and is_free(db, other_id))
-
-  // A call may have been on its way when its sender was disabled.
-  if db.people.get(user.id)?.has_left != false { return "You've left the agency." }
-  pairing_refusal(db, user, other_id)
 }
 
 // A user can only ask about their own yes, as `partners.compare` claims.

@@ -3,12 +3,12 @@ import random
 import tasks
 import test_tabs { css }
 import server/scenarios { anonymous, kill, start }
+import ./account
 import ./agency { Colleague, disabling, hire, invite, listed, signed_in }
 import ./main { play }
 import ./people
 import ./reset
 import ./roles { Role }
-import ./account
 
 with scenarios
 

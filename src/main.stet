@@ -13,17 +13,18 @@ import server/http
 import server/private_rows
 import server/saved_state
 import ./access
+import ./matching
 import ./people
 import ./routes
 import ./secrecy  // so that its claim is proved
 import ./state { database }
 import ./teams
 
-// Only these can look inside a saved ranking, and each one in access.stet claims when it does.
+// Only these can look inside a saved ranking, and each of the first three claims when it does.
 claim never uses private_rows.read_as except [
   access.own_ranking,
-  access.match_with,
   access.partners_ranking,
+  matching.match_with,
   state.State.rules,
 ]
 

@@ -9,6 +9,7 @@ import ./account
 import ./promises {
   are_matched, are_partners, as_duo, is_free, ranking_of, trial_between, trial_key,
 }
+import ./refusals
 import ./state { database, DuoKey, Ranking, State }
 import ./trials { Terms, terms_of }
 
@@ -86,7 +87,7 @@ export query compare(user: User, now: Now, round_id: Text, other_id: Text) -> Pa
     terms: terms_of(trial),
     is_overdue: now > trial.project.due(trial.since),
     has_said_yes: access.has_said_yes(db, user, key),
-    yes_refusal: access.yes_refusal(db, user, other_id),
+    yes_refusal: refusals.yes_refusal(db, user, other_id),
   }
 }
 

@@ -78,6 +78,4 @@ fn shown_teammate(db: State, accounts: Members, staff: Staff, person_id: Str) ->
   Teammate { id, name: account.name_of(db, id), email: access.teammates_email(accounts, staff, id) }
 }
 
-export query may_hide_teams(staff: Staff, db: State) -> Bool {
-  access.has_unranked_round(db, staff)
-}
+export query may_hide_teams(staff: Staff, db: State) -> Bool { access.may_hide_teams(db, staff) }

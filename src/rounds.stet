@@ -3,11 +3,14 @@ import calls { Edit, Seen }
 import unicode
 import server/backend { Staff, Tx, User }
 import ../share/brief { Brief }
-import ./access { Turnout }
+import ./access
 import ./account
 import ./promises { has_submitted, is_in_a_team }
 import ./state { Round, State }
 import ./suggestions
+
+// How many people have ranked a round, which every member may know.
+pub data Turnout { writers: Int, art_directors: Int, total: Int }
 
 pub data PostedRound {
   key id: Text,
@@ -25,7 +28,16 @@ fn shown(db: State, id: Str, round: Round) -> PostedRound {
     author: account.name_of(db, round.author_id),
     posted_at: round.posted_at,
     is_open: round.is_open,
-    turnout: access.turnout(db, id),
+    turnout: turnout(db, id),
+  }
+}
+
+fn turnout(db: State, round_id: Str) -> Turnout {
+  entries = db.entries.all().under(round_id).values()
+  Turnout {
+    writers: entries.count(entry => entry.craft is :writer),
+    art_directors: entries.count(entry => entry.craft is :art_director),
+    total: entries.size,
   }
 }
 

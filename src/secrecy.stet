@@ -1,12 +1,12 @@
 // Proves that a match tells someone no more of another's ranking than their blurred count. That
-// matters since `access.match_with` is the only code that opens a ranking for someone who isn't its
-// owner or their partner. Nothing calls this file.
+// matters since `matching.match_with` is the only code that opens a ranking for someone who isn't
+// its owner or their partner. Nothing calls this file.
 import server/backend { User }
 import server/private_rows { Private }
 import ../share/disagreement { Order }
 import ../share/promised_count { opposite_count, told_as }
 import ../share/ranges { Range }
-import ./access
+import ./matching
 import ./promises { are_matched, is_their_count, ranking_of }
 import ./state { Ranking, State }
 
@@ -24,10 +24,10 @@ pub fn swap_changes_no_match(
   proved require looks_the_same(db, user.id, swap)
   claim result
 
-  before = access.match_with(db, user, round_id, other_id)
+  before = matching.match_with(db, user, round_id, other_id)
   db.rankings.put((swap.round_id, swap.owner_id), Private(swap.owner_id, swap.ranking))
   proof match_stands(old db, db, user.id, swap, round_id, other_id)
-  after = access.match_with(db, user, round_id, other_id)
+  after = matching.match_with(db, user, round_id, other_id)
   proof_only(before == after)
 }
 

@@ -4,17 +4,17 @@ import calls { Edit, Seen }
 import server/scenarios { Reply, TestClient, anonymous }
 import server/two_worlds
 import ./access { Membership }
+import ./account
 import ./agency {
   Colleague, disabling, entrant, hire, matched_pair, oat_milk, pair_up, post_round, posters,
   signed_in, submitting, team_up,
 }
 import ./main { play }
 import ./partners
-import ./rounds
-import ./trials
 import ./people
+import ./rounds
 import ./teams
-import ./account
+import ./trials
 
 with scenarios
 

@@ -2,10 +2,13 @@
 import server/backend { User }
 import server/saved_state { Database }
 import ../share/ranges { Range }
-import ./access { Match }
+import ./access
+import ./matching { Match }
 import ./promises {
-  are_matched, has_submitted, is_in_a_team, is_suggested, is_their_count, trial_between,
+  are_matched, has_submitted, is_candidate, is_in_a_team, is_suggested, is_their_count,
+  trial_between,
 }
+import ./refusals
 import ./state { database, Stage, State }
 import ./trials { Terms, terms_of }
 
@@ -62,9 +65,26 @@ export query list(user: User, round_id: Text) -> List<ListedSuggestion> {
 // How many people the user's suggestions are chosen from. Unlike a round's turnout, it leaves out
 // those who have left or are in a team, whom no range would bring back.
 export query candidate_count(user: User, db: State, round_id: Text) -> Int {
-  claim succeeds and result == access.candidates(db, user, round_id).size
+  claim succeeds and result == candidates(db, user, round_id).size
 
-  access.candidates(db, user, round_id).size
+  candidates(db, user, round_id).size
+}
+
+// The ids of those who would be suggested to the user if the ranges allowed it.
+fn candidates(db: State, user: User, round_id: Str) -> List<Text> {
+  claim result.all_distinct(id => id)
+  claim every id: Text { result.has(id) == is_candidate(db, round_id, user.id, id) }
+
+  // Nobody is suggested without being counted.
+  claim every id: Text {
+    if is_suggested(db, round_id, user.id, id) { result.has(id) }
+  }
+
+  matching.entrant_ids(db, round_id).filter(id => {
+    duo = access.duo_with(db, user, round_id, id) else return false
+    is_partner = db.people.has(id) and db.trials.get(duo.key(round_id))?.stage == :agreed
+    is_partner or refusals.pairing_refusal(db, user, id) is none
+  })
 }
 
 // Everyone who should be suggested is listed once, truly, and nobody else is.
@@ -103,7 +123,7 @@ pub fn for_user(db: State, user: User, round_id: Str) -> List<Suggestion> {
   }
 
   mine = access.own_entry(db, user, round_id) else return []
-  found = access.matches(db, user, round_id).filter_map(it => suggest(db, user, round_id, it))
+  found = matching.matches(db, user, round_id).filter_map(it => suggest(db, user, round_id, it))
   found.sorted_by(
     suggestion => (
       urgency(suggestion.standing),
@@ -123,7 +143,7 @@ fn suggest(db: State, user: User, round_id: Str, found: Match) -> Suggestion? {
   }
 
   // A partner always stays on the list, or there would be no way to end the trial.
-  if standing is not :partners and access.pairing_refusal(db, user, found.other_id) is not none {
+  if standing is not :partners and refusals.pairing_refusal(db, user, found.other_id) is not none {
     return none
   }
 
@@ -134,8 +154,8 @@ fn suggest(db: State, user: User, round_id: Str, found: Match) -> Suggestion? {
     count: found.count,
     standing,
     terms: trial.map(terms_of),
-    hindrance: access.start_refusal(db, user, round_id, found.other_id),
-    may_offer: access.offer_refusal(db, user, round_id, found) is none,
+    hindrance: refusals.start_refusal(db, user, round_id, found.other_id),
+    may_offer: refusals.offer_refusal(db, user, round_id, found) is none,
   }
 }
 

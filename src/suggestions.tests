@@ -2,11 +2,11 @@ import calls { Edit, Seen }
 import test_tabs { BrowserTab, css }
 import server/scenarios { becomes_true, wait }
 import ../share/crafts { Craft }
+import ./account
 import ./agency { Colleague, entrant, hire, matched_pair, oat_milk, pair_up, post_round, signed_in }
 import ./entries
 import ./main { play }
 import ./rounds
-import ./account
 
 with scenarios
 

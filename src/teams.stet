@@ -6,6 +6,7 @@ import ./access { Membership }
 import ./account
 import ./notices
 import ./promises { is_free, is_in_a_team, is_one_of, trial_key }
+import ./refusals
 import ./state { database, DuoKey, State, other_in }
 import ./trials { Terms, stands_at, terms_of }
 
@@ -72,7 +73,7 @@ export mutation say_yes(
 
   (key, trial) = access.agreed_trial(db, user, round_id, other_id)
   seen.check_unchanged(terms_of(trial))
-  if access.yes_refusal(db, user, other_id) is some(reason) { fail calls.forbidden("{reason}") }
+  if refusals.yes_refusal(db, user, other_id) is some(reason) { fail calls.forbidden("{reason}") }
   if not db.yeses.has(key, other_id) {
     db.yeses.add(key, user.id)
     return false

@@ -5,10 +5,10 @@ import ./agency {
   Colleague, TwoRounds, after_the_mail, disabling, hire, mail_since, pair_up, post_round, signed_in,
   team_up, two_rounds,
 }
+import ./desk
 import ./main { play }
 import ./partners
 import ./suggestions
-import ./desk
 
 with scenarios
 

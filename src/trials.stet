@@ -3,8 +3,10 @@ import calls { Seen }
 import server/backend { Tx, User }
 import ../share/projects { Project }
 import ./access
+import ./matching
 import ./notices
 import ./promises { are_matched, can_start, trial_between, trial_key }
+import ./refusals
 import ./state { DuoKey, Stage, State, Trial }
 
 // An offer or a trial as someone saw it. Each decision passes this back, so that it can't land on
@@ -34,10 +36,10 @@ export mutation offer(
       and made.project == project
   }
 
-  found = access.match_with(db, user, round_id, other_id) else fail calls.not_found(
+  found = matching.match_with(db, user, round_id, other_id) else fail calls.not_found(
     "You can only offer a trial to someone who has been suggested to you."
   )
-  if access.offer_refusal(db, user, round_id, found) is some(reason) {
+  if refusals.offer_refusal(db, user, round_id, found) is some(reason) {
     fail calls.forbidden("{reason}")
   }
 
@@ -90,7 +92,7 @@ export mutation accept(
 
   (key, trial) = access.waiting_offer(db, user, round_id, other_id, is_mine: false)
   seen.check_unchanged(terms_of(trial), message: replaced)
-  if access.start_refusal(db, user, round_id, other_id) is some(reason) {
+  if refusals.start_refusal(db, user, round_id, other_id) is some(reason) {
     fail calls.forbidden("{reason}")
   }
 
