@@ -154,7 +154,6 @@ pub fn agreed_trial(db: State, user: User, round_id: Str, other_id: Str) -> (Duo
 // refusals stay between the two people.
 pub fn agreed_trials(db: State, director: Staff, round_id: Str) -> List<(DuoKey, Trial)>? {
   claim (result is not none) == has_submitted(db, round_id, director.id)
-  claim every row in result else [] { row.1.stage is :agreed }
   claim if result is some(rows) {
     every row in rows {
       is_running(db, round_id, row.0) and db.trials.row(row.0) == row.1

@@ -70,19 +70,5 @@ pub fn matches(db: State, user: User, round_id: Str) -> List<Match> {
   claim has_submitted(db, round_id, user.id) or result.is_empty()
   claim every found in result { found.other_id != user.id }
 
-  keys = db.entries.all().under(round_id).keys()
-  prove every other_id: Text {
-    if db.entries.row((round_id, other_id)) is not none {
-      any key in keys { key.1 == other_id }
-    }
-  }
-
-  prove every key in keys { key.0 == round_id }
-  prove keys.all_distinct(key => key)
-  prove keys.all_distinct(key => key.1)
-  prove every j in 0..keys.size {
-    every i in 0..j { keys[i].1 != keys[j].1 }
-  }
-
-  keys.filter_map(key => match_with(db, user, round_id, key.1))
+  entrant_ids(db, round_id).filter_map(id => match_with(db, user, round_id, id))
 }
