@@ -1,4 +1,5 @@
-// Where a director writes a round's ideas, and rewords them.
+// Where a director writes a round's ideas, and rewords them. Stet has a form and its draft declared
+// in one view, so each screen has its own, and they share all that's around and inside it.
 import drafts
 import editing { Draft }
 import icons { Icon }
@@ -15,39 +16,26 @@ view NewRound() at "/new-round" in Shell {
     for id in 0..fewest_ideas { brief.ideas.add().id.set(id) }
   })
 
-  <title>"Post a round"</title>
-  if not @is_director {
-    <h1>"Only a creative director can post a round."</h1>
-    return
-  }
-  <hgroup>
-    <h1>"Post a round"</h1>
-    <p>"Choose ideas that good people could disagree about. Five or six work well."</p>
-  </hgroup>
-  <form
-    class="brief-form"
-    edits={edit @draft}
-    key={1}
-    on.submit={
-      id = await Server.rounds.post(form)
-      router.push("/rounds/{id}")
-    }
+  <BriefScreen
+    title="Post a round"
+    advice="Choose ideas that good people could disagree about. Five or six work well."
+    is_director={@is_director}
+    refusal="Only a creative director can post a round."
   >
-    <drafts.Autosave name="new round"/>
-    <BriefFields draft={edit @draft}/>
-    <footer>
-      <button class="primary">"Post these ideas"</button>
-      <button
-        type="button"
-        on.click={
-          form.reset()
-          router.push("/")
-        }
-      >
-        "Cancel"
-      </button>
-    </footer>
-  </form>
+    <form
+      class="brief-form"
+      edits={edit @draft}
+      key={1}
+      on.submit={
+        id = await Server.rounds.post(form)
+        router.push("/rounds/{id}")
+      }
+    >
+      <drafts.Autosave name="new round"/>
+      <BriefFields draft={edit @draft}/>
+      <Buttons send="Post these ideas" back_to="/"/>
+    </form>
+  </BriefScreen>
 }
 
 view EditRound(id: Text) at "/rounds/{id}/edit" in Shell {
@@ -55,39 +43,51 @@ view EditRound(id: Text) at "/rounds/{id}/edit" in Shell {
   live is_director = await Server.account.is_director()
   var draft = Draft.of(@round.brief)
 
-  <title>"Edit the round"</title>
-  if not @is_director {
-    <h1>"Only a creative director can edit a round."</h1>
+  <BriefScreen
+    title="Edit the round"
+    advice="You can change it until the first ranking comes in."
+    is_director={@is_director}
+    refusal="Only a creative director can edit a round."
+  >
+    <form
+      class="brief-form"
+      edits={edit @draft}
+      key={id}
+      on.submit={
+        await Server.rounds.reword(id, form)
+        router.push("/rounds/{id}")
+      }
+    >
+      <drafts.Autosave name="rewording"/>
+      <BriefFields draft={edit @draft}/>
+      <Buttons send="Save" back_to="/rounds/{id}"/>
+    </form>
+  </BriefScreen>
+}
+
+view BriefScreen(title: Str, advice: Str, is_director: Bool, refusal: Str, children: view()) {
+  <title>{title}</title>
+  if not is_director {
+    <h1>{refusal}</h1>
     return
   }
-  <hgroup>
-    <h1>"Edit the round"</h1>
-    <p>"You can change it until the first ranking comes in."</p>
-  </hgroup>
-  <form
-    class="brief-form"
-    edits={edit @draft}
-    key={id}
-    on.submit={
-      await Server.rounds.reword(id, form)
-      router.push("/rounds/{id}")
-    }
-  >
-    <drafts.Autosave name="rewording"/>
-    <BriefFields draft={edit @draft}/>
-    <footer>
-      <button class="primary">"Save"</button>
-      <button
-        type="button"
-        on.click={
-          form.reset()
-          router.push("/rounds/{id}")
-        }
-      >
-        "Cancel"
-      </button>
-    </footer>
-  </form>
+  <hgroup><h1>{title}</h1><p>{advice}</p></hgroup>
+  children()
+}
+
+view Buttons(send: Str, back_to: Href) {
+  <footer>
+    <button class="primary">{send}</button>
+    <button
+      type="button"
+      on.click={
+        form.reset()
+        router.push(back_to)
+      }
+    >
+      "Cancel"
+    </button>
+  </footer>
 }
 
 view BriefFields(edit draft: Draft<Brief>) {
