@@ -7,6 +7,7 @@ import ../../share/typed { in_sentence }
 import ../../src/suggestions { Suggestion }
 import ../../src/trials { Terms }
 import ./address { Address, address_id }
+import ./asking { AskAbout }
 import ./layout { Field }
 
 pub view ProjectSummary(project: Project) {
@@ -96,6 +97,7 @@ pub type Answer = accept | pass
 pub data Question { answer: Answer, person_id: Text, name: Text, email: Text, terms: Terms }
 
 pub view AnswerDialog(round_id: Str, question: Question, on.close) {
+  live accepts = question.answer is :accept
   live title = match question.answer {
     :accept => "Start a trial with {in_sentence(question.name)}?"
     :pass => "Pass on {in_sentence(question.name)}'s offer?"
@@ -116,20 +118,14 @@ pub view AnswerDialog(round_id: Str, question: Question, on.close) {
     }
   }
 
-  <dialog.AlertDialog aria-label={@title} on.close={on.close()}>
-    <form on.submit={await send_answer()}>
-      <hgroup>
-        <h2>{@title}</h2>
-        <Address email={question.email}/>
-        if question.answer is :accept { <p>"You'll each see the other's full ranking."</p> }
-      </hgroup>
-      <ProjectSummary project={question.terms.project}/>
-      <footer>
-        <button class="primary">
-          if question.answer is :accept { "Start the trial" } else { "Pass" }
-        </button>
-        <button type="button" autofocus on.click={on.close()}>"Cancel"</button>
-      </footer>
-    </form>
-  </dialog.AlertDialog>
+  <AskAbout
+    title={@title}
+    email={question.email}
+    consequence={if @accepts { "You'll each see the other's full ranking." } else { none }}
+    accept={if @accepts { "Start the trial" } else { "Pass" }}
+    on.accept={await send_answer()}
+    on.close={on.close()}
+  >
+    <ProjectSummary project={question.terms.project}/>
+  </AskAbout>
 }

@@ -4,7 +4,6 @@ import calls
 import fields
 import icons { Icon }
 import extra/data_table
-import widgets/dialog
 import widgets/menus { Menu, MenuItem }
 import widgets/toasts
 import ../../share/typed { in_sentence }
@@ -12,6 +11,7 @@ import ../../src/account
 import ../../src/people { Person }
 import ../../src/roles { Role }
 import ./address { Address }
+import ./asking { AskAbout }
 import ./layout { Field, Shell }
 
 view PeopleScreen() at "/people" in Shell {
@@ -115,41 +115,36 @@ view PersonMenu(person: Person, is_admin: Bool, on.disable) {
   </Menu>
 }
 
-// Unlike `dialog.confirm`, this can draw an Address, and follows a team that forms while it's open.
+// This is given the person's latest row, so it follows a team that forms while it's open.
 view DisableDialog(person: Person, may_hide_teams: Bool, on.close) {
   live decision = calls.deciding_on(person.teammate?.id)
 
-  <dialog.AlertDialog aria-label="Disable {in_sentence(person.name)}?" on.close={on.close()}>
-    <form
-      on.submit={
-        await Server.people.disable(person.id, @decision.seen)
-        on.close()
-      }
-    >
-      <hgroup>
-        <h2>"Disable {in_sentence(person.name)}?"</h2>
-        <Address email={person.email}/>
-        <p>"They won't be able to sign in or be suggested."</p>
-      </hgroup>
-      if person.teammate is some(teammate) {
-        <p>
-          "This parts their team with {in_sentence(teammate.name)}, and enabling them won't restore it."
-        </p>
-      } else if may_hide_teams {
-        <p>
-          "If they're in a team from a round that you haven't ranked, this parts it, "
-          "and enabling them won't restore it."
-        </p>
-      }
-      if person.role is not :member {
-        <p>"Any invitations of theirs that are still waiting are withdrawn."</p>
-      }
-      <footer>
-        <button class="danger">"Disable"</button>
-        <button type="button" autofocus on.click={on.close()}>"Cancel"</button>
-      </footer>
-    </form>
-  </dialog.AlertDialog>
+  <AskAbout
+    title="Disable {in_sentence(person.name)}?"
+    email={person.email}
+    consequence="They won't be able to sign in or be suggested."
+    accept="Disable"
+    is_destructive={true}
+    on.accept={
+      await Server.people.disable(person.id, @decision.seen)
+      on.close()
+    }
+    on.close={on.close()}
+  >
+    if person.teammate is some(teammate) {
+      <p>
+        "This parts their team with {in_sentence(teammate.name)}, and enabling them won't restore it."
+      </p>
+    } else if may_hide_teams {
+      <p>
+        "If they're in a team from a round that you haven't ranked, this parts it, "
+        "and enabling them won't restore it."
+      </p>
+    }
+    if person.role is not :member {
+      <p>"Any invitations of theirs that are still waiting are withdrawn."</p>
+    }
+  </AskAbout>
 }
 
 view InviteForm(is_admin: Bool) {
