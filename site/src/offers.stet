@@ -4,7 +4,7 @@ import router
 import widgets/dialog
 import ../../share/projects { Project }
 import ../../share/typed { in_sentence }
-import ../../src/suggestions { Suggestion }
+import ../../src/suggestions { ListedSuggestion, Suggestion }
 import ../../src/trials { Terms }
 import ./address { Address, address_id }
 import ./asking { AskAbout }
@@ -21,17 +21,17 @@ pub view ProjectSummary(project: Project) {
   </div>
 }
 
-pub view OfferDialog(round_id: Str, to: Suggestion, email: Str, on.close) {
+pub view OfferDialog(round_id: Str, to: ListedSuggestion, on.close) {
   <dialog.Dialog aria-label="Offer a trial" on.close={on.close()}>
     <form
       on.submit={
-        await Server.trials.offer(round_id, to.person_id, form)
+        await Server.trials.offer(round_id, to.suggestion.person_id, form)
         on.close()
       }
     >
       <hgroup>
-        <h2>"Offer {in_sentence(to.name)} a trial"</h2>
-        <Address email={email}/>
+        <h2>"Offer {in_sentence(to.suggestion.name)} a trial"</h2>
+        <Address email={to.email}/>
         <p>"If they accept, you'll each see the other's full ranking."</p>
       </hgroup>
       <Field
@@ -94,13 +94,14 @@ pub view TheirOffer(from: Suggestion, terms: Terms, on.ask: Answer) {
 pub type Answer = accept | pass
 
 // An offer as it was when its button was pressed. Its card may move, change or go after that.
-pub data Question { answer: Answer, person_id: Text, name: Text, email: Text, terms: Terms }
+pub data Question { answer: Answer, from: ListedSuggestion, terms: Terms }
 
 pub view AnswerDialog(round_id: Str, question: Question, on.close) {
+  live offerer = question.from.suggestion
   live accepts = question.answer is :accept
   live title = match question.answer {
-    :accept => "Start a trial with {in_sentence(question.name)}?"
-    :pass => "Pass on {in_sentence(question.name)}'s offer?"
+    :accept => "Start a trial with {in_sentence(@offerer.name)}?"
+    :pass => "Pass on {in_sentence(@offerer.name)}'s offer?"
   }
 
   fn send_answer() {
@@ -108,11 +109,11 @@ pub view AnswerDialog(round_id: Str, question: Question, on.close) {
     seen = calls.Seen.of(question.terms)
     match question.answer {
       :accept => {
-        await Server.trials.accept(round_id, question.person_id, seen)
-        router.push("/rounds/{round_id}/with/{question.person_id}")
+        await Server.trials.accept(round_id, @offerer.person_id, seen)
+        router.push("/rounds/{round_id}/with/{@offerer.person_id}")
       }
       :pass => {
-        await Server.trials.decline(round_id, question.person_id, seen)
+        await Server.trials.decline(round_id, @offerer.person_id, seen)
         on.close()
       }
     }
@@ -120,7 +121,7 @@ pub view AnswerDialog(round_id: Str, question: Question, on.close) {
 
   <AskAbout
     title={@title}
-    email={question.email}
+    email={question.from.email}
     consequence={if @accepts { "You'll each see the other's full ranking." } else { none }}
     accept={if @accepts { "Start the trial" } else { "Pass" }}
     on.accept={await send_answer()}

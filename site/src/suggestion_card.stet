@@ -2,20 +2,20 @@
 import avatar { Avatar }
 import ../../share/ranges { Range }
 import ../../share/typed { in_sentence }
-import ../../src/suggestions { Standing, Suggestion }
+import ../../src/suggestions { ListedSuggestion, Standing }
 import ./address { Address, address_id }
 import ./offers { MyOffer, OfferDialog, ProjectSummary, Question, TheirOffer }
 
 pub view SuggestionCard(
   round_id: Str,
-  suggestion: Suggestion,
-  email: Str,
+  listed: ListedSuggestion,
   range: Range,
   pairs: Int,
   on.ask: Question,
 ) {
   var is_offering = false
 
+  suggestion = listed.suggestion
   <li
     class="card stack suggestion"
     class.current={suggestion.standing is :partners | :they_offered}
@@ -26,7 +26,7 @@ pub view SuggestionCard(
       if badge(suggestion.standing) is some((words, tone)) {
         <span class="badge {tone}">{words}</span>
       }
-      <Address email={email} id={address_id(suggestion.person_id)}/>
+      <Address email={listed.email} id={address_id(suggestion.person_id)}/>
     </div>
     if not suggestion.about.is_blank() { <p class="muted">{suggestion.about}</p> }
     <Gauge count={suggestion.count} range={range} pairs={pairs}/>
@@ -35,13 +35,7 @@ pub view SuggestionCard(
       (:they_offered, some(terms)) => <TheirOffer
         from={suggestion}
         terms={terms}
-        on.ask={on.ask(Question {
-          answer: value,
-          person_id: suggestion.person_id,
-          name: suggestion.name,
-          email,
-          terms,
-        })}
+        on.ask={on.ask(Question { answer: value, from: listed, terms })}
       />
       (:partners, some(terms)) => {
         <ProjectSummary project={terms.project}/>
@@ -69,12 +63,7 @@ pub view SuggestionCard(
       }
     }
     if @is_offering {
-      <OfferDialog
-        round_id={round_id}
-        to={suggestion}
-        email={email}
-        on.close={@is_offering = false}
-      />
+      <OfferDialog round_id={round_id} to={listed} on.close={@is_offering = false}/>
     }
   </li>
 }

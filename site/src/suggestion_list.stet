@@ -47,8 +47,7 @@ pub view SuggestionList(
       for listed in suggested key listed.suggestion.person_id {
         <SuggestionCard
           round_id={round.id}
-          suggestion={listed.suggestion}
-          email={listed.email}
+          listed={listed}
           range={mine.range}
           pairs={round.brief.pair_count()}
           on.ask={@question = value}
