@@ -6,7 +6,6 @@ import server/scenarios { anonymous, kill, start }
 import ./account
 import ./agency { Colleague, disabling, hire, invite, listed, signed_in }
 import ./main { play }
-import ./people
 import ./reset
 import ./roles { Role }
 

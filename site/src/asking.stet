@@ -23,7 +23,9 @@ pub view AskAbout(
       </hgroup>
       children()
       <footer>
-        <button class={if is_destructive { "danger" } else { "primary" }}>{accept}</button>
+        <button class={if is_destructive { "danger" } else { "primary" }}>
+          {accept}
+        </button>
         <button type="button" autofocus on.click={on.close()}>"Cancel"</button>
       </footer>
     </form>

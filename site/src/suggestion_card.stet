@@ -16,6 +16,7 @@ pub view SuggestionCard(
   var is_offering = false
 
   suggestion = listed.suggestion
+
   <li
     class="card stack suggestion"
     class.current={suggestion.standing is :partners | :they_offered}
