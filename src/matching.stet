@@ -56,10 +56,7 @@ pub fn matches(db: State, user: User, round_id: Str) -> List<Match> {
       and is_their_count(db, round_id, user.id, found.other_id, found.count)
   }
 
-  claim every j in 0..result.size {
-    every i in 0..j { result[i].other_id != result[j].other_id }
-  }
-
+  claim result.all_distinct(found => found.other_id)
   claim every other_id: Text {
     if db.rounds.row(round_id) is not none and are_matched(db, round_id, user.id, other_id) {
       any found in result { found.other_id == other_id }

@@ -134,6 +134,8 @@ pub fn for_user(db: State, user: User, round_id: Str) -> List<Suggestion> {
 }
 
 fn suggest(db: State, user: User, round_id: Str, found: Match) -> Suggestion? {
+  claim if result is some(shown) { shown.person_id == found.other_id }
+
   person = try db.people.get(found.other_id)
   trial = access.trial_with(db, user, round_id, found.other_id)?.1
   standing = if trial is some(it) {
