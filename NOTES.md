@@ -86,9 +86,9 @@ Offers and trials:
 Teams:
 - The partners' screen has "I'd like to team up", what follows if both say it, and my own yes. If a
   yes would be refused, the reason takes the button's place, such as "Wes is in a team."
-- The second yes makes the team at once, and ends that trial. If the first still has the partners'
-  screen open, it says that they're a team.
-- Trials in other rounds carry on, and two who have parted may team up in one, with fresh yeses.
+- If whoever said yes first still has that screen open after the second, it says that they're a team.
+- A team's trials in other rounds carry on, and once they've parted they may team up in one of those,
+  with fresh yeses.
 - The top of my first screen has my teammate, the round that we came from, and the date. I can part
   there, alone, after confirming.
 - While I'm in a team I can still rank, but only a partner in that round is suggested to me. Where
@@ -116,9 +116,9 @@ Addresses and typed text:
   before answering and disabling, on the partners' screen, and wherever a teammate is on People or my
   first screen. It has a look that nothing typed can have, and wraps rather than being cut short.
 - The Account screen shows me my address, and says that those I'm suggested to see it.
-- Hebrew and Arabic are welcome. In one of the app's sentences or a mail's subject, typed text loses
-  the invisible characters that override direction, and anything that runs from the right is set apart
-  by invisible isolates.
+- Text is saved as it was typed. In one of the app's sentences or a mail's subject, it loses the
+  invisible characters that override direction, and anything that runs from the right, such as Hebrew
+  or Arabic, is set apart by invisible isolates.
 - When two edits of a form clash, the question ends with the text that it quotes.
 
 Mail:
