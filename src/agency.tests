@@ -28,9 +28,12 @@ pub data Colleague { client: TestClient, id: Text }
 
 // Returns someone whom the admin has invited, and who has chosen a password and signed in.
 pub fn hire(name: Str, role: Role = :member) -> Colleague {
-  code = invite(signed_in("admin"), name, role)
-  anonymous().send(Server.reset.set_password(code, "a-password"))
-  Colleague { client: signed_in(name), id: listed(name)?.id else panic("they aren't on People") }
+  admin = signed_in("admin")
+  anonymous().send(Server.reset.set_password(invite(admin, name, role), "a-password"))
+  Colleague {
+    client: signed_in(name),
+    id: listed(admin, name)?.id else panic("they aren't listed"),
+  }
 }
 
 // Returns the code in the link that's mailed.
@@ -46,9 +49,9 @@ pub fn signed_in(name: Str) -> TestClient {
   as_user(name).with_login(anonymous().post_call(signing_in))
 }
 
-// Their row on the admin's People.
-pub fn listed(name: Str) -> people.Person? {
-  everyone = signed_in("admin").send(Server.people.list())
+// Their row on People.
+pub fn listed(staff: TestClient, name: Str) -> people.Person? {
+  everyone = staff.send(Server.people.list())
   everyone.first_where(it => it.email == "{name.lower_ascii()}@example.com")
 }
 
@@ -129,7 +132,7 @@ pub fn entrant(
   high: Int = 10,
 ) -> Colleague {
   colleague = hire(name)
-  colleague.rank(round, craft, letters, low, high)
+  colleague.client.send(submitting(round, craft, letters, low, high))
   colleague
 }
 

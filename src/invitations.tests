@@ -21,6 +21,8 @@ fn accept(code: Str) -> Bool {
   true
 }
 
+fn on_people(name: Str) -> Person? { listed(signed_in("admin"), name) }
+
 fn Colleague.set_role(self, role: Role) {
   signed_in("admin").send(Server.people.set_role(@id, role))
 }
@@ -59,7 +61,7 @@ test "disabling an admin withdraws their waiting invitations for good, and no ot
     expect not accept(hals_link)
     kill()
     start([])
-    expect not accept(hals_link) and listed("Hal") is none
+    expect not accept(hals_link) and on_people("Hal") is none
     expect signed_in("bo").send(Server.account.my_name()) == "Bo" and accept(cys_link)
   })
 }
@@ -81,9 +83,9 @@ test "a promotion keeps someone's invitations, and a demotion withdraws them" {
     dee = hire("Dee", :director)
     link = invite(dee.client, "Eve")
     dee.set_role(:admin)
-    expect listed("Eve")?.is_invited == true
+    expect on_people("Eve")?.is_invited == true
     dee.set_role(:director)
-    expect listed("Eve") is none and not accept(link)
+    expect on_people("Eve") is none and not accept(link)
     expect accept(invite(dee.client, "Eve"))
   })
 }
@@ -92,12 +94,12 @@ test "an invitation stays its sender's when someone else promotes the invitee" {
   play(() => {
     (al, dee) = (hire("Al", :admin), hire("Dee", :director))
     link = invite(dee.client, "Eve")
-    eve = listed("Eve") else panic("she has been invited")
+    eve = on_people("Eve") else panic("she has been invited")
     al.client.send(Server.people.set_role(eve.id, :director))
     al.set_left(true)
-    expect listed("Eve")?.is_invited == true
+    expect on_people("Eve")?.is_invited == true
     dee.set_left(true)
-    expect listed("Eve") is none and not accept(link)
+    expect on_people("Eve") is none and not accept(link)
   })
 }
 
@@ -105,11 +107,11 @@ test "an invitee who was disabled can't be enabled to revive a withdrawn invitat
   play(() => {
     (al, admin) = (hire("Al", :admin), signed_in("admin"))
     link = invite(al.client, "Hal", :admin)
-    hal = listed("Hal") else panic("he has been invited")
+    hal = on_people("Hal") else panic("he has been invited")
     admin.send(disabling(admin, hal.id))
     al.set_role(:member)
     expect admin.send(Server.people.enable(hal.id)) fails e and e.kind is :not_found
-    expect listed("Hal") is none and not accept(link)
+    expect on_people("Hal") is none and not accept(link)
   })
 }
 
@@ -125,7 +127,7 @@ test "an invitation that's sent just as its sender is disabled or demoted doesn'
     ]
     simulate(only: [], () => {
       statuses = tasks.map_index(2, i => Int(moves[i].send().status()))
-      expect statuses[1] == 200 and listed("Hal") is none
+      expect statuses[1] == 200 and on_people("Hal") is none
     })
   })
 }
@@ -140,7 +142,7 @@ test "a link that's used just as its sender is disabled makes a whole member, or
     simulate(only: [], () => {
       statuses = tasks.map_index(2, i => Int(moves[i].send().status()))
       expect statuses[1] == 200
-      expect listed("Hal")?.is_invited == if statuses[0] == 200 { some(false) } else { none }
+      expect on_people("Hal")?.is_invited == if statuses[0] == 200 { some(false) } else { none }
     })
   })
 }

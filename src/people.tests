@@ -44,7 +44,7 @@ test "a director can't give a role, or change their equals or an admin" with sce
 test "an admin can disable another, even the first, but not themselves" with scenarios {
   play(() => {
     (ann, first) = (hire("ann", :admin), signed_in("admin"))
-    first_id = listed("admin")?.id else panic("the settings add an admin")
+    first_id = listed(first, "admin")?.id else panic("the settings add an admin")
     ann.client.send(disabling(ann.client, first_id))
     expect first.send(Server.people.list()) fails e and e.kind is :signed_out
     expect ann.client.send(disabling(ann.client, ann.id)) fails e and e.kind is :forbidden
